@@ -1,0 +1,15 @@
+import time { Date }
+import ./pairs { Pair }
+
+pub fn pair(start: Str, end: Str) -> Pair {
+  Pair {
+    start: Date.parse(start) else panic("the start isn't a date"),
+    end: Date.parse(end) else panic("the end isn't a date"),
+  }
+}
+
+pub fn three_centuries() -> Pair { pair("1900-01-01", "2199-12-31") }
+
+pub fn is_leap_day(date: Date) -> Bool { date.month == 2 and date.day == 29 }
+
+pub fn ends_february(date: Date) -> Bool { date.month == 2 and date.plus_days(1)?.month == 3 }
