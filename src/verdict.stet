@@ -1,0 +1,63 @@
+// Compares the calculators' replies to one question.
+import ./protocol { Answer, Years }
+
+pub table FaultKind | description: Str {
+  crashed           | "crashed"
+  silent            | "didn't answer in time"
+  out_of_turn       | "answered out of turn"
+  answered_again    | "answered the previous question again"
+  unreadable        | "gave an unreadable answer"
+}
+
+pub data Fault { kind: FaultKind, detail: Text = "" }
+
+pub type Reply = answered(Answer) | failed(Fault)
+
+pub type Verdict = agreed | disagreed | refused | faulted
+
+// Two calculators that both refuse don't differ, however they word it.
+fn differ(a: Answer, b: Answer, tolerance: Years) -> Bool {
+  match (a, b) {
+    (:accrual(days_a, years_a, _), :accrual(days_b, years_b, _)) =>
+      days_a != days_b or max(years_a, years_b) - min(years_a, years_b) > tolerance
+    (:refusal(_), :refusal(_)) => false
+    else => true
+  }
+}
+
+spec fn is_same_accrual(a: Reply, b: Reply, tolerance: Years) -> Bool {
+  a is :answered(:accrual(days_a, years_a, _))
+    and b is :answered(:accrual(days_b, years_b, _))
+    and days_a == days_b
+    and years_b - tolerance <= years_a <= years_b + tolerance
+}
+
+pub spec fn has_disagreement(replies: [Reply], tolerance: Years) -> Bool {
+  any a in replies {
+    any b in replies {
+      a is :answered(:accrual(_, _, _))
+        and b is :answered(_)
+        and not is_same_accrual(a, b, tolerance)
+    }
+  }
+}
+
+// A fault in one calculator doesn't hide a disagreement between the others.
+pub fn judge(replies: [Reply], tolerance: Years) -> Verdict {
+  claim (result is :disagreed) == has_disagreement(replies, tolerance)
+  claim (result is :agreed)
+    == (replies.size > 0 and every a in replies {
+      every b in replies { is_same_accrual(a, b, tolerance) }
+    })
+
+  // A calculator that failed is never taken to agree, or to have refused along with the rest.
+  claim if replies.any(reply => reply is :failed(_)) { result is :disagreed | :faulted }
+
+  is_split = replies.any(a => replies.any(b => {
+    a is :answered(first) and b is :answered(second) and differ(first, second, tolerance)
+  }))
+
+  if is_split { return :disagreed }
+  if replies.any(reply => reply is :failed(_)) { return :faulted }
+  if replies.all(reply => reply is :answered(:refusal(_))) { :refused } else { :agreed }
+}

@@ -1,0 +1,36 @@
+// Judges answers as calculators write them, where "crash" stands for a fault.
+fn judged(tolerance: Str, answers: [Str]) -> Verdict {
+  replies = answers.map(text => reply(text))
+  judge(replies, protocol.parse_years(tolerance) else panic("it isn't a tolerance"))
+}
+
+fn reply(text: Str) -> Reply {
+  if text == "crash" { return :failed(Fault { kind: :crashed }) }
+  :answered(protocol.parse_answer("1 {text}") else panic("it isn't an answer"))
+}
+
+test "fractions may differ by exactly the tolerance, and no more" {
+  expect judged("0.0001", ["30 0.0833", "30 0.0834"]) == :agreed
+  expect judged("0.0001", ["30 0.0833", "30 0.08340000000000000001"]) == :disagreed
+  expect judged("0", ["90 0.25", "90 2.50e-1"]) == :agreed
+}
+
+test "the tolerance doesn't cover days" {
+  expect judged("10", ["30 0.0833", "31 0.0833"]) == :disagreed
+}
+
+test "being close to a third calculator doesn't make two agree" {
+  expect judged("0.1", ["1 0.2", "1 0.1", "1 0.3"]) == :disagreed
+}
+
+test "a refusal disagrees with an answer, but not with another refusal" {
+  expect judged("0", ["error no", "90 0.25"]) == :disagreed
+  expect judged("0", ["error no", "error never"]) == :refused
+}
+
+test "a crash is no agreement, and hides no disagreement" {
+  expect judged("0", ["90 0.25", "crash", "90 0.25"]) == :faulted
+  expect judged("0", ["crash", "crash"]) == :faulted
+  expect judged("0", ["error no", "crash"]) == :faulted
+  expect judged("0", ["90 0.25", "crash", "91 0.25"]) == :disagreed
+}
