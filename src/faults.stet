@@ -1,0 +1,26 @@
+// The calculators' faults, which are kept apart from their disagreements.
+import ./protocol { Convention, Question }
+import ./verdict { Fault, FaultKind }
+
+// `question` is the one that was open, or none if the calculator's input had been closed. `errors`
+// is the end of what it wrote to standard error meanwhile.
+pub data Incident { calculator: Text, fault: Fault, question: Question?, errors: Text = "" }
+
+// A broken calculator can fail at every question, so only the first of each kind is kept whole.
+pub data Series { first: Incident, count: Int }
+
+pub type FaultLog { by_kind: Map<(Text, FaultKind, Convention?), Series> = Map() }
+
+pub fn FaultLog.new() -> FaultLog { FaultLog {} }
+
+// Returns true if this begins a new series.
+pub fn FaultLog.add(edit self, incident: Incident) -> Bool {
+  key = (incident.calculator, incident.fault.kind, incident.question?.convention)
+  edit series = @by_kind.get_or_insert(key, Series { first: incident, count: 0 })
+  series.count += 1
+  series.count == 1
+}
+
+pub fn FaultLog.series(self) -> List<Series> {
+  @by_kind.values().sorted_by(series => series.first.calculator[..])
+}

@@ -1,0 +1,92 @@
+import exec { FakeExec, FakeStreams, Script, ScriptStep, Scripts }
+import ./helpers { pair }
+import ./verdict { Fault, FaultKind }
+
+with Exec, Scripts = FakeExec.new(), Net = FakeStreams.new()
+
+fn question() -> Question {
+  Question { convention: "ACT/360", pair: pair("2024-01-01", "2024-03-31") }
+}
+
+// Steps that answer these questions properly.
+fn answers(numbers: [Int], delay: Duration = 0s) -> List<ScriptStep> {
+  numbers.flat_map(number => [:read_until("\n"), :sleep(delay), :stdout("{number} 90 0.25\n")])
+}
+
+fn lasting(steps: List<ScriptStep>) -> Script { Script { steps: steps + [:read_to_end] } }
+
+fn start_two() -> Panel {
+  Panel.start(
+    [Calculator { name: "a", command: ["a", "-x"] }, Calculator { name: "b", command: ["b"] }],
+    10s,
+  )
+}
+
+fn kinds(replies: [Reply]) -> List<FaultKind?> {
+  replies.map(reply => if reply is :failed(fault) { fault.kind } else { none })
+}
+
+test "calculators work at the same time, and keep running between questions" {
+  for name in ["a", "b"] { Exec.register(name, lasting(answers([1, 2], 8s))) }
+  began = Clock.monotonic()
+  var panel = start_two()
+  for _ in 0..2 { expect kinds(panel.ask(question())) == [none, none] }
+  expect panel.close().is_empty() and panel.faults.series().is_empty()
+  expect Clock.monotonic() - began < 17s
+  expect Exec.calls == [["a", "-x"], ["b"]]
+  expect Exec.stdin_of(1) == "1 ACT/360 2024-01-01 2024-03-31\n2 ACT/360 2024-01-01 2024-03-31\n"
+}
+
+test "a calculator that fails is restarted, and the other runs on" {
+  (step, kind) = each(
+    (ScriptStep.stdout("7 90 0.25\n"), FaultKind.out_of_turn),
+    (ScriptStep.stdout("1 90 0.25\n1 90 0.25\n"), FaultKind.out_of_turn),
+    (ScriptStep.stdout("hello\n"), FaultKind.unreadable),
+    (ScriptStep.sleep(1h), FaultKind.silent),
+  )
+  Exec.register("a", lasting(answers([1, 2])))
+  Exec.register_once("b", lasting([:read_until("\n"), step]))
+  Exec.register("b", lasting(answers([2])))
+  var panel = start_two()
+  expect kinds(panel.ask(question())) == [none, kind]
+  expect kinds(panel.ask(question())) == [none, none]
+  expect Exec.calls == [["a", "-x"], ["b"], ["b"]]
+  expect panel.faults.series().map(it => (it.first.calculator, it.count)) == [("b", 1)]
+}
+
+test "calculators that crash together are all restarted, and their errors are kept" {
+  for name in ["a", "b"] {
+    Exec.register(name, Script { steps: [:read_until("\n"), :stderr("{name} broke")], code: 3 })
+  }
+
+  var panel = start_two()
+  for _ in 0..3 { expect kinds(panel.ask(question())) == [:crashed, :crashed] }
+  expect Exec.calls.size == 6
+  expect panel.faults.series().map(it => (it.first.errors, it.count))
+    == [("a broke", 3), ("b broke", 3)]
+}
+
+test "a second answer is caught while another calculator is still working" {
+  Exec.register("a", lasting(answers([1]) + [:sleep(1s), :stdout("1 91 0.25\n")]))
+  Exec.register("b", lasting(answers([1], 5s)))
+  var panel = start_two()
+  expect kinds(panel.ask(question())) == [:out_of_turn, none]
+}
+
+test "a second answer to the last question is caught at the close" {
+  Exec.register("a", lasting(answers([1]) + [:sleep(100ms), :stdout("1 91 0.25\n")]))
+  Exec.register("b", Script { steps: answers([1]) + [:sleep(1h)] })
+  var panel = start_two()
+  expect kinds(panel.ask(question())) == [none, none]
+  expect kinds(panel.close()) == [:answered_again]
+}
+
+test "a missing program stops the start, but later it's only a fault" {
+  Exec.register("a", lasting(answers([1, 2])))
+  Exec.register("b", Script { runnable: false })
+  expect start_two() fails CannotStart { calculator: "b", .. }
+
+  Exec.register_once("b", Script { code: 1 })
+  var panel = start_two()
+  for _ in 0..2 { expect kinds(panel.ask(question())) == [none, :crashed] }
+}
