@@ -1,6 +1,96 @@
-// The command line comes once there's a referee for it to run.
-import ./calendar
+// referee [OPTIONS] NAME=COMMAND NAME=COMMAND...
+import cli
+import io
+import shlex
+import system
+import time { Date }
+import ./pairs { Pair }
+import ./panel { Calculator }
+import ./protocol { Convention }
+import ./referee { Plan }
+import ./report
+
+const usual_conventions: List<Convention> = [
+  "ACT/360", "ACT/365F", "ACT/ACT-ISDA", "30/360-US", "30E/360",
+]
+
+// Runs accrual calculators side by side on generated pairs of dates, and shrinks each disagreement.
+data Options {
+  calculators: List<Text>,  // two or more, each as NAME=COMMAND
+  // a convention to try, in place of the usual five
+  conventions: List<Convention>,
+  cases: Cases = 1000,  // how many pairs to generate for each convention
+  seed: Int?,  // repeat the pairs of an earlier run
+  from: Date = Date { year: 1900, month: 1, day: 1 },  // the earliest date
+  to: Date = Date { year: 2199, month: 12, day: 31 },  // the latest date
+  tolerance: Text = "1e-9",  // how far year fractions may differ and still agree
+  timeout: Timeout = 10s,  // how long a calculator may take over one answer
+}
+
+Options is cli.Cli {
+  calculators as "CALCULATOR"
+  conventions as "-c --convention NAME"
+  cases as "-n --cases N"
+  from as "--from DATE"
+  to as "--to DATE"
+  tolerance as "--tolerance YEARS"
+}
+
+type Cases = Int where it >= 1, "has to be at least 1"
+type Timeout = Duration where it > 0s, "has to be more than 0s"
+
+fn read_plan() -> Plan {
+  options = cli.read<Options>("referee")
+  calculators = options.calculators.map(operand => parse_calculator(operand))
+  if calculators.size < 2 {
+    fail invalid("it takes at least two calculators to disagree")
+  }
+
+  if Set.of(calculators.map(calculator => calculator.name)).size < calculators.size {
+    fail invalid("two calculators have the same name")
+  }
+
+  range = Pair.of(options.from, options.to) else fail invalid("--from is after --to")
+  tolerance = protocol.parse_years(options.tolerance)
+    else fail invalid("--tolerance has to be a number of years, such as 1e-9")
+  if tolerance < 0 { fail invalid("--tolerance can't be negative") }
+
+  Plan {
+    calculators,
+    conventions: if options.conventions.is_empty() {
+      usual_conventions
+    } else {
+      options.conventions
+    },
+    cases: options.cases,
+    seed: options.seed else Random.below(1_000_000_000),
+    range,
+    tolerance,
+    timeout: options.timeout,
+  }
+}
+
+fn parse_calculator(operand: Str) -> Calculator {
+  (name, line) = operand.cut('=')
+  if not protocol.is_one_word(name) { fail not_a_calculator() }
+  command = shlex.split(line else fail not_a_calculator())
+    else fail invalid("a calculator's command has an unfinished quote or escape")
+  if command.is_empty() { fail not_a_calculator() }
+  Calculator { name, command }
+}
+
+fn not_a_calculator() -> cli.Error {
+  invalid("write each calculator as NAME=COMMAND, such as old='python3 old.py'")
+}
+
+fn invalid(message: LogLine) -> cli.Error { cli.invalid("referee", message) }
 
 fn main() -> u8 {
-  if calendar.is_valid(2024, 2, 29) { 0 } else { 1 }
+  plan = read_plan() catch e { return cli.report(e) }
+  results = referee.run(plan) catch panel.CannotStart(e) {
+    return io.report(2, "referee: can't start {e.calculator}: {system.unquoted_line(e.reason)}")
+  }
+
+  Console.print(report.text(results, plan.seed).trim_end())
+  results.outcome().exit_code
 }

@@ -135,7 +135,11 @@ fn Panel.handle(edit self, event: children.Event<Int>) {
         none => {}
       }
     }
-    :error(at, bytes) => @seats[at].errors = (@seats[at].errors + bytes).last_items(max_error_bytes)
+    :error(at, bytes) => {
+      edit errors = @seats[at].errors
+      errors.extend(bytes)
+      if errors.size > max_error_bytes { errors.remove_range(0, errors.size - max_error_bytes) }
+    }
     :exited(at, result) => {
       @seats[at].turn.end(result.status)
       @seats[at].is_running = false

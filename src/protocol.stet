@@ -9,7 +9,9 @@ import ./pairs { Pair }
 // The referee only passes a convention's name on, so any word will do.
 pub type Convention = Text where is_one_word(it), "has to be one word, in printable ASCII"
 
-fn is_one_word(name: Str) -> Bool { name.size > 0 and name.bytes.all(byte => byte is '!'..='~') }
+pub fn is_one_word(name: Str) -> Bool {
+  name.size > 0 and name.bytes.all(byte => byte is '!'..='~')
+}
 
 pub data Question { convention: Convention, pair: Pair }
 

@@ -5,7 +5,7 @@ pub table FaultKind | description: Str {
   crashed           | "crashed"
   silent            | "didn't answer in time"
   out_of_turn       | "answered out of turn"
-  answered_again    | "answered the previous question again"
+  answered_again    | "answered the previous question, out of turn"
   unreadable        | "gave an unreadable answer"
 }
 

@@ -1,0 +1,48 @@
+// Simulated calculators for the tests of the whole command. A program's name says how it behaves.
+import io
+import tasks
+import time { Date }
+
+// Counts actual days, whatever the convention, and takes a year to have 1,000 of them.
+pub fn run(program: Str) -> u8 {
+  var asked = 0
+  io.each_stdin_line(line => {
+    asked += 1
+    text = line.utf8_lossy()
+    [number, convention, start, end] = text.words().list() else panic("a question has four words")
+    reply(program, asked, number, convention, date(start), date(end))
+  }) catch _ {
+    return 70
+  }
+
+  0
+}
+
+fn date(text: Str) -> Date {
+  Date.parse(text) else panic("the referee sent an invalid date")
+}
+
+data Crash {}
+
+fn reply(program: Str, asked: Int, number: Str, convention: Str, start: Date, end: Date) {
+  var days = time.days_between(start, end)
+  match program {
+    "good" => {}
+    "one-more" => days += 1
+    "crashes-third" => if asked == 3 {
+      io.print_error("out of\tcheese")
+      fail Crash {}
+    }
+    "hangs-third" => if asked == 3 { _ = tasks.sleep(forever) }
+    "echoes" => {
+      io.write_stdout("{number} {days} {days}e-3\n")
+      _ = tasks.sleep(10ms)
+    }
+    "banner" => if asked == 1 { io.write_stdout("\u{1b}[1mready\n") }
+    else => panic("there's no such calculator")
+  }
+
+  io.write_stdout(
+    if convention == "TYPO" { "{number} error no\n" } else { "{number} {days} {days}e-3\n" }
+  )
+}

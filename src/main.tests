@@ -1,0 +1,112 @@
+// These tests run the real main, with the simulated calculators of calculators.tests.
+import exec
+import server/scenarios { CommandResult, run_command }
+import ./calculators
+
+fn with_calculators(scene: fn()) {
+  scenarios.run(main, autostart: false, other_programs: name => calculators.run(name), scene)
+}
+
+// Returns a convention's row of the table, with single spaces.
+fn row(result: CommandResult, convention: Str) -> Text {
+  lines = result.stdout.lines()
+  line = lines.first_where(line => line.starts_with(convention)) else panic("there's no such row")
+  line.words().list().join(" ")
+}
+
+test "calculators that agree" with scenarios {
+  with_calculators(() => {
+    expect run_command("-n 20 --seed 7 -c A -c B -c A a=good b=good") == CommandResult {
+      stdout: """
+        Convention  Cases  Agreed  Disagreed  Refused  Faulted
+        A              20      20          0        0        0
+        B              20      20          0        0        0
+
+        The calculators agree (seed 7)
+
+        """,
+    }
+  })
+}
+
+test "calculators that disagree" with scenarios {
+  with_calculators(() => {
+    result = run_command("-n 5 a=good b=one-more")
+    expect result.exit_code == 1 and row(result, "30E/360") == "30E/360 5 0 5 0 0"
+  })
+}
+
+test "a crash is reported apart, and the calculator is restarted" with scenarios {
+  with_calculators(() => {
+    result = run_command("-n 9 -c A --from 2024-02-29 --to 2024-02-29 a=good b=crashes-third")
+    expect result.exit_code == 3 and row(result, "A") == "A 9 6 0 0 3"
+    expect result.stdout.starts_with("""
+      Fault: b crashed (3 times)
+        first at A 2024-02-29 2024-02-29: exit code 70
+        | out of  cheese
+
+      """)
+  })
+}
+
+test "a calculator that hangs is restarted" with scenarios {
+  with_calculators(() => {
+    result = run_command("-n 7 -c A --timeout 2s a=hangs-third b=good")
+    expect result.exit_code == 3 and row(result, "A") == "A 7 5 0 0 2"
+    expect result.stdout.starts_with("Fault: a didn't answer in time (2 times)\n")
+  })
+}
+
+test "a calculator that answers everything twice never agrees" with scenarios {
+  with_calculators(() => {
+    cases = each(1, 6, 7)
+    result = run_command("-n {cases} -c A a=good b=echoes")
+    expect result.exit_code == 3 and row(result, "A") == "A {cases} 0 0 0 {cases}"
+  })
+}
+
+test "what a calculator writes can't reach the terminal raw" with scenarios {
+  with_calculators(() => {
+    result = run_command("-n 2 -c A a=good b=banner")
+    expect result.stdout.contains("it wrote \"\u{fffd}[1mready\"")
+      and row(result, "A") == "A 2 0 0 0 2"
+  })
+}
+
+test "a convention that every calculator refuses isn't taken for agreement" with scenarios {
+  with_calculators(() => {
+    result = run_command("-n 3 -c A -c TYPO a=good b=good")
+    expect result.exit_code == 3 and row(result, "TYPO") == "TYPO 3 0 0 3 0"
+  })
+}
+
+test "a wrong command line starts nothing" with scenarios {
+  (arguments, message) = each(
+    ("a=good", "at least two"),
+    ("a=good a=good", "same name"),
+    ("a=good good", "NAME=COMMAND"),
+    ("a=good b=", "NAME=COMMAND"),
+    ("a=good \"b='good\"", "unfinished quote"),
+    ("a=good b=good -n 0", "at least 1"),
+    ("a=good b=good -c 'A B'", "one word"),
+    ("a=good b=good --from 2023-02-29", "--from"),
+    ("a=good b=good --from 2024-01-02 --to 2024-01-01", "after --to"),
+    ("a=good b=good --tolerance -1", "negative"),
+    ("a=good b=good --tolerance NaN", "number of years"),
+    ("a=good b=good --timeout 0s", "more than 0s"),
+  )
+  with_calculators(() => {
+    // Without an option in front, a NAME=COMMAND would be taken for an environment variable.
+    result = run_command("--seed 1 {arguments}")
+    expect result.exit_code == 2 and result.stdout == "" and result.stderr.contains(message)
+    expect Exec.calls.is_empty()
+  })
+}
+
+test "a missing program is an error" with scenarios {
+  with_calculators(() => {
+    Exec.register("gone", exec.Script { runnable: false })
+    expect run_command("--seed 1 a=good b=gone")
+      == CommandResult { exit_code: 2, stderr: "referee: can't start b: there's no such program\n" }
+  })
+}

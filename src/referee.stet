@@ -1,0 +1,77 @@
+// Puts generated cases to the calculators, and keeps the score.
+import random
+import ./generate
+import ./pairs { Pair }
+import ./panel { Calculator, Panel }
+import ./protocol { Convention, Question, Years }
+import ./results { Results, Tally }
+import ./verdict { Reply }
+
+pub data Plan {
+  calculators: List<Calculator>,
+  conventions: List<Convention>,
+  cases: Int,
+  seed: Int,
+  range: Pair,
+  tolerance: Years,
+  timeout: Duration,
+}
+
+type Referee {
+  plan: Plan,
+  panel: Panel,
+  results: Results,
+  // The convention of the latest case, if the calculators agreed on it.
+  last_agreed: Convention? = none,
+}
+
+pub fn run(plan: Plan) -> Results {
+  var referee = Referee {
+    plan,
+    panel: Panel.start(plan.calculators, plan.timeout),
+    results: Results { tallies: Map.of(plan.conventions, convention => (convention, Tally {})) },
+  }
+
+  referee.try_cases()
+  Results { ..referee.results, faults: referee.panel.faults.series() }
+}
+
+// Every convention gets the same pairs, so a seed repeats them whichever conventions are chosen.
+fn Referee.try_cases(edit self) {
+  var rng = random.new(@plan.seed)
+  conventions = @results.tallies.keys()
+  for _ in 0..@plan.cases {
+    pair = generate.draw_pair(edit rng, @plan.range)
+    for convention in conventions { @try_case(Question { convention, pair }) }
+  }
+
+  @review_last_agreement(@panel.close())
+}
+
+fn Referee.try_case(edit self, question: Question) {
+  replies = @panel.ask(question)
+  @review_last_agreement(replies)
+  match verdict.judge(replies, @plan.tolerance) {
+    :agreed => {
+      @tally(question.convention).agreed += 1
+      @last_agreed = question.convention
+    }
+    :disagreed => @tally(question.convention).disagreed += 1
+    :refused => @tally(question.convention).refused += 1
+    :faulted => @tally(question.convention).faulted += 1
+  }
+}
+
+// A second answer to a case may only arrive in the next turn. The case then wasn't agreed after
+// all.
+fn Referee.review_last_agreement(edit self, next_replies: [Reply]) {
+  convention = @last_agreed.take() else return
+  if next_replies.any(reply => reply is :failed(fault) and fault.kind is :answered_again) {
+    @tally(convention).agreed -= 1
+    @tally(convention).faulted += 1
+  }
+}
+
+fn Referee.tally(self, convention: Convention) -> edit Tally {
+  @results.tallies.get(convention) else panic("every convention of the plan has a tally")
+}
