@@ -29,6 +29,12 @@ fn reply(program: Str, asked: Int, number: Str, convention: Str, start: Date, en
   match program {
     "good" => {}
     "one-more" => days += 1
+    "no-31st" => if end.day == 31 and days > 0 { days -= 1 }
+    "refuses-same-day" => if days == 0 {
+      io.write_stdout("{number} error empty period\n")
+      return
+    }
+    "wrong-when-warm" => if asked > 1 and days == 0 { days += 1 }
     "crashes-third" => if asked == 3 {
       io.print_error("out of\tcheese")
       fail Crash {}

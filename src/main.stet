@@ -91,6 +91,6 @@ fn main() -> u8 {
     return io.report(2, "referee: can't start {e.calculator}: {system.unquoted_line(e.reason)}")
   }
 
-  Console.print(report.text(results, plan.seed).trim_end())
+  Console.print(report.text(results, plan).trim_end())
   results.outcome().exit_code
 }

@@ -18,9 +18,9 @@ test "calculators that agree" with scenarios {
   with_calculators(() => {
     expect run_command("-n 20 --seed 7 -c A -c B -c A a=good b=good") == CommandResult {
       stdout: """
-        Convention  Cases  Agreed  Disagreed  Refused  Faulted
-        A              20      20          0        0        0
-        B              20      20          0        0        0
+        Convention  Cases  Agreed  Disagreed  Unrepeated  Refused  Faulted
+        A              20      20          0           0        0        0
+        B              20      20          0           0        0        0
 
         The calculators agree (seed 7)
 
@@ -32,14 +32,75 @@ test "calculators that agree" with scenarios {
 test "calculators that disagree" with scenarios {
   with_calculators(() => {
     result = run_command("-n 5 a=good b=one-more")
-    expect result.exit_code == 1 and row(result, "30E/360") == "30E/360 5 0 5 0 0"
+    expect result.exit_code == 1 and row(result, "30E/360") == "30E/360 5 0 5 0 0 0"
+  })
+}
+
+fn reported(result: CommandResult) -> List<Text> {
+  result.stdout.lines().filter_map(line => Text(try line.strip_prefix("Disagreement: ")))
+}
+
+test "a disagreement is shrunk, and shown once with every calculator's answer" with scenarios {
+  with_calculators(() => {
+    expect run_command("-n 20 --seed 1 -c A old=no-31st new=good port=good") == CommandResult {
+      exit_code: 1,
+      stdout: """
+        Disagreement: A 2022-12-30 2022-12-31
+          old   0 days  0e-3
+          new   1 day   1e-3
+          port  1 day   1e-3
+          shrunk from 3 cases, first 2109-02-01 to 2110-07-31
+
+        Convention  Cases  Agreed  Disagreed  Unrepeated  Refused  Faulted
+        A              20      17          3           0        0        0
+
+        1 minimal disagreement, 0 faults (seed 1)
+
+        """,
+    }
+  })
+}
+
+test "a refusal is shown beside the other calculator's answer" with scenarios {
+  with_calculators(() => {
+    result = run_command("-n 1 -c A --from 2024-02-29 --to 2024-02-29 a=good b=refuses-same-day")
+    expect result.stdout.starts_with("""
+      Disagreement: A 2024-02-29 2024-02-29
+        a  0 days   0e-3
+        b  refused  empty period
+
+      """)
+  })
+}
+
+test "a disagreement that a restart cures isn't reported, and isn't agreement" with scenarios {
+  with_calculators(() => {
+    result = run_command("-n 4 -c A --from 2024-02-29 --to 2024-02-29 a=good b=wrong-when-warm")
+    expect result.exit_code == 3
+      and reported(result).is_empty()
+      and row(result, "A") == "A 4 1 0 3 0 0"
+  })
+}
+
+test "an unsteady calculator doesn't hide a real disagreement" with scenarios {
+  with_calculators(() => {
+    result = run_command("-n 8 --seed 1 -c A a=no-31st b=wrong-when-warm")
+    expect result.exit_code == 1 and reported(result) == ["A 2022-12-30 2022-12-31"]
+  })
+}
+
+test "crashes along the way don't stop a disagreement from shrinking" with scenarios {
+  with_calculators(() => {
+    result = run_command("-n 8 --seed 1 -c A a=no-31st b=crashes-third")
+    expect result.exit_code == 1 and reported(result) == ["A 2022-12-30 2022-12-31"]
+    expect result.stdout.contains("Fault: b crashed")
   })
 }
 
 test "a crash is reported apart, and the calculator is restarted" with scenarios {
   with_calculators(() => {
     result = run_command("-n 9 -c A --from 2024-02-29 --to 2024-02-29 a=good b=crashes-third")
-    expect result.exit_code == 3 and row(result, "A") == "A 9 6 0 0 3"
+    expect result.exit_code == 3 and row(result, "A") == "A 9 6 0 0 0 3"
     expect result.stdout.starts_with("""
       Fault: b crashed (3 times)
         first at A 2024-02-29 2024-02-29: exit code 70
@@ -52,7 +113,7 @@ test "a crash is reported apart, and the calculator is restarted" with scenarios
 test "a calculator that hangs is restarted" with scenarios {
   with_calculators(() => {
     result = run_command("-n 7 -c A --timeout 2s a=hangs-third b=good")
-    expect result.exit_code == 3 and row(result, "A") == "A 7 5 0 0 2"
+    expect result.exit_code == 3 and row(result, "A") == "A 7 5 0 0 0 2"
     expect result.stdout.starts_with("Fault: a didn't answer in time (2 times)\n")
   })
 }
@@ -61,7 +122,7 @@ test "a calculator that answers everything twice never agrees" with scenarios {
   with_calculators(() => {
     cases = each(1, 6, 7)
     result = run_command("-n {cases} -c A a=good b=echoes")
-    expect result.exit_code == 3 and row(result, "A") == "A {cases} 0 0 0 {cases}"
+    expect result.exit_code == 3 and row(result, "A") == "A {cases} 0 0 0 0 {cases}"
   })
 }
 
@@ -69,14 +130,14 @@ test "what a calculator writes can't reach the terminal raw" with scenarios {
   with_calculators(() => {
     result = run_command("-n 2 -c A a=good b=banner")
     expect result.stdout.contains("it wrote \"\u{fffd}[1mready\"")
-      and row(result, "A") == "A 2 0 0 0 2"
+      and row(result, "A") == "A 2 0 0 0 0 2"
   })
 }
 
 test "a convention that every calculator refuses isn't taken for agreement" with scenarios {
   with_calculators(() => {
     result = run_command("-n 3 -c A -c TYPO a=good b=good")
-    expect result.exit_code == 3 and row(result, "TYPO") == "TYPO 3 0 0 3 0"
+    expect result.exit_code == 3 and row(result, "TYPO") == "TYPO 3 0 0 0 3 0"
   })
 }
 

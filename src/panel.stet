@@ -89,6 +89,12 @@ pub fn Panel.ask(edit self, question: Question) -> List<Reply> {
   @seats.map(seat => seat.turn.reply else panic("a turn with a question ends in a reply"))
 }
 
+// Asks calculators that have just been started, so that no earlier question can affect the replies.
+pub fn Panel.ask_afresh(edit self, question: Question) -> List<Reply> {
+  _ = @close()
+  @ask(question)
+}
+
 // Ends every calculator by closing its input, and hears it out, so that a late answer is noticed.
 // Returns the faults that this brought to light. The next question starts them all afresh.
 pub fn Panel.close(edit self) -> List<Reply> {

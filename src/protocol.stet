@@ -19,6 +19,8 @@ pub Question is Shown {
   fn text(self) -> Text { "{@convention} {@pair.start} {@pair.end}" }
 }
 
+pub fn Question.about(self, pair: Pair) -> Question { Question { ..self, pair } }
+
 pub fn Question.line(self, number: Int) -> Text { "{number} {self}\n" }
 
 // A number of years, as a count of 10^-24 years. Floats would misjudge a difference that's exactly

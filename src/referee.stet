@@ -1,6 +1,7 @@
 // Puts generated cases to the calculators, and keeps the score.
 import random
 import ./generate
+import ./inquiry { Inquiry }
 import ./pairs { Pair }
 import ./panel { Calculator, Panel }
 import ./protocol { Convention, Question, Years }
@@ -20,6 +21,7 @@ pub data Plan {
 type Referee {
   plan: Plan,
   panel: Panel,
+  inquiry: Inquiry,
   results: Results,
   // The convention of the latest case, if the calculators agreed on it.
   last_agreed: Convention? = none,
@@ -29,11 +31,16 @@ pub fn run(plan: Plan) -> Results {
   var referee = Referee {
     plan,
     panel: Panel.start(plan.calculators, plan.timeout),
+    inquiry: Inquiry.new(plan.range, plan.tolerance),
     results: Results { tallies: Map.of(plan.conventions, convention => (convention, Tally {})) },
   }
 
   referee.try_cases()
-  Results { ..referee.results, faults: referee.panel.faults.series() }
+  Results {
+    ..referee.results,
+    findings: referee.inquiry.sorted_findings(),
+    faults: referee.panel.faults.series(),
+  }
 }
 
 // Every convention gets the same pairs, so a seed repeats them whichever conventions are chosen.
@@ -56,7 +63,11 @@ fn Referee.try_case(edit self, question: Question) {
       @tally(question.convention).agreed += 1
       @last_agreed = question.convention
     }
-    :disagreed => @tally(question.convention).disagreed += 1
+    :disagreed => if @inquiry.investigate(edit @panel, question) {
+      @tally(question.convention).disagreed += 1
+    } else {
+      @tally(question.convention).unrepeated += 1
+    }
     :refused => @tally(question.convention).refused += 1
     :faulted => @tally(question.convention).faulted += 1
   }

@@ -2,12 +2,34 @@
 import printf { replace_control_chars }
 import unicode
 import ./faults { Series }
+import ./inquiry { Finding }
+import ./referee { Plan }
 import ./results { Results }
+import ./verdict { Reply }
 
-pub fn text(results: Results, seed: Int) -> Text {
-  sections = results.faults.map(series => fault_section(series))
-    + [tally_table(results), "{conclusion(results)} (seed {seed})\n"]
+pub fn text(results: Results, plan: Plan) -> Text {
+  sections = results.findings.map(finding => finding_section(finding, plan))
+    + results.faults.map(series => fault_section(series))
+    + [tally_table(results), "{conclusion(results)} (seed {plan.seed})\n"]
   sections.join("\n")
+}
+
+fn finding_section(finding: Finding, plan: Plan) -> Text {
+  rows = List.filled_by(finding.replies.size, at => {
+    ["", plan.calculators[at].name] + cells(finding.replies[at])
+  })
+
+  cases = finding.cases.with_noun("case", "cases")
+  "Disagreement: {finding.question}\n{unicode.format_table(rows, []).trim_end()}\n"
+    + "  shrunk from {cases}, first {finding.first_seen}\n"
+}
+
+fn cells(reply: Reply) -> List<Text> {
+  match reply {
+    :answered(:accrual(days, _, written)) => [days.with_noun("day", "days"), written]
+    :answered(:refusal(reason)) => ["refused", reason]
+    :failed(fault) => ["fault", fault.kind.description]
+  }
 }
 
 fn fault_section(series: Series) -> Text {
@@ -34,22 +56,33 @@ fn fault_section(series: Series) -> Text {
 
 fn tally_table(results: Results) -> Text {
   var rows: List<List<Text>> = [
-    ["Convention", "Cases", "Agreed", "Disagreed", "Refused", "Faulted"],
+    ["Convention", "Cases", "Agreed", "Disagreed", "Unrepeated", "Refused", "Faulted"],
   ]
   for convention, tally in results.tallies {
-    counts = [tally.cases(), tally.agreed, tally.disagreed, tally.refused, tally.faulted]
+    counts = [
+      tally.cases(),
+      tally.agreed,
+      tally.disagreed,
+      tally.unrepeated,
+      tally.refused,
+      tally.faulted,
+    ]
     rows.push([Text(convention)] + counts.map(count => "{count}"))
   }
 
-  unicode.format_table(rows, [:left, :right, :right, :right, :right, :right])
+  unicode.format_table(rows, [:left, :right, :right, :right, :right, :right, :right])
 }
 
 fn conclusion(results: Results) -> Text {
   fault_count = results.faults.sum(series => series.count).with_noun("fault", "faults")
   match results.outcome() {
     :agreement => "The calculators agree"
-    :disagreement => "The calculators disagree, with {fault_count}"
-    :inconclusive if results.faults.is_empty() => "Inconclusive: not every convention was answered"
-    :inconclusive => "Inconclusive: {fault_count}"
+    :disagreement => {
+      "{results.findings.size.with_noun("minimal disagreement", "minimal disagreements")}, {fault_count}"
+    }
+    :inconclusive if not results.faults.is_empty() => "Inconclusive: {fault_count}"
+    :inconclusive if results.tallies.any((_, tally) => tally.unrepeated > 0) =>
+      "Inconclusive: a disagreement went away after a restart"
+    :inconclusive => "Inconclusive: a convention was never answered"
   }
 }

@@ -1,13 +1,25 @@
 // What a run has found so far.
 import ./faults { Series }
+import ./inquiry { Finding }
 import ./protocol { Convention }
 
 // How a convention's generated cases came out. The questions asked while shrinking aren't counted.
-pub data Tally { agreed: Int = 0, disagreed: Int = 0, refused: Int = 0, faulted: Int = 0 }
+// A case is `unrepeated` if its disagreement didn't survive a restart.
+pub data Tally {
+  agreed: Int = 0,
+  disagreed: Int = 0,
+  unrepeated: Int = 0,
+  refused: Int = 0,
+  faulted: Int = 0,
+}
 
-pub fn Tally.cases(self) -> Int { @agreed + @disagreed + @refused + @faulted }
+pub fn Tally.cases(self) -> Int { @agreed + @disagreed + @unrepeated + @refused + @faulted }
 
-pub data Results { tallies: Map<Convention, Tally>, faults: List<Series> = [] }
+pub data Results {
+  tallies: Map<Convention, Tally>,
+  findings: List<Finding> = [],
+  faults: List<Series> = [],
+}
 
 pub table Outcome | exit_code: u8 {
   agreement       | 0
@@ -19,10 +31,11 @@ pub fn Results.outcome(self) -> Outcome {
   // All is well only if nothing failed, and every convention was really compared.
   claim (result is :agreement)
     == (@faults.is_empty() and every _, tally in @tallies {
-      tally.agreed > 0 and tally.disagreed == 0 and tally.faulted == 0
+      tally.agreed > 0 and tally.disagreed == 0 and tally.unrepeated == 0 and tally.faulted == 0
     })
 
   if @tallies.any((_, tally) => tally.disagreed != 0) { return :disagreement }
-  has_doubt = @tallies.any((_, tally) => tally.agreed <= 0 or tally.faulted != 0)
+  has_doubt =
+    @tallies.any((_, tally) => tally.agreed <= 0 or tally.unrepeated != 0 or tally.faulted != 0)
   if has_doubt or not @faults.is_empty() { :inconclusive } else { :agreement }
 }

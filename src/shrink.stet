@@ -21,7 +21,6 @@ fn days_from_month_end(date: Date) -> Int { min(date.day, calendar.month_end(dat
 
 // Returns a pair that disagrees, and none of whose proposals does, if `found` disagrees.
 pub fn shrink<E>(found: Pair, range: Pair, disagrees: fn(Pair) -> Bool fails E) -> Pair {
-  claim terminates
   claim if succeeds {
     result == found or (measure(result) < measure(found) and range.covers(result))
   }
@@ -32,6 +31,14 @@ pub fn shrink<E>(found: Pair, range: Pair, disagrees: fn(Pair) -> Bool fails E) 
 
     smallest = first_disagreeing(proposals(smallest, range), disagrees) else return smallest
   }
+}
+
+// Shrinking ends whatever the answers are, provided that each one comes. This can't be claimed of
+// `shrink` itself, whose callers wait for other processes.
+pub fn shrink_without_waiting(found: Pair, range: Pair, disagrees: fn(Pair) -> Bool) -> Pair {
+  claim terminates
+
+  shrink(found, range, disagrees)
 }
 
 fn first_disagreeing<E>(proposed: [Pair], disagrees: fn(Pair) -> Bool fails E) -> Pair? {

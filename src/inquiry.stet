@@ -1,0 +1,98 @@
+// Turns the cases that calculators disagree on into minimal pairs that are known to repeat.
+import ./pairs { Pair }
+import ./panel { Panel }
+import ./protocol { Question, Years }
+import ./shrink
+import ./verdict { Reply }
+
+// The memory only saves questions, so it's emptied when it gets this large.
+const max_remembered = 500_000
+
+// `replies` are from the calculators after a restart. `cases` is how many generated cases shrank to
+// this pair, and `first_seen` is the first of them.
+pub data Finding { question: Question, replies: List<Reply>, first_seen: Pair, cases: Int = 1 }
+
+pub type Inquiry {
+  range: Pair,
+  tolerance: Years,
+  findings: Map<Question, Finding> = Map(),
+  // Whether each smaller pair that was tried disagrees. Many cases shrink along the same path.
+  remembered: Map<Question, Bool> = Map(),
+}
+  claim every _, finding in @findings { verdict.has_disagreement(finding.replies, @tolerance) }
+
+pub fn Inquiry.new(range: Pair, tolerance: Years) -> Inquiry { Inquiry { range, tolerance } }
+
+// By convention, and smallest first.
+pub fn Inquiry.sorted_findings(self) -> List<Finding> {
+  @findings.values().sorted_by(it => (it.question.convention[..], shrink.measure(it.question.pair)))
+}
+
+// Shrinks a case that the calculators disagreed on, and counts it toward a finding. Returns false
+// if the disagreement doesn't survive a restart.
+pub fn Inquiry.investigate(edit self, edit calculators: Panel, found: Question) -> Bool {
+  // Every finding is a pair that was just run again, with the replies that it then got.
+  claim before Inquiry.add_finding(_, finding) {
+    last Panel.ask_afresh(question: finding.question) returned replies
+      and replies == finding.replies
+  }
+
+  range = @range
+  smallest =
+    shrink.shrink(found.pair, range, pair => @disagrees(edit calculators, found.about(pair)))
+  if @confirm(edit calculators, found.about(smallest), found.pair) { return true }
+
+  // An unsteady calculator may have lured the shrinking away from a real disagreement. If there is
+  // one, shrink it again, with a restart to check each step.
+  if smallest == found.pair or @rerun(edit calculators, found) is none { return false }
+  checked = shrink.shrink(found.pair, range, pair => {
+    question = found.about(pair)
+    @disagrees(edit calculators, question) and @rerun(edit calculators, question) is not none
+  })
+
+  @confirm(edit calculators, found.about(checked), found.pair)
+}
+
+fn Inquiry.disagrees(edit self, edit calculators: Panel, question: Question) -> Bool {
+  if @remembered.get(question) is some(known) { return known }
+
+  // A crash may have nothing to do with this pair, so the restarted calculator gets a second try.
+  var judged = verdict.judge(calculators.ask(question), @tolerance)
+  if judged is :faulted {
+    judged = verdict.judge(calculators.ask(question), @tolerance)
+  }
+
+  if @remembered.size >= max_remembered { @remembered.clear() }
+  @remembered[question] = judged is :disagreed
+  judged is :disagreed
+}
+
+// Returns the replies of freshly started calculators, if those still disagree.
+fn Inquiry.rerun(edit self, edit calculators: Panel, question: Question) -> List<Reply>? {
+  replies = calculators.ask_afresh(question)
+  if verdict.judge(replies, @tolerance) is :disagreed { return replies }
+  @remembered[question] = false
+  none
+}
+
+fn Inquiry.confirm(
+  edit self,
+  edit calculators: Panel,
+  question: Question,
+  first_seen: Pair,
+) -> Bool {
+  if edit @findings.get(question) is some(finding) {
+    finding.cases += 1
+    return true
+  }
+
+  replies = @rerun(edit calculators, question) else return false
+  @add_finding(Finding { question, replies, first_seen })
+  true
+}
+
+fn Inquiry.add_finding(edit self, take finding: Finding) {
+  proved require verdict.has_disagreement(finding.replies, @tolerance)
+
+  @findings[finding.question] = finding
+}
