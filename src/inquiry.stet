@@ -3,7 +3,7 @@ import ./pairs { Pair }
 import ./panel { Panel }
 import ./protocol { Question, Years }
 import ./shrink
-import ./verdict { Reply }
+import ./verdict { Fault, Reply }
 
 // The memory only saves questions, so it's emptied when it gets this large.
 const max_remembered = 500_000
@@ -30,7 +30,12 @@ pub fn Inquiry.sorted_findings(self) -> List<Finding> {
 
 // Shrinks a case that the calculators disagreed on, and counts it toward a finding. Returns false
 // if the disagreement doesn't survive a restart.
-pub fn Inquiry.investigate(edit self, edit calculators: Panel, found: Question) -> Bool {
+pub fn Inquiry.investigate(
+  edit self,
+  edit calculators: Panel,
+  found: Question,
+  first_replies: [Reply],
+) -> Bool {
   // Every finding is a pair that was just run again, with the replies that it then got.
   claim before Inquiry.add_finding(_, finding) {
     last Panel.ask_afresh(question: finding.question) returned replies
@@ -44,7 +49,10 @@ pub fn Inquiry.investigate(edit self, edit calculators: Panel, found: Question) 
 
   // An unsteady calculator may have lured the shrinking away from a real disagreement. If there is
   // one, shrink it again, with a restart to check each step.
-  if smallest == found.pair or @rerun(edit calculators, found) is none { return false }
+  fresh_replies = calculators.ask_afresh(found)
+  @charge_changes(edit calculators, found, first_replies, fresh_replies)
+  if verdict.judge(fresh_replies, @tolerance) is not :disagreed { return false }
+
   checked = shrink.shrink(found.pair, range, pair => {
     question = found.about(pair)
     @disagrees(edit calculators, question) and @rerun(edit calculators, question) is not none
@@ -89,6 +97,25 @@ fn Inquiry.confirm(
   replies = @rerun(edit calculators, question) else return false
   @add_finding(Finding { question, replies, first_seen })
   true
+}
+
+fn Inquiry.charge_changes(
+  self,
+  edit calculators: Panel,
+  question: Question,
+  earlier: [Reply],
+  later: [Reply],
+) {
+  for at, reply in earlier {
+    if reply is :answered(was)
+        and later[at] is :answered(now)
+        and verdict.differ(was, now, @tolerance) {
+      calculators.charge(at, question, Fault {
+        kind: :unsteady,
+        detail: "\"{was}\" became \"{now}\"",
+      })
+    }
+  }
 }
 
 fn Inquiry.add_finding(edit self, take finding: Finding) {

@@ -79,6 +79,12 @@ test "a disagreement that a restart cures isn't reported, and isn't agreement" w
     expect result.exit_code == 3
       and reported(result).is_empty()
       and row(result, "A") == "A 4 1 0 3 0 0"
+    expect result.stdout.starts_with("""
+      Fault: b changed its answer after a restart (3 times)
+        first at A 2024-02-29 2024-02-29: "1 1e-3" became "0 0e-3"
+
+      Convention
+      """)
   })
 }
 

@@ -7,7 +7,7 @@ import tasks
 import ./faults { FaultLog, Incident }
 import ./protocol { Question }
 import ./turn { Turn }
-import ./verdict { Reply }
+import ./verdict { Fault, Reply }
 
 // How long a calculator has to exit once its input is closed, before it's killed.
 const closing_time = 1s
@@ -34,7 +34,7 @@ pub type Panel {
   processes: Children<Int>,
   timeout: Duration,
   turn_number: Int = 0,
-  pub faults: FaultLog = FaultLog.new(),
+  pub readonly faults: FaultLog = FaultLog.new(),
 }
 
 pub fn Panel.start(calculators: [Calculator], timeout: Duration) -> Panel {
@@ -106,6 +106,11 @@ pub fn Panel.close(edit self) -> List<Reply> {
 
   @finish_turns(none)
   @seats.filter_map(seat => seat.turn.reply)
+}
+
+// Records a fault that only shows when a calculator's replies are compared with each other.
+pub fn Panel.charge(edit self, at: Int, question: Question, fault: Fault) {
+  _ = @faults.add(Incident { calculator: @seats[at].calculator.name, fault, question })
 }
 
 fn Panel.begin_turn(edit self, at: Int, take next: Turn, time_limit: Duration) {

@@ -51,6 +51,15 @@ pub fn parse_years(text: Str) -> Years? {
 // `written` is the year fraction as the calculator wrote it.
 pub type Answer = accrual(days: Int, years: Years, written: Text) | refusal(reason: Text)
 
+pub Answer is Shown {
+  fn text(self) -> Text {
+    match self {
+      :accrual(days, _, written) => "{days} {written}"
+      :refusal(reason) => "error {reason}"
+    }
+  }
+}
+
 // Returns the question's number that a line begins with.
 pub fn number_of(line: [u8]) -> Int? { (try line.words().first()).to_int() }
 

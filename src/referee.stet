@@ -63,7 +63,7 @@ fn Referee.try_case(edit self, question: Question) {
       @tally(question.convention).agreed += 1
       @last_agreed = question.convention
     }
-    :disagreed => if @inquiry.investigate(edit @panel, question) {
+    :disagreed => if @inquiry.investigate(edit @panel, question, replies) {
       @tally(question.convention).disagreed += 1
     } else {
       @tally(question.convention).unrepeated += 1

@@ -7,6 +7,7 @@ pub table FaultKind | description: Str {
   out_of_turn       | "answered out of turn"
   answered_again    | "answered the previous question, out of turn"
   unreadable        | "gave an unreadable answer"
+  unsteady          | "changed its answer after a restart"
 }
 
 pub data Fault { kind: FaultKind, detail: Text = "" }
@@ -16,7 +17,7 @@ pub type Reply = answered(Answer) | failed(Fault)
 pub type Verdict = agreed | disagreed | refused | faulted
 
 // Two calculators that both refuse don't differ, however they word it.
-fn differ(a: Answer, b: Answer, tolerance: Years) -> Bool {
+pub fn differ(a: Answer, b: Answer, tolerance: Years) -> Bool {
   match (a, b) {
     (:accrual(days_a, years_a, _), :accrual(days_b, years_b, _)) =>
       days_a != days_b or max(years_a, years_b) - min(years_a, years_b) > tolerance
