@@ -2,6 +2,7 @@
 import cli
 import io
 import shlex
+import sockets
 import system
 import time { Date }
 import ./pairs { Pair }
@@ -85,12 +86,18 @@ fn not_a_calculator() -> cli.Error {
 
 fn invalid(message: LogLine) -> cli.Error { cli.invalid("referee", message) }
 
-fn main() -> u8 {
-  plan = read_plan() catch e { return cli.report(e) }
+fn run(plan: Plan) -> u8 {
   results = referee.run(plan) catch panel.CannotStart(e) {
     return io.report(2, "referee: can't start {e.calculator}: {system.unquoted_line(e.reason)}")
   }
 
   Console.print(report.text(results, plan).trim_end())
   results.outcome().exit_code
+}
+
+fn main() -> u8 {
+  plan = read_plan() catch e { return cli.report(e) }
+  (exit_code, received) = sockets.until_signal([:int, :term, :hup], 10s, () => run(plan))
+  if received is some(signal) { Signals.exit_with_signal(signal) }
+  exit_code
 }

@@ -1,6 +1,6 @@
 // These tests run the real main, with the simulated calculators of calculators.tests.
 import exec
-import server/scenarios { CommandResult, run_command }
+import server/scenarios { CommandResult, run_command, start_command, wait }
 import ./calculators
 
 fn with_calculators(scene: fn()) {
@@ -121,6 +121,18 @@ test "a calculator that hangs is restarted" with scenarios {
     result = run_command("-n 7 -c A --timeout 2s a=hangs-third b=good")
     expect result.exit_code == 3 and row(result, "A") == "A 7 5 0 0 0 2"
     expect result.stdout.starts_with("Fault: a didn't answer in time (2 times)\n")
+  })
+}
+
+test "a fault is announced at once, and Ctrl-C reports the run so far" with scenarios {
+  with_calculators(() => {
+    process = start_command("-c A --seed 1 --from 2024-02-29 --to 2024-02-29 a=hangs-third b=good")
+    wait(15s)
+    expect process.stderr() == "referee: a didn't answer in time at A 2024-02-29 2024-02-29\n"
+    process.signal(:int)
+    expect process.wait_for_exit(1s) == 130
+    expect row(CommandResult { stdout: process.stdout() }, "A") == "A 5 4 0 0 0 1"
+    expect process.stdout().ends_with("with 0 minimal disagreements and 1 fault so far (seed 1)\n")
   })
 }
 

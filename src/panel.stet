@@ -2,6 +2,7 @@
 // charged to the right one.
 import children { Children }
 import exec
+import io
 import system
 import tasks
 import ./faults { FaultLog, Incident }
@@ -110,7 +111,7 @@ pub fn Panel.close(edit self) -> List<Reply> {
 
 // Records a fault that only shows when a calculator's replies are compared with each other.
 pub fn Panel.charge(edit self, at: Int, question: Question, fault: Fault) {
-  _ = @faults.add(Incident { calculator: @seats[at].calculator.name, fault, question })
+  @record(Incident { calculator: @seats[at].calculator.name, fault, question })
 }
 
 fn Panel.begin_turn(edit self, at: Int, take next: Turn, time_limit: Duration) {
@@ -128,11 +129,24 @@ fn Panel.finish_turns(edit self, question: Question?) {
     while @processes.next() is some(event) { @handle(event) }
   }
 
-  for seat in @seats {
-    if seat.turn.reply is some(:failed(fault)) {
-      errors = seat.errors.utf8_lossy()
-      _ = @faults.add(Incident { calculator: seat.calculator.name, fault, question, errors })
+  for incident in @seats.filter_map(seat => seat.incident(question)) { @record(incident) }
+}
+
+fn Seat.incident(self, question: Question?) -> Incident? {
+  some(:failed(fault)) = @turn.reply else return none
+  Incident { calculator: @calculator.name, fault, question, errors: @errors.utf8_lossy() }
+}
+
+// The report only comes at the end, which is a long wait if a calculator times out at every case.
+fn Panel.record(edit self, incident: Incident) {
+  if @faults.add(incident) {
+    place: Text = if incident.question is some(question) {
+      "at {question}"
+    } else {
+      "after its input was closed"
     }
+
+    io.print_error("referee: {incident.calculator} {incident.fault.kind.description} {place}")
   }
 }
 

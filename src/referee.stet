@@ -27,6 +27,7 @@ type Referee {
   last_agreed: Convention? = none,
 }
 
+// If the task is canceled, this returns what was found until then.
 pub fn run(plan: Plan) -> Results {
   var referee = Referee {
     plan,
@@ -35,7 +36,7 @@ pub fn run(plan: Plan) -> Results {
     results: Results { tallies: Map.of(plan.conventions, convention => (convention, Tally {})) },
   }
 
-  referee.try_cases()
+  referee.try_cases() catch panel.Interrupted(_) { referee.results.is_interrupted = true }
   Results {
     ..referee.results,
     findings: referee.inquiry.sorted_findings(),

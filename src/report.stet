@@ -75,11 +75,14 @@ fn tally_table(results: Results) -> Text {
 
 fn conclusion(results: Results) -> Text {
   fault_count = results.faults.sum(series => series.count).with_noun("fault", "faults")
+  findings = results.findings.size.with_noun("minimal disagreement", "minimal disagreements")
+  if results.is_interrupted {
+    return "Interrupted, with {findings} and {fault_count} so far"
+  }
+
   match results.outcome() {
     :agreement => "The calculators agree"
-    :disagreement => {
-      "{results.findings.size.with_noun("minimal disagreement", "minimal disagreements")}, {fault_count}"
-    }
+    :disagreement => "{findings}, {fault_count}"
     :inconclusive if not results.faults.is_empty() => "Inconclusive: {fault_count}"
     :inconclusive if results.tallies.any((_, tally) => tally.unrepeated > 0) =>
       "Inconclusive: a disagreement went away after a restart"

@@ -19,6 +19,7 @@ pub data Results {
   tallies: Map<Convention, Tally>,
   findings: List<Finding> = [],
   faults: List<Series> = [],
+  is_interrupted: Bool = false,
 }
 
 pub table Outcome | exit_code: u8 {
@@ -28,14 +29,14 @@ pub table Outcome | exit_code: u8 {
 }
 
 pub fn Results.outcome(self) -> Outcome {
-  // All is well only if nothing failed, and every convention was really compared.
+  // All is well only if the run finished, nothing failed, and every convention was really compared.
   claim (result is :agreement)
-    == (@faults.is_empty() and every _, tally in @tallies {
+    == (not @is_interrupted and @faults.is_empty() and every _, tally in @tallies {
       tally.agreed > 0 and tally.disagreed == 0 and tally.unrepeated == 0 and tally.faulted == 0
     })
 
   if @tallies.any((_, tally) => tally.disagreed != 0) { return :disagreement }
   has_doubt =
     @tallies.any((_, tally) => tally.agreed <= 0 or tally.unrepeated != 0 or tally.faulted != 0)
-  if has_doubt or not @faults.is_empty() { :inconclusive } else { :agreement }
+  if has_doubt or @is_interrupted or not @faults.is_empty() { :inconclusive } else { :agreement }
 }
