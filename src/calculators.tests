@@ -35,6 +35,7 @@ fn reply(program: Str, asked: Int, number: Str, convention: Str, start: Date, en
       return
     }
     "wrong-when-warm" => if asked > 1 and days == 0 { days += 1 }
+    "slips-twice" => if number is "1" | "3" { days += 1 }  // The first case, and its first rerun.
     "crashes-third" => if asked == 3 {
       io.print_error("out of\tcheese")
       fail Crash {}

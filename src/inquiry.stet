@@ -8,6 +8,10 @@ import ./verdict { Fault, Reply }
 // The memory only saves questions, so it's emptied when it gets this large.
 const max_remembered = 500_000
 
+// How many restarts a finding has to survive. With just one, a calculator that slips at random now
+// and then got a pair reported by chance.
+const confirmations = 3
+
 // `replies` are from the calculators after a restart. `cases` is how many generated cases shrank to
 // this pair, and `first_seen` is the first of them.
 pub data Finding { question: Question, replies: List<Reply>, first_seen: Pair, cases: Int = 1 }
@@ -92,6 +96,10 @@ fn Inquiry.confirm(
   if edit @findings.get(question) is some(finding) {
     finding.cases += 1
     return true
+  }
+
+  for _ in 1..confirmations {
+    if @rerun(edit calculators, question) is none { return false }
   }
 
   replies = @rerun(edit calculators, question) else return false

@@ -88,6 +88,13 @@ test "a disagreement that a restart cures isn't reported, and isn't agreement" w
   })
 }
 
+test "a slip that happens to repeat once isn't reported" with scenarios {
+  with_calculators(() => {
+    result = run_command("-n 1 -c A --from 2024-02-29 --to 2024-02-29 a=good b=slips-twice")
+    expect reported(result).is_empty() and row(result, "A") == "A 1 0 0 1 0 0"
+  })
+}
+
 test "an unsteady calculator doesn't hide a real disagreement" with scenarios {
   with_calculators(() => {
     result = run_command("-n 8 --seed 1 -c A a=no-31st b=wrong-when-warm")
