@@ -189,10 +189,10 @@ test "a wrong command line starts nothing" with scenarios {
   })
 }
 
-test "a missing program is an error" with scenarios {
+test "a file that is no program is an error" with scenarios {
   with_calculators(() => {
     Exec.register("gone", exec.Script { runnable: false })
     expect run_command("--seed 1 a=good b=gone")
-      == CommandResult { exit_code: 2, stderr: "referee: can't start b: there's no such program\n" }
+      == CommandResult { exit_code: 2, stderr: "referee: can't start b: it isn't a program\n" }
   })
 }

@@ -51,7 +51,7 @@ pub fn Panel.start(calculators: [Calculator], timeout: Duration) -> Panel {
       :started(_) => {}
       :not_runnable => fail CannotStart {
         calculator: calculator.name,
-        reason: "there's no such program",
+        reason: "it isn't a program",
       }
       :failed(cause) => fail CannotStart { calculator: calculator.name, reason: "{cause}" }
     }

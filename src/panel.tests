@@ -81,7 +81,7 @@ test "a second answer to the last question is caught at the close" {
   expect kinds(panel.close()) == [:answered_again]
 }
 
-test "a missing program stops the start, but later it's only a fault" {
+test "a program that can't run stops the start, but later it's only a fault" {
   Exec.register("a", lasting(answers([1, 2])))
   Exec.register("b", Script { runnable: false })
   expect start_two() fails CannotStart { calculator: "b", .. }
