@@ -45,6 +45,10 @@ fn reply(program: Str, asked: Int, number: Str, convention: Str, start: Date, en
       io.write_stdout("{number} {days} {days}e-3\n")
       _ = tasks.sleep(10ms)
     }
+    "corrects-first" => if number == "2" {
+      io.write_stdout("2 {days} {days}e-3\n1 9 9\n")
+      return
+    }
     "banner" => if asked == 1 { io.write_stdout("\u{1b}[1mready\n") }
     else => panic("there's no such calculator")
   }

@@ -151,6 +151,13 @@ test "a calculator that answers everything twice never agrees" with scenarios {
   })
 }
 
+test "a second answer spoils its case, even if it follows the next answer" with scenarios {
+  with_calculators(() => {
+    result = run_command("-n 3 -c A a=good b=corrects-first")
+    expect result.exit_code == 3 and row(result, "A") == "A 3 1 0 0 0 2"
+  })
+}
+
 test "what a calculator writes can't reach the terminal raw" with scenarios {
   with_calculators(() => {
     result = run_command("-n 2 -c A a=good b=banner")

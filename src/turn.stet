@@ -29,7 +29,7 @@ pub fn Turn.hear(edit self, bytes: [u8]) {
 
   match @reply {
     some(:failed(_)) => {}
-    some(:answered(_)) => if bytes.size > 0 { @reply = blame(:out_of_turn, bytes) }
+    some(:answered(_)) => if bytes.size > 0 { @reply = @blame_extra(bytes) }
     none => {
       (piece, after_line) = bytes.cut('\n')
       @unfinished_line.extend(piece)
@@ -37,7 +37,7 @@ pub fn Turn.hear(edit self, bytes: [u8]) {
         @reply = blame(:unreadable, @unfinished_line)
       } else if after_line is some(extra) {
         @reply = @read(@unfinished_line)
-        if @reply is some(:answered(_)) and extra.size > 0 { @reply = blame(:out_of_turn, extra) }
+        if @reply is some(:answered(_)) and extra.size > 0 { @reply = @blame_extra(extra) }
       }
     }
   }
@@ -47,10 +47,16 @@ fn Turn.read(self, line: [u8]) -> Reply {
   claim if result is :answered(_) { protocol.number_of(line) == @number and not @is_closing }
 
   number = protocol.number_of(line)
-  if number == @number - 1 { return blame(:answered_again, line) }
-  if @is_closing or (number is not none and number != @number) { return blame(:out_of_turn, line) }
+  if @is_closing or (number is not none and number != @number) { return @blame_extra(line) }
   if number is not none and protocol.parse_answer(line) is some(answer) { return :answered(answer) }
   blame(:unreadable, line)
+}
+
+// Blames output that wasn't asked for. A second answer to the previous question is told apart,
+// whether it comes before this question's answer or after it, since it spoils that case too.
+fn Turn.blame_extra(self, output: [u8]) -> Reply {
+  is_second_answer = protocol.number_of(output) == @number - 1
+  blame(if is_second_answer { :answered_again } else { :out_of_turn }, output)
 }
 
 // Notes that the calculator's process has ended. `:timed_out` means that the referee ended it.

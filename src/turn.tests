@@ -28,6 +28,11 @@ test "a line for another question, or for none, is a fault" {
   expect after(Turn.answering(17), ["17 1 NaN\n"]) == fault(:unreadable, `it wrote "17 1 NaN"`)
 }
 
+test "a second answer to the previous question is known for one, even after this answer" {
+  pieces: List<Str> = each(["17 1 1\n16 9 9\n"], ["17 1 1\n", "16 9 9\n"])
+  expect after(Turn.answering(17), pieces) == fault(:answered_again, `it wrote "16 9 9"`)
+}
+
 test "an endless line is a fault before it ends" {
   expect after(Turn.answering(1), ["x".repeat(max_line_bytes), "x"])
     == fault(:unreadable, "it wrote \"{"x".repeat(200)}\"")
