@@ -14,12 +14,12 @@
 ## Other rules
 - A refusal disagrees with an answer. A case that every calculator refuses counts as refused, and not as agreed.
 - If one calculator has a fault and the others disagree, the case counts as a disagreement, and the fault is listed too.
-- A fault is charged to the question that was open when it showed. If a second answer to an agreed case arrives in the next turn, that case counts as faulted too.
-- Faults are grouped by calculator, kind and convention. The first of each group is announced on standard error at once, and is shown in the report with the last 2,000 bytes of that calculator's standard error. Faults aren't shrunk.
+- A fault is charged to the question that was open when it showed. If a second answer to an agreed case arrives in the next turn, that case counts as faulted too. One that comes later still is only a fault of the case that's then open. Only a calculator's first fault in a turn is noticed, since it's then stopped.
+- Faults are grouped by calculator, kind and convention. The first of each group is announced on standard error as soon as its turn ends, and is shown in the report with the last 2,000 bytes of that calculator's standard error. Faults aren't shrunk.
 - While shrinking, a pair that meets a fault is asked once more. If it meets another, it's taken not to disagree.
 - Shrinking follows any disagreement, so one bug can hide another of the same convention until it's fixed.
 - A disagreement that doesn't survive a restart counts as unrepeated. If a calculator's answer to that case changed, it's listed as that calculator's fault.
 - A calculator is killed if it's still running a second after its input is closed, which isn't a fault. Writing then, or exiting with an error, is one.
 - Year fractions are compared exactly to 24 decimal places, and later digits are ignored. NaN, infinity, a fraction of 10^12 years or more, and a line of over 1 MiB are unreadable answers.
 - Dates have years from 0000 to 9999, on the Gregorian calendar throughout.
-- A case that's still being shrunk when the run is interrupted is left out of the report.
+- A case that's still being asked or shrunk when the run is interrupted is left out of the counts. The faults that it met until then are listed.

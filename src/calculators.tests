@@ -40,6 +40,7 @@ fn reply(program: Str, asked: Int, number: Str, convention: Str, start: Date, en
       io.print_error("out of\tcheese")
       fail Crash {}
     }
+    "hangs-second" => if asked == 2 { _ = tasks.sleep(forever) }
     "hangs-third" => if asked == 3 { _ = tasks.sleep(forever) }
     "echoes" => {
       io.write_stdout("{number} {days} {days}e-3\n")

@@ -143,6 +143,17 @@ test "a fault is announced at once, and Ctrl-C reports the run so far" with scen
   })
 }
 
+test "Ctrl-C loses no fault of the turn that it cuts short" with scenarios {
+  with_calculators(() => {
+    process = start_command("-c A --seed 1 a=hangs-second b=corrects-first")
+    wait(5s)
+    process.signal(:int)
+    expect process.wait_for_exit(1s) == 130
+    expect process.stdout().starts_with("Fault: b answered the previous question, out of turn")
+    expect row(CommandResult { stdout: process.stdout() }, "A") == "A 1 0 0 0 0 1"
+  })
+}
+
 test "a calculator that answers everything twice never agrees" with scenarios {
   with_calculators(() => {
     cases = each(1, 6, 7)

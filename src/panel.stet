@@ -19,8 +19,8 @@ pub data Calculator { name: Text, command: List<Text> }
 
 pub data CannotStart { calculator: Text, reason: Text }
 
-// The task was canceled, as by Ctrl-C.
-pub data Interrupted {}
+// The task was canceled, as by Ctrl-C. `replies` are those that had come in the unfinished turn.
+pub data Interrupted { replies: List<Reply> }
 
 type Seat {
   calculator: Calculator,
@@ -106,8 +106,10 @@ pub fn Panel.close(edit self) -> List<Reply> {
   }
 
   @finish_turns(none)
-  @seats.filter_map(seat => seat.turn.reply)
+  @replies_so_far()
 }
+
+fn Panel.replies_so_far(self) -> List<Reply> { @seats.filter_map(seat => seat.turn.reply) }
 
 // Records a fault that only shows when a calculator's replies are compared with each other.
 pub fn Panel.charge(edit self, at: Int, question: Question, fault: Fault) {
@@ -125,10 +127,18 @@ fn Panel.begin_turn(edit self, at: Int, take next: Turn, time_limit: Duration) {
 fn Panel.finish_turns(edit self, question: Question?) {
   while @seats.any(seat => seat.is_running and seat.turn.reply is not some(:answered(_))) {
     @processes.wait()
-    if tasks.is_canceled() { fail Interrupted {} }
+    if tasks.is_canceled() {
+      @record_faults(question)
+      fail Interrupted { replies: @replies_so_far() }
+    }
+
     while @processes.next() is some(event) { @handle(event) }
   }
 
+  @record_faults(question)
+}
+
+fn Panel.record_faults(edit self, question: Question?) {
   for incident in @seats.filter_map(seat => seat.incident(question)) { @record(incident) }
 }
 

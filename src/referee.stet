@@ -36,7 +36,11 @@ pub fn run(plan: Plan) -> Results {
     results: Results { tallies: Map.of(plan.conventions, convention => (convention, Tally {})) },
   }
 
-  referee.try_cases() catch panel.Interrupted(_) { referee.results.is_interrupted = true }
+  referee.try_cases() catch panel.Interrupted(unfinished) {
+    referee.review_last_agreement(unfinished.replies)
+    referee.results.is_interrupted = true
+  }
+
   Results {
     ..referee.results,
     findings: referee.inquiry.sorted_findings(),
