@@ -2,9 +2,11 @@
 import io
 import tasks
 import time { Date }
+import ./quirks
 
 // Counts actual days, whatever the convention, and takes a year to have 1,000 of them.
 pub fn run(program: Str) -> u8 {
+  if program == "quirky" { return quirks.run() }
   var asked = 0
   io.each_stdin_line(line => {
     asked += 1

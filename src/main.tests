@@ -1,7 +1,11 @@
 // These tests run the real main, with the simulated calculators of calculators.tests.
 import exec
+import random
 import server/scenarios { CommandResult, run_command, start_command, wait }
 import ./calculators
+import ./generate
+import ./helpers { pair }
+import ./quirks { Column, Habit }
 
 fn with_calculators(scene: fn()) {
   scenarios.run(main, autostart: false, other_programs: name => calculators.run(name), scene)
@@ -213,4 +217,85 @@ test "a file that is no program is an error" with scenarios {
     expect run_command("--seed 1 a=good b=gone")
       == CommandResult { exit_code: 2, stderr: "referee: can't start b: it isn't a program\n" }
   })
+}
+
+type PanelSize = Size where 2 <= it <= 5
+type Tenths = Int where 0 <= it <= 2
+data Quirk { calculator: u8, pair: u8, habit: Habit }
+type Quirks = List<Quirk> where it.size <= 10
+
+test "any calculators are counted and reported as a plain model says" (
+  size: PanelSize,
+  changes: Quirks,
+  tolerance: Tenths,
+  seed: Int,
+) with scenarios {
+  var habits = List.filled(size, List.filled(quirks.pairs.size, Habit.right))
+  for it in changes {
+    habits[it.calculator % size][it.pair % quirks.pairs.size] = it.habit
+  }
+
+  check_against_model(habits, tolerance, seed)
+}
+
+test "each calculator of four counts, whatever it does" with scenarios {
+  var habits = List.filled(4, List.filled(quirks.pairs.size, Habit.right))
+  habits[each(0..4)] = List.filled(quirks.pairs.size, each(Habit.all))
+  check_against_model(habits, 1, 1)
+}
+
+// `habits` has a row for each calculator, with its habit for each pair.
+fn check_against_model(habits: [List<Habit>], tolerance: Int, seed: Int) {
+  var rng = random.new(seed)
+  cases = List.filled_by(8, _ => {
+    drawn = generate.draw_pair(edit rng, pair(quirks.first_day, quirks.last_day))
+    habits_at(habits, "{drawn.start} {drawn.end}")
+  })
+
+  counts = Column.all.map(column => cases.count(it => quirks.column(it, tolerance) == column))
+  [agreed, disagreed, refused, faulted] = counts else panic("there are four columns")
+  exit_code = if disagreed > 0 { 1 } else if faulted > 0 or agreed == 0 { 3 } else { 0 }
+
+  var arguments = "-n 8 -c A --seed {seed} --tolerance 0.{tolerance}"
+  arguments += " --from {quirks.first_day} --to {quirks.last_day}"
+  for at, own in habits {
+    arguments += " 'c{at}=quirky {own.map(it => it.name).join(" ")}'"
+  }
+
+  with_calculators(() => {
+    result = run_command(arguments)
+    expect row(result, "A") == "A 8 {agreed} {disagreed} 0 {refused} {faulted}"
+    expect result.exit_code == exit_code
+    expect result.stdout.contains("The calculators agree") == (exit_code == 0)
+    check_findings(result, habits, tolerance, disagreed)
+    for at, own in habits {
+      is_listed = result.stdout.contains("Fault: c{at} ")
+      if cases.any(it => it[at].is_fault) { expect is_listed }
+      if not own.any(it => it.is_fault) { expect not is_listed }
+    }
+  })
+}
+
+fn habits_at(habits: [List<Habit>], dates: Str) -> List<Habit> {
+  habits.map(own => own[quirks.pairs.find(dates) else panic("a pair is out of range")])
+}
+
+// Each finding really disagrees and has every calculator's reply, and together they account for
+// every case that disagreed.
+fn check_findings(result: CommandResult, habits: [List<Habit>], tolerance: Int, disagreed: Int) {
+  lines = result.stdout.lines().map(line => line.words().list().join(" "))
+  var shrunk = 0
+  for at, line in lines {
+    if line.strip_prefix("Disagreement: A ") is some(dates) {
+      shown = habits_at(habits, dates)
+      expect quirks.column(shown, tolerance) == :disagreed
+      for seat, habit in shown {
+        expect lines[at + 1 + seat].starts_with("c{seat} {habit.shown()}")
+      }
+    } else if line.strip_prefix("shrunk from ") is some(rest) {
+      shrunk += rest.cut(' ').0.to_int() else panic("it isn't a count")
+    }
+  }
+
+  expect shrunk == disagreed
 }

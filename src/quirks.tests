@@ -1,0 +1,86 @@
+// Calculators that a generated test describes, and a plain model of how their cases come out. The
+// model is written from NOTES.md, and shares no code with the referee.
+import io
+import tasks
+
+// They're asked about three days, which make six pairs.
+pub const first_day = "2024-02-28"
+pub const last_day = "2024-03-01"
+
+pub const pairs: List<Text> = [
+  "2024-02-28 2024-02-28",
+  "2024-02-28 2024-02-29",
+  "2024-02-28 2024-03-01",
+  "2024-02-29 2024-02-29",
+  "2024-02-29 2024-03-01",
+  "2024-03-01 2024-03-01",
+]
+
+// What a calculator does with one pair. A fraction is in tenths, and so is the tolerance.
+pub table Habit | days: Int? | tenths: Int | is_fault: Bool {
+  right         | 1          | 5           | false
+  low           | 1          | 4           | false
+  high          | 1          | 6           | false
+  far           | 1          | 7           | false
+  miscounts     | 2          | 5           | false
+  refuses       | none       | 0           | false
+  crashes       | none       | 0           | true
+  hangs         | none       | 0           | true
+  misnumbers    | none       | 0           | true
+  babbles       | none       | 0           | true
+  repeats       | none       | 0           | true
+}
+
+data Stop {}
+
+// Its arguments name its habit for each of the pairs.
+pub fn run() -> u8 {
+  habits = Env.args().map(name => Habit.from_name(name) else panic("there's no such habit"))
+  io.each_stdin_line(line => {
+    text = line.utf8_lossy()
+    [number, _, start, end] = text.words().list() else panic("a question has four words")
+    act(habits[pairs.find("{start} {end}") else panic("a pair is out of range")], number)
+  }) catch _ {
+    return 70
+  }
+
+  0
+}
+
+fn act(habit: Habit, number: Str) {
+  match habit {
+    :right | :low | :high | :far | :miscounts =>
+      io.write_stdout("{number} {habit.days else 0} 0.{habit.tenths}\n")
+    :refuses => io.write_stdout("{number} error no\n")
+    :crashes => fail Stop {}
+    :hangs => _ = tasks.sleep(forever)
+    :misnumbers => io.write_stdout("9{number} 1 0.5\n")
+    :babbles => io.write_stdout("{number} 1 NaN\n")
+    :repeats => io.write_stdout("{number} 1 0.5\n{number} 1 0.5\n")
+  }
+}
+
+// How a finding's row for a calculator with this habit begins, after the name.
+pub fn Habit.shown(self) -> Text {
+  if @is_fault { return "fault" }
+  days = @days else return "refused no"
+  "{days.with_noun("day", "days")} 0.{@tenths}"
+}
+
+pub type Column = agreed | disagreed | refused | faulted
+
+// Where a case is counted, given each calculator's habit for its pair.
+pub fn column(habits: [Habit], tolerance_tenths: Int) -> Column {
+  sound = habits.filter(habit => not habit.is_fault)
+  tenths = sound.map(habit => habit.tenths)
+  spread = (tenths.max() else 0) - (tenths.min() else 0)
+  if sound.any(habit => habit.days != sound[0].days) or spread > tolerance_tenths {
+    :disagreed
+  } else if sound.size < habits.size {
+    :faulted
+  } else if sound[0] is :refuses {
+    :refused
+  } else {
+    :agreed
+  }
+}
