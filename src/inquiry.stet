@@ -66,6 +66,19 @@ pub fn Inquiry.investigate(
 }
 
 fn Inquiry.disagrees(edit self, edit calculators: Panel, question: Question) -> Bool {
+  // A pair is asked a second time just when its first try met a fault, and never a third time.
+  claim before Panel.ask(_, asked) { asked == question }
+  claim Panel.ask.calls.size <= 2
+  claim before Panel.ask(_, _) {
+    every Panel.ask(_, _) returned replies { verdict.is_spoiled(replies, old @tolerance) }
+  }
+
+  claim if succeeds and not (old @remembered).has(question) {
+    last Panel.ask returned replies
+      and result == verdict.has_disagreement(replies, @tolerance)
+      and (Panel.ask.calls.size == 2 or not verdict.is_spoiled(replies, @tolerance))
+  }
+
   if @remembered.get(question) is some(known) { return known }
 
   // A crash may have nothing to do with this pair, so the restarted calculator gets a second try.

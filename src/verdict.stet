@@ -43,9 +43,19 @@ pub spec fn has_disagreement(replies: [Reply], tolerance: Years) -> Bool {
   }
 }
 
+pub spec fn has_fault(replies: [Reply]) -> Bool {
+  any reply in replies { reply is :failed(_) }
+}
+
+// A fault left the question unsettled.
+pub spec fn is_spoiled(replies: [Reply], tolerance: Years) -> Bool {
+  has_fault(replies) and not has_disagreement(replies, tolerance)
+}
+
 // A fault in one calculator doesn't hide a disagreement between the others.
 pub fn judge(replies: [Reply], tolerance: Years) -> Verdict {
   claim (result is :disagreed) == has_disagreement(replies, tolerance)
+  claim (result is :faulted) == is_spoiled(replies, tolerance)
   claim (result is :agreed)
     == (replies.size > 0 and every a in replies {
       every b in replies { is_same_accrual(a, b, tolerance) }

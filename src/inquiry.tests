@@ -1,0 +1,58 @@
+import exec { FakeExec, FakeStreams, Script, Scripts }
+import ./helpers { pair, three_centuries }
+import ./panel { Calculator }
+
+with Exec, Scripts = FakeExec.new(), Net = FakeStreams.new()
+
+fn question() -> Question {
+  Question { convention: "A", pair: pair("2024-01-01", "2024-01-02") }
+}
+
+// Gives the same days to each of these questions.
+fn answering(numbers: [Int], days: Int) -> Script {
+  steps: List<exec.ScriptStep> =
+    numbers.flat_map(number => [:read_until("\n"), :stdout("{number} {days} 0\n")])
+  Script { steps: steps + [:read_to_end] }
+}
+
+fn crashing() -> Script { Script { steps: [:read_until("\n")], code: 1 } }
+
+fn start_two() -> Panel {
+  Panel.start(["a", "b"].map(name => Calculator { name, command: [name] }), 10s)
+}
+
+fn questions_asked() -> Int { Exec.stdin_of(0).count("\n") }
+
+test "a pair that meets a fault is asked once more, and that answer decides" {
+  days = each(1, 2)
+  Exec.register("a", answering([1, 2], 1))
+  Exec.register_once("b", crashing())
+  Exec.register("b", answering([2], days))
+  var panel = start_two(), inquiry = Inquiry.new(three_centuries(), 0)
+  expect inquiry.disagrees(edit panel, question()) == (days == 2)
+  expect questions_asked() == 2
+}
+
+test "a pair that meets two faults is taken not to disagree" {
+  Exec.register("a", answering([1, 2, 3], 1))
+  for _ in 0..2 { Exec.register_once("b", crashing()) }
+  Exec.register("b", answering([3], 2))
+  var panel = start_two(), inquiry = Inquiry.new(three_centuries(), 0)
+  expect not inquiry.disagrees(edit panel, question())
+  expect questions_asked() == 2
+}
+
+test "a pair that meets no fault is asked once, and then remembered for its own convention" {
+  days = each(1, 2)
+  Exec.register("a", answering([1, 2], 1))
+  Exec.register("b", answering([1, 2], days))
+  var panel = start_two(), inquiry = Inquiry.new(three_centuries(), 0)
+  for _ in 0..2 {
+    expect inquiry.disagrees(edit panel, question()) == (days == 2)
+  }
+
+  expect questions_asked() == 1
+
+  _ = inquiry.disagrees(edit panel, Question { ..question(), convention: "B" })
+  expect questions_asked() == 2
+}
