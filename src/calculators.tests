@@ -38,6 +38,8 @@ fn reply(program: Str, asked: Int, number: Str, convention: Str, start: Date, en
     }
     "wrong-when-warm" => if asked > 1 and days == 0 { days += 1 }
     "slips-twice" => if number is "1" | "3" { days += 1 }  // The first case, and its first rerun.
+    "slips-thrice" => if number is "1" | "3" | "5" { days += 1 }  // And its second rerun too.
+    "drifts" => days += number.to_int() else panic("a question begins with its number")
     "crashes-third" => if asked == 3 {
       io.print_error("out of\tcheese")
       fail Crash {}

@@ -24,6 +24,7 @@ pub type Inquiry {
   remembered: Map<Question, Bool> = Map(),
 }
   claim every _, finding in @findings { verdict.has_disagreement(finding.replies, @tolerance) }
+  claim every question, finding in @findings { finding.question == question }
 
 pub fn Inquiry.new(range: Pair, tolerance: Years) -> Inquiry { Inquiry { range, tolerance } }
 
@@ -45,6 +46,11 @@ pub fn Inquiry.investigate(
     last Panel.ask_afresh(question: finding.question) returned replies
       and replies == finding.replies
   }
+
+  // There's no other way to become a finding, and a case only counts if it leads to one.
+  claim never uses Inquiry.add_finding except [Inquiry.confirm]
+  claim identical(@findings, old @findings) or Inquiry.confirm returned true
+  claim if succeeds { result == (Inquiry.confirm returned true) }
 
   range = @range
   smallest =
@@ -106,6 +112,21 @@ fn Inquiry.confirm(
   question: Question,
   first_seen: Pair,
 ) -> Bool {
+  // README.md promises three restarts, so this doesn't take the number from `confirmations`.
+  claim before Inquiry.add_finding(_, finding) {
+    finding.question == question
+      and Panel.ask_afresh.calls.size == 3
+      and every Panel.ask_afresh(_, asked) returned replies {
+        asked == question and verdict.has_disagreement(replies, old @tolerance)
+      }
+  }
+
+  claim if succeeds and result {
+    @findings.has(question) and ((old @findings).has(question) or Inquiry.add_finding called)
+  } else {
+    identical(@findings, old @findings)
+  }
+
   if edit @findings.get(question) is some(finding) {
     finding.cases += 1
     return true

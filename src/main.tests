@@ -99,6 +99,24 @@ test "a slip that happens to repeat once isn't reported" with scenarios {
   })
 }
 
+test "nor is a slip that repeats twice" with scenarios {
+  with_calculators(() => {
+    result = run_command("-n 1 -c A --from 2024-02-29 --to 2024-02-29 a=good b=slips-thrice")
+    expect result.exit_code == 3 and row(result, "A") == "A 1 0 0 1 0 0"
+    expect reported(result).is_empty()
+  })
+}
+
+test "a finding is run on three fresh sets of calculators, and shows the last" with scenarios {
+  with_calculators(() => {
+    result = run_command("-n 1 -c A --from 2024-02-29 --to 2024-02-29 a=good b=drifts")
+    expect ["good", "drifts"].all(name => Exec.calls.count(call => call[0] == name) == 4)
+
+    // A restart uses up a number, so the reruns are questions 3, 5 and 7.
+    expect result.stdout.contains("  b  7 days  7e-3\n")
+  })
+}
+
 test "an unsteady calculator doesn't hide a real disagreement" with scenarios {
   with_calculators(() => {
     result = run_command("-n 8 --seed 1 -c A a=no-31st b=wrong-when-warm")
