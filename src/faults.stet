@@ -10,6 +10,18 @@ pub data Incident { calculator: Text, fault: Fault, question: Question?, errors:
 pub data Series { first: Incident, count: Int }
 
 pub type FaultLog { by_kind: Map<(Text, FaultKind, Convention?), Series> = Map() }
+  claim every key, series in @by_kind {
+    key == (series.first.calculator, series.first.fault.kind, series.first.question?.convention)
+  }
+
+pub spec fn FaultLog.lists(
+  self,
+  calculator: Text,
+  kind: FaultKind,
+  convention: Convention?,
+) -> Bool {
+  @by_kind.has((calculator, kind, convention))
+}
 
 pub fn FaultLog.new() -> FaultLog { FaultLog {} }
 
@@ -22,5 +34,7 @@ pub fn FaultLog.add(edit self, incident: Incident) -> Bool {
 }
 
 pub fn FaultLog.series(self) -> List<Series> {
+  claim every _, series in @by_kind { result.has(series) }
+
   @by_kind.values().sorted_by(series => series.first.calculator[..])
 }

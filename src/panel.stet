@@ -37,8 +37,18 @@ pub type Panel {
   turn_number: Int = 0,
   pub readonly faults: FaultLog = FaultLog.new(),
 }
+  claim every method { @seats.size == old @seats.size }
+
+// How many calculators there are.
+pub spec fn Panel.size(self) -> Int { @seats.size }
+
+spec fn Panel.is_stopped(self) -> Bool {
+  every seat in @seats { not seat.is_running }
+}
 
 pub fn Panel.start(calculators: [Calculator], timeout: Duration) -> Panel {
+  claim if succeeds { result.size() == calculators.size }
+
   var panel = Panel {
     seats: calculators.map(calculator => Seat { calculator }),
     processes: Children<Int>.new(max_queued_bytes: system.no_limit),
@@ -76,6 +86,26 @@ fn Panel.seat(edit self, at: Int, take started: exec.StartResult) {
 // Returns each calculator's reply, in order. One that fails is stopped, and is restarted for the
 // next question.
 pub fn Panel.ask(edit self, question: Question) -> List<Reply> {
+  claim if succeeds { result.size == @size() }
+
+  // Those that had stopped are started again, and none has a reply left from an earlier turn.
+  claim before Panel.finish_turns(panel, _) {
+    every seat in panel.seats { seat.is_running and seat.turn.reply is none }
+  }
+
+  claim launch.calls.size == (old @seats).count(seat => not seat.is_running)
+
+  // A fault is charged to the calculator that had it, whose process has ended.
+  claim if succeeds {
+    every at, reply in result {
+      @seats[at].turn.reply == reply
+        and if reply is :failed(fault) {
+          not @seats[at].is_running
+            and @faults.lists(@seats[at].calculator.name, fault.kind, question.convention)
+        }
+    }
+  }
+
   @turn_number += 1
   line = question.line(@turn_number)
   for at in 0..@seats.size {
@@ -92,6 +122,9 @@ pub fn Panel.ask(edit self, question: Question) -> List<Reply> {
 
 // Asks calculators that have just been started, so that no earlier question can affect the replies.
 pub fn Panel.ask_afresh(edit self, question: Question) -> List<Reply> {
+  claim before Panel.ask(panel, asked) { panel.is_stopped() and asked == question }
+  claim if succeeds { last Panel.ask returned replies and replies == result }
+
   _ = @close()
   @ask(question)
 }
@@ -99,6 +132,9 @@ pub fn Panel.ask_afresh(edit self, question: Question) -> List<Reply> {
 // Ends every calculator by closing its input, and hears it out, so that a late answer is noticed.
 // Returns the faults that this brought to light. The next question starts them all afresh.
 pub fn Panel.close(edit self) -> List<Reply> {
+  claim if succeeds { @is_stopped() }
+  claim every seat in @seats { seat.is_charged(@faults, none) }
+
   @turn_number += 1
   for at in 0..@seats.size {
     @begin_turn(at, Turn.closing(@turn_number), closing_time)
@@ -125,6 +161,13 @@ fn Panel.begin_turn(edit self, at: Int, take next: Turn, time_limit: Duration) {
 // Waits until every calculator has answered or has ended, so that none of a failed process's
 // events can be taken for its successor's.
 fn Panel.finish_turns(edit self, question: Question?) {
+  claim every at, seat in @seats { seat.turn.is_closing == (old @seats)[at].turn.is_closing }
+  claim if succeeds {
+    every seat in @seats { not seat.is_running or seat.turn.reply is some(:answered(_)) }
+  }
+
+  claim every seat in @seats { seat.is_charged(@faults, question) }
+
   while @seats.any(seat => seat.is_running and seat.turn.reply is not some(:answered(_))) {
     @processes.wait()
     if tasks.is_canceled() {
@@ -139,7 +182,22 @@ fn Panel.finish_turns(edit self, question: Question?) {
 }
 
 fn Panel.record_faults(edit self, question: Question?) {
-  for incident in @seats.filter_map(seat => seat.incident(question)) { @record(incident) }
+  claim every seat in @seats { seat.is_charged(@faults, question) }
+
+  for at in 0..@seats.size {
+    invariant every seat in @seats[..at] { seat.is_charged(@faults, question) }
+
+    if @seats[at].incident(question) is some(incident) { @record(incident) }
+  }
+}
+
+// If its turn ended in a fault, the log has that under its name.
+spec fn Seat.is_charged(self, faults: FaultLog, question: Question?) -> Bool {
+  if @turn.reply is some(:failed(fault)) {
+    faults.lists(@calculator.name, fault.kind, question?.convention)
+  } else {
+    true
+  }
 }
 
 fn Seat.incident(self, question: Question?) -> Incident? {
@@ -161,6 +219,23 @@ fn Panel.record(edit self, incident: Incident) {
 }
 
 fn Panel.handle(edit self, event: children.Event<Int>) {
+  // An exit while a question is open is a fault, and so is output after an answer.
+  claim if event is :exited(at, _) and not @seats[at].turn.is_closing {
+    @seats[at].turn.reply is some(:failed(_))
+  }
+
+  claim if event is :output(at, bytes)
+      and bytes.size > 0
+      and (old @seats)[at].turn.reply is not none {
+    @seats[at].turn.reply is some(:failed(_))
+  }
+
+  // Only its own exit stops a calculator from counting as running.
+  claim every at, seat in @seats {
+    seat.is_running
+      == ((old @seats)[at].is_running and not (event is :exited(ended, _) and ended == at))
+  }
+
   match event {
     :output(at, bytes) => {
       @seats[at].turn.hear(bytes)

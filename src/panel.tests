@@ -90,3 +90,46 @@ test "a program that can't run stops the start, but later it's only a fault" {
   var panel = start_two()
   for _ in 0..2 { expect kinds(panel.ask(question())) == [none, :crashed] }
 }
+
+test "a fault keeps only the last 2,000 bytes of that turn's errors" {
+  noise = "x".repeat(each(0, 3000))
+  Exec.register("a", lasting(answers([1, 2])))
+  Exec.register("b", Script {
+    steps: [:stderr("earlier")]
+      + answers([1])
+      + [:read_until("\n"), :stderr(noise), :stderr("end")],
+    code: 1,
+  })
+
+  var panel = start_two()
+  for _ in 0..2 { _ = panel.ask(question()) }
+  expect panel.faults.series().map(it => it.first.errors) == ["{noise.last_bytes(1997)}end"]
+}
+
+test "faults are grouped by calculator, kind and convention" {
+  Exec.register("a", lasting(answers([1, 2, 3, 4])))
+  Exec.register_once("b", lasting([:stdout("hello\n")]))
+  Exec.register("b", Script { code: 1 })
+  var panel = start_two()
+  for name in ["A", "A", "B", "A"] { _ = panel.ask(Question { ..question(), convention: name }) }
+  groups = panel.faults.series().map(it => {
+    "{it.first.fault.kind.name} {it.first.question?.convention else "none"} {it.count}"
+  })
+
+  expect groups == ["unreadable A 1", "crashed A 2", "crashed B 1"]
+}
+
+test "a calculator has one second to exit once its input is closed" {
+  (delay, faults) = each((900ms, 1), (1100ms, 0))
+  Exec.register("a", lasting([]))
+  Exec.register("b", Script { steps: [:read_to_end, :sleep(delay)], code: 1 })
+  var panel = start_two()
+  expect panel.close().size == faults and panel.faults.series().size == faults
+}
+
+test "a calculator that has answered isn't timed out along with a slow one" {
+  Exec.register("a", lasting(answers([1])))
+  Exec.register("b", lasting(answers([1], 11s)))
+  var panel = start_two()
+  expect kinds(panel.ask(question())) == [none, :silent]
+}

@@ -12,10 +12,11 @@ const max_quoted_bytes = 200
 // In a closing turn, the calculator's input has ended, and it should exit without a word.
 pub type Turn {
   number: Int,
-  is_closing: Bool,
+  pub readonly is_closing: Bool,
   unfinished_line: List<u8> = [],
   pub readonly reply: Reply? = none,
 }
+  claim if @is_closing { @reply is not some(:answered(_)) }
 
 pub fn Turn.answering(number: Int) -> Turn { Turn { number, is_closing: false } }
 
