@@ -27,10 +27,13 @@ fn date(text: Str) -> Date {
 data Crash {}
 
 fn reply(program: Str, asked: Int, number: Str, convention: Str, start: Date, end: Date) {
-  var days = time.days_between(start, end)
+  var days = time.days_between(start, end), years: Text? = none
   match program {
     "good" => {}
     "one-more" => days += 1
+    "short-years" => years = "{2 * days}e-3"
+    "off-by-1e-9" => years = "{days}000001e-9"
+    "off-by-11e-10" => years = "{days}0000011e-10"
     "no-31st" => if end.day == 31 and days > 0 { days -= 1 }
     "refuses-same-day" => if days == 0 {
       io.write_stdout("{number} error empty period\n")
@@ -58,7 +61,8 @@ fn reply(program: Str, asked: Int, number: Str, convention: Str, start: Date, en
     else => panic("there's no such calculator")
   }
 
+  fraction = years else "{days}e-3"
   io.write_stdout(
-    if convention == "TYPO" { "{number} error no\n" } else { "{number} {days} {days}e-3\n" }
+    if convention == "TYPO" { "{number} error no\n" } else { "{number} {days} {fraction}\n" }
   )
 }

@@ -17,8 +17,8 @@ const confirmations = 3
 pub data Finding { question: Question, replies: List<Reply>, first_seen: Pair, cases: Int = 1 }
 
 pub type Inquiry {
-  range: Pair,
-  tolerance: Years,
+  pub readonly range: Pair,
+  pub readonly tolerance: Years,
   findings: Map<Question, Finding> = Map(),
   // Whether each smaller pair that was tried disagrees. Many cases shrink along the same path.
   remembered: Map<Question, Bool> = Map(),
@@ -30,6 +30,8 @@ pub fn Inquiry.new(range: Pair, tolerance: Years) -> Inquiry { Inquiry { range, 
 
 // By convention, and smallest first.
 pub fn Inquiry.sorted_findings(self) -> List<Finding> {
+  claim every finding in result { verdict.has_disagreement(finding.replies, @tolerance) }
+
   @findings.values().sorted_by(it => (it.question.convention[..], shrink.measure(it.question.pair)))
 }
 

@@ -65,6 +65,31 @@ test "a disagreement is shrunk, and shown once with every calculator's answer" w
   })
 }
 
+test "fractions that are exactly the tolerance apart agree, and by default that's 1e-9"
+    with scenarios {
+  (option, program, exit_code) = each(
+    ("", "off-by-1e-9", 0),
+    ("", "off-by-11e-10", 1),
+    ("--tolerance 11e-10", "off-by-11e-10", 0),
+    ("--tolerance 0", "off-by-1e-9", 1),
+  )
+  with_calculators(() => {
+    expect run_command("-n 3 -c A {option} a=good b={program}").exit_code == exit_code
+  })
+}
+
+test "shrinking stops where the answers come within the tolerance" with scenarios {
+  with_calculators(() => {
+    result = run_command("-n 5 --seed 1 -c A --tolerance 0.01 a=good b=short-years")
+    expect reported(result).map(it => days_of(it)) == [11]
+  })
+}
+
+fn days_of(question: Str) -> Int {
+  [_, start, end] = question.words().list() else panic("a question has three words")
+  pair(start, end).days()
+}
+
 test "a refusal is shown beside the other calculator's answer" with scenarios {
   with_calculators(() => {
     result = run_command("-n 1 -c A --from 2024-02-29 --to 2024-02-29 a=good b=refuses-same-day")

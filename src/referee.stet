@@ -26,9 +26,15 @@ type Referee {
   // The convention of the latest case, if the calculators agreed on it.
   last_agreed: Convention? = none,
 }
+  claim @inquiry.tolerance == @plan.tolerance
 
 // If the task is canceled, this returns what was found until then.
 pub fn run(plan: Plan) -> Results {
+  // Nothing is reported that's within the analyst's tolerance.
+  claim if succeeds {
+    every finding in result.findings { verdict.has_disagreement(finding.replies, plan.tolerance) }
+  }
+
   var referee = Referee {
     plan,
     panel: Panel.start(plan.calculators, plan.timeout),
