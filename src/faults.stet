@@ -23,6 +23,8 @@ pub spec fn FaultLog.lists(
   @by_kind.has((calculator, kind, convention))
 }
 
+pub spec fn FaultLog.is_empty(self) -> Bool { @by_kind.is_empty() }
+
 pub fn FaultLog.new() -> FaultLog { FaultLog {} }
 
 // Returns true if this begins a new series.
@@ -35,6 +37,7 @@ pub fn FaultLog.add(edit self, incident: Incident) -> Bool {
 
 pub fn FaultLog.series(self) -> List<Series> {
   claim every _, series in @by_kind { result.has(series) }
+  claim result.is_empty() == @is_empty()
 
   @by_kind.values().sorted_by(series => series.first.calculator[..])
 }

@@ -134,6 +134,7 @@ pub fn Panel.ask_afresh(edit self, question: Question) -> List<Reply> {
 pub fn Panel.close(edit self) -> List<Reply> {
   claim if succeeds { @is_stopped() }
   claim every seat in @seats { seat.is_charged(@faults, none) }
+  claim if succeeds { result.is_empty() or not @faults.is_empty() }
 
   @turn_number += 1
   for at in 0..@seats.size {

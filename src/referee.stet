@@ -6,7 +6,7 @@ import ./pairs { Pair }
 import ./panel { Calculator, Panel }
 import ./protocol { Convention, Question, Years }
 import ./results { Results, Tally }
-import ./verdict { Reply }
+import ./verdict { Fault, Reply }
 
 pub data Plan {
   calculators: List<Calculator>,
@@ -27,12 +27,30 @@ type Referee {
   last_agreed: Convention? = none,
 }
   claim @inquiry.tolerance == @plan.tolerance
+  claim @panel.size() == @plan.calculators.size
+  claim every _, tally in @results.tallies {
+    tally.disagreed >= 0 and tally.unrepeated >= 0 and tally.faulted >= 0
+  }
+
+// Every question so far got a reply from each calculator, with no fault and no disagreement.
+pub spec fn was_all_well(plan: Plan) -> Bool {
+  every Panel.ask(_, _) returned replies {
+    replies.size == plan.calculators.size and verdict.is_sound(replies, plan.tolerance)
+  }
+}
 
 // If the task is canceled, this returns what was found until then.
 pub fn run(plan: Plan) -> Results {
   // Nothing is reported that's within the analyst's tolerance.
   claim if succeeds {
     every finding in result.findings { verdict.has_disagreement(finding.replies, plan.tolerance) }
+  }
+
+  // The analyst is never told that all is well if any calculator ever failed or differed, even
+  // after its input was closed.
+  claim if succeeds and result.outcome() is :agreement { was_all_well(plan) }
+  claim if succeeds and result.outcome() is :agreement {
+    last Panel.close returned faults and faults.is_empty()
   }
 
   var referee = Referee {
@@ -56,6 +74,11 @@ pub fn run(plan: Plan) -> Results {
 
 // Every convention gets the same pairs, so a seed repeats them whichever conventions are chosen.
 fn Referee.try_cases(edit self) {
+  claim if succeeds { @results.has_trouble() or was_all_well(@plan) }
+  claim if succeeds {
+    last Panel.close returned faults and (faults.is_empty() or not @panel.faults.is_empty())
+  }
+
   var rng = random.new(@plan.seed)
   conventions = @results.tallies.keys()
   for _ in 0..@plan.cases {
@@ -67,8 +90,46 @@ fn Referee.try_cases(edit self) {
 }
 
 fn Referee.try_case(edit self, question: Question) {
+  // The case is counted once, by all of the replies that the calculators gave to it.
+  claim before Referee.count(_, counted, replies) {
+    counted == question and last Panel.ask(question: question) returned given and given == replies
+  }
+
+  claim if succeeds { Referee.count.calls.size == 1 }
+  claim if succeeds {
+    @results.has_trouble() or (not (old @results).has_trouble() and was_all_well(@plan))
+  }
+
   replies = @panel.ask(question)
   @review_last_agreement(replies)
+  @count(question, replies)
+}
+
+fn Referee.count(edit self, question: Question, replies: [Reply]) {
+  claim if succeeds {
+    was = (old @results).tallies[question.convention]
+    now = @results.tallies[question.convention]
+    now.agreed == was.agreed + one_if(verdict.all_agree(replies, @plan.tolerance))
+      and now.faulted == was.faulted + one_if(verdict.is_spoiled(replies, @plan.tolerance))
+      and now.disagreed + now.unrepeated
+        == was.disagreed
+          + was.unrepeated
+          + one_if(verdict.has_disagreement(replies, @plan.tolerance))
+      and now.refused == was.refused + one_if(verdict.all_refuse(replies))
+  }
+
+  claim every convention: Convention {
+    convention == question.convention
+      or @results.tallies.get(convention) == (old @results).tallies.get(convention)
+  }
+
+  claim if succeeds {
+    @results.has_trouble()
+      or (not (old @results).has_trouble()
+        and verdict.is_sound(replies, @plan.tolerance)
+        and Panel.ask never called)
+  }
+
   match verdict.judge(replies, @plan.tolerance) {
     :agreed => {
       @tally(question.convention).agreed += 1
@@ -84,14 +145,32 @@ fn Referee.try_case(edit self, question: Question) {
   }
 }
 
+spec fn one_if(condition: Bool) -> Int {
+  if condition { 1 } else { 0 }
+}
+
 // A second answer to a case may only arrive in the next turn. The case then wasn't agreed after
 // all.
 fn Referee.review_last_agreement(edit self, next_replies: [Reply]) {
+  claim if (old @last_agreed) is some(convention) and has_second_answer(next_replies) {
+    was = (old @results).tallies[convention]
+    @results.tallies[convention]
+      == Tally { ..was, agreed: was.agreed - 1, faulted: was.faulted + 1 }
+  } else {
+    identical(@results, old @results)
+  }
+
+  claim if (old @results).has_trouble() { @results.has_trouble() }
+
   convention = @last_agreed.take() else return
   if next_replies.any(reply => reply is :failed(fault) and fault.kind is :answered_again) {
     @tally(convention).agreed -= 1
     @tally(convention).faulted += 1
   }
+}
+
+spec fn has_second_answer(replies: [Reply]) -> Bool {
+  any reply in replies { reply is :failed(Fault { kind: :answered_again, .. }) }
 }
 
 fn Referee.tally(self, convention: Convention) -> edit Tally {

@@ -22,6 +22,13 @@ pub data Results {
   is_interrupted: Bool = false,
 }
 
+// Some case had a disagreement or a fault.
+pub spec fn Results.has_trouble(self) -> Bool {
+  any _, tally in @tallies {
+    tally.disagreed > 0 or tally.unrepeated > 0 or tally.faulted > 0
+  }
+}
+
 pub table Outcome | exit_code: u8 {
   agreement       | 0
   disagreement    | 1

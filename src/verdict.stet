@@ -33,6 +33,16 @@ spec fn is_same_accrual(a: Reply, b: Reply, tolerance: Years) -> Bool {
     and years_b - tolerance <= years_a <= years_b + tolerance
 }
 
+pub spec fn all_agree(replies: [Reply], tolerance: Years) -> Bool {
+  replies.size > 0 and every a in replies {
+    every b in replies { is_same_accrual(a, b, tolerance) }
+  }
+}
+
+pub spec fn all_refuse(replies: [Reply]) -> Bool {
+  every reply in replies { reply is :answered(:refusal(_)) }
+}
+
 pub spec fn has_disagreement(replies: [Reply], tolerance: Years) -> Bool {
   any a in replies {
     any b in replies {
@@ -47,6 +57,10 @@ pub spec fn has_fault(replies: [Reply]) -> Bool {
   any reply in replies { reply is :failed(_) }
 }
 
+pub spec fn is_sound(replies: [Reply], tolerance: Years) -> Bool {
+  not has_fault(replies) and not has_disagreement(replies, tolerance)
+}
+
 // A fault left the question unsettled.
 pub spec fn is_spoiled(replies: [Reply], tolerance: Years) -> Bool {
   has_fault(replies) and not has_disagreement(replies, tolerance)
@@ -56,10 +70,8 @@ pub spec fn is_spoiled(replies: [Reply], tolerance: Years) -> Bool {
 pub fn judge(replies: [Reply], tolerance: Years) -> Verdict {
   claim (result is :disagreed) == has_disagreement(replies, tolerance)
   claim (result is :faulted) == is_spoiled(replies, tolerance)
-  claim (result is :agreed)
-    == (replies.size > 0 and every a in replies {
-      every b in replies { is_same_accrual(a, b, tolerance) }
-    })
+  claim (result is :refused) == all_refuse(replies)
+  claim (result is :agreed) == all_agree(replies, tolerance)
 
   // A calculator that failed is never taken to agree, or to have refused along with the rest.
   claim if replies.any(reply => reply is :failed(_)) { result is :disagreed | :faulted }
