@@ -30,6 +30,7 @@ fn reply(program: Str, asked: Int, number: Str, convention: Str, start: Date, en
   var days = time.days_between(start, end), years: Text? = none
   match program {
     "good" => {}
+    "logs" => io.append_lines("asked", "{number} {convention} {start} {end}\n")
     "one-more" => days += 1
     "short-years" => years = "{2 * days}e-3"
     "off-by-1e-9" => years = "{days}000001e-9"

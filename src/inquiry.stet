@@ -43,6 +43,11 @@ pub fn Inquiry.investigate(
   found: Question,
   first_replies: [Reply],
 ) -> Bool {
+  // Shrinking keeps to the convention, and doesn't leave the range.
+  claim before Panel.ask(_, asked) {
+    asked.convention == found.convention and (asked == found or (old @range).covers(asked.pair))
+  }
+
   // Every finding is a pair that was just run again, with the replies that it then got.
   claim before Inquiry.add_finding(_, finding) {
     last Panel.ask_afresh(question: finding.question) returned replies

@@ -1,4 +1,5 @@
 // referee [OPTIONS] NAME=COMMAND NAME=COMMAND...
+import children
 import cli
 import io
 import shlex
@@ -6,7 +7,7 @@ import sockets
 import system
 import time { Date }
 import ./pairs { Pair }
-import ./panel { Calculator }
+import ./panel { Calculator, Panel }
 import ./protocol { Convention }
 import ./referee { Plan }
 import ./report
@@ -14,6 +15,12 @@ import ./report
 const usual_conventions: List<Convention> = [
   "ACT/360", "ACT/365F", "ACT/ACT-ISDA", "30/360-US", "30E/360",
 ]
+
+// What's proved of referee.run and Panel.ask holds for the whole command, since they get the
+// analyst's own plan and nothing else writes to a calculator.
+claim before referee.run(plan) { last read_plan returned wanted and wanted == plan }
+claim never uses Panel.ask except [referee.run]
+claim never uses children.Children.send except [Panel.ask]
 
 // Runs accrual calculators side by side on generated pairs of dates, and shrinks each disagreement.
 data Options {
@@ -41,6 +48,14 @@ type Cases = Int where it >= 1, "has to be at least 1"
 type Timeout = Duration where it > 0s, "has to be more than 0s"
 
 fn read_plan() -> Plan {
+  claim if succeeds {
+    last cli.read<Options> returned options
+      and result.range.start == options.from
+      and result.range.end == options.to
+      and result.tolerance == protocol.parse_years(options.tolerance)
+      and result.calculators.size == options.calculators.size
+  }
+
   options = cli.read<Options>("referee")
   calculators = options.calculators.map(operand => parse_calculator(operand))
   if calculators.size < 2 {
@@ -87,6 +102,8 @@ fn not_a_calculator() -> cli.Error {
 fn invalid(message: LogLine) -> cli.Error { cli.invalid("referee", message) }
 
 fn run(plan: Plan) -> u8 {
+  claim if result == 0 { referee.was_all_well(plan) }
+
   results = referee.run(plan) catch panel.CannotStart(e) {
     return io.report(2, "referee: can't start {e.calculator}: {system.unquoted_line(e.reason)}")
   }

@@ -1,7 +1,7 @@
 // These tests run the real main, with the simulated calculators of calculators.tests.
 import exec
 import random
-import server/scenarios { CommandResult, run_command, start_command, wait }
+import server/scenarios { CommandResult, read_file, run_command, start_command, wait }
 import ./calculators
 import ./generate
 import ./helpers { pair }
@@ -228,6 +228,27 @@ test "a convention that every calculator refuses isn't taken for agreement" with
   with_calculators(() => {
     result = run_command("-n 3 -c A -c TYPO a=good b=good")
     expect result.exit_code == 3 and row(result, "TYPO") == "TYPO 3 0 0 0 3 0"
+  })
+}
+
+test "every calculator is asked the same questions, inside the range" with scenarios {
+  (options, from, to) = each(
+    ("", "1900-01-01", "2199-12-31"),
+    ("--from 1950-06-10 --to 1952-03-20", "1950-06-10", "1952-03-20"),
+    ("--from 0000-01-01 --to 0000-03-31", "0000-01-01", "0000-03-31"),
+    ("--from 9999-01-30 --to 9999-12-31", "9999-01-30", "9999-12-31"),
+  )
+  with_calculators(() => {
+    result = run_command("-n 30 --seed 1 -c A {options} a=logs b=no-31st c=logs")
+    expect reported(result).size == 1
+
+    // Shrinking and confirming asked more than the generated cases.
+    log = (read_file("asked") else panic("nothing was asked")).lines().map(line => Text(line))
+    expect log.size > 2 * 30 and log.all(line => log.count(it => it == line) == 2)
+    for line in log {
+      [_, _, start, end] = line.words().list() else panic("a question has four words")
+      expect from <= start <= end <= to
+    }
   })
 }
 

@@ -93,6 +93,10 @@ pub fn Panel.ask(edit self, question: Question) -> List<Reply> {
     every seat in panel.seats { seat.is_running and seat.turn.reply is none }
   }
 
+  claim before Children<Int>.send(_, _, bytes) {
+    bytes == question.line(old @turn_number + 1).bytes
+  }
+
   claim launch.calls.size == (old @seats).count(seat => not seat.is_running)
 
   // A fault is charged to the calculator that had it, whose process has ended.

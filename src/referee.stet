@@ -26,7 +26,7 @@ type Referee {
   // The convention of the latest case, if the calculators agreed on it.
   last_agreed: Convention? = none,
 }
-  claim @inquiry.tolerance == @plan.tolerance
+  claim @inquiry.tolerance == @plan.tolerance and @inquiry.range == @plan.range
   claim @panel.size() == @plan.calculators.size
   claim every _, tally in @results.tallies {
     tally.disagreed >= 0 and tally.unrepeated >= 0 and tally.faulted >= 0
@@ -41,6 +41,9 @@ pub spec fn was_all_well(plan: Plan) -> Bool {
 
 // If the task is canceled, this returns what was found until then.
 pub fn run(plan: Plan) -> Results {
+  // No question has a date outside the range, whether it was generated, shrunk or run again.
+  claim before Panel.ask(_, question) { plan.range.covers(question.pair) }
+
   // Nothing is reported that's within the analyst's tolerance.
   claim if succeeds {
     every finding in result.findings { verdict.has_disagreement(finding.replies, plan.tolerance) }
@@ -90,6 +93,8 @@ fn Referee.try_cases(edit self) {
 }
 
 fn Referee.try_case(edit self, question: Question) {
+  claim before Panel.ask(_, asked) { asked == question or (old @plan).range.covers(asked.pair) }
+
   // The case is counted once, by all of the replies that the calculators gave to it.
   claim before Referee.count(_, counted, replies) {
     counted == question and last Panel.ask(question: question) returned given and given == replies

@@ -74,6 +74,8 @@ fn tally_table(results: Results) -> Text {
 }
 
 fn conclusion(results: Results) -> Text {
+  claim (result == "The calculators agree") == (results.outcome() is :agreement)
+
   fault_count = results.faults.sum(series => series.count).with_noun("fault", "faults")
   findings = results.findings.size.with_noun("minimal disagreement", "minimal disagreements")
   if results.is_interrupted {

@@ -42,6 +42,8 @@ pub fn Results.outcome(self) -> Outcome {
       tally.agreed > 0 and tally.disagreed == 0 and tally.unrepeated == 0 and tally.faulted == 0
     })
 
+  claim (result is :disagreement) == any _, tally in @tallies { tally.disagreed != 0 }
+
   if @tallies.any((_, tally) => tally.disagreed != 0) { return :disagreement }
   has_doubt =
     @tallies.any((_, tally) => tally.agreed <= 0 or tally.unrepeated != 0 or tally.faulted != 0)
