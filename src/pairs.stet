@@ -13,7 +13,11 @@ pub fn Pair.of(start: Date, end: Date) -> Pair? {
   if end.is_before(start) { none } else { Pair { start, end } }
 }
 
-pub fn Pair.days(self) -> Int { @end.day_number() - @start.day_number() }
+pub fn Pair.days(self) -> Int {
+  claim result == time.days_between(@start, @end)
+
+  @end.day_number() - @start.day_number()
+}
 
 pub fn Pair.has(self, date: Date) -> Bool {
   @start.day_number() <= date.day_number() <= @end.day_number()

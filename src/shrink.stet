@@ -25,8 +25,15 @@ pub fn shrink<E>(found: Pair, range: Pair, disagrees: fn(Pair) -> Bool fails E) 
     result == found or (measure(result) < measure(found) and range.covers(result))
   }
 
+  // It only moves to a pair that disagreed, and only stops once no proposal has.
+  claim if succeeds { result == found or try_pair(result) returned true }
+  claim if succeeds {
+    every proposed in proposals(result, range) { try_pair(proposed) returned false }
+  }
+
   var smallest = found
   loop {
+    invariant smallest == found or try_pair(smallest) returned true
     decreases (measure(smallest).0, measure(smallest).1, measure(smallest).2)
 
     smallest = first_disagreeing(proposals(smallest, range), disagrees) else return smallest
@@ -42,12 +49,22 @@ pub fn shrink_without_waiting(found: Pair, range: Pair, disagrees: fn(Pair) -> B
 }
 
 fn first_disagreeing<E>(proposed: [Pair], disagrees: fn(Pair) -> Bool fails E) -> Pair? {
-  for pair in proposed {
-    if disagrees(pair) { return pair }
+  claim if succeeds and result is some(pair) { proposed.has(pair) and try_pair(pair) returned true }
+  claim if succeeds and result is none {
+    every pair in proposed { try_pair(pair) returned false }
+  }
+
+  for at, pair in proposed {
+    invariant every earlier in proposed[..at] { try_pair(earlier) returned false }
+
+    if try_pair(pair, disagrees) { return pair }
   }
 
   none
 }
+
+// A claim can't name a closure's calls, so they all go through here.
+fn try_pair<E>(pair: Pair, disagrees: fn(Pair) -> Bool fails E) -> Bool { disagrees(pair) }
 
 // One shrinking step's proposals, smallest first. The moves needn't be careful, since only those
 // that make the pair smaller get through.
