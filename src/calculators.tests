@@ -36,11 +36,21 @@ fn reply(program: Str, asked: Int, number: Str, convention: Str, start: Date, en
     "off-by-1e-9" => years = "{days}000001e-9"
     "off-by-11e-10" => years = "{days}0000011e-10"
     "no-31st" => if end.day == 31 and days > 0 { days -= 1 }
+    // Neither bug can shrink into the other.
+    "two-bugs" => if (start.year >= 2100 and days >= 100) or (start.year < 2000 and days == 0) {
+      days += 1
+    }
     "refuses-same-day" => if days == 0 {
       io.write_stdout("{number} error empty period\n")
       return
     }
     "wrong-when-warm" => if asked > 1 and days == 0 { days += 1 }
+    "wobbles-when-warm" => if asked > 1 and days == 0 { years = "1e-10" }
+    "sags-when-warm" => if asked > 1 and days == 0 { years = "-1e-10" }
+    "refuses-when-warm" => if asked > 1 {
+      io.write_stdout("{number} error tired\n")
+      return
+    }
     "slips-twice" => if number is "1" | "3" { days += 1 }  // The first case, and its first rerun.
     "slips-thrice" => if number is "1" | "3" | "5" { days += 1 }  // And its second rerun too.
     "drifts" => days += number.to_int() else panic("a question begins with its number")
@@ -58,7 +68,16 @@ fn reply(program: Str, asked: Int, number: Str, convention: Str, start: Date, en
       io.write_stdout("2 {days} {days}e-3\n1 9 9\n")
       return
     }
+    "corrects-second" => if number == "3" { io.write_stdout("2 9 9\n") }
     "banner" => if asked == 1 { io.write_stdout("\u{1b}[1mready\n") }
+    "escapes" => {
+      io.write_stdout("{number} error \u{1b}[2J\n")
+      return
+    }
+    "crashes" => {
+      _ = Stderr.write("\u{1b}[2Jbroken\n")
+      fail Crash {}
+    }
     else => panic("there's no such calculator")
   }
 

@@ -56,3 +56,13 @@ test "a pair that meets no fault is asked once, and then remembered for its own 
   _ = inquiry.disagrees(edit panel, Question { ..question(), convention: "B" })
   expect questions_asked() == 2
 }
+
+test "a pair that a restart cured doesn't lure the next shrinking" {
+  Exec.register_once("a", answering([1], 1))
+  Exec.register_once("b", answering([1], 2))
+  for name in ["a", "b"] { Exec.register(name, answering([3], 1)) }
+  var panel = start_two(), inquiry = Inquiry.new(three_centuries(), 0)
+  expect inquiry.disagrees(edit panel, question())
+  expect inquiry.rerun(edit panel, question()) is none
+  expect not inquiry.disagrees(edit panel, question())
+}

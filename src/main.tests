@@ -90,6 +90,42 @@ fn days_of(question: Str) -> Int {
   pair(start, end).days()
 }
 
+test "every finding is shown, by convention and smallest first" with scenarios {
+  with_calculators(() => {
+    result = run_command("-n 100 --seed 1 -c B -c A a=good b=two-bugs")
+    found = reported(result).map(it => "{it.cut(' ').0} {days_of(it)}")
+    expect found == ["A 0", "A 100", "B 0", "B 100"]
+  })
+}
+
+test "a third calculator's crash is shown in a finding, and listed apart too" with scenarios {
+  with_calculators(() => {
+    result =
+      run_command("-n 1 --seed 1 -c A --from 2024-02-29 --to 2024-02-29 a=good b=escapes c=crashes")
+    expect result == CommandResult {
+      exit_code: 1,
+      stderr: "referee: c crashed at A 2024-02-29 2024-02-29\n",
+      stdout: """
+        Disagreement: A 2024-02-29 2024-02-29
+          a  0 days   0e-3
+          b  refused  \u{fffd}[2J
+          c  fault    crashed
+          shrunk from 1 case, first 2024-02-29 to 2024-02-29
+
+        Fault: c crashed (4 times)
+          first at A 2024-02-29 2024-02-29: exit code 70
+          | \u{fffd}[2Jbroken
+
+        Convention  Cases  Agreed  Disagreed  Unrepeated  Refused  Faulted
+        A               1       0          1           0        0        0
+
+        1 minimal disagreement, 4 faults (seed 1)
+
+        """,
+    }
+  })
+}
+
 test "a refusal is shown beside the other calculator's answer" with scenarios {
   with_calculators(() => {
     result = run_command("-n 1 -c A --from 2024-02-29 --to 2024-02-29 a=good b=refuses-same-day")
@@ -117,6 +153,21 @@ test "a disagreement that a restart cures isn't reported, and isn't agreement" w
   })
 }
 
+test "only the calculator whose answer changed by over the tolerance is called unsteady"
+    with scenarios {
+  with_calculators(() => {
+    result = run_command(
+      "-n 2 -c A --from 2024-02-29 --to 2024-02-29 a=refuses-when-warm b=wobbles-when-warm"
+    )
+    expect result.stdout.starts_with("""
+      Fault: a changed its answer after a restart (1 time)
+        first at A 2024-02-29 2024-02-29: "error tired" became "0 0e-3"
+
+      Convention
+      """)
+  })
+}
+
 test "a slip that happens to repeat once isn't reported" with scenarios {
   with_calculators(() => {
     result = run_command("-n 1 -c A --from 2024-02-29 --to 2024-02-29 a=good b=slips-twice")
@@ -129,6 +180,16 @@ test "nor is a slip that repeats twice" with scenarios {
     result = run_command("-n 1 -c A --from 2024-02-29 --to 2024-02-29 a=good b=slips-thrice")
     expect result.exit_code == 3 and row(result, "A") == "A 1 0 0 1 0 0"
     expect reported(result).is_empty()
+  })
+}
+
+test "a disagreement that goes away is inconclusive, even with nobody to blame" with scenarios {
+  with_calculators(() => {
+    result = run_command(
+      "-n 2 -c A --from 2024-02-29 --to 2024-02-29 --tolerance 1e-10 a=wobbles-when-warm b=sags-when-warm"
+    )
+    expect result.exit_code == 3 and row(result, "A") == "A 2 1 0 1 0 0"
+    expect result.stdout.contains("Inconclusive: a disagreement went away after a restart")
   })
 }
 
@@ -216,6 +277,18 @@ test "a second answer spoils its case, even if it follows the next answer" with 
   })
 }
 
+test "a second answer is charged to its own convention, and only takes back an agreement"
+    with scenarios {
+  (conventions, first, second) = each(
+    ("-c A -c B", "A 2 1 0 0 0 1", "B 2 1 0 0 0 1"),
+    ("-c A -c TYPO", "A 2 1 0 0 0 1", "TYPO 2 0 0 0 2 0"),
+  )
+  with_calculators(() => {
+    result = run_command("-n 2 {conventions} a=good b=corrects-second")
+    expect [first, second].all(expected => row(result, expected.cut(' ').0) == expected)
+  })
+}
+
 test "what a calculator writes can't reach the terminal raw" with scenarios {
   with_calculators(() => {
     result = run_command("-n 2 -c A a=good b=banner")
@@ -228,6 +301,7 @@ test "a convention that every calculator refuses isn't taken for agreement" with
   with_calculators(() => {
     result = run_command("-n 3 -c A -c TYPO a=good b=good")
     expect result.exit_code == 3 and row(result, "TYPO") == "TYPO 3 0 0 0 3 0"
+    expect result.stdout.contains("Inconclusive: a convention was never answered")
   })
 }
 

@@ -133,3 +133,12 @@ test "a calculator that has answered isn't timed out along with a slow one" {
   var panel = start_two()
   expect kinds(panel.ask(question())) == [none, :silent]
 }
+
+test "a calculator that breaks the protocol is stopped without waiting for its timeout" {
+  Exec.register("a", lasting(answers([1])))
+  Exec.register("b", lasting([:stdout("hello\n")]))
+  began = Clock.monotonic()
+  var panel = start_two()
+  expect kinds(panel.ask(question())) == [none, :unreadable]
+  expect Clock.monotonic() - began < 1s
+}

@@ -33,6 +33,13 @@ test "an answer has days and a fraction, or is a refusal" {
   expect number_of("7 90 0.25") == 7 and number_of("ready") is none and number_of("") is none
 }
 
+test "any days and fraction read back as they were written" (number: Int, days: Int, nanos: i32) {
+  fraction = decimal.text(nanos, 9)
+  line = "{number} {days} {fraction}"
+  expect number_of(line) == number
+  expect parse_answer(line) == :accrual(days, one_year / 1_000_000_000 * nanos, fraction)
+}
+
 test "no line panics" (line: List<u8>, text: Text) {
   _ = (number_of(line), parse_answer(line), parse_years(text))
 }

@@ -38,6 +38,12 @@ test "an endless line is a fault before it ends" {
     == fault(:unreadable, "it wrote \"{"x".repeat(200)}\"")
 }
 
+test "a line may have 1 MiB, and no more" {
+  padding = " ".repeat(1_048_576 - "1 1 1".size)
+  expect after(Turn.answering(1), ["1 1 1{padding}\n"]) is some(:answered(_))
+  expect after(Turn.answering(1), ["1 1 1{padding} \n"]) == fault(:unreadable, `it wrote "1 1 1"`)
+}
+
 test "a calculator that ends has crashed, whatever it wrote" {
   output = each("", "17 90 0.2", "17 90 0.25\n")
   expect after(Turn.answering(17), [output], :exited(0)) == fault(:crashed, "exit code 0")
