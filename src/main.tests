@@ -1,6 +1,7 @@
 // These tests run the real main, with the simulated calculators of calculators.tests.
 import exec
 import random
+import unix { SignalKind }
 import server/scenarios { CommandResult, read_file, run_command, start_command, wait }
 import ./calculators
 import ./generate
@@ -305,6 +306,11 @@ test "a convention that every calculator refuses isn't taken for agreement" with
   })
 }
 
+// The lines that the calculators called "logs" have been sent.
+fn asked() -> List<Text> {
+  (read_file("asked") else panic("nothing was asked")).lines().map(line => Text(line))
+}
+
 test "every calculator is asked the same questions, inside the range" with scenarios {
   (options, from, to) = each(
     ("", "1900-01-01", "2199-12-31"),
@@ -317,12 +323,56 @@ test "every calculator is asked the same questions, inside the range" with scena
     expect reported(result).size == 1
 
     // Shrinking and confirming asked more than the generated cases.
-    log = (read_file("asked") else panic("nothing was asked")).lines().map(line => Text(line))
+    log = asked()
     expect log.size > 2 * 30 and log.all(line => log.count(it => it == line) == 2)
     for line in log {
       [_, _, start, end] = line.words().list() else panic("a question has four words")
       expect from <= start <= end <= to
     }
+  })
+}
+
+test "the defaults are those in README.md" with scenarios {
+  with_calculators(() => {
+    stated = "--from 1900-01-01 --to 2199-12-31 -c ACT/360 -c ACT/365F -c ACT/ACT-ISDA -c 30/360-US -c 30E/360"
+    for options in ["", stated] { _ = run_command("-n 10 --seed 1 {options} a=logs b=good") }
+    log = asked()
+    expect log.size == 100 and log[..50] == log[50..]
+    expect row(run_command("-c A a=good b=good"), "A") == "A 1000 1000 0 0 0 0"
+  })
+}
+
+test "a calculator gets the whole timeout and no more, which by default is 10s" with scenarios {
+  (option, timeout) = each(("", 10s), ("--timeout 2s", 2s), ("--timeout 1m", 1m))
+  with_calculators(() => {
+    began = Clock.monotonic()
+    expect run_command("-n 2 -c A {option} a=good b=hangs-second").exit_code == 3
+    expect timeout <= Clock.monotonic() - began < timeout + 500ms
+  })
+}
+
+test "each run has a new seed, which repeats its pairs whatever the conventions" with scenarios {
+  with_calculators(() => {
+    seeds = [1, 2].map(_ => {
+      result = run_command("-n 5 -c A a=logs b=good")
+      Text((result.stdout.trim_end().cut_last(' ').1 else "").trim_suffix(")"))
+    })
+
+    _ = run_command("-n 5 -c B -c A --seed {seeds[0]} a=logs b=good")
+    dates = asked().filter_map(line => Text(try line.cut_text(" A ").1))
+    expect dates.size == 15 and dates[10..] == dates[..5] and dates[5..10] != dates[..5]
+  })
+}
+
+test "any signal to stop prints the report so far" with scenarios {
+  (signal, exit_code) = each((SignalKind.int, 130), (SignalKind.term, 143), (SignalKind.hup, 129))
+  with_calculators(() => {
+    process = start_command("-c A a=hangs-second b=good")
+    wait(5s)
+    process.signal(signal)
+    expect process.wait_for_exit(1s) == exit_code
+    expect row(CommandResult { stdout: process.stdout() }, "A") == "A 1 1 0 0 0 0"
+    expect not process.stdout().contains("The calculators agree")
   })
 }
 
@@ -332,6 +382,8 @@ test "a wrong command line starts nothing" with scenarios {
     ("a=good a=good", "same name"),
     ("a=good good", "NAME=COMMAND"),
     ("a=good b=", "NAME=COMMAND"),
+    ("a=good =good", "NAME=COMMAND"),
+    ("a=good 'b c=good'", "NAME=COMMAND"),
     ("a=good \"b='good\"", "unfinished quote"),
     ("a=good b=good -n 0", "at least 1"),
     ("a=good b=good -c 'A B'", "one word"),
