@@ -409,6 +409,17 @@ test "a file that is no program is an error" with scenarios {
   })
 }
 
+test "whatever fails, a third calculator that differs is never said to agree" with scenarios {
+  with_calculators(() => {
+    result = simulate(
+      () => run_command("-n 2 -c A --from 2024-02-29 --to 2024-02-29 a=good b=good c=one-more")
+    )
+    expect result.exit_code != 0 and not result.stdout.contains("The calculators agree")
+    expect result.exit_code != 101  // That's a panic.
+    if result.stdout.contains("Convention") { expect row(result, "A").split(' ').get(2) == "0" }
+  })
+}
+
 type PanelSize = Size where 2 <= it <= 5
 type Tenths = Int where 0 <= it <= 2
 data Quirk { calculator: u8, pair: u8, habit: Habit }
