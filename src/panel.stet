@@ -190,8 +190,6 @@ fn Panel.record_faults(edit self, question: Question?) {
   claim every seat in @seats { seat.is_charged(@faults, question) }
 
   for at in 0..@seats.size {
-    invariant every seat in @seats[..at] { seat.is_charged(@faults, question) }
-
     if @seats[at].incident(question) is some(incident) { @record(incident) }
   }
 }

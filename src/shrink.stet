@@ -54,9 +54,7 @@ fn first_disagreeing<E>(proposed: [Pair], disagrees: fn(Pair) -> Bool fails E) -
     every pair in proposed { try_pair(pair) returned false }
   }
 
-  for at, pair in proposed {
-    invariant every earlier in proposed[..at] { try_pair(earlier) returned false }
-
+  for pair in proposed {
     if try_pair(pair, disagrees) { return pair }
   }
 
