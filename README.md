@@ -37,16 +37,16 @@ A calculator that exits, times out, answers out of turn or writes anything else 
 One pair is smaller than another if it spans fewer days. Ties go to the dates that are nearer to month ends, and then to the start that's nearer to 2023-01-01, so a minimal pair lands in a leap year or a century year only when that matters. Each step proposes up to a few hundred smaller pairs, moving one date or both by days, months and years. A pair is minimal when none of its proposals disagrees. Not every smaller pair is tried.
 
 ## What's proved, and what isn't
-A *reply* is what the referee makes of one calculator's output for one question: an answer, a refusal or a fault. The proofs about verdicts start from the replies, and the ones about the report stop before it's laid out as text.
+A *reply* is what the referee makes of one calculator's output for one question: an answer, a refusal or a fault. The proofs about findings and counts start from the replies, and stop before the report is written.
 
 Proved:
 - **Dates.** The validity function is right for any year, month and day. Every question is about calendar dates from `--from` to `--to`, whether it was generated, shrunk or run again. Writing the dates into its line is only tested.
-- **Shrinking.** Each step proposes only strictly smaller pairs, and never a longer one. Shrinking ends, provided that each question gets a reply or a timeout. It only moves to a pair that was taken to disagree, and only stops when each proposal has been taken not to. A proposal that a fault leaves unsettled is asked once more. Remembering earlier proposals is only tested, and so is that the proposals are enough to reach a simple pair.
+- **Shrinking.** Each step proposes only strictly smaller pairs, and never a longer one. Shrinking ends, provided that each question gets a reply or a timeout. It only moves to a pair that was taken to disagree, and only stops when each proposal has been taken not to. A proposal that a fault leaves unsettled is asked once more. It's only tested that earlier proposals are remembered rightly, that the proposals are enough to reach a simple pair, and that this is the pair that's reported.
 - **Findings.** The replies kept for a finding disagree, by your `--tolerance`.
 - **Counts.** A case is counted by one reply from every calculator. It's counted as agreed exactly when they all answered, with the same days, and with every two fractions within the tolerance. So a reply that's a fault never agrees. That no case is skipped is only tested, and so is taking back an agreement when a second answer arrives in the next turn.
-- **The conclusion.** The run only concludes that the calculators agree, with exit code 0, if no question met a fault or a disagreement, and none of them had a fault after its input was closed.
-- **Faults.** While a question is open, a calculator's exit is a fault, and so is any output after its answer. Later output never undoes a fault. A reply that's a fault is logged under that calculator's name, its process is seen to end, and it's started again before the next question. Starting and stopping real processes, and timeouts, are only tested.
+- **The conclusion.** The run only concludes that the calculators agree, with exit code 0, if no question met a fault or a disagreement, and no calculator had a fault after its input was closed.
+- **Faults.** While a question is open, a calculator's exit is a fault, and so is any output after its answer. Later output never undoes a fault. A reply that's a fault is logged under that calculator's name, its process is seen to end, and it's started again before the next question. Starting and stopping the processes, collecting their output, timeouts, and listing the logged faults in the report are only tested.
 
-Checked on every run: a pair is only reported once it has disagreed three more times, each after all the calculators were restarted. The answers shown are from the last of those. It's proved that no finding skips this check, but a calculator that answers at random could still pass it by chance.
+Checked on every run: a pair is only reported once it has disagreed three more times, each after all the calculators were restarted. The answers shown are from the last of those. That there are three such runs, and that each disagreed, is proved at the place where a finding is added. A calculator that answers at random could still pass the check by chance.
 
 Only tested, besides the above: reading the command line and the calculators' lines, naming a calculator whose answer changed, Ctrl-C, and the report's text. The tests compare the whole command with a plain model, on two to five simulated calculators with generated quirks, and the scripts in test/ run real processes.
