@@ -58,6 +58,10 @@ fn reply(program: Str, asked: Int, number: Str, convention: Str, start: Date, en
       io.print_error("out of\tcheese")
       fail Crash {}
     }
+    "crashes-at-first-rerun" => if asked == 1 and number != "1" and not io.exists("crashed") {
+      io.save("crashed", "")
+      fail Crash {}
+    }
     "hangs-second" => if asked == 2 { _ = tasks.sleep(forever) }
     "hangs-third" => if asked == 3 { _ = tasks.sleep(forever) }
     "echoes" => {

@@ -219,6 +219,15 @@ test "crashes along the way don't stop a disagreement from shrinking" with scena
   })
 }
 
+test "one crash while a pair is run again doesn't get a larger pair reported in its place"
+    with scenarios {
+  with_calculators(() => {
+    result = run_command("-n 20 --seed 1 -c A a=no-31st b=crashes-at-first-rerun")
+    expect reported(result) == ["A 2022-12-30 2022-12-31"]
+    expect result.stdout.contains("Fault: b crashed (1 time)")
+  })
+}
+
 test "a crash is reported apart, and the calculator is restarted" with scenarios {
   with_calculators(() => {
     result = run_command("-n 9 -c A --from 2024-02-29 --to 2024-02-29 a=good b=crashes-third")
