@@ -1,4 +1,5 @@
-// Simulated calculators for the tests of the whole command. A program's name says how it behaves.
+// Simulated calculators for the tests of the whole command. A program's name says how it behaves,
+// and it also crashes at any question whose number is among its arguments.
 import io
 import tasks
 import time { Date }
@@ -12,6 +13,7 @@ pub fn run(program: Str) -> u8 {
     asked += 1
     text = line.utf8_lossy()
     [number, convention, start, end] = text.words().list() else panic("a question has four words")
+    if Env.args().any(it => it == number) { fail Crash {} }
     reply(program, asked, number, convention, date(start), date(end))
   }) catch _ {
     return 70

@@ -107,6 +107,13 @@ fn Inquiry.disagrees(edit self, edit calculators: Panel, question: Question) -> 
 
 // Returns the replies of freshly started calculators, if those still disagree.
 fn Inquiry.rerun(edit self, edit calculators: Panel, question: Question) -> List<Reply>? {
+  // One fault isn't enough to give up on a pair.
+  claim if succeeds and result is none {
+    last Panel.ask_afresh returned replies
+      and not verdict.has_disagreement(replies, @tolerance)
+      and (Panel.ask_afresh.calls.size == 2 or not verdict.is_spoiled(replies, @tolerance))
+  }
+
   replies = calculators.ask_afresh(question)
   if verdict.judge(replies, @tolerance) is :disagreed { return replies }
   @remembered[question] = false

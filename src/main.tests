@@ -228,6 +228,20 @@ test "one crash while a pair is run again doesn't get a larger pair reported in 
   })
 }
 
+test "wherever a single crash falls, the same pairs are reported" with scenarios {
+  program = each("good", "wrong-when-warm")
+  with_calculators(() => {
+    // Several cases disagree, since the one that meets the crash is only counted as faulted.
+    options = "-n 12 --seed 1 -c A --from 2022-12-27 --to 2022-12-31"
+    calm = run_command("{options} a=no-31st b={program} c=logs")
+    expect reported(calm) == ["A 2022-12-30 2022-12-31"]
+    for line in asked() {
+      result = run_command("{options} a=no-31st 'b={program} {line.cut(' ').0}'")
+      expect reported(result) == reported(calm) and result.stdout.contains("Fault: b crashed")
+    }
+  })
+}
+
 test "a crash is reported apart, and the calculator is restarted" with scenarios {
   with_calculators(() => {
     result = run_command("-n 9 -c A --from 2024-02-29 --to 2024-02-29 a=good b=crashes-third")
