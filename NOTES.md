@@ -16,7 +16,7 @@
 - If one calculator has a fault and the others disagree, the case counts as a disagreement, and the fault is listed too.
 - A fault is charged to the question that was open when it showed. If a second answer to an agreed case arrives in the next turn, that case counts as faulted too. One that comes later still is only a fault of the case that's then open. Only a calculator's first fault in a turn is noticed, since it's then stopped.
 - Faults are grouped by calculator, kind and convention. The first of each group is announced on standard error as soon as its turn ends, and is shown in the report with the last 2,000 bytes of that calculator's standard error. Faults aren't shrunk.
-- While shrinking, a pair that meets a fault is asked once more. If it meets another, it's taken not to disagree.
+- While it's being shrunk or run again, a pair that a fault leaves unsettled is asked once more. If it meets another, it's taken not to disagree.
 - Shrinking follows any disagreement, so one bug can hide another of the same convention until it's fixed.
 - A disagreement that doesn't survive a restart counts as unrepeated. If a calculator's answer to that case changed, it's listed as that calculator's fault.
 - A calculator is killed if it's still running a second after its input is closed, which isn't a fault. Writing then, or exiting with an error, is one.

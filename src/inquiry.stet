@@ -66,7 +66,7 @@ pub fn Inquiry.investigate(
 
   // An unsteady calculator may have lured the shrinking away from a real disagreement. If there is
   // one, shrink it again, with a restart to check each step.
-  fresh_replies = calculators.ask_afresh(found)
+  fresh_replies = @fresh_replies(edit calculators, found)
   @charge_changes(edit calculators, found, first_replies, fresh_replies)
   if verdict.judge(fresh_replies, @tolerance) is not :disagreed { return false }
 
@@ -105,8 +105,21 @@ fn Inquiry.disagrees(edit self, edit calculators: Panel, question: Question) -> 
   judged is :disagreed
 }
 
+// Asks calculators that have just been started. Here too, a fault earns the pair a second try.
+fn Inquiry.fresh_replies(self, edit calculators: Panel, question: Question) -> List<Reply> {
+  replies = calculators.ask_afresh(question)
+  if verdict.judge(replies, @tolerance) is :faulted { return calculators.ask_afresh(question) }
+  replies
+}
+
 // Returns the replies of freshly started calculators, if those still disagree.
 fn Inquiry.rerun(edit self, edit calculators: Panel, question: Question) -> List<Reply>? {
+  claim if succeeds and result is some(replies) {
+    last Panel.ask_afresh(question: question) returned given
+      and given == replies
+      and verdict.has_disagreement(replies, @tolerance)
+  }
+
   // One fault isn't enough to give up on a pair.
   claim if succeeds and result is none {
     last Panel.ask_afresh returned replies
@@ -114,7 +127,7 @@ fn Inquiry.rerun(edit self, edit calculators: Panel, question: Question) -> List
       and (Panel.ask_afresh.calls.size == 2 or not verdict.is_spoiled(replies, @tolerance))
   }
 
-  replies = calculators.ask_afresh(question)
+  replies = @fresh_replies(edit calculators, question)
   if verdict.judge(replies, @tolerance) is :disagreed { return replies }
   @remembered[question] = false
   none
@@ -129,9 +142,9 @@ fn Inquiry.confirm(
   // README.md promises three restarts, so this doesn't take the number from `confirmations`.
   claim before Inquiry.add_finding(_, finding) {
     finding.question == question
-      and Panel.ask_afresh.calls.size == 3
-      and every Panel.ask_afresh(_, asked) returned replies {
-        asked == question and verdict.has_disagreement(replies, old @tolerance)
+      and Inquiry.rerun.calls.size == 3
+      and every Inquiry.rerun(_, _, asked) returned replies {
+        asked == question and replies is not none
       }
   }
 
