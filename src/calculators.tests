@@ -47,6 +47,7 @@ fn reply(program: Str, asked: Int, number: Str, convention: Str, start: Date, en
       return
     }
     "wrong-when-warm" => if asked > 1 and days == 0 { days += 1 }
+    "long-when-warm" => if asked > 1 and days > 100 { days += 1 }
     "wobbles-when-warm" => if asked > 1 and days == 0 { years = "1e-10" }
     "sags-when-warm" => if asked > 1 and days == 0 { years = "-1e-10" }
     "refuses-when-warm" => if asked > 1 {

@@ -211,6 +211,15 @@ test "an unsteady calculator doesn't hide a real disagreement" with scenarios {
   })
 }
 
+test "a case that only disagreed before a restart isn't shown with a real finding" with scenarios {
+  with_calculators(() => {
+    result = run_command("-n 2 --seed 3 -c A a=no-31st b=long-when-warm")
+    expect reported(result) == ["A 2022-12-30 2022-12-31"]
+    expect result.stdout.contains("  shrunk from 1 case\n")
+    expect result.stdout.contains("Fault: b changed its answer after a restart (1 time)")
+  })
+}
+
 test "crashes along the way don't stop a disagreement from shrinking" with scenarios {
   with_calculators(() => {
     result = run_command("-n 8 --seed 1 -c A a=no-31st b=crashes-third")
