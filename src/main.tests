@@ -220,6 +220,28 @@ test "a case that only disagreed before a restart isn't shown with a real findin
   })
 }
 
+table Unsteadiness | program: Str {
+  long             | "long-when-warm"
+  same_day         | "wrong-when-warm"
+  refusing         | "refuses-when-warm"
+}
+
+// Just after a start, these calculators only differ where a period ends on the 31st.
+test "every pair in a finding disagrees on calculators that have just been started" (
+  other: Unsteadiness,
+  seed: Int,
+) with scenarios {
+  with_calculators(() => {
+    result = run_command("-n 3 --seed {seed} -c A a=no-31st b={other.program}")
+    for line in result.stdout.lines() {
+      dates = line.words().filter_map(word => Date.parse(word))
+      if dates is [start, end] and not line.starts_with("  first at ") {
+        expect start < end and end.day == 31
+      }
+    }
+  })
+}
+
 test "crashes along the way don't stop a disagreement from shrinking" with scenarios {
   with_calculators(() => {
     result = run_command("-n 8 --seed 1 -c A a=no-31st b=crashes-third")
