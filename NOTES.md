@@ -18,7 +18,9 @@
 - Faults are grouped by calculator, kind and convention. The first of each group is announced on standard error as soon as its turn ends, and is shown in the report with the last 2,000 bytes of that calculator's standard error. Faults aren't shrunk.
 - While it's being shrunk or run again, a pair that a fault leaves unsettled is asked once more. If it meets another, it's taken not to disagree.
 - Shrinking follows any disagreement, so one bug can hide another of the same convention until it's fixed.
-- A disagreement that doesn't survive a restart counts as unrepeated. If a calculator's answer to that case changed, it's listed as that calculator's fault.
+- A case counts as disagreed if it shrinks to a reported pair. If neither the case nor the pair that it shrank to survives a restart, it counts as unrepeated.
+- A finding names its first case only if that survives the restarts too. Its later cases aren't run again.
+- If a case is run again and a calculator's answer has changed, that's listed as the calculator's fault.
 - A calculator is killed if it's still running a second after its input is closed, which isn't a fault. Writing then, or exiting with an error, is one.
 - Year fractions are compared exactly to 24 decimal places, and later digits are ignored. NaN, infinity, a fraction of 10^12 years or more, and a line of over 1 MiB are unreadable answers.
 - Dates have years from 0000 to 9999, on the Gregorian calendar throughout.

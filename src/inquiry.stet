@@ -13,8 +13,11 @@ const max_remembered = 500_000
 const confirmations = 3
 
 // `replies` are from the calculators after a restart. `cases` is how many generated cases shrank to
-// this pair, and `first_seen` is the first of them.
-pub data Finding { question: Question, replies: List<Reply>, first_seen: Pair, cases: Int = 1 }
+// this pair, and `first_seen` is the first of them, if that survived the restarts too.
+pub data Finding { question: Question, replies: List<Reply>, first_seen: Pair?, cases: Int = 1 }
+
+// A generated question, and the replies that disagreed about it.
+data Case { question: Question, replies: List<Reply> }
 
 pub type Inquiry {
   pub readonly range: Pair,
@@ -36,7 +39,7 @@ pub fn Inquiry.sorted_findings(self) -> List<Finding> {
 }
 
 // Shrinks a case that the calculators disagreed on, and counts it toward a finding. Returns false
-// if the disagreement doesn't survive a restart.
+// if it leads to no disagreement that survives a restart.
 pub fn Inquiry.investigate(
   edit self,
   edit calculators: Panel,
@@ -48,34 +51,33 @@ pub fn Inquiry.investigate(
     asked.convention == found.convention and (asked == found or (old @range).covers(asked.pair))
   }
 
-  // Every finding is a pair that was just run again, with the replies that it then got.
-  claim before Inquiry.add_finding(_, finding) {
-    last Panel.ask_afresh(question: finding.question) returned replies
-      and replies == finding.replies
-  }
-
-  // There's no other way to become a finding, and a case only counts if it leads to one.
+  // Only `confirm` adds a finding, and a case only counts if it leads to one.
   claim never uses Inquiry.add_finding except [Inquiry.confirm]
   claim identical(@findings, old @findings) or Inquiry.confirm returned true
   claim if succeeds { result == (Inquiry.confirm returned true) }
 
+  case = Case { question: found, replies: first_replies }
+  smallest = @shrink_quickly(edit calculators, found)
+  if @confirm(edit calculators, case, smallest) { return true }
+
+  // An unsteady calculator may have lured the shrinking away from a real disagreement.
+  if not @recheck(edit calculators, case) { return false }
+  checked = @shrink_with_restarts(edit calculators, found)
+  @confirm(edit calculators, case, checked)
+}
+
+fn Inquiry.shrink_quickly(edit self, edit calculators: Panel, found: Question) -> Pair {
   range = @range
-  smallest =
-    shrink.shrink(found.pair, range, pair => @disagrees(edit calculators, found.about(pair)))
-  if @confirm(edit calculators, found.about(smallest), found.pair) { return true }
+  shrink.shrink(found.pair, range, pair => @disagrees(edit calculators, found.about(pair)))
+}
 
-  // An unsteady calculator may have lured the shrinking away from a real disagreement. If there is
-  // one, shrink it again, with a restart to check each step.
-  fresh_replies = @fresh_replies(edit calculators, found)
-  @charge_changes(edit calculators, found, first_replies, fresh_replies)
-  if verdict.judge(fresh_replies, @tolerance) is not :disagreed { return false }
-
-  checked = shrink.shrink(found.pair, range, pair => {
+// Checks each step on calculators that have just been started.
+fn Inquiry.shrink_with_restarts(edit self, edit calculators: Panel, found: Question) -> Pair {
+  range = @range
+  shrink.shrink(found.pair, range, pair => {
     question = found.about(pair)
     @disagrees(edit calculators, question) and @rerun(edit calculators, question) is not none
   })
-
-  @confirm(edit calculators, found.about(checked), found.pair)
 }
 
 fn Inquiry.disagrees(edit self, edit calculators: Panel, question: Question) -> Bool {
@@ -133,58 +135,83 @@ fn Inquiry.rerun(edit self, edit calculators: Panel, question: Question) -> List
   none
 }
 
-fn Inquiry.confirm(
+// Returns the last rerun's replies, if every rerun disagreed.
+fn Inquiry.survive_restarts(
   edit self,
   edit calculators: Panel,
   question: Question,
-  first_seen: Pair,
-) -> Bool {
+) -> List<Reply>? {
   // README.md promises three restarts, so this doesn't take the number from `confirmations`.
-  claim before Inquiry.add_finding(_, finding) {
-    finding.question == question
-      and Inquiry.rerun.calls.size == 3
+  claim if succeeds and result is not none {
+    Inquiry.rerun.calls.size == 3
       and every Inquiry.rerun(_, _, asked) returned replies {
         asked == question and replies is not none
       }
   }
 
+  for _ in 1..confirmations { _ = try @rerun(edit calculators, question) }
+  @rerun(edit calculators, question)
+}
+
+// Counts a case toward the pair that it shrank to. Returns false if that pair doesn't survive.
+fn Inquiry.confirm(edit self, edit calculators: Panel, found: Case, smallest: Pair) -> Bool {
+  // Every finding is a pair that was just run again, with the replies that it then got.
+  claim before Inquiry.add_finding(_, finding) {
+    last Panel.ask_afresh(question: finding.question) returned replies
+      and replies == finding.replies
+  }
+
+  // Both of the pairs that a finding names have survived the restarts.
+  claim before Inquiry.add_finding(_, finding) {
+    finding.question == found.question.about(smallest)
+      and Inquiry.survive_restarts(question: finding.question) returned some(_)
+      and if finding.first_seen is some(first) {
+        Inquiry.survive_restarts(question: finding.question.about(first)) returned some(_)
+      }
+  }
+
   claim if succeeds and result {
-    @findings.has(question) and ((old @findings).has(question) or Inquiry.add_finding called)
+    minimal = found.question.about(smallest)
+    @findings.has(minimal) and ((old @findings).has(minimal) or Inquiry.add_finding called)
   } else {
     identical(@findings, old @findings)
   }
 
+  question = found.question.about(smallest)
   if edit @findings.get(question) is some(finding) {
     finding.cases += 1
     return true
   }
 
-  for _ in 1..confirmations {
-    if @rerun(edit calculators, question) is none { return false }
+  replies = @survive_restarts(edit calculators, question) else return false
+
+  // An unsteady calculator's slip can shrink to a real disagreement. The pair is still worth
+  // reporting, but the case isn't.
+  var first_seen: Pair? = found.question.pair
+  if found.question != question and @survive_restarts(edit calculators, found.question) is none {
+    first_seen = none
+    _ = @recheck(edit calculators, found)
   }
 
-  replies = @rerun(edit calculators, question) else return false
   @add_finding(Finding { question, replies, first_seen })
   true
 }
 
-fn Inquiry.charge_changes(
-  self,
-  edit calculators: Panel,
-  question: Question,
-  earlier: [Reply],
-  later: [Reply],
-) {
-  for at, reply in earlier {
+// Returns true if a case still disagrees after a restart. An answer that has changed is a fault.
+fn Inquiry.recheck(self, edit calculators: Panel, found: Case) -> Bool {
+  later = @fresh_replies(edit calculators, found.question)
+  for at, reply in found.replies {
     if reply is :answered(was)
         and later[at] is :answered(now)
         and verdict.differ(was, now, @tolerance) {
-      calculators.charge(at, question, Fault {
+      calculators.charge(at, found.question, Fault {
         kind: :unsteady,
         detail: "\"{was}\" became \"{now}\"",
       })
     }
   }
+
+  verdict.judge(later, @tolerance) is :disagreed
 }
 
 fn Inquiry.add_finding(edit self, take finding: Finding) {

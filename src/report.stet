@@ -20,8 +20,9 @@ fn finding_section(finding: Finding, plan: Plan) -> Text {
   })
 
   cases = finding.cases.with_noun("case", "cases")
+  first: Text = if finding.first_seen is some(pair) { ", first {pair}" } else { "" }
   "Disagreement: {finding.question}\n{unicode.format_table(rows, []).trim_end()}\n"
-    + "  shrunk from {cases}, first {finding.first_seen}\n"
+    + "  shrunk from {cases}{first}\n"
 }
 
 fn cells(reply: Reply) -> List<Text> {

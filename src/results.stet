@@ -4,7 +4,7 @@ import ./inquiry { Finding }
 import ./protocol { Convention }
 
 // How a convention's generated cases came out. The questions asked while shrinking aren't counted.
-// A case is `unrepeated` if its disagreement didn't survive a restart.
+// A case is `unrepeated` if it led to no disagreement that survived a restart.
 pub data Tally {
   agreed: Int = 0,
   disagreed: Int = 0,
