@@ -76,6 +76,10 @@ fn reply(program: Str, asked: Int, number: Str, convention: Str, start: Date, en
       return
     }
     "corrects-second" => if number == "3" { io.write_stdout("2 9 9\n") }
+    "corrects-late" => if number == "4" { io.write_stdout("1 9 9\n") }
+    "corrects-while-shrinking" => if asked > 1 and "{start}" == "2022-12-30" {
+      io.write_stdout("1 9 9\n")
+    }
     "banner" => if asked == 1 { io.write_stdout("\u{1b}[1mready\n") }
     "escapes" => {
       io.write_stdout("{number} error \u{1b}[2J\n")

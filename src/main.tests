@@ -344,6 +344,15 @@ test "a second answer is charged to its own convention, and only takes back an a
   })
 }
 
+test "a second answer spoils its case, however late it comes" with scenarios {
+  with_calculators(() => {
+    expect row(run_command("-n 5 -c A a=good b=corrects-late"), "A") == "A 5 3 0 0 0 2"
+
+    result = run_command("-n 2 --seed 3 -c A a=no-31st b=corrects-while-shrinking c=long-when-warm")
+    expect row(result, "A") == "A 2 0 1 0 0 1"
+  })
+}
+
 test "what a calculator writes can't reach the terminal raw" with scenarios {
   with_calculators(() => {
     result = run_command("-n 2 -c A a=good b=banner")
