@@ -80,6 +80,11 @@ fn reply(program: Str, asked: Int, number: Str, convention: Str, start: Date, en
     "corrects-while-shrinking" => if asked > 1 and "{start}" == "2022-12-30" {
       io.write_stdout("1 9 9\n")
     }
+    // Its arguments are such as "at=4" and "1,9,9;", with commas for spaces and ; for a line's end.
+    "interjects" => if Env.args()[0] == "at={number}" {
+      io.write_stdout(Env.args()[1].replace(",", " ").replace(";", "\n"))
+      fail Crash {}
+    }
     "banner" => if asked == 1 { io.write_stdout("\u{1b}[1mready\n") }
     "escapes" => {
       io.write_stdout("{number} error \u{1b}[2J\n")

@@ -353,6 +353,40 @@ test "a second answer spoils its case, however late it comes" with scenarios {
   })
 }
 
+type CaseNumber = Int where 1 <= it <= 9
+type Named = List<CaseNumber> where it.size <= 4
+type Lead = nothing | own_answer | babble
+
+test "a case is agreed unless its turn had a fault, or a later line gave its number again" (
+  at: CaseNumber,
+  lead: Lead,
+  named: Named,
+  is_cut_short: Bool,
+) with scenarios {
+  lines = named.map(number => "{number},9,9")
+  output = match lead {
+    :nothing => lines
+    :own_answer => ["{at},error"] + lines
+    :babble => ["oops"] + lines
+  }
+
+  // The fault has to fall in this turn, so a lone answer to the open question won't do.
+  if output.size == 1 and not is_cut_short and output[0].starts_with("{at},") { return }
+
+  with_calculators(() => {
+    text = output.join(";") + if is_cut_short { "" } else { ";" }
+    result = run_command(
+      "-n 3 -c A -c B -c TYPO --from 2024-02-29 --to 2024-02-29 a=good \"b=interjects at={at} '{text}'\""
+    )
+    for convention, numbers in Map.of_pairs([("A", [1, 4, 7]), ("B", [2, 5, 8])]) {
+      spoiled = numbers.count(number => number == at or (number < at and named.has(number)))
+      expect row(result, convention) == "{convention} 3 {3 - spoiled} 0 0 0 {spoiled}"
+    }
+
+    expect row(result, "TYPO") == if at % 3 == 0 { "TYPO 3 0 0 0 2 1" } else { "TYPO 3 0 0 0 3 0" }
+  })
+}
+
 test "what a calculator writes can't reach the terminal raw" with scenarios {
   with_calculators(() => {
     result = run_command("-n 2 -c A a=good b=banner")
