@@ -14,7 +14,8 @@
 ## Other rules
 - A refusal disagrees with an answer. A case that every calculator refuses counts as refused, and not as agreed.
 - If one calculator has a fault and the others disagree, the case counts as a disagreement, and the fault is listed too.
-- A fault is charged to the question that was open when it showed. If a second answer to an agreed case arrives in the next turn, that case counts as faulted too. One that comes later still is only a fault of the case that's then open. Only a calculator's first fault in a turn is noticed, since it's then stopped.
+- A fault is charged to the question that was open when it showed. Only a calculator's first fault in a turn is listed, and it's then stopped.
+- A line that begins with the number of an earlier, agreed case makes that case count as faulted too, however late it comes.
 - Faults are grouped by calculator, kind and convention. The first of each group is announced on standard error as soon as its turn ends, and is shown in the report with the last 2,000 bytes of that calculator's standard error. Faults aren't shrunk.
 - While it's being shrunk or run again, a pair that a fault leaves unsettled is asked once more. If it meets another, it's taken not to disagree.
 - Shrinking follows any disagreement, so one bug can hide another of the same convention until it's fixed.

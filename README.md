@@ -43,7 +43,7 @@ Proved:
 - **Dates.** The validity function is right for any year, month and day. Every question is about calendar dates from `--from` to `--to`, whether it was generated, shrunk or run again. Writing the dates into its line is only tested.
 - **Shrinking.** Each step proposes only strictly smaller pairs, and never a longer one. Shrinking ends, provided that each question gets a reply or a timeout. It only moves to a pair that was taken to disagree, and only stops when each proposal has been taken not to. A proposal that a fault leaves unsettled is asked once more. It's only tested that earlier proposals are remembered rightly, that the proposals are enough to reach a simple pair, and that this is the pair that's reported.
 - **Findings.** The replies kept for a finding disagree, by your `--tolerance`.
-- **Counts.** A case is counted by one reply from every calculator. It's counted as agreed exactly when they all answered, with the same days, and with every two fractions within the tolerance. So a reply that's a fault never agrees. That no case is skipped is only tested, and so is taking back an agreement when a second answer arrives in the next turn.
+- **Counts.** A case is counted by one reply from every calculator. It's counted as agreed exactly when they all answered, with the same days, and with every two fractions within the tolerance. So a reply that's a fault never agrees. That no case is skipped is only tested, and so is taking back an agreement when a second answer arrives later.
 - **The conclusion.** The run only concludes that the calculators agree, with exit code 0, if no question met a fault or a disagreement, and no calculator had a fault after its input was closed.
 - **Faults.** While a question is open, a calculator's exit is a fault, and so is any output after its answer. Later output never undoes a fault. A reply that's a fault is logged under that calculator's name, its process is seen to end, and it's started again before the next question. Starting and stopping the processes, collecting their output, timeouts, and listing the logged faults in the report are only tested.
 

@@ -312,7 +312,7 @@ test "Ctrl-C loses no fault of the turn that it cuts short" with scenarios {
     wait(5s)
     process.signal(:int)
     expect process.wait_for_exit(1s) == 130
-    expect process.stdout().starts_with("Fault: b answered the previous question, out of turn")
+    expect process.stdout().starts_with("Fault: b answered out of turn")
     expect row(CommandResult { stdout: process.stdout() }, "A") == "A 1 0 0 0 0 1"
   })
 }

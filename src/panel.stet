@@ -19,8 +19,8 @@ pub data Calculator { name: Text, command: List<Text> }
 
 pub data CannotStart { calculator: Text, reason: Text }
 
-// The task was canceled, as by Ctrl-C. `replies` are those that had come in the unfinished turn.
-pub data Interrupted { replies: List<Reply> }
+// The task was canceled, as by Ctrl-C.
+pub data Interrupted {}
 
 type Seat {
   calculator: Calculator,
@@ -34,8 +34,10 @@ pub type Panel {
   seats: List<Seat>,
   processes: Children<Int>,
   timeout: Duration,
-  turn_number: Int = 0,
+  pub readonly turn_number: Size = 0,
   pub readonly faults: FaultLog = FaultLog.new(),
+  // The numbers of the questions that a calculator answered after their turn.
+  pub readonly answered_again: Set<Int> = Set(),
 }
   claim every method { @seats.size == old @seats.size }
 
@@ -147,10 +149,8 @@ pub fn Panel.close(edit self) -> List<Reply> {
   }
 
   @finish_turns(none)
-  @replies_so_far()
+  @seats.filter_map(seat => seat.turn.reply)
 }
-
-fn Panel.replies_so_far(self) -> List<Reply> { @seats.filter_map(seat => seat.turn.reply) }
 
 // Records a fault that only shows when a calculator's replies are compared with each other.
 pub fn Panel.charge(edit self, at: Int, question: Question, fault: Fault) {
@@ -177,7 +177,7 @@ fn Panel.finish_turns(edit self, question: Question?) {
     @processes.wait()
     if tasks.is_canceled() {
       @record_faults(question)
-      fail Interrupted { replies: @replies_so_far() }
+      fail Interrupted {}
     }
 
     while @processes.next() is some(event) { @handle(event) }
@@ -191,6 +191,7 @@ fn Panel.record_faults(edit self, question: Question?) {
 
   for at in 0..@seats.size {
     if @seats[at].incident(question) is some(incident) { @record(incident) }
+    @answered_again.extend(@seats[at].turn.answered_again)
   }
 }
 

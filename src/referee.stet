@@ -1,4 +1,5 @@
 // Puts generated cases to the calculators, and keeps the score.
+import bitset { BitSet }
 import random
 import ./generate
 import ./inquiry { Inquiry }
@@ -6,7 +7,7 @@ import ./pairs { Pair }
 import ./panel { Calculator, Panel }
 import ./protocol { Convention, Question, Years }
 import ./results { Results, Tally }
-import ./verdict { Fault, Reply }
+import ./verdict { Reply }
 
 pub data Plan {
   calculators: List<Calculator>,
@@ -23,8 +24,8 @@ type Referee {
   panel: Panel,
   inquiry: Inquiry,
   results: Results,
-  // The convention of the latest case, if the calculators agreed on it.
-  last_agreed: Convention? = none,
+  // The question numbers of the agreed cases. They're bits, since a run can have many millions.
+  agreed_numbers: Map<Convention, BitSet> = Map(),
 }
   claim @inquiry.tolerance == @plan.tolerance and @inquiry.range == @plan.range
   claim @panel.size() == @plan.calculators.size
@@ -63,10 +64,8 @@ pub fn run(plan: Plan) -> Results {
     results: Results { tallies: Map.of(plan.conventions, convention => (convention, Tally {})) },
   }
 
-  referee.try_cases() catch panel.Interrupted(unfinished) {
-    referee.review_last_agreement(unfinished.replies)
-    referee.results.is_interrupted = true
-  }
+  referee.try_cases() catch panel.Interrupted(_) { referee.results.is_interrupted = true }
+  for number in copy referee.panel.answered_again { referee.take_back_agreement(number) }
 
   Results {
     ..referee.results,
@@ -89,7 +88,7 @@ fn Referee.try_cases(edit self) {
     for convention in conventions { @try_case(Question { convention, pair }) }
   }
 
-  @review_last_agreement(@panel.close())
+  _ = @panel.close()
 }
 
 fn Referee.try_case(edit self, question: Question) {
@@ -106,7 +105,6 @@ fn Referee.try_case(edit self, question: Question) {
   }
 
   replies = @panel.ask(question)
-  @review_last_agreement(replies)
   @count(question, replies)
 }
 
@@ -138,7 +136,7 @@ fn Referee.count(edit self, question: Question, replies: [Reply]) {
   match verdict.judge(replies, @plan.tolerance) {
     :agreed => {
       @tally(question.convention).agreed += 1
-      @last_agreed = question.convention
+      @agreed_numbers.get_or_insert(question.convention, BitSet.new()).add(@panel.turn_number)
     }
     :disagreed => if @inquiry.investigate(edit @panel, question, replies) {
       @tally(question.convention).disagreed += 1
@@ -154,10 +152,9 @@ spec fn one_if(condition: Bool) -> Int {
   if condition { 1 } else { 0 }
 }
 
-// A second answer to a case may only arrive in the next turn. The case then wasn't agreed after
-// all.
-fn Referee.review_last_agreement(edit self, next_replies: [Reply]) {
-  claim if (old @last_agreed) is some(convention) and has_second_answer(next_replies) {
+// A case that got a second answer wasn't agreed after all.
+fn Referee.take_back_agreement(edit self, number: Int) {
+  claim if (old self).agreed_convention(number) is some(convention) {
     was = (old @results).tallies[convention]
     @results.tallies[convention]
       == Tally { ..was, agreed: was.agreed - 1, faulted: was.faulted + 1 }
@@ -167,15 +164,18 @@ fn Referee.review_last_agreement(edit self, next_replies: [Reply]) {
 
   claim if (old @results).has_trouble() { @results.has_trouble() }
 
-  convention = @last_agreed.take() else return
-  if next_replies.any(reply => reply is :failed(fault) and fault.kind is :answered_again) {
-    @tally(convention).agreed -= 1
-    @tally(convention).faulted += 1
-  }
+  convention = @agreed_convention(number) else return
+  @tally(convention).agreed -= 1
+  @tally(convention).faulted += 1
 }
 
-spec fn has_second_answer(replies: [Reply]) -> Bool {
-  any reply in replies { reply is :failed(Fault { kind: :answered_again, .. }) }
+// Returns the convention of the question with this number, if that was an agreed case.
+fn Referee.agreed_convention(self, number: Int) -> Convention? {
+  for convention, numbers in @agreed_numbers {
+    if numbers.has(number) { return convention }
+  }
+
+  none
 }
 
 fn Referee.tally(self, convention: Convention) -> edit Tally {

@@ -15,6 +15,8 @@ pub type Turn {
   pub readonly is_closing: Bool,
   unfinished_line: List<u8> = [],
   pub readonly reply: Reply? = none,
+  // The numbers of the earlier questions that the calculator has answered in this turn.
+  pub readonly answered_again: List<Int> = [],
 }
   claim if @is_closing { @reply is not some(:answered(_)) }
 
@@ -28,36 +30,38 @@ pub fn Turn.hear(edit self, bytes: [u8]) {
   claim if (old @reply) is some(:failed(_)) { @reply == old @reply }
   claim if (old @reply) is not none and bytes.size > 0 { @reply is some(:failed(_)) }
 
-  match @reply {
-    some(:failed(_)) => {}
-    some(:answered(_)) => if bytes.size > 0 { @reply = @blame_extra(bytes) }
-    none => {
-      (piece, after_line) = bytes.cut('\n')
-      @unfinished_line.extend(piece)
-      if @unfinished_line.size > max_line_bytes {
-        @reply = blame(:unreadable, @unfinished_line)
-      } else if after_line is some(extra) {
-        @reply = @read(@unfinished_line)
-        if @reply is some(:answered(_)) and extra.size > 0 { @reply = @blame_extra(extra) }
-      }
+  var rest = bytes
+  while rest.size > 0 {
+    if @reply is some(:answered(_)) { @reply = blame(:out_of_turn, rest) }
+
+    (piece, after_line) = rest.cut('\n')
+    if @unfinished_line.size <= max_line_bytes { @unfinished_line.extend(piece) }
+    if @reply is none and @unfinished_line.size > max_line_bytes {
+      @reply = blame(:unreadable, @unfinished_line)
     }
+
+    rest = after_line else return
+    if @reply is none { @reply = @read(@unfinished_line) }
+    @end_line()
   }
+}
+
+// Lines are still followed after a fault, since each may spoil an earlier case.
+fn Turn.end_line(edit self) {
+  if protocol.number_of(@unfinished_line) is some(number) and number < @number {
+    @answered_again.push(number)
+  }
+
+  @unfinished_line.clear()
 }
 
 fn Turn.read(self, line: [u8]) -> Reply {
   claim if result is :answered(_) { protocol.number_of(line) == @number and not @is_closing }
 
   number = protocol.number_of(line)
-  if @is_closing or (number is not none and number != @number) { return @blame_extra(line) }
+  if @is_closing or (number is not none and number != @number) { return blame(:out_of_turn, line) }
   if number is not none and protocol.parse_answer(line) is some(answer) { return :answered(answer) }
   blame(:unreadable, line)
-}
-
-// Blames output that wasn't asked for. A second answer to the previous question is told apart,
-// whether it comes before this question's answer or after it, since it spoils that case too.
-fn Turn.blame_extra(self, output: [u8]) -> Reply {
-  is_second_answer = protocol.number_of(output) == @number - 1
-  blame(if is_second_answer { :answered_again } else { :out_of_turn }, output)
 }
 
 // Notes that the calculator's process has ended. `:timed_out` means that the referee ended it.
@@ -65,12 +69,15 @@ pub fn Turn.end(edit self, status: exec.ExitStatus) {
   // A calculator that ends in the middle of a run has failed, even if it answered first.
   claim if not @is_closing { @reply is some(:failed(_)) }
 
-  if @reply is some(:failed(_)) { return }
-  if @is_closing and @unfinished_line.size > 0 {
-    @reply = @read(@unfinished_line)
-  } else if not (@is_closing and status is :exited(0) | :timed_out) {
-    @reply = :failed(fault_of(status))
+  if @reply is not some(:failed(_)) {
+    if @is_closing and @unfinished_line.size > 0 {
+      @reply = @read(@unfinished_line)
+    } else if not (@is_closing and status is :exited(0) | :timed_out) {
+      @reply = :failed(fault_of(status))
+    }
   }
+
+  @end_line()
 }
 
 fn fault_of(status: exec.ExitStatus) -> Fault {

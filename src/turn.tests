@@ -22,15 +22,23 @@ test "a second line spoils the answer, however it's cut up" {
 
 test "a line for another question, or for none, is a fault" {
   expect after(Turn.answering(17), ["18 1 1\n"]) == fault(:out_of_turn, `it wrote "18 1 1"`)
-  expect after(Turn.answering(17), ["16 1 1\n17 1 1\n"])
-    == fault(:answered_again, `it wrote "16 1 1"`)
+  expect after(Turn.answering(17), ["16 1 1\n17 1 1\n"]) == fault(:out_of_turn, `it wrote "16 1 1"`)
   expect after(Turn.answering(17), ["ok 1 1\n17 1 1\n"]) == fault(:unreadable, `it wrote "ok 1 1"`)
   expect after(Turn.answering(17), ["17 1 NaN\n"]) == fault(:unreadable, `it wrote "17 1 NaN"`)
 }
 
-test "a second answer to the previous question is known for one, even after this answer" {
+test "a second answer to the previous question is a fault, even after this answer" {
   pieces: List<Str> = each(["17 1 1\n16 9 9\n"], ["17 1 1\n", "16 9 9\n"])
-  expect after(Turn.answering(17), pieces) == fault(:answered_again, `it wrote "16 9 9"`)
+  expect after(Turn.answering(17), pieces) == fault(:out_of_turn, `it wrote "16 9 9"`)
+}
+
+test "every answer to an earlier question is noted, however it's cut up" {
+  lines = "{each("", "17 1 1\n", "oops\n")}16 9 9\n18 9 9\n3 9 9\n12 9"
+  at = each(0..=lines.size)
+  var turn = each(Turn.answering(17), Turn.closing(17))
+  for piece in [lines[..at], lines[at..]] { turn.hear(piece) }
+  turn.end(:exited(0))
+  expect turn.answered_again == [16, 3, 12]
 }
 
 test "an endless line is a fault before it ends" {
@@ -57,6 +65,5 @@ test "at the end of its input, a calculator may linger but not write or crash" {
   expect after(Turn.closing(17), [], :exited(1)) == fault(:crashed, "exit code 1")
   expect after(Turn.closing(17), ["17 1 1\n"], :exited(0))
     == fault(:out_of_turn, `it wrote "17 1 1"`)
-  expect after(Turn.closing(17), ["16 1 1"], :exited(0))
-    == fault(:answered_again, `it wrote "16 1 1"`)
+  expect after(Turn.closing(17), ["16 1 1"], :exited(0)) == fault(:out_of_turn, `it wrote "16 1 1"`)
 }

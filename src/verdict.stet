@@ -5,7 +5,6 @@ pub table FaultKind | description: Str {
   crashed           | "crashed"
   silent            | "didn't answer in time"
   out_of_turn       | "answered out of turn"
-  answered_again    | "answered the previous question, out of turn"
   unreadable        | "gave an unreadable answer"
   unsteady          | "changed its answer after a restart"
 }

@@ -18,7 +18,7 @@ expect_fault() {
 expect_fault 20s 'read line; kill -KILL $$' 'crashed (3 times)'
 expect_fault 20s 'exit 0' 'crashed (3 times)'
 expect_fault 20s 'while read n rest; do echo "9$n 1 1"; done' 'answered out of turn (3 times)'
-expect_fault 20s 'while read n rest; do echo "$n 1 1"; echo "$n 1 1"; done' 'answered .*out of turn'
+expect_fault 20s 'while read n rest; do echo "$n 1 1"; echo "$n 1 1"; done' 'answered out of turn'
 expect_fault 20s 'cat /dev/zero' 'gave an unreadable answer (3 times)'
 expect_fault 2s 'yes >&2' "didn't answer in time (3 times)"
 
