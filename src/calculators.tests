@@ -65,6 +65,7 @@ fn reply(program: Str, asked: Int, number: Str, convention: Str, start: Date, en
       io.save("crashed", "")
       fail Crash {}
     }
+    "slow" => _ = tasks.sleep(1s)
     "hangs-second" => if asked == 2 { _ = tasks.sleep(forever) }
     "hangs-third" => if asked == 3 { _ = tasks.sleep(forever) }
     "echoes" => {

@@ -448,6 +448,18 @@ test "a calculator gets the whole timeout and no more, which by default is 10s" 
   })
 }
 
+test "an answer that came while the referee was suspended, as by Ctrl-Z, is in time"
+    with scenarios {
+  with_calculators(() => {
+    process = start_command("-n 2 -c A a=good b=slow")
+    wait(500ms)
+    process.signal(:stop)
+    wait(1m)
+    process.signal(:cont)
+    expect process.wait_for_exit(5s) == 0 and process.stderr() == ""
+  })
+}
+
 test "each run has a new seed, which repeats its pairs whatever the conventions" with scenarios {
   with_calculators(() => {
     seeds = [1, 2].map(_ => {
