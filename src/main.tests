@@ -460,6 +460,28 @@ test "an answer that came while the referee was suspended, as by Ctrl-Z, is in t
   })
 }
 
+type Millis = Int where 0 <= it <= 1900
+
+test "a pause of the referee, or of the whole machine, doesn't change the report" (
+  after: Millis,
+  seconds: u16,
+  is_whole_machine: Bool,
+  has_hang: Bool,
+) with scenarios {
+  arguments =
+    "-n 2 -c A --seed 1 --timeout 2s a=slow b={if has_hang { "hangs-second" } else { "good" }}"
+  pause = Duration.from_seconds(seconds)
+  with_calculators(() => {
+    calm = run_command(arguments)
+    process = start_command(arguments)
+    wait(Duration.from_ms(after))
+    if is_whole_machine { scenarios.main_host().pause(pause) } else { process.signal(:stop) }
+    wait(pause)
+    if not is_whole_machine { process.signal(:cont) }
+    expect process.wait_for_exit(5s) == calm.exit_code and process.stdout() == calm.stdout
+  })
+}
+
 test "each run has a new seed, which repeats its pairs whatever the conventions" with scenarios {
   with_calculators(() => {
     seeds = [1, 2].map(_ => {
