@@ -22,6 +22,7 @@
 - A case counts as disagreed if it shrinks to a reported pair. If neither the case nor the pair that it shrank to survives a restart, it counts as unrepeated.
 - A finding names its first case only if that survives the restarts too. Its later cases aren't run again.
 - If a case is run again and a calculator's answer has changed, that's listed as the calculator's fault.
+- Time for which the referee is suspended, as by Ctrl-Z, doesn't count toward a timeout, apart from its first 0.2 seconds.
 - A calculator is killed if it's still running a second after its input is closed, which isn't a fault. Writing then, or exiting with an error, is one.
 - Year fractions are compared exactly to 24 decimal places, and later digits are ignored. NaN, infinity, a fraction of 10^12 years or more, and a line of over 1 MiB are unreadable answers.
 - Dates have years from 0000 to 9999, on the Gregorian calendar throughout.

@@ -13,6 +13,9 @@ import ./verdict { Fault, Reply }
 // How long a calculator has to exit once its input is closed, before it's killed.
 const closing_time = 1s
 
+// A calculator's time is counted in waits of at most this long. See `Panel.wait_briefly`.
+const tick = 100ms
+
 const max_error_bytes = 2000
 
 pub data Calculator { name: Text, command: List<Text> }
@@ -91,7 +94,7 @@ pub fn Panel.ask(edit self, question: Question) -> List<Reply> {
   claim if succeeds { result.size == @size() }
 
   // Those that had stopped are started again, and none has a reply left from an earlier turn.
-  claim before Panel.finish_turns(panel, _) {
+  claim before Panel.finish_turns(panel, _, _) {
     every seat in panel.seats { seat.is_running and seat.turn.reply is none }
   }
 
@@ -116,13 +119,13 @@ pub fn Panel.ask(edit self, question: Question) -> List<Reply> {
   line = question.line(@turn_number)
   for at in 0..@seats.size {
     if not @seats[at].is_running { @seat(at, launch(@seats[at].calculator)) }
-    @begin_turn(at, Turn.answering(@turn_number), @timeout)
+    @begin_turn(at, Turn.answering(@turn_number))
 
     // A calculator that has closed its input soon exits or times out, which is its fault.
     _ = @processes.send(at, line)
   }
 
-  @finish_turns(question)
+  @finish_turns(question, @timeout)
   @seats.map(seat => seat.turn.reply else panic("a turn with a question ends in a reply"))
 }
 
@@ -144,11 +147,11 @@ pub fn Panel.close(edit self) -> List<Reply> {
 
   @turn_number += 1
   for at in 0..@seats.size {
-    @begin_turn(at, Turn.closing(@turn_number), closing_time)
+    @begin_turn(at, Turn.closing(@turn_number))
     @processes.close(at)
   }
 
-  @finish_turns(none)
+  @finish_turns(none, closing_time)
   @seats.filter_map(seat => seat.turn.reply)
 }
 
@@ -157,15 +160,14 @@ pub fn Panel.charge(edit self, at: Int, question: Question, fault: Fault) {
   @record(Incident { calculator: @seats[at].calculator.name, fault, question })
 }
 
-fn Panel.begin_turn(edit self, at: Int, take next: Turn, time_limit: Duration) {
+fn Panel.begin_turn(edit self, at: Int, take next: Turn) {
   @seats[at].turn = next
   @seats[at].errors.clear()
-  @processes.set_time_limit(at, time_limit)
 }
 
 // Waits until every calculator has answered or has ended, so that none of a failed process's
 // events can be taken for its successor's.
-fn Panel.finish_turns(edit self, question: Question?) {
+fn Panel.finish_turns(edit self, question: Question?, time_limit: Duration) {
   claim every at, seat in @seats { seat.turn.is_closing == (old @seats)[at].turn.is_closing }
   claim if succeeds {
     every seat in @seats { not seat.is_running or seat.turn.reply is some(:answered(_)) }
@@ -173,17 +175,42 @@ fn Panel.finish_turns(edit self, question: Question?) {
 
   claim every seat in @seats { seat.is_charged(@faults, question) }
 
-  while @seats.any(seat => seat.is_running and seat.turn.reply is not some(:answered(_))) {
-    @processes.wait()
+  var time_left = time_limit
+  while @seats.any(seat => seat.is_awaited()) {
+    time_left -= @wait_briefly(time_left)
     if tasks.is_canceled() {
       @record_faults(question)
       fail Interrupted {}
     }
 
     while @processes.next() is some(event) { @handle(event) }
+    if time_left <= 0s {
+      @time_out()
+      time_left = forever  // They're being killed.
+    }
   }
 
   @record_faults(question)
+}
+
+fn Seat.is_awaited(self) -> Bool { @is_running and @turn.reply is not some(:answered(_)) }
+
+// Waits for an event, and returns the time to charge to the calculators. A wait that far overruns
+// means that the referee was suspended, as by Ctrl-Z, and a plain deadline would blame them for it.
+fn Panel.wait_briefly(edit self, time_left: Duration) -> Duration {
+  began = Clock.monotonic()
+  tasks.limit_waits(min(time_left, tick), () => @processes.wait())
+  min(Clock.monotonic() - began, tick * 2)
+}
+
+// The turn ends first, so that an answer can't slip in from a process that's being killed.
+fn Panel.time_out(edit self) {
+  for at in 0..@seats.size {
+    if @seats[at].is_awaited() {
+      @seats[at].turn.end(:timed_out)
+      @processes.set_time_limit(at, 0s)
+    }
+  }
 }
 
 fn Panel.record_faults(edit self, question: Question?) {
@@ -243,11 +270,7 @@ fn Panel.handle(edit self, event: children.Event<Int>) {
   match event {
     :output(at, bytes) => {
       @seats[at].turn.hear(bytes)
-      match @seats[at].turn.reply {
-        some(:answered(_)) => @processes.set_time_limit(at, forever)
-        some(:failed(_)) => @processes.stop(at)
-        none => {}
-      }
+      if @seats[at].turn.reply is some(:failed(_)) { @processes.stop(at) }
     }
     :error(at, bytes) => {
       edit errors = @seats[at].errors

@@ -64,7 +64,7 @@ fn Turn.read(self, line: [u8]) -> Reply {
   blame(:unreadable, line)
 }
 
-// Notes that the calculator's process has ended. `:timed_out` means that the referee ended it.
+// Notes that the calculator's process has ended. `:timed_out` means that the referee is ending it.
 pub fn Turn.end(edit self, status: exec.ExitStatus) {
   // A calculator that ends in the middle of a run has failed, even if it answered first.
   claim if not @is_closing { @reply is some(:failed(_)) }
