@@ -66,6 +66,10 @@ fn reply(program: Str, asked: Int, number: Str, convention: Str, start: Date, en
       fail Crash {}
     }
     "slow" => _ = tasks.sleep(1s)
+    "crashes-under" => if Env.args()[0].trim_prefix("days=").to_int() is some(least)
+        and days < least {
+      fail Crash {}
+    }
     "hangs-second" => if asked == 2 { _ = tasks.sleep(forever) }
     "hangs-third" => if asked == 3 { _ = tasks.sleep(forever) }
     "echoes" => {

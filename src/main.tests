@@ -273,6 +273,15 @@ test "wherever a single crash falls, the same pairs are reported" with scenarios
   })
 }
 
+test "a calculator that crashes on empty periods isn't restarted at every shrinking step"
+    with scenarios {
+  with_calculators(() => {
+    result = run_command("-n 20 --seed 1 -c A a=one-more 'b=crashes-under days=1'")
+    expect reported(result) == ["A 2022-12-31 2023-01-01"]
+    expect Exec.calls.count(call => call[0] == "crashes-under") < 50
+  })
+}
+
 test "a crash is reported apart, and the calculator is restarted" with scenarios {
   with_calculators(() => {
     result = run_command("-n 9 -c A --from 2024-02-29 --to 2024-02-29 a=good b=crashes-third")
