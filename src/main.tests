@@ -282,6 +282,24 @@ test "a calculator that crashes on empty periods isn't restarted at every shrink
   })
 }
 
+test "however short the periods that a calculator fails on, more cases cost few more restarts"
+    with scenarios {
+  least = each(1, 2, 7)
+  seed = each(1, 2)
+  with_calculators(() => {
+    var totals = List<Int>()
+    for cases in [20, 40] {
+      result =
+        run_command("-n {cases} --seed {seed} -c A a=one-more 'b=crashes-under days={least}'")
+      expect not reported(result).is_empty() and reported(result).all(it => days_of(it) == least)
+      totals.push(Exec.calls.count(call => call[0] == "crashes-under"))
+    }
+
+    // The second run repeats the first, and then has 20 more cases.
+    expect totals[1] - 2 * totals[0] <= 20
+  })
+}
+
 test "a crash is reported apart, and the calculator is restarted" with scenarios {
   with_calculators(() => {
     result = run_command("-n 9 -c A --from 2024-02-29 --to 2024-02-29 a=good b=crashes-third")
