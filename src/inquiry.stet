@@ -1,7 +1,7 @@
 // Turns the cases that calculators disagree on into minimal pairs that are known to repeat.
 import ./pairs { Pair }
 import ./panel { Panel }
-import ./protocol { Question, Years }
+import ./protocol { Convention, Question, Years }
 import ./shrink
 import ./verdict { Fault, Reply }
 
@@ -25,6 +25,8 @@ pub type Inquiry {
   findings: Map<Question, Finding> = Map(),
   // Whether each smaller pair that was tried disagrees. Many cases shrink along the same path.
   remembered: Map<Question, Bool> = Map(),
+  // The lengths, in days, of the smaller pairs that met a fault at both of their tries.
+  faulty_lengths: Set<(Convention, Int)> = Set(),
 }
   claim every _, finding in @findings { verdict.has_disagreement(finding.replies, @tolerance) }
   claim every question, finding in @findings { finding.question == question }
@@ -66,9 +68,16 @@ pub fn Inquiry.investigate(
   @confirm(edit calculators, case, checked)
 }
 
+// Every step proposes the shortest periods first, and a calculator that can't handle those would
+// be restarted at each one. So lengths that have met faults wait until nothing else disagrees.
 fn Inquiry.shrink_quickly(edit self, edit calculators: Panel, found: Question) -> Pair {
   range = @range
-  shrink.shrink(found.pair, range, pair => @disagrees(edit calculators, found.about(pair)))
+  nearly = shrink.shrink(found.pair, range, pair => {
+    not @faulty_lengths.has((found.convention, pair.days()))
+      and @disagrees(edit calculators, found.about(pair))
+  })
+
+  shrink.shrink(nearly, range, pair => @disagrees(edit calculators, found.about(pair)))
 }
 
 // Checks each step on calculators that have just been started.
@@ -100,6 +109,10 @@ fn Inquiry.disagrees(edit self, edit calculators: Panel, question: Question) -> 
   var judged = verdict.judge(calculators.ask(question), @tolerance)
   if judged is :faulted {
     judged = verdict.judge(calculators.ask(question), @tolerance)
+  }
+
+  if judged is :faulted {
+    @faulty_lengths.add((question.convention, question.pair.days()))
   }
 
   if @remembered.size >= max_remembered { @remembered.clear() }
