@@ -70,6 +70,7 @@ fn reply(program: Str, asked: Int, number: Str, convention: Str, start: Date, en
         and days < least {
       fail Crash {}
     }
+    "crashes-in-july" => if start.month == 7 and days == 0 { fail Crash {} }
     "hangs-second" => if asked == 2 { _ = tasks.sleep(forever) }
     "hangs-third" => if asked == 3 { _ = tasks.sleep(forever) }
     "echoes" => {

@@ -53,6 +53,9 @@ pub fn Inquiry.investigate(
     asked.convention == found.convention and (asked == found or (old @range).covers(asked.pair))
   }
 
+  // No rerun goes without its second try.
+  claim never uses Panel.ask_afresh except [Inquiry.fresh_replies]
+
   // Only `confirm` adds a finding, and a case only counts if it leads to one.
   claim never uses Inquiry.add_finding except [Inquiry.confirm]
   claim identical(@findings, old @findings) or Inquiry.confirm returned true

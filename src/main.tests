@@ -300,6 +300,14 @@ test "however short the periods that a calculator fails on, more cases cost few 
   })
 }
 
+test "a length that has met faults is still reached if it disagrees elsewhere" with scenarios {
+  with_calculators(() => {
+    result = run_command("-n 3 --seed 1 -c A a=one-more b=crashes-in-july")
+    expect reported(result) == ["A 2022-12-31 2022-12-31"]
+    expect result.stdout.contains("Fault: b crashed")
+  })
+}
+
 test "a crash is reported apart, and the calculator is restarted" with scenarios {
   with_calculators(() => {
     result = run_command("-n 9 -c A --from 2024-02-29 --to 2024-02-29 a=good b=crashes-third")

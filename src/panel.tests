@@ -134,6 +134,16 @@ test "a calculator that has answered isn't timed out along with a slow one" {
   expect kinds(panel.ask(question())) == [none, :silent]
 }
 
+test "an answer at the last moment doesn't cost the next question a fault" {
+  Exec.register("a", lasting(answers([1, 2])))
+  Exec.register_once("b", lasting(answers([1], 10s + 1ms * each(-2..=2)) + answers([2])))
+  Exec.register("b", lasting(answers([2])))
+  var panel = start_two()
+  first = kinds(panel.ask(question()))
+  expect kinds(panel.ask(question())) == [none, none]
+  expect first == if Exec.calls.size == 2 { [none, none] } else { [none, :silent] }
+}
+
 test "a calculator that breaks the protocol is stopped without waiting for its timeout" {
   Exec.register("a", lasting(answers([1])))
   Exec.register("b", lasting([:stdout("hello\n")]))
