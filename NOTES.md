@@ -1,7 +1,11 @@
 # Notes
 
 ## Open questions
-- **How small is "smallest"?** SPEC.md shrinks "until no smaller pair still disagrees". Three centuries hold billions of pairs, too many to ask, so we read it as: no smaller pair *that the shrinker proposes* still disagrees. One convention can therefore have several minimal pairs, often one for each bug.
+- **Should each calculator's bug get its own finding?** SPEC.md shrinks for as long as *any* two calculators differ, so one bug can hide another of the same convention. If `old` rounds to 8 places and `port` skips leap days, the report has just old's pair, on which `port` is right. Keeping the same calculators apart while shrinking would show both, but a smaller pair than a reported one might then disagree. For now, compare them two at a time.
+- **Does "never counted as agreeing" cover a faulty calculator's other answers?** We read it case by case, so a calculator that exits after every answer still has about half of its cases agreed, although the run never exits with 0. The alternative is to count nothing as agreed once a calculator has had a fault.
+- **Should a run give up on a calculator that never answers?** It's restarted for every question, so one that forgets to flush takes 14 hours with the defaults. Its first fault is announced, and Ctrl-C prints the report.
+- **Are 24 decimal places enough?** Fractions that only differ after that agree, even with `--tolerance 0`. Decimal types often print 28 or 34 digits.
+- **How small is "smallest"?** SPEC.md shrinks "until no smaller pair still disagrees". Three centuries hold billions of pairs, too many to ask, so we read it as: no smaller pair *that the shrinker proposes* still disagrees. One convention can therefore have several minimal pairs. That's often one for each bug, but a bug that depends on daylight saving time gave 58.
 - **Should the start ever be after the end?** SPEC.md doesn't say, and the conventions don't define it, so such pairs are never sent. Pairs of the same day are.
 
 ## Rules that must always hold
@@ -18,7 +22,6 @@
 - A line that begins with the number of an earlier, agreed case makes that case count as faulted too, however late it comes.
 - Faults are grouped by calculator, kind and convention. The first of each group is announced on standard error as soon as its turn ends, and is shown in the report with the last 2,000 bytes of that calculator's standard error. Faults aren't shrunk.
 - While it's being shrunk or run again, a pair that a fault leaves unsettled is asked once more. If it meets another, it's taken not to disagree.
-- Shrinking follows any disagreement, so one bug can hide another of the same convention until it's fixed.
 - A case counts as disagreed if it shrinks to a reported pair. If neither the case nor the pair that it shrank to survives a restart, it counts as unrepeated.
 - A finding names its first case only if that survives the restarts too. Its later cases aren't run again.
 - If a case is run again and a calculator's answer has changed, that's listed as the calculator's fault.

@@ -18,7 +18,7 @@ Give two or more calculators, each as `NAME=COMMAND`. A command is split into wo
 | `-c NAME` | A convention to try. It can be any word, and can be repeated | ACT/360, ACT/365F, ACT/ACT-ISDA, 30/360-US, 30E/360 |
 | `-n N` | Pairs for each convention | 1000 |
 | `--from DATE`, `--to DATE` | The range of the dates | 1900-01-01 to 2199-12-31 |
-| `--tolerance YEARS` | How far year fractions may differ. Days have to be equal | 1e-9 |
+| `--tolerance YEARS` | How far year fractions may differ, read to 24 decimal places. Days have to be equal | 1e-9 |
 | `--timeout TIME` | The time for one answer, including a calculator's start-up | 10s |
 | `--seed N` | Repeats a run's pairs | random, and printed |
 
@@ -36,6 +36,8 @@ A calculator that exits, times out, answers out of turn or writes anything else 
 ## What "minimal" means
 One pair is smaller than another if it spans fewer days. Ties go to the dates that are nearer to month ends, and then to the start that's nearer to 2023-01-01, so a minimal pair lands in a leap year or a century year only when that matters. Each step proposes up to a few hundred smaller pairs, moving one date or both by days, months and years. A pair is minimal when none of its proposals disagrees. Not every smaller pair is tried.
 
+Shrinking follows any disagreement, so one bug can hide another of the same convention, even in another calculator. A calculator that's right in every finding isn't thereby cleared. To check it, run it against just one other.
+
 ## What's proved, and what isn't
 A *reply* is what the referee makes of one calculator's output for one question: an answer, a refusal or a fault. The proofs about findings and counts start from the replies, and stop before the report is written.
 
@@ -43,10 +45,10 @@ Proved:
 - **Dates.** The validity function is right for any year, month and day. Every question is about calendar dates from `--from` to `--to`, whether it was generated, shrunk or run again. Writing the dates into its line is only tested.
 - **Shrinking.** Each step proposes only strictly smaller pairs, and never a longer one. Shrinking ends, provided that each question gets a reply or a timeout. It only moves to a pair that was taken to disagree, and only stops when each proposal has been taken not to. A proposal that a fault leaves unsettled is asked once more. It's only tested that earlier proposals are remembered rightly, that the proposals are enough to reach a simple pair, and that this is the pair that's reported.
 - **Findings.** The replies kept for a finding disagree, by your `--tolerance`.
-- **Counts.** A case is counted by one reply from every calculator. It's counted as agreed exactly when they all answered, with the same days, and with every two fractions within the tolerance. So a reply that's a fault never agrees. That no case is skipped is only tested, and so is taking back an agreement when a second answer arrives later.
+- **Counts.** A case is counted by one reply from every calculator. It's counted as agreed exactly when they all answered, with the same days, and with every two fractions within the tolerance. So a reply that's a fault never agrees. A second answer, however late, then moves its case to the faulted ones. That's only tested, as is the rule that no case is skipped.
 - **The conclusion.** The run only concludes that the calculators agree, with exit code 0, if no question met a fault or a disagreement, and no calculator had a fault after its input was closed.
 - **Faults.** While a question is open, a calculator's exit is a fault, and so is any output after its answer. Later output never undoes a fault. A reply that's a fault is logged under that calculator's name, its process is seen to end, and it's started again before the next question. Starting and stopping the processes, collecting their output, timeouts, and listing the logged faults in the report are only tested.
 
-Checked on every run: a pair is only reported once it has disagreed three more times, each after all the calculators were restarted. The answers shown are from the last of those. That there are three such runs, and that each disagreed, is proved at the place where a finding is added. A calculator that answers at random could still pass the check by chance.
+Checked on every run: a finding only names a pair once it has disagreed three more times, each after all the calculators were restarted. That goes for its minimal pair, whose answers are from the last of those runs, and for its first case. The other cases that it counts aren't run again. That there are three such runs, and that each disagreed, is proved at the place where a finding is added. A calculator that answers at random could still pass the check by chance.
 
 Only tested, besides the above: reading the command line and the calculators' lines, naming a calculator whose answer changed, Ctrl-C, and the report's text. The tests compare the whole command with a plain model, on two to five simulated calculators with generated quirks, and the scripts in test/ run real processes.
