@@ -2,11 +2,7 @@
 
 ## Open questions
 - **Should each calculator's bug get its own finding?** SPEC.md shrinks for as long as *any* two calculators differ, so one bug can hide another of the same convention. If `old` rounds to 8 places and `port` skips leap days, the report has just old's pair, on which `port` is right. Keeping the same calculators apart while shrinking would show both, but a smaller pair than a reported one might then disagree. For now, compare them two at a time.
-- **Does "never counted as agreeing" cover a faulty calculator's other answers?** We read it case by case, so a calculator that exits after every answer still has about half of its cases agreed, although the run never exits with 0. The alternative is to count nothing as agreed once a calculator has had a fault.
 - **Should a run give up on a calculator that never answers?** It's restarted for every question, so one that forgets to flush takes 14 hours with the defaults. Its first fault is announced, and Ctrl-C prints the report.
-- **Are 24 decimal places enough?** Fractions that only differ after that agree, even with `--tolerance 0`. Decimal types often print 28 or 34 digits.
-- **How small is "smallest"?** SPEC.md shrinks "until no smaller pair still disagrees". Three centuries hold billions of pairs, too many to ask, so we read it as: no smaller pair *that the shrinker proposes* still disagrees. One convention can therefore have several minimal pairs. That's often one for each bug, but a bug that depends on daylight saving time gave 58.
-- **Should the start ever be after the end?** SPEC.md doesn't say, and the conventions don't define it, so such pairs are never sent. Pairs of the same day are.
 
 ## Rules that must always hold
 1. Every date that a calculator gets is a real calendar date, inside the range that I asked for.
@@ -16,6 +12,9 @@
 5. If two calculators give different answers, I'm never told that they agree.
 
 ## Other rules
+- "Never counted as agreeing" goes case by case. A fault spoils its own case, and the calculator's other answers still count, although the run never exits with 0.
+- A pair is minimal when none of its proposals disagrees, so one convention can have several minimal pairs.
+- A start after the end is never sent. Pairs of the same day are.
 - A refusal disagrees with an answer. A case that every calculator refuses counts as refused, and not as agreed.
 - If one calculator has a fault and the others disagree, the case counts as a disagreement, and the fault is listed too.
 - A fault is charged to the question that was open when it showed. Only a calculator's first fault in a turn is listed, and it's then stopped.
@@ -27,6 +26,6 @@
 - If a case is run again and a calculator's answer has changed, that's listed as the calculator's fault.
 - Time for which the referee is suspended, as by Ctrl-Z, doesn't count toward a timeout, apart from its first 0.2 seconds.
 - A calculator is killed if it's still running a second after its input is closed, which isn't a fault. Writing then, or exiting with an error, is one.
-- Year fractions are compared exactly to 24 decimal places, and later digits are ignored. NaN, infinity, a fraction of 10^12 years or more, and a line of over 1 MiB are unreadable answers.
+- Year fractions are compared exactly to 24 decimal places, and later digits are ignored, even with `--tolerance 0`. NaN, infinity, a fraction of 10^12 years or more, and a line of over 1 MiB are unreadable answers.
 - Dates have years from 0000 to 9999, on the Gregorian calendar throughout.
 - A case that's still being asked or shrunk when the run is interrupted is left out of the counts. The faults that it met until then are listed.
