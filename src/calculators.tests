@@ -37,6 +37,7 @@ fn reply(program: Str, asked: Int, number: Str, convention: Str, start: Date, en
     "short-years" => years = "{2 * days}e-3"
     "off-by-1e-9" => years = "{days}000001e-9"
     "off-by-11e-10" => years = "{days}0000011e-10"
+    "long-weeks" => if days >= 7 { days += 1 }
     "no-31st" => if end.day == 31 and days > 0 { days -= 1 }
     // Neither bug can shrink into the other.
     "two-bugs" => if (start.year >= 2100 and days >= 100) or (start.year < 2000 and days == 0) {
@@ -64,6 +65,16 @@ fn reply(program: Str, asked: Int, number: Str, convention: Str, start: Date, en
     "crashes-at-first-rerun" => if asked == 1 and number != "1" and not io.exists("crashed") {
       io.save("crashed", "")
       fail Crash {}
+    }
+    "dead" => {
+      io.print_error("no such table")
+      fail Crash {}
+    }
+    "mute" => return
+    "only-a" => if convention != "A" { fail Crash {} }
+    "answers-tenth" => {
+      io.append_lines("asked", "{number}\n")
+      if io.read_text("asked").lines().size != 10 { fail Crash {} }
     }
     "slow" => _ = tasks.sleep(1s)
     "crashes-under" => if Env.args()[0].trim_prefix("days=").to_int() is some(least)

@@ -329,6 +329,115 @@ test "a calculator that hangs is restarted" with scenarios {
   })
 }
 
+const late_february = "--from 2024-02-20 --to 2024-02-29"
+
+test "a calculator that never answers is given up on, for each convention" with scenarios {
+  with_calculators(() => {
+    result = run_command("--seed 1 -n 1000 {late_february} -c B -c A new=good dead=dead")
+    expect result.exit_code == 3 and result.stdout == """
+      Fault: dead crashed (10 times)
+        first at B 2024-02-23 2024-02-26: exit code 70
+        | no such table
+
+      Fault: dead crashed (10 times)
+        first at A 2024-02-23 2024-02-26: exit code 70
+        | no such table
+
+      Given up: dead on B, after 10 faults
+      Given up: dead on A, after 10 faults
+
+      Convention  Cases  Agreed  Disagreed  Unrepeated  Refused  Faulted
+      B            1000       0          0           0        0     1000
+      A            1000       0          0           0        0     1000
+
+      Inconclusive: 20 faults (seed 1)
+
+      """
+    expect Exec.calls.count(call => call[0] == "dead") == 20
+  })
+}
+
+test "a calculator that forgets to flush only costs ten timeouts" with scenarios {
+  with_calculators(() => {
+    began = Clock.monotonic()
+    result = run_command("--seed 1 -n 1000 {late_february} -c A --timeout 300ms new=good mute=mute")
+    expect result.exit_code == 3 and result.stdout == """
+      Fault: mute didn't answer in time (10 times)
+        first at A 2024-02-23 2024-02-26
+
+      Given up: mute on A, after 10 faults
+
+      Convention  Cases  Agreed  Disagreed  Unrepeated  Refused  Faulted
+      A            1000       0          0           0        0     1000
+
+      Inconclusive: 10 faults (seed 1)
+
+      """
+    expect Clock.monotonic() - began < 4s
+  })
+}
+
+test "a calculator that's given up on is still asked about the other conventions" with scenarios {
+  with_calculators(() => {
+    result = run_command("--seed 1 -n 50 {late_february} -c A -c B new=good only_a=only-a")
+    expect result.exit_code == 3 and result.stdout == """
+      Fault: only_a crashed (10 times)
+        first at B 2024-02-23 2024-02-26: exit code 70
+
+      Given up: only_a on B, after 10 faults
+
+      Convention  Cases  Agreed  Disagreed  Unrepeated  Refused  Faulted
+      A              50      50          0           0        0        0
+      B              50       0          0           0        0       50
+
+      Inconclusive: 10 faults (seed 1)
+
+      """
+    expect Exec.calls.count(call => call[0] == "only-a") == 11
+  })
+}
+
+test "a calculator that answers its tenth question is never given up on" with scenarios {
+  with_calculators(() => {
+    result = run_command("--seed 1 -n 25 {late_february} -c A new=good tenth=answers-tenth")
+    expect result.exit_code == 3 and result.stdout == """
+      Fault: tenth crashed (24 times)
+        first at A 2024-02-23 2024-02-26: exit code 70
+
+      Convention  Cases  Agreed  Disagreed  Unrepeated  Refused  Faulted
+      A              25       1          0           0        0       24
+
+      Inconclusive: 24 faults (seed 1)
+
+      """
+  })
+}
+
+test "the others still disagree after one is given up on" with scenarios {
+  with_calculators(() => {
+    result = run_command("--seed 2 -n 40 {late_february} -c A dead=dead new=good long=long-weeks")
+    expect result.exit_code == 1 and result.stdout == """
+      Disagreement: A 2024-02-22 2024-02-29
+        dead  fault   given up
+        new   7 days  7e-3
+        long  8 days  8e-3
+        shrunk from 2 cases, first 2024-02-20 to 2024-02-29
+
+      Fault: dead crashed (10 times)
+        first at A 2024-02-22 2024-02-27: exit code 70
+        | no such table
+
+      Given up: dead on A, after 10 faults
+
+      Convention  Cases  Agreed  Disagreed  Unrepeated  Refused  Faulted
+      A              40       0          2           0        0       38
+
+      1 minimal disagreement, 10 faults (seed 2)
+
+      """
+  })
+}
+
 test "a fault is announced at once, and Ctrl-C reports the run so far" with scenarios {
   with_calculators(() => {
     process = start_command("-c A --seed 1 --from 2024-02-29 --to 2024-02-29 a=hangs-third b=good")
