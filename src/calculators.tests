@@ -8,6 +8,7 @@ import ./quirks
 // Counts actual days, whatever the convention, and takes a year to have 1,000 of them.
 pub fn run(program: Str) -> u8 {
   if program == "quirky" { return quirks.run() }
+  if program == "in-turn" { return quirks.run_in_turn() }
   var asked = 0
   io.each_stdin_line(line => {
     asked += 1

@@ -41,9 +41,11 @@ test "calculators that disagree" with scenarios {
   })
 }
 
-fn reported(result: CommandResult) -> List<Text> {
-  result.stdout.lines().filter_map(line => Text(try line.strip_prefix("Disagreement: ")))
+fn lines_after(prefix: Str, result: CommandResult) -> List<Text> {
+  result.stdout.lines().filter_map(line => Text(try line.strip_prefix(prefix)))
 }
+
+fn reported(result: CommandResult) -> List<Text> { lines_after("Disagreement: ", result) }
 
 test "a disagreement is shrunk, and shown once with every calculator's answer" with scenarios {
   with_calculators(() => {
@@ -774,4 +776,69 @@ fn check_findings(result: CommandResult, habits: [List<Habit>], tolerance: Int, 
   }
 
   expect shrunk == disagreed
+}
+
+// A calculator has faults at its first questions about a convention, and then replies once. Unless
+// it relapses, it goes on replying.
+data Course { faults: u8, kind: u8, relapses: Bool }
+
+const course_length = 13
+
+fn Course.habits(self, reply: Habit) -> List<Habit> {
+  kinds = Habit.all.filter(habit => habit.is_fault)
+  leading = [0, 1, 9, 10, 11, course_length][@faults % 6]
+  List.filled_by(course_length, at => {
+    is_fault = at < leading or (at > leading and @relapses)
+    if is_fault { kinds[(@kind + at) % kinds.size] } else { reply }
+  })
+}
+
+test "a calculator is given up on just where its first ten questions all had faults" (
+  on_a: [Course; 3],
+  on_b: [Course; 3],
+) with scenarios {
+  // B is asked first, and the names are out of order, so that no sorting can pass for the order.
+  names = ["z", "x", "y"]
+  habits = Map.of_pairs([
+    ("B", on_b.map(course => course.habits(:refuses))),
+    ("A", on_a.map(course => course.habits(:right))),
+  ])
+
+  var arguments = "-n {course_length} --timeout 1s -c B -c A"
+  for at, name in names {
+    lists = ["A", "B"].map(convention => habits[convention][at].map(it => it.name).join(","))
+    arguments += " '{name}=in-turn {name} {lists.join(" ")}'"
+  }
+
+  with_calculators(() => {
+    result = run_command(arguments)
+    var given_up = List<Text>(), fault_count = 0
+    for convention, courses in habits {
+      var faulted = Set<Int>()
+      for at, own in courses {
+        is_hopeless = own[..10].all(habit => habit.is_fault)
+        if is_hopeless {
+          given_up.push("{names[at]} on {convention}, after 10 faults")
+        }
+
+        questions = if is_hopeless { 10 } else { course_length }
+        expect read_file("{names[at]}-{convention}")?.count("\n") == questions
+        fault_count += own[..questions].count(habit => habit.is_fault)
+        for case, habit in own {
+          if habit.is_fault or is_hopeless { faulted.add(case) }
+        }
+      }
+
+      sound = course_length - faulted.size
+      (agreed, refused) = if convention == "A" { (sound, 0) } else { (0, sound) }
+      expect row(result, convention)
+        == "{convention} {course_length} {agreed} 0 0 {refused} {faulted.size}"
+    }
+
+    expect lines_after("Given up: ", result) == given_up
+    expect fault_count == 0 or result.stdout.contains("Inconclusive: {fault_count} fault")
+
+    // It's only started again after a fault, and only for a question that it's then asked.
+    expect Exec.calls.size <= names.size + fault_count
+  })
 }

@@ -47,6 +47,25 @@ pub fn run() -> u8 {
   0
 }
 
+// Its arguments are its name, and then its habits for its questions about A and about B, in turn
+// and joined by commas. It logs the questions, so that a restart doesn't lose its place.
+pub fn run_in_turn() -> u8 {
+  [name, about_a, about_b] = Env.args() else panic("it takes three arguments")
+  io.each_stdin_line(line => {
+    text = line.utf8_lossy()
+    [number, convention, _, _] = text.words().list() else panic("a question has four words")
+    log: Path = "./{name}-{convention}"
+    io.append_lines(log, "{number}\n")
+    habits = (if convention == "A" { about_a } else { about_b }).split(',').list()
+    habit = habits[io.read_text(log).lines().size - 1]
+    act(Habit.from_name(habit) else panic("there's no such habit"), number)
+  }) catch _ {
+    return 70
+  }
+
+  0
+}
+
 fn act(habit: Habit, number: Str) {
   match habit {
     :right | :low | :high | :far | :miscounts =>
