@@ -2,7 +2,6 @@
 
 ## Open questions
 - **Should each calculator's bug get its own finding?** SPEC.md shrinks for as long as *any* two calculators differ, so one bug can hide another of the same convention. If `old` rounds to 8 places and `port` skips leap days, the report has just old's pair, on which `port` is right. Keeping the same calculators apart while shrinking would show both, but a smaller pair than a reported one might then disagree. For now, compare them two at a time.
-- **Should a run give up on a calculator that never answers?** It's restarted for every question, so one that forgets to flush takes 14 hours with the defaults. Its first fault is announced, and Ctrl-C prints the report.
 
 ## Rules that must always hold
 1. Every date that a calculator gets is a real calendar date, inside the range that I asked for.
@@ -10,6 +9,7 @@
 3. A pair that's reported as a disagreement still disagrees when it's run again.
 4. A calculator that crashes or answers out of turn is restarted and reported separately, and is never counted as agreeing.
 5. If two calculators give different answers, I'm never told that they agree.
+6. No case counts as agreed unless every calculator answered it, so a run that gave up on one never tells me that they agree.
 
 ## Other rules
 - "Never counted as agreeing" goes case by case. A fault spoils its own case, and the calculator's other answers still count, although the run never exits with 0.
@@ -18,6 +18,9 @@
 - A refusal disagrees with an answer. A case that every calculator refuses counts as refused, and not as agreed.
 - If one calculator has a fault and the others disagree, the case counts as a disagreement, and the fault is listed too.
 - A fault is charged to the question that was open when it showed. Only a calculator's first fault in a turn is listed, and it's then stopped.
+- If a calculator exits or writes while it's left out of a question, the fault is charged to the last question that it was asked, and that case no longer counts as agreed.
+- Whether a question counts toward giving up is settled when its turn ends. An answer that was sound then saves the calculator, even if it's later repeated or changed.
+- A calculator that's been given up on shows as `given up` in every finding of that convention, even one that was made earlier.
 - A line that begins with the number of an earlier, agreed case makes that case count as faulted too, however late it comes.
 - Faults are grouped by calculator, kind and convention. The first of each group is announced on standard error as soon as its turn ends, and is shown in the report with the last 2,000 bytes of that calculator's standard error. Faults aren't shrunk.
 - While it's being shrunk or run again, a pair that a fault leaves unsettled is asked once more. If it meets another, it's taken not to disagree.

@@ -73,6 +73,16 @@ fn reply(program: Str, asked: Int, number: Str, convention: Str, start: Date, en
     }
     "mute" => return
     "only-a" => if convention != "A" { fail Crash {} }
+    // It never answers B. Just after its eleventh answer to A, it exits or writes its argument.
+    "stirs-when-idle" => {
+      if convention != "A" { fail Crash {} }
+      io.write_stdout("{number} {days} {days}e-3\n")
+      if number != "21" { return }
+      _ = tasks.sleep(1500ms)
+      if Env.args()[0] == "exit" { fail Crash {} }
+      io.write_stdout(Env.args()[0].replace(",", " ").replace(";", "\n"))
+      return
+    }
     "answers-tenth" => {
       io.append_lines("asked", "{number}\n")
       if io.read_text("asked").lines().size != 10 { fail Crash {} }

@@ -6,6 +6,7 @@ import server/scenarios { CommandResult, read_file, run_command, start_command, 
 import ./calculators
 import ./generate
 import ./helpers { pair }
+import ./pairs { Pair }
 import ./quirks { Column, Habit }
 
 fn with_calculators(scene: fn()) {
@@ -361,8 +362,12 @@ test "a calculator that never answers is given up on, for each convention" with 
 
 test "a calculator that forgets to flush only costs ten timeouts" with scenarios {
   with_calculators(() => {
+    options = "--seed 1 -n 1000 {late_february} -c A --timeout 300ms"
     began = Clock.monotonic()
-    result = run_command("--seed 1 -n 1000 {late_february} -c A --timeout 300ms new=good mute=mute")
+    _ = run_command("{options} new=good other=good")
+    calm = Clock.monotonic() - began
+
+    result = run_command("{options} new=good mute=mute")
     expect result.exit_code == 3 and result.stdout == """
       Fault: mute didn't answer in time (10 times)
         first at A 2024-02-23 2024-02-26
@@ -375,7 +380,7 @@ test "a calculator that forgets to flush only costs ten timeouts" with scenarios
       Inconclusive: 10 faults (seed 1)
 
       """
-    expect Clock.monotonic() - began < 4s
+    expect Clock.monotonic() - began - calm < calm + 300ms * 11
   })
 }
 
@@ -437,6 +442,31 @@ test "the others still disagree after one is given up on" with scenarios {
       1 minimal disagreement, 10 faults (seed 2)
 
       """
+  })
+}
+
+test "questions asked while shrinking or running again count toward the ten" with scenarios {
+  // One case that shrinks a long way is enough. With a single pair, the finding is made after four
+  // faults, and six more cases make it ten.
+  options = each("-n 1", "-n 7 --from 2024-02-29 --to 2024-02-29")
+  with_calculators(() => {
+    result = run_command("--seed 1 {options} -c A a=good b=one-more c=dead")
+    expect result.stdout.contains("  c  fault   given up\n")
+    expect lines_after("Given up: ", result) == ["c on A, after 10 faults"]
+    expect Exec.calls.count(call => call[0] == "dead") == 10
+  })
+}
+
+test "a fault while a calculator sits out is charged to its last question" with scenarios {
+  (deed, fault) =
+    each(("exit", "crashed"), ("21,9,9;", "answered out of turn"), ("half", "answered out of turn"))
+  with_calculators(() => {
+    result = run_command(
+      "-n 13 -c A -c B --from 2024-02-29 --to 2024-02-29 a=slow \"b=stirs-when-idle '{deed}'\""
+    )
+    expect lines_after("Fault: b ", result) == ["crashed (10 times)", "{fault} (1 time)"]
+    expect lines_after("  first at ", result).map(it => it[0]) == ['B', 'A']
+    expect row(result, "A") == "A 13 12 0 0 0 1" and row(result, "B") == "B 13 0 0 0 0 13"
   })
 }
 
@@ -722,37 +752,46 @@ test "each calculator of four counts, whatever it does" with scenarios {
   check_against_model(habits, 1, 1)
 }
 
-// `habits` has a row for each calculator, with its habit for each pair.
-fn check_against_model(habits: [List<Habit>], tolerance: Int, seed: Int) {
+// `planned` has a row for each calculator, with its habit for each pair.
+fn check_against_model(planned: [List<Habit>], tolerance: Int, seed: Int) {
   var rng = random.new(seed)
-  cases = List.filled_by(8, _ => {
-    drawn = generate.draw_pair(edit rng, pair(quirks.first_day, quirks.last_day))
-    habits_at(habits, "{drawn.start} {drawn.end}")
-  })
-
-  counts = Column.all.map(column => cases.count(it => quirks.column(it, tolerance) == column))
-  [agreed, disagreed, refused, faulted] = counts else panic("there are four columns")
-  exit_code = if disagreed > 0 { 1 } else if faulted > 0 or agreed == 0 { 3 } else { 0 }
+  drawn =
+    List.filled_by(8, _ => generate.draw_pair(edit rng, pair(quirks.first_day, quirks.last_day)))
 
   var arguments = "-n 8 -c A --seed {seed} --tolerance 0.{tolerance}"
   arguments += " --from {quirks.first_day} --to {quirks.last_day}"
-  for at, own in habits {
+  for at, own in planned {
     arguments += " 'c{at}=quirky {own.map(it => it.name).join(" ")}'"
   }
 
   with_calculators(() => {
     result = run_command(arguments)
+
+    // Shrinking can use up a calculator's ten questions, and it then answers no case at all.
+    habits = List.filled_by(planned.size, at => {
+      if not result.stdout.contains("Given up: c{at} ") { return copy planned[at] }
+      expect habits_at(planned, dates_of(drawn[0]))[at].is_fault
+      planned[at].map(_ => Habit.crashes)
+    })
+
+    cases = drawn.map(it => habits_at(habits, dates_of(it)))
+    counts = Column.all.map(column => cases.count(it => quirks.column(it, tolerance) == column))
+    [agreed, disagreed, refused, faulted] = counts else panic("there are four columns")
+    exit_code = if disagreed > 0 { 1 } else if faulted > 0 or agreed == 0 { 3 } else { 0 }
+
     expect row(result, "A") == "A 8 {agreed} {disagreed} 0 {refused} {faulted}"
     expect result.exit_code == exit_code
     expect result.stdout.contains("The calculators agree") == (exit_code == 0)
     check_findings(result, habits, tolerance, disagreed)
-    for at, own in habits {
+    for at, own in planned {
       is_listed = result.stdout.contains("Fault: c{at} ")
       if cases.any(it => it[at].is_fault) { expect is_listed }
       if not own.any(it => it.is_fault) { expect not is_listed }
     }
   })
 }
+
+fn dates_of(it: Pair) -> Text { "{it.start} {it.end}" }
 
 fn habits_at(habits: [List<Habit>], dates: Str) -> List<Habit> {
   habits.map(own => own[quirks.pairs.find(dates) else panic("a pair is out of range")])

@@ -6,7 +6,8 @@ import io
 import system
 import tasks
 import ./faults { FaultLog, Incident }
-import ./protocol { Question }
+import ./protocol { Convention, Question }
+import ./standing { GivenUp, Standing }
 import ./turn { Turn }
 import ./verdict { Fault, Reply }
 
@@ -29,7 +30,9 @@ type Seat {
   calculator: Calculator,
   is_running: Bool = false,
   turn: Turn = Turn.closing(0),
+  question: Question? = none,  // what its turn is about
   errors: List<u8> = [],
+  standings: Map<Convention, Standing> = Map(),
 }
 
 // A process's key is the position of its seat.
@@ -39,8 +42,10 @@ pub type Panel {
   timeout: Duration,
   pub readonly turn_number: Size = 0,
   pub readonly faults: FaultLog = FaultLog.new(),
-  // The numbers of the questions that a calculator answered after their turn.
-  pub readonly answered_again: Set<Int> = Set(),
+  pub readonly given_up: List<GivenUp> = [],
+  // The numbers of the questions that got a second answer or a fault after their replies were
+  // taken.
+  pub readonly spoiled_later: Set<Int> = Set(),
 }
   claim every method { @seats.size == old @seats.size }
 
@@ -89,25 +94,33 @@ fn Panel.seat(edit self, at: Int, take started: exec.StartResult) {
 }
 
 // Returns each calculator's reply, in order. One that fails is stopped, and is restarted for the
-// next question.
+// next question that it's asked.
 pub fn Panel.ask(edit self, question: Question) -> List<Reply> {
   claim if succeeds { result.size == @size() }
 
-  // Those that had stopped are started again, and none has a reply left from an earlier turn.
-  claim before Panel.finish_turns(panel, _, _) {
-    every seat in panel.seats { seat.is_running and seat.turn.reply is none }
+  // Everyone is asked, apart from those that have been given up on for this convention.
+  claim if succeeds {
+    every at, reply in result { (reply is :unasked) == not (old @seats)[at].takes(question) }
   }
 
-  claim before Children<Int>.send(_, _, bytes) {
-    bytes == question.line(old @turn_number + 1).bytes
+  // Those that are asked are running, and none has a reply left from an earlier turn.
+  claim before Panel.finish_turns(panel, _) {
+    every at, seat in panel.seats {
+      if (old @seats)[at].takes(question) { seat.is_running and seat.turn.reply is none }
+    }
   }
 
-  claim launch.calls.size == (old @seats).count(seat => not seat.is_running)
+  claim before Children<Int>.send(_, at, bytes) {
+    (old @seats)[at].takes(question) and bytes == question.line(old @turn_number + 1).bytes
+  }
+
+  claim launch.calls.size
+    == (old @seats).count(seat => seat.takes(question) and not seat.is_running)
 
   // A fault is charged to the calculator that had it, whose process has ended.
   claim if succeeds {
     every at, reply in result {
-      @seats[at].turn.reply == reply
+      (reply is :unasked or @seats[at].turn.reply == reply)
         and if reply is :failed(fault) {
           not @seats[at].is_running
             and @faults.lists(@seats[at].calculator.name, fault.kind, question.convention)
@@ -117,16 +130,39 @@ pub fn Panel.ask(edit self, question: Question) -> List<Reply> {
 
   @turn_number += 1
   line = question.line(@turn_number)
+  is_asked = @seats.map(seat => seat.takes(question))
   for at in 0..@seats.size {
+    if not is_asked[at] {
+      @sit_out(at)
+      continue
+    }
+
     if not @seats[at].is_running { @seat(at, launch(@seats[at].calculator)) }
-    @begin_turn(at, Turn.answering(@turn_number))
+    @begin_turn(at, Turn.answering(@turn_number), question)
 
     // A calculator that has closed its input soon exits or times out, which is its fault.
     _ = @processes.send(at, line)
   }
 
-  @finish_turns(question, @timeout)
-  @seats.map(seat => seat.turn.reply else panic("a turn with a question ends in a reply"))
+  @finish_turns(@timeout)
+
+  // With nobody to wait for, nothing else would notice Ctrl-C.
+  if not is_asked.has(true) and not tasks.yield_now() { fail Interrupted {} }
+
+  List.filled_by(@seats.size, at => {
+    if not is_asked[at] { return Reply.unasked }
+    @seats[at].turn.reply else panic("a turn with a question ends in a reply")
+  })
+}
+
+fn Seat.takes(self, question: Question) -> Bool {
+  not (@standings.get(question.convention) is some(standing) and standing.is_given_up())
+}
+
+// A calculator that's still running stays in its last turn, so that an exit or a late word is
+// charged to the last question that it was asked. One that has stopped has been charged already.
+fn Panel.sit_out(edit self, at: Int) {
+  if not @seats[at].is_running { @begin_turn(at, Turn.closing(@turn_number), none) }
 }
 
 // Asks calculators that have just been started, so that no earlier question can affect the replies.
@@ -142,16 +178,16 @@ pub fn Panel.ask_afresh(edit self, question: Question) -> List<Reply> {
 // Returns the faults that this brought to light. The next question starts them all afresh.
 pub fn Panel.close(edit self) -> List<Reply> {
   claim if succeeds { @is_stopped() }
-  claim every seat in @seats { seat.is_charged(@faults, none) }
+  claim every seat in @seats { seat.question is none and seat.is_charged(@faults) }
   claim if succeeds { result.is_empty() or not @faults.is_empty() }
 
   @turn_number += 1
   for at in 0..@seats.size {
-    @begin_turn(at, Turn.closing(@turn_number))
+    @begin_turn(at, Turn.closing(@turn_number), none)
     @processes.close(at)
   }
 
-  @finish_turns(none, closing_time)
+  @finish_turns(closing_time)
   @seats.filter_map(seat => seat.turn.reply)
 }
 
@@ -160,26 +196,27 @@ pub fn Panel.charge(edit self, at: Int, question: Question, fault: Fault) {
   @record(Incident { calculator: @seats[at].calculator.name, fault, question })
 }
 
-fn Panel.begin_turn(edit self, at: Int, take next: Turn) {
+fn Panel.begin_turn(edit self, at: Int, take next: Turn, take question: Question?) {
   @seats[at].turn = next
+  @seats[at].question = question
   @seats[at].errors.clear()
 }
 
 // Waits until every calculator has answered or has ended, so that none of a failed process's
 // events can be taken for its successor's.
-fn Panel.finish_turns(edit self, question: Question?, time_limit: Duration) {
+fn Panel.finish_turns(edit self, time_limit: Duration) {
   claim every at, seat in @seats { seat.turn.is_closing == (old @seats)[at].turn.is_closing }
   claim if succeeds {
     every seat in @seats { not seat.is_running or seat.turn.reply is some(:answered(_)) }
   }
 
-  claim every seat in @seats { seat.is_charged(@faults, question) }
+  claim every seat in @seats { seat.is_charged(@faults) }
 
   var time_left = time_limit
   while @seats.any(seat => seat.is_awaited()) {
     time_left -= @wait_briefly(time_left)
     if tasks.is_canceled() {
-      @record_faults(question)
+      @record_turns()
       fail Interrupted {}
     }
 
@@ -190,7 +227,7 @@ fn Panel.finish_turns(edit self, question: Question?, time_limit: Duration) {
     }
   }
 
-  @record_faults(question)
+  @record_turns()
 }
 
 fn Seat.is_awaited(self) -> Bool { @is_running and @turn.reply is not some(:answered(_)) }
@@ -213,27 +250,45 @@ fn Panel.time_out(edit self) {
   }
 }
 
-fn Panel.record_faults(edit self, question: Question?) {
-  claim every seat in @seats { seat.is_charged(@faults, question) }
+fn Panel.record_turns(edit self) {
+  claim every seat in @seats { seat.is_charged(@faults) }
 
   for at in 0..@seats.size {
-    if @seats[at].incident(question) is some(incident) { @record(incident) }
-    @answered_again.extend(@seats[at].turn.answered_again)
+    if @seats[at].incident() is some(incident) {
+      @record(incident)
+      if @seats[at].turn.number < @turn_number { @spoiled_later.add(@seats[at].turn.number) }
+    }
+
+    @spoiled_later.extend(@seats[at].turn.answered_again)
+    if @seats[at].update_standing() is some(given_up) { @given_up.push(given_up) }
   }
 }
 
+// Notes how its turn ended, and says if that was its last chance.
+fn Seat.update_standing(edit self) -> GivenUp? {
+  convention = try @question?.convention
+  edit standing = @standings.get_or_insert(convention, Standing.new())
+  standing.note(try @turn.reply)
+  if standing.is_given_up() { GivenUp { calculator: @calculator.name, convention } } else { none }
+}
+
 // If its turn ended in a fault, the log has that under its name.
-spec fn Seat.is_charged(self, faults: FaultLog, question: Question?) -> Bool {
+spec fn Seat.is_charged(self, faults: FaultLog) -> Bool {
   if @turn.reply is some(:failed(fault)) {
-    faults.lists(@calculator.name, fault.kind, question?.convention)
+    faults.lists(@calculator.name, fault.kind, @question?.convention)
   } else {
     true
   }
 }
 
-fn Seat.incident(self, question: Question?) -> Incident? {
+fn Seat.incident(self) -> Incident? {
   some(:failed(fault)) = @turn.reply else return none
-  Incident { calculator: @calculator.name, fault, question, errors: @errors.utf8_lossy() }
+  Incident {
+    calculator: @calculator.name,
+    fault,
+    question: @question,
+    errors: @errors.utf8_lossy(),
+  }
 }
 
 // The report only comes at the end, which is a long wait if a calculator times out at every case.

@@ -78,7 +78,7 @@ test "a second answer to the last question is caught at the close" {
   Exec.register("b", Script { steps: answers([1]) + [:sleep(1h)] })
   var panel = start_two()
   expect kinds(panel.ask(question())) == [none, none]
-  expect kinds(panel.close()) == [:out_of_turn] and panel.answered_again == Set.of([1])
+  expect kinds(panel.close()) == [:out_of_turn] and panel.spoiled_later == Set.of([1])
 }
 
 test "a program that can't run stops the start, but later it's only a fault" {

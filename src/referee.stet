@@ -65,12 +65,13 @@ pub fn run(plan: Plan) -> Results {
   }
 
   referee.try_cases() catch panel.Interrupted(_) { referee.results.is_interrupted = true }
-  for number in copy referee.panel.answered_again { referee.take_back_agreement(number) }
+  for number in copy referee.panel.spoiled_later { referee.take_back_agreement(number) }
 
   Results {
     ..referee.results,
     findings: referee.inquiry.sorted_findings(),
     faults: referee.panel.faults.series(),
+    given_up: referee.panel.given_up,
   }
 }
 
@@ -152,7 +153,7 @@ spec fn one_if(condition: Bool) -> Int {
   if condition { 1 } else { 0 }
 }
 
-// A case that got a second answer wasn't agreed after all.
+// A case that got a second answer or a late fault wasn't agreed after all.
 fn Referee.take_back_agreement(edit self, number: Int) {
   claim if (old self).agreed_convention(number) is some(convention) {
     was = (old @results).tallies[convention]

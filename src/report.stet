@@ -5,18 +5,24 @@ import ./faults { Series }
 import ./inquiry { Finding }
 import ./referee { Plan }
 import ./results { Results }
+import ./standing { GivenUp }
 import ./verdict { Reply }
 
 pub fn text(results: Results, plan: Plan) -> Text {
-  sections = results.findings.map(finding => finding_section(finding, plan))
+  sections = results.findings.map(finding => finding_section(finding, results.given_up, plan))
     + results.faults.map(series => fault_section(series))
+    + given_up_sections(results.given_up)
     + [tally_table(results), "{conclusion(results)} (seed {plan.seed})\n"]
   sections.join("\n")
 }
 
-fn finding_section(finding: Finding, plan: Plan) -> Text {
+fn finding_section(finding: Finding, given_up: [GivenUp], plan: Plan) -> Text {
   rows = List.filled_by(finding.replies.size, at => {
-    ["", plan.calculators[at].name] + cells(finding.replies[at])
+    // The finding may be from before the calculator was given up on.
+    name = plan.calculators[at].name
+    is_given_up =
+      given_up.has(GivenUp { calculator: name, convention: finding.question.convention })
+    ["", name] + cells(if is_given_up { :unasked } else { finding.replies[at] })
   })
 
   cases = finding.cases.with_noun("case", "cases")
@@ -30,6 +36,7 @@ fn cells(reply: Reply) -> List<Text> {
     :answered(:accrual(days, _, written)) => [days.with_noun("day", "days"), written]
     :answered(:refusal(reason)) => ["refused", reason]
     :failed(fault) => ["fault", fault.kind.description]
+    :unasked => ["fault", "given up"]
   }
 }
 
@@ -53,6 +60,14 @@ fn fault_section(series: Series) -> Text {
   }
 
   section
+}
+
+fn given_up_sections(given_up: [GivenUp]) -> List<Text> {
+  lines = given_up.map(it => {
+    "Given up: {it.calculator} on {it.convention}, after {standing.max_first_faults} faults\n"
+  })
+
+  if lines.is_empty() { [] } else { [lines.join("")] }
 }
 
 fn tally_table(results: Results) -> Text {

@@ -2,6 +2,7 @@
 import ./faults { Series }
 import ./inquiry { Finding }
 import ./protocol { Convention }
+import ./standing { GivenUp }
 
 // How a convention's generated cases came out. The questions asked while shrinking aren't counted.
 // A case is `unrepeated` if it led to no disagreement that survived a restart.
@@ -19,6 +20,7 @@ pub data Results {
   tallies: Map<Convention, Tally>,
   findings: List<Finding> = [],
   faults: List<Series> = [],
+  given_up: List<GivenUp> = [],
   is_interrupted: Bool = false,
 }
 

@@ -11,7 +11,7 @@ const max_quoted_bytes = 200
 
 // In a closing turn, the calculator's input has ended, and it should exit without a word.
 pub type Turn {
-  number: Int,
+  pub readonly number: Int,
   pub readonly is_closing: Bool,
   unfinished_line: List<u8> = [],
   pub readonly reply: Reply? = none,

@@ -11,7 +11,8 @@ pub table FaultKind | description: Str {
 
 pub data Fault { kind: FaultKind, detail: Text = "" }
 
-pub type Reply = answered(Answer) | failed(Fault)
+// A calculator that's been given up on is `unasked`. That spoils a case as a fault does.
+pub type Reply = answered(Answer) | failed(Fault) | unasked
 
 pub type Verdict = agreed | disagreed | refused | faulted
 
@@ -53,7 +54,7 @@ pub spec fn has_disagreement(replies: [Reply], tolerance: Years) -> Bool {
 }
 
 pub spec fn has_fault(replies: [Reply]) -> Bool {
-  any reply in replies { reply is :failed(_) }
+  any reply in replies { reply is not :answered(_) }
 }
 
 pub spec fn is_sound(replies: [Reply], tolerance: Years) -> Bool {
@@ -72,14 +73,15 @@ pub fn judge(replies: [Reply], tolerance: Years) -> Verdict {
   claim (result is :refused) == all_refuse(replies)
   claim (result is :agreed) == all_agree(replies, tolerance)
 
-  // A calculator that failed is never taken to agree, or to have refused along with the rest.
-  claim if replies.any(reply => reply is :failed(_)) { result is :disagreed | :faulted }
+  // One that failed or wasn't asked is never taken to agree, or to have refused along with the
+  // rest.
+  claim if replies.any(reply => reply is :failed(_) | :unasked) { result is :disagreed | :faulted }
 
   is_split = replies.any(a => replies.any(b => {
     a is :answered(first) and b is :answered(second) and differ(first, second, tolerance)
   }))
 
   if is_split { return :disagreed }
-  if replies.any(reply => reply is :failed(_)) { return :faulted }
+  if replies.any(reply => reply is not :answered(_)) { return :faulted }
   if replies.all(reply => reply is :answered(:refusal(_))) { :refused } else { :agreed }
 }

@@ -42,3 +42,15 @@ code=0
 wait "$referee" || code=$?
 test "$code" = 143
 grep -q '^Interrupted' out
+
+# It also ends one that has given up on every calculator, and so waits for nothing.
+"$PROGRAM" -n 1000000000000 -c A a="sh -c 'echo >> starts'" b=false > out 2> err &
+referee=$!
+for _ in $(seq 200); do [ -e starts ] && [ "$(wc -l < starts)" = 10 ] || sleep 0.1; done
+sleep 1
+kill -TERM "$referee"
+code=0
+wait "$referee" || code=$?
+test "$code" = 143
+grep -q '^Given up: a on A, after 10 faults$' out
+grep -q '^Interrupted, with 0 minimal disagreements and 20 faults' out
