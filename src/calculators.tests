@@ -39,6 +39,12 @@ fn reply(program: Str, asked: Int, number: Str, convention: Str, start: Date, en
     "off-by-1e-9" => years = "{days}000001e-9"
     "off-by-11e-10" => years = "{days}0000011e-10"
     "long-weeks" => if days >= 7 { days += 1 }
+    "rounds" => years = "{days}.1e-3"
+    "no-leap-day" => if end.month == 2 and end.day == 29 and days > 0 { days -= 1 }
+    "refuses-long" => if days >= 3 {
+      io.write_stdout("{number} error too long\n")
+      return
+    }
     "no-31st" => if end.day == 31 and days > 0 { days -= 1 }
     // Neither bug can shrink into the other.
     "two-bugs" => if (start.year >= 2100 and days >= 100) or (start.year < 2000 and days == 0) {

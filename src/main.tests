@@ -9,6 +9,8 @@ import ./helpers { pair }
 import ./pairs { Pair }
 import ./quirks { Column, Habit }
 
+const late_february = "--from 2024-02-20 --to 2024-02-29"
+
 fn with_calculators(scene: fn()) {
   scenarios.run(main, autostart: false, other_programs: name => calculators.run(name), scene)
 }
@@ -66,6 +68,67 @@ test "a disagreement is shrunk, and shown once with every calculator's answer" w
 
         """,
     }
+  })
+}
+
+test "one calculator's rounding doesn't hide another's missing leap day" with scenarios {
+  with_calculators(() => {
+    result = run_command("--seed 1 -n 40 {late_february} -c A old=rounds new=good port=no-leap-day")
+    expect result.exit_code == 1 and result.stdout == """
+      Disagreement: A 2024-02-29 2024-02-29
+        old   0 days  0.1e-3
+        new   0 days  0e-3
+        port  0 days  0e-3
+        shrunk from 40 cases, first 2024-02-23 to 2024-02-26
+
+      Disagreement: A 2024-02-28 2024-02-29
+        old   1 day   1.1e-3
+        new   1 day   1e-3
+        port  0 days  0e-3
+        shrunk from 11 cases, first 2024-02-22 to 2024-02-29
+
+      Convention  Cases  Agreed  Disagreed  Unrepeated  Refused  Faulted
+      A              40       0         40           0        0        0
+
+      2 minimal disagreements, 0 faults (seed 1)
+
+      """
+  })
+}
+
+test "a case counts once in each finding that it leads to, and once in the table" with scenarios {
+  with_calculators(() => {
+    result = run_command(
+      "--seed 1 -n 40 {late_february} -c A port=no-leap-day new=good short=refuses-long long=long-weeks"
+    )
+    expect result.exit_code == 1 and result.stdout == """
+      Disagreement: A 2024-02-28 2024-02-29
+        port   0 days  0e-3
+        new    1 day   1e-3
+        short  1 day   1e-3
+        long   1 day   1e-3
+        shrunk from 25 cases, first 2024-02-23 to 2024-02-26
+
+      Disagreement: A 2024-02-26 2024-02-29
+        port   2 days   2e-3
+        new    3 days   3e-3
+        short  refused  too long
+        long   3 days   3e-3
+        shrunk from 24 cases, first 2024-02-23 to 2024-02-26
+
+      Disagreement: A 2024-02-22 2024-02-29
+        port   6 days   6e-3
+        new    7 days   7e-3
+        short  refused  too long
+        long   8 days   8e-3
+        shrunk from 6 cases, first 2024-02-22 to 2024-02-29
+
+      Convention  Cases  Agreed  Disagreed  Unrepeated  Refused  Faulted
+      A              40      15         25           0        0        0
+
+      3 minimal disagreements, 0 faults (seed 1)
+
+      """
   })
 }
 
@@ -331,8 +394,6 @@ test "a calculator that hangs is restarted" with scenarios {
     expect result.stdout.starts_with("Fault: a didn't answer in time (2 times)\n")
   })
 }
-
-const late_february = "--from 2024-02-20 --to 2024-02-29"
 
 test "a calculator that never answers is given up on, for each convention" with scenarios {
   with_calculators(() => {
