@@ -8,6 +8,7 @@ import ./generate
 import ./helpers { pair }
 import ./pairs { Pair }
 import ./quirks { Column, Habit }
+import ./shrink
 
 const late_february = "--from 2024-02-20 --to 2024-02-29"
 
@@ -844,6 +845,7 @@ fn check_against_model(planned: [List<Habit>], tolerance: Int, seed: Int) {
     expect result.exit_code == exit_code
     expect result.stdout.contains("The calculators agree") == (exit_code == 0)
     check_findings(result, habits, tolerance, disagreed)
+    check_nothing_is_hidden(result, habits, tolerance, drawn)
     for at, own in planned {
       is_listed = result.stdout.contains("Fault: c{at} ")
       if cases.any(it => it[at].is_fault) { expect is_listed }
@@ -876,6 +878,84 @@ fn check_findings(result: CommandResult, habits: [List<Habit>], tolerance: Int, 
   }
 
   expect shrunk == disagreed
+}
+
+// Any two calculators that differ on a case differ in some finding. If nobody has faults, the
+// findings are just where the cases shrink to for each two.
+fn check_nothing_is_hidden(
+  result: CommandResult,
+  habits: [List<Habit>],
+  tolerance: Int,
+  drawn: [Pair],
+) {
+  range = pair(quirks.first_day, quirks.last_day)
+  shown = lines_after("Disagreement: A ", result)
+  var sources = Map<Text, List<Pair>>()
+  for case in drawn {
+    var reached = Set<Text>()
+    for second in 0..habits.size {
+      for first in 0..second {
+        two = [habits[first], habits[second]]
+        if disagree_at(two, dates_of(case), tolerance) {
+          expect shown.any(dates => disagree_at(two, dates, tolerance))
+          smallest = shrink.shrink(case, range, it => disagree_at(two, dates_of(it), tolerance))
+          reached.add(dates_of(smallest))
+        }
+      }
+    }
+
+    for dates in reached { sources.get_or_insert(dates, []).push(case) }
+  }
+
+  if habits.any(own => own.any(it => it.is_fault)) { return }
+  expect shown.sorted() == sources.keys().sorted()
+  for at, line in lines_after("  shrunk from ", result) {
+    cases = sources[shown[at]]
+    expect line == "{cases.size.with_noun("case", "cases")}, first {cases[0]}"
+  }
+}
+
+fn disagree_at(habits: [List<Habit>], dates: Str, tolerance: Int) -> Bool {
+  quirks.column(habits_at(habits, dates), tolerance) is :disagreed
+}
+
+table Steady | program: Str {
+  right      | "good"
+  one_more   | "one-more"
+  rounds     | "rounds"
+  no_31st    | "no-31st"
+  long_weeks | "long-weeks"
+  picky      | "refuses-long"
+  two_bugs   | "two-bugs"
+}
+
+table Troublemaker | command: Str {
+  dead             | "dead"
+  now_and_then     | "crashes-third"
+  short_periods    | "crashes-under days=7"
+  unsteady         | "wrong-when-warm"
+  unsteady_if_long | "long-when-warm"
+}
+
+test "calculators get the pairs that each two would get alone, whoever else is in the run" (
+  steady: [Steady; 3],
+  other: Troublemaker?,
+  place: u8,
+  seed: Int,
+) with scenarios {
+  options = "-n 2 -c A --seed {seed}"
+  var operands = List.filled_by(3, at => "c{at}={steady[at].program}")
+  with_calculators(() => {
+    var alone = Set<Text>()
+    for (first, second) in [(0, 1), (0, 2), (1, 2)] {
+      alone.extend(reported(run_command("{options} {operands[first]} {operands[second]}")))
+    }
+
+    if other is some(it) { operands.insert(place % 4, "'other={it.command}'") }
+    together = Set.of(reported(run_command("{options} {operands.join(" ")}")))
+    expect together.has_all(alone)
+    if other is none { expect together == alone }
+  })
 }
 
 // A calculator has faults at its first questions about a convention, and then replies once. Unless
