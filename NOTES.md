@@ -1,7 +1,7 @@
 # Notes
 
 ## Open questions
-- **Should each calculator's bug get its own finding?** SPEC.md shrinks for as long as *any* two calculators differ, so one bug can hide another of the same convention. If `old` rounds to 8 places and `port` skips leap days, the report has just old's pair, on which `port` is right. Keeping the same calculators apart while shrinking would show both, but a smaller pair than a reported one might then disagree. For now, compare them two at a time.
+None.
 
 ## Rules that must always hold
 1. Every date that a calculator gets is a real calendar date, inside the range that I asked for.
@@ -10,10 +10,11 @@
 4. A calculator that crashes or answers out of turn is restarted and reported separately, and is never counted as agreeing.
 5. If two calculators give different answers, I'm never told that they agree.
 6. No case counts as agreed unless every calculator answered it, so a run that gave up on one never tells me that they agree.
+7. If two steady calculators differ on a case, the report has a pair on which those two differ, whatever other calculators are in the run.
 
 ## Other rules
 - "Never counted as agreeing" goes case by case. A fault spoils its own case, and the calculator's other answers still count, although the run never exits with 0.
-- A pair is minimal when none of its proposals disagrees, so one convention can have several minimal pairs.
+- A pair is minimal when none of its proposals disagrees between the two calculators that it was shrunk for, so one convention can have several minimal pairs.
 - A start after the end is never sent. Pairs of the same day are.
 - A refusal disagrees with an answer. A case that every calculator refuses counts as refused, and not as agreed.
 - If one calculator has a fault and the others disagree, the case counts as a disagreement, and the fault is listed too.
@@ -23,12 +24,13 @@
 - A calculator that's been given up on shows as `given up` in every finding of that convention, even one that was made earlier.
 - A line that begins with the number of an earlier, agreed case makes that case count as faulted too, however late it comes.
 - Faults are grouped by calculator, kind and convention. The first of each group is announced on standard error as soon as its turn ends, and is shown in the report with the last 2,000 bytes of that calculator's standard error. Faults aren't shrunk.
-- While it's being shrunk or run again, a pair that a fault leaves unsettled is asked once more. If it meets another, it's taken not to disagree.
-- A case counts as disagreed if it shrinks to a reported pair. If neither the case nor the pair that it shrank to survives a restart, it counts as unrepeated.
+- While it's being shrunk or run again, a pair is asked once more if one of the two calculators has a fault. If it meets another, those two are taken not to differ on it.
+- A case counts as disagreed if it shrinks to any reported pair. If no two calculators' difference survives a restart, either on the case or on the pair that it shrank to, it counts as unrepeated.
+- A pair that's already a finding is only run again for two more calculators if it doesn't yet show them differing. Their two rows are then replaced.
 - A finding names its first case only if that survives the restarts too. Its later cases aren't run again.
 - If a case is run again and a calculator's answer has changed, that's listed as the calculator's fault.
 - Time for which the referee is suspended, as by Ctrl-Z, doesn't count toward a timeout, apart from its first 0.2 seconds.
 - A calculator is killed if it's still running a second after its input is closed, which isn't a fault. Writing then, or exiting with an error, is one.
 - Year fractions are compared exactly to 24 decimal places, and later digits are ignored, even with `--tolerance 0`. NaN, infinity, a fraction of 10^12 years or more, and a line of over 1 MiB are unreadable answers.
 - Dates have years from 0000 to 9999, on the Gregorian calendar throughout.
-- A case that's still being asked or shrunk when the run is interrupted is left out of the counts. The faults that it met until then are listed.
+- A case that's still being asked or shrunk when the run is interrupted is left out of the counts and the findings. The faults that it met until then are listed.

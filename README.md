@@ -36,9 +36,11 @@ A calculator that exits, times out, answers out of turn or writes anything else 
 If it has a fault on each of the first 10 questions that it's asked about a convention, the referee gives up on it for that convention, and the report says so. Questions asked while shrinking or running again count too. It's still asked about the other conventions. The other calculators go on through every case, and those count as faulted unless they disagree. One answer or refusal among the 10 means that it's never given up on for that convention.
 
 ## What "minimal" means
-One pair is smaller than another if it spans fewer days. Ties go to the dates that are nearer to month ends, and then to the start that's nearer to 2023-01-01, so a minimal pair lands in a leap year or a century year only when that matters. Each step proposes up to a few hundred smaller pairs, moving one date or both by days, months and years. A pair is minimal when none of its proposals disagrees. Not every smaller pair is tried.
+One pair is smaller than another if it spans fewer days. Ties go to the dates that are nearer to month ends, and then to the start that's nearer to 2023-01-01, so a minimal pair lands in a leap year or a century year only when that matters. Each step proposes up to a few hundred smaller pairs, moving one date or both by days, months and years. A pair is minimal when none of its proposals disagrees between the two calculators that it was shrunk for. Not every smaller pair is tried.
 
-Shrinking follows any disagreement, so one bug can hide another of the same convention, even in another calculator. A calculator that's right in every finding isn't thereby cleared. To check it, run it against just one other.
+A case is shrunk for every two calculators that differ on it, for as long as those two still differ. So steady calculators without faults get the pairs that each two of them would get alone. Each pair is reported once, with every calculator's answer. A case counts once in each finding that it leads to, and once in the table.
+
+Two bugs between the same two calculators can still hide each other, if they're in the same convention. So run the referee again after a fix.
 
 ## What's proved, and what isn't
 A *reply* is what the referee makes of one calculator's output for one question: an answer, a refusal or a fault. The proofs about findings and counts start from the replies, and stop before the report is written.

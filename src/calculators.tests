@@ -1,5 +1,6 @@
 // Simulated calculators for the tests of the whole command. A program's name says how it behaves,
-// and it also crashes at any question whose number is among its arguments.
+// and it also crashes at any question whose number is among its arguments. With the argument
+// "log", it keeps its questions as "logs" does.
 import io
 import tasks
 import time { Date }
@@ -14,6 +15,10 @@ pub fn run(program: Str) -> u8 {
     asked += 1
     text = line.utf8_lossy()
     [number, convention, start, end] = text.words().list() else panic("a question has four words")
+    if program == "logs" or Env.args().any(it => it == "log") {
+      io.append_lines("asked", "{text}\n")
+    }
+
     if Env.args().any(it => it == number) { fail Crash {} }
     reply(program, asked, number, convention, date(start), date(end))
   }) catch _ {
@@ -32,8 +37,7 @@ data Crash {}
 fn reply(program: Str, asked: Int, number: Str, convention: Str, start: Date, end: Date) {
   var days = time.days_between(start, end), years: Text? = none
   match program {
-    "good" => {}
-    "logs" => io.append_lines("asked", "{number} {convention} {start} {end}\n")
+    "good" | "logs" => {}
     "one-more" => days += 1
     "short-years" => years = "{2 * days}e-3"
     "off-by-1e-9" => years = "{days}000001e-9"
@@ -101,6 +105,7 @@ fn reply(program: Str, asked: Int, number: Str, convention: Str, start: Date, en
     "crashes-in-july" => if start.month == 7 and days == 0 { fail Crash {} }
     "hangs-second" => if asked == 2 { _ = tasks.sleep(forever) }
     "hangs-third" => if asked == 3 { _ = tasks.sleep(forever) }
+    "hangs-ninth" => if number == "9" { _ = tasks.sleep(forever) } else { days += 2 }
     "echoes" => {
       io.write_stdout("{number} {days} {days}e-3\n")
       _ = tasks.sleep(10ms)

@@ -1,20 +1,29 @@
-// Turns the cases that calculators disagree on into minimal pairs that are known to repeat.
+// Turns the cases that calculators disagree on into minimal pairs that are known to repeat. Each
+// two that differ are followed by themselves, so that no other calculator can hide their
+// difference.
+import ./duos { Duo }
 import ./pairs { Pair }
 import ./panel { Panel }
 import ./protocol { Convention, Question, Years }
 import ./shrink
 import ./verdict { Fault, Reply }
 
-// The memory only saves questions, so it's emptied when it gets this large.
-const max_remembered = 500_000
+// The memory only saves questions, so it's emptied when it holds this many replies.
+const max_remembered = 1_000_000
 
 // How many restarts a finding has to survive. With just one, a calculator that slips at random now
 // and then got a pair reported by chance.
 const confirmations = 3
 
 // `replies` are from the calculators after a restart. `cases` is how many generated cases shrank to
-// this pair, and `first_seen` is the first of them, if that survived the restarts too.
-pub data Finding { question: Question, replies: List<Reply>, first_seen: Pair?, cases: Int = 1 }
+// this pair, and `first_seen` is the first of them, if that survived the restarts too. A case is
+// only counted once all of its shrinking is done.
+pub data Finding {
+  question: Question,
+  replies: List<Reply>,
+  first_seen: Pair? = none,
+  cases: Int = 0,
+}
 
 // A generated question, and the replies that disagreed about it.
 data Case { question: Question, replies: List<Reply> }
@@ -23,25 +32,29 @@ pub type Inquiry {
   pub readonly range: Pair,
   pub readonly tolerance: Years,
   findings: Map<Question, Finding> = Map(),
-  // Whether each smaller pair that was tried disagrees. Many cases shrink along the same path.
-  remembered: Map<Question, Bool> = Map(),
+  // Each calculator's answer to the smaller pairs that were tried. Many cases and many duos shrink
+  // along the same path.
+  remembered: Map<Question, List<Reply>> = Map(),
+  // The pairs that are taken not to disagree, since they met two faults or a restart cured them.
+  dismissed: Set<(Question, Duo)> = Set(),
   // The lengths, in days, of the smaller pairs that met a fault at both of their tries.
-  faulty_lengths: Set<(Convention, Int)> = Set(),
+  faulty_lengths: Set<(Convention, Duo, Int)> = Set(),
 }
   claim every _, finding in @findings { verdict.has_disagreement(finding.replies, @tolerance) }
   claim every question, finding in @findings { finding.question == question }
 
 pub fn Inquiry.new(range: Pair, tolerance: Years) -> Inquiry { Inquiry { range, tolerance } }
 
-// By convention, and smallest first.
+// By convention, and smallest first. A case that was interrupted leaves no finding.
 pub fn Inquiry.sorted_findings(self) -> List<Finding> {
   claim every finding in result { verdict.has_disagreement(finding.replies, @tolerance) }
 
-  @findings.values().sorted_by(it => (it.question.convention[..], shrink.measure(it.question.pair)))
+  counted = @findings.values().filter(it => it.cases > 0)
+  counted.sorted_by(it => (it.question.convention[..], shrink.measure(it.question.pair)))
 }
 
-// Shrinks a case that the calculators disagreed on, and counts it toward a finding. Returns false
-// if it leads to no disagreement that survives a restart.
+// Shrinks a case for every two calculators that differed on it, and counts it once toward each
+// finding. Returns false if it leads to no disagreement that survives a restart.
 pub fn Inquiry.investigate(
   edit self,
   edit calculators: Panel,
@@ -58,164 +71,224 @@ pub fn Inquiry.investigate(
 
   // Only `confirm` adds a finding, and a case only counts if it leads to one.
   claim never uses Inquiry.add_finding except [Inquiry.confirm]
-  claim identical(@findings, old @findings) or Inquiry.confirm returned true
+  claim never uses Inquiry.name_first except [Inquiry.confirm]
+  claim identical(@findings, old @findings)
+    or Inquiry.confirm returned true
+    or Inquiry.add_finding called
   claim if succeeds { result == (Inquiry.confirm returned true) }
 
+  // No two calculators that differ are passed over.
+  claim if succeeds {
+    every duo in duos.differing(first_replies, @tolerance) { Inquiry.follow(duo: duo) called }
+  }
+
   case = Case { question: found, replies: first_replies }
-  smallest = @shrink_quickly(edit calculators, found)
-  if @confirm(edit calculators, case, smallest) { return true }
+  var reached = Set<Question>()
+  for duo in duos.differing(first_replies, @tolerance) {
+    if @follow(edit calculators, case, duo) is some(smallest) { reached.add(found.about(smallest)) }
+  }
+
+  for minimal in reached { @findings[minimal].cases += 1 }
+  not reached.is_empty()
+}
+
+// Shrinks a case for as long as these two differ, and returns the pair of the finding that it
+// leads to.
+fn Inquiry.follow(edit self, edit calculators: Panel, case: Case, duo: Duo) -> Pair? {
+  claim if succeeds and result is some(pair) { @shows(case.question.about(pair), duo) }
+
+  smallest = @shrink_quickly(edit calculators, case.question, duo)
+  if @confirm(edit calculators, case, smallest, duo) { return smallest }
 
   // An unsteady calculator may have lured the shrinking away from a real disagreement.
-  if not @recheck(edit calculators, case) { return false }
-  checked = @shrink_with_restarts(edit calculators, found)
-  @confirm(edit calculators, case, checked)
+  if not @recheck(edit calculators, case, duo) { return none }
+  checked = @shrink_with_restarts(edit calculators, case.question, duo)
+  if @confirm(edit calculators, case, checked, duo) { checked } else { none }
 }
 
 // Every step proposes the shortest periods first, and a calculator that can't handle those would
 // be restarted at each one. So lengths that have met faults wait until nothing else disagrees.
-fn Inquiry.shrink_quickly(edit self, edit calculators: Panel, found: Question) -> Pair {
+fn Inquiry.shrink_quickly(edit self, edit calculators: Panel, found: Question, duo: Duo) -> Pair {
   range = @range
   nearly = shrink.shrink(found.pair, range, pair => {
-    not @faulty_lengths.has((found.convention, pair.days()))
-      and @disagrees(edit calculators, found.about(pair))
+    not @faulty_lengths.has((found.convention, duo, pair.days()))
+      and @disagrees(edit calculators, found.about(pair), duo)
   })
 
-  shrink.shrink(nearly, range, pair => @disagrees(edit calculators, found.about(pair)))
+  shrink.shrink(nearly, range, pair => @disagrees(edit calculators, found.about(pair), duo))
 }
 
 // Checks each step on calculators that have just been started.
-fn Inquiry.shrink_with_restarts(edit self, edit calculators: Panel, found: Question) -> Pair {
+fn Inquiry.shrink_with_restarts(
+  edit self,
+  edit calculators: Panel,
+  found: Question,
+  duo: Duo,
+) -> Pair {
   range = @range
   shrink.shrink(found.pair, range, pair => {
     question = found.about(pair)
-    @disagrees(edit calculators, question) and @rerun(edit calculators, question) is not none
+    @disagrees(edit calculators, question, duo)
+      and @rerun(edit calculators, question, duo) is not none
   })
 }
 
-fn Inquiry.disagrees(edit self, edit calculators: Panel, question: Question) -> Bool {
-  // A pair is asked a second time just when its first try met a fault, and never a third time.
+fn Inquiry.disagrees(edit self, edit calculators: Panel, question: Question, duo: Duo) -> Bool {
+  // A pair is asked a second time just when one of the two had a fault, and never a third time.
   claim before Panel.ask(_, asked) { asked == question }
   claim Panel.ask.calls.size <= 2
   claim before Panel.ask(_, _) {
-    every Panel.ask(_, _) returned replies { verdict.is_spoiled(replies, old @tolerance) }
+    every Panel.ask(_, _) returned replies { not duo.has_answered(replies) }
   }
 
-  claim if succeeds and not (old @remembered).has(question) {
+  claim if succeeds
+      and not (old @remembered).has(question)
+      and not (old @dismissed).has((question, duo)) {
     last Panel.ask returned replies
-      and result == verdict.has_disagreement(replies, @tolerance)
-      and (Panel.ask.calls.size == 2 or not verdict.is_spoiled(replies, @tolerance))
+      and result == duo.differs(replies, @tolerance)
+      and (Panel.ask.calls.size == 2 or duo.has_answered(replies))
   }
 
-  if @remembered.get(question) is some(known) { return known }
+  if @dismissed.has((question, duo)) { return false }
+  if @remembered.get(question) is some(known) and duo.has_answered(known) {
+    return duo.differs(known, @tolerance)
+  }
 
   // A crash may have nothing to do with this pair, so the restarted calculator gets a second try.
-  var judged = verdict.judge(calculators.ask(question), @tolerance)
-  if judged is :faulted {
-    judged = verdict.judge(calculators.ask(question), @tolerance)
+  var replies = calculators.ask(question)
+  if not duo.has_answered(replies) { replies = calculators.ask(question) }
+  @remember(question, replies)
+  if not duo.has_answered(replies) {
+    @dismissed.add((question, duo))
+    @faulty_lengths.add((question.convention, duo, question.pair.days()))
   }
 
-  if judged is :faulted {
-    @faulty_lengths.add((question.convention, question.pair.days()))
+  duo.differs(replies, @tolerance)
+}
+
+fn Inquiry.remember(edit self, question: Question, replies: [Reply]) {
+  if @remembered.size * replies.size >= max_remembered {
+    @remembered.clear()
+    @dismissed.clear()
   }
 
-  if @remembered.size >= max_remembered { @remembered.clear() }
-  @remembered[question] = judged is :disagreed
-  judged is :disagreed
+  edit known = @remembered.get_or_insert(question, List.filled(replies.size, Reply.unasked))
+  for at, reply in replies {
+    if reply is :answered(answer) { known[at] = :answered(answer.without_text()) }
+  }
 }
 
 // Asks calculators that have just been started. Here too, a fault earns the pair a second try.
-fn Inquiry.fresh_replies(self, edit calculators: Panel, question: Question) -> List<Reply> {
+fn Inquiry.fresh_replies(
+  self,
+  edit calculators: Panel,
+  question: Question,
+  duo: Duo,
+) -> List<Reply> {
   replies = calculators.ask_afresh(question)
-  if verdict.judge(replies, @tolerance) is :faulted { return calculators.ask_afresh(question) }
+  if not duo.has_answered(replies) { return calculators.ask_afresh(question) }
   replies
 }
 
-// Returns the replies of freshly started calculators, if those still disagree.
-fn Inquiry.rerun(edit self, edit calculators: Panel, question: Question) -> List<Reply>? {
+// Returns the replies of freshly started calculators, if these two still differ.
+fn Inquiry.rerun(edit self, edit calculators: Panel, question: Question, duo: Duo) -> List<Reply>? {
   claim if succeeds and result is some(replies) {
     last Panel.ask_afresh(question: question) returned given
       and given == replies
-      and verdict.has_disagreement(replies, @tolerance)
+      and duo.differs(replies, @tolerance)
   }
 
   // One fault isn't enough to give up on a pair.
   claim if succeeds and result is none {
     last Panel.ask_afresh returned replies
-      and not verdict.has_disagreement(replies, @tolerance)
-      and (Panel.ask_afresh.calls.size == 2 or not verdict.is_spoiled(replies, @tolerance))
+      and not duo.differs(replies, @tolerance)
+      and (Panel.ask_afresh.calls.size == 2 or duo.has_answered(replies))
   }
 
-  replies = @fresh_replies(edit calculators, question)
-  if verdict.judge(replies, @tolerance) is :disagreed { return replies }
-  @remembered[question] = false
+  replies = @fresh_replies(edit calculators, question, duo)
+  if duo.differs(replies, @tolerance) { return replies }
+  @dismissed.add((question, duo))
   none
 }
 
-// Returns the last rerun's replies, if every rerun disagreed.
+// Returns the last rerun's replies, if these two differed in every rerun.
 fn Inquiry.survive_restarts(
   edit self,
   edit calculators: Panel,
   question: Question,
+  duo: Duo,
 ) -> List<Reply>? {
   // README.md promises three restarts, so this doesn't take the number from `confirmations`.
   claim if succeeds and result is not none {
     Inquiry.rerun.calls.size == 3
-      and every Inquiry.rerun(_, _, asked) returned replies {
-        asked == question and replies is not none
+      and every Inquiry.rerun(_, _, asked, compared) returned replies {
+        asked == question and compared == duo and replies is not none
       }
   }
 
-  for _ in 1..confirmations { _ = try @rerun(edit calculators, question) }
-  @rerun(edit calculators, question)
+  for _ in 1..confirmations { _ = try @rerun(edit calculators, question, duo) }
+  @rerun(edit calculators, question, duo)
 }
 
-// Counts a case toward the pair that it shrank to. Returns false if that pair doesn't survive.
-fn Inquiry.confirm(edit self, edit calculators: Panel, found: Case, smallest: Pair) -> Bool {
-  // Every finding is a pair that was just run again, with the replies that it then got.
-  claim before Inquiry.add_finding(_, finding) {
-    last Panel.ask_afresh(question: finding.question) returned replies
-      and replies == finding.replies
+// Returns true if there's a finding for this question, in which these two differ.
+fn Inquiry.shows(self, question: Question, duo: Duo) -> Bool {
+  @findings.get(question) is some(finding) and duo.differs(finding.replies, @tolerance)
+}
+
+// Makes sure of a finding for the pair that a case shrank to. Returns false if the difference
+// between these two doesn't survive there.
+fn Inquiry.confirm(
+  edit self,
+  edit calculators: Panel,
+  found: Case,
+  smallest: Pair,
+  duo: Duo,
+) -> Bool {
+  // Every finding is a pair that has survived the restarts, with the replies that it last got.
+  claim before Inquiry.add_finding(_, minimal, replies, _) {
+    minimal == found.question.about(smallest)
+      and Inquiry.survive_restarts(question: minimal, duo: duo) returned some(_)
+      and last Panel.ask_afresh(question: minimal) returned given
+      and given == replies
   }
 
-  // Both of the pairs that a finding names have survived the restarts.
-  claim before Inquiry.add_finding(_, finding) {
-    finding.question == found.question.about(smallest)
-      and Inquiry.survive_restarts(question: finding.question) returned some(_)
-      and if finding.first_seen is some(first) {
-        Inquiry.survive_restarts(question: finding.question.about(first)) returned some(_)
-      }
+  // So has the first case that it names.
+  claim before Inquiry.name_first(_, minimal, first) {
+    first == minimal.pair
+      or Inquiry.survive_restarts(question: minimal.about(first)) returned some(_)
   }
 
   claim if succeeds and result {
     minimal = found.question.about(smallest)
-    @findings.has(minimal) and ((old @findings).has(minimal) or Inquiry.add_finding called)
-  } else {
+    @shows(minimal, duo) and ((old self).shows(minimal, duo) or Inquiry.add_finding called)
+  } else if succeeds {
     identical(@findings, old @findings)
   }
 
   question = found.question.about(smallest)
-  if edit @findings.get(question) is some(finding) {
-    finding.cases += 1
-    return true
+  if not @shows(question, duo) {
+    replies = @survive_restarts(edit calculators, question, duo) else return false
+    @add_finding(question, replies, duo)
   }
-
-  replies = @survive_restarts(edit calculators, question) else return false
 
   // An unsteady calculator's slip can shrink to a real disagreement. The pair is still worth
   // reporting, but the case isn't.
-  var first_seen: Pair? = found.question.pair
-  if found.question != question and @survive_restarts(edit calculators, found.question) is none {
-    first_seen = none
-    _ = @recheck(edit calculators, found)
+  if @findings[question].cases == 0 and @findings[question].first_seen is none {
+    if found.question == question
+        or @survive_restarts(edit calculators, found.question, duo) is not none {
+      @name_first(question, found.question.pair)
+    } else {
+      _ = @recheck(edit calculators, found, duo)
+    }
   }
 
-  @add_finding(Finding { question, replies, first_seen })
   true
 }
 
-// Returns true if a case still disagrees after a restart. An answer that has changed is a fault.
-fn Inquiry.recheck(self, edit calculators: Panel, found: Case) -> Bool {
-  later = @fresh_replies(edit calculators, found.question)
+// Returns true if these two still differ on a case after a restart. An answer that has changed is
+// a fault.
+fn Inquiry.recheck(self, edit calculators: Panel, found: Case, duo: Duo) -> Bool {
+  later = @fresh_replies(edit calculators, found.question, duo)
   for at, reply in found.replies {
     if reply is :answered(was)
         and later[at] is :answered(now)
@@ -227,11 +300,19 @@ fn Inquiry.recheck(self, edit calculators: Panel, found: Case) -> Bool {
     }
   }
 
-  verdict.judge(later, @tolerance) is :disagreed
+  duo.differs(later, @tolerance)
 }
 
-fn Inquiry.add_finding(edit self, take finding: Finding) {
-  proved require verdict.has_disagreement(finding.replies, @tolerance)
+// If the pair was found for two others, one of these may have had a fault then. Only their own
+// replies are replaced, so that a new fault can't hide the others' difference in turn.
+fn Inquiry.add_finding(edit self, question: Question, replies: [Reply], duo: Duo) {
+  proved require duo.differs(replies, @tolerance)
+  claim @shows(question, duo)
 
-  @findings[finding.question] = finding
+  edit finding = @findings.get_or_insert(question, Finding { question, replies })
+  for at in [duo.first, duo.second] { finding.replies[at] = replies[at] }
+}
+
+fn Inquiry.name_first(edit self, minimal: Question, first: Pair) {
+  @findings[minimal].first_seen = first
 }

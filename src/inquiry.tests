@@ -4,6 +4,8 @@ import ./panel { Calculator }
 
 with Exec, Scripts = FakeExec.new(), Net = FakeStreams.new()
 
+const both = Duo { first: 0, second: 1 }
+
 fn question() -> Question {
   Question { convention: "A", pair: pair("2024-01-01", "2024-01-02") }
 }
@@ -29,7 +31,7 @@ test "a pair that meets a fault is asked once more, and that answer decides" {
   Exec.register_once("b", crashing())
   Exec.register("b", answering([2], days))
   var panel = start_two(), inquiry = Inquiry.new(three_centuries(), 0)
-  expect inquiry.disagrees(edit panel, question()) == (days == 2)
+  expect inquiry.disagrees(edit panel, question(), both) == (days == 2)
   expect questions_asked() == 2
 }
 
@@ -38,7 +40,7 @@ test "a pair that meets two faults is taken not to disagree" {
   for _ in 0..2 { Exec.register_once("b", crashing()) }
   Exec.register("b", answering([3], 2))
   var panel = start_two(), inquiry = Inquiry.new(three_centuries(), 0)
-  expect not inquiry.disagrees(edit panel, question())
+  expect not inquiry.disagrees(edit panel, question(), both)
   expect questions_asked() == 2
 }
 
@@ -48,12 +50,12 @@ test "a pair that meets no fault is asked once, and then remembered for its own 
   Exec.register("b", answering([1, 2], days))
   var panel = start_two(), inquiry = Inquiry.new(three_centuries(), 0)
   for _ in 0..2 {
-    expect inquiry.disagrees(edit panel, question()) == (days == 2)
+    expect inquiry.disagrees(edit panel, question(), both) == (days == 2)
   }
 
   expect questions_asked() == 1
 
-  _ = inquiry.disagrees(edit panel, Question { ..question(), convention: "B" })
+  _ = inquiry.disagrees(edit panel, Question { ..question(), convention: "B" }, both)
   expect questions_asked() == 2
 }
 
@@ -62,7 +64,25 @@ test "a pair that a restart cured doesn't lure the next shrinking" {
   Exec.register_once("b", answering([1], 2))
   for name in ["a", "b"] { Exec.register(name, answering([3], 1)) }
   var panel = start_two(), inquiry = Inquiry.new(three_centuries(), 0)
-  expect inquiry.disagrees(edit panel, question())
-  expect inquiry.rerun(edit panel, question()) is none
-  expect not inquiry.disagrees(edit panel, question())
+  expect inquiry.disagrees(edit panel, question(), both)
+  expect inquiry.rerun(edit panel, question(), both) is none
+  expect not inquiry.disagrees(edit panel, question(), both)
+}
+
+fn start_three() -> Panel {
+  Panel.start(["a", "b", "c"].map(name => Calculator { name, command: [name] }), 10s)
+}
+
+test "one question serves every two calculators, and a third's fault earns no second try" {
+  Exec.register("a", answering([1, 2], 1))
+  Exec.register("b", answering([1, 2], 1))
+  Exec.register_once("c", crashing())
+  Exec.register("c", answering([2], 2))
+  var panel = start_three(), inquiry = Inquiry.new(three_centuries(), 0)
+  expect not inquiry.disagrees(edit panel, question(), both) and questions_asked() == 1
+  for first in [0, 1] {
+    expect inquiry.disagrees(edit panel, question(), Duo { first, second: 2 })
+  }
+
+  expect questions_asked() == 2
 }

@@ -194,6 +194,44 @@ test "a third calculator's crash is shown in a finding, and listed apart too" wi
   })
 }
 
+test "crashes while a pair is run again hide nobody's answer from its finding" with scenarios {
+  // a and b are run again as questions 3, 5 and 7, and then a and c as 9, 11 and 13.
+  with_calculators(() => {
+    result =
+      run_command("-n 1 -c A --from 2024-02-29 --to 2024-02-29 a=good 'b=one-more 13' 'c=rounds 7'")
+    expect result.stdout.starts_with("""
+      Disagreement: A 2024-02-29 2024-02-29
+        a  0 days  0e-3
+        b  1 day   1e-3
+        c  0 days  0.1e-3
+        shrunk from 1 case, first 2024-02-29 to 2024-02-29
+
+      """)
+    expect lines_after("Fault: ", result) == ["b crashed (1 time)", "c crashed (1 time)"]
+  })
+}
+
+test "a pair that several calculators differ on is only run again three times" with scenarios {
+  with_calculators(() => {
+    _ = run_command("-n 2 -c A --from 2024-02-29 --to 2024-02-29 a=good b=one-more c=rounds")
+    expect Exec.calls.count(call => call[0] == "good") == 4
+  })
+}
+
+test "a case that Ctrl-C cuts short between two shrinkings leaves no finding" with scenarios {
+  with_calculators(() => {
+    // a and b have their finding by question 7, and c's then hangs at question 9.
+    process = start_command(
+      "-n 1 -c A --from 2024-02-29 --to 2024-02-29 a=good b=one-more 'c=hangs-ninth 7'"
+    )
+    wait(5s)
+    process.signal(:int)
+    expect process.wait_for_exit(1s) == 130
+    result = CommandResult { stdout: process.stdout() }
+    expect reported(result).is_empty() and row(result, "A") == "A 0 0 0 0 0 0"
+  })
+}
+
 test "a refusal is shown beside the other calculator's answer" with scenarios {
   with_calculators(() => {
     result = run_command("-n 1 -c A --from 2024-02-29 --to 2024-02-29 a=good b=refuses-same-day")
@@ -327,14 +365,16 @@ test "one crash while a pair is run again doesn't get a larger pair reported in 
 }
 
 test "wherever a single crash falls, the same pairs are reported" with scenarios {
+  set_time_limit(120s)
   program = each("good", "wrong-when-warm")
+  third = each("", "c=good")
   with_calculators(() => {
     // Several cases disagree, since the one that meets the crash is only counted as faulted.
     options = "-n 12 --seed 1 -c A --from 2022-12-27 --to 2022-12-31"
-    calm = run_command("{options} a=no-31st b={program} c=logs")
+    calm = run_command("{options} 'a=no-31st log' b={program} {third}")
     expect reported(calm) == ["A 2022-12-30 2022-12-31"]
     for line in asked() {
-      result = run_command("{options} a=no-31st 'b={program} {line.cut(' ').0}'")
+      result = run_command("{options} a=no-31st 'b={program} {line.cut(' ').0}' {third}")
       expect reported(result) == reported(calm) and result.stdout.contains("Fault: b crashed")
     }
   })
@@ -641,7 +681,7 @@ test "a convention that every calculator refuses isn't taken for agreement" with
   })
 }
 
-// The lines that the calculators called "logs" have been sent.
+// The lines that the calculators that log have been sent.
 fn asked() -> List<Text> {
   (read_file("asked") else panic("nothing was asked")).lines().map(line => Text(line))
 }
@@ -844,7 +884,7 @@ fn check_against_model(planned: [List<Habit>], tolerance: Int, seed: Int) {
     expect row(result, "A") == "A 8 {agreed} {disagreed} 0 {refused} {faulted}"
     expect result.exit_code == exit_code
     expect result.stdout.contains("The calculators agree") == (exit_code == 0)
-    check_findings(result, habits, tolerance, disagreed)
+    check_findings(result, habits, tolerance, cases)
     check_nothing_is_hidden(result, habits, tolerance, drawn)
     for at, own in planned {
       is_listed = result.stdout.contains("Fault: c{at} ")
@@ -861,8 +901,14 @@ fn habits_at(habits: [List<Habit>], dates: Str) -> List<Habit> {
 }
 
 // Each finding really disagrees and has every calculator's reply, and together they account for
-// every case that disagreed.
-fn check_findings(result: CommandResult, habits: [List<Habit>], tolerance: Int, disagreed: Int) {
+// every case that disagreed, at most once for each two calculators.
+fn check_findings(
+  result: CommandResult,
+  habits: [List<Habit>],
+  tolerance: Int,
+  cases: [List<Habit>],
+) {
+  disagreed = cases.count(it => quirks.column(it, tolerance) is :disagreed)
   lines = result.stdout.lines().map(line => line.words().list().join(" "))
   var shrunk = 0
   for at, line in lines {
@@ -873,11 +919,18 @@ fn check_findings(result: CommandResult, habits: [List<Habit>], tolerance: Int, 
         expect lines[at + 1 + seat].starts_with("c{seat} {habit.shown()}")
       }
     } else if line.strip_prefix("shrunk from ") is some(rest) {
-      shrunk += rest.cut(' ').0.to_int() else panic("it isn't a count")
+      count = rest.cut(' ').0.to_int() else panic("it isn't a count")
+      expect 1 <= count <= disagreed
+      shrunk += count
     }
   }
 
-  expect shrunk == disagreed
+  // A difference shows from both sides, so this counts each twice.
+  differences = cases.sum(case => {
+    case.sum(a => case.count(b => quirks.column([a, b], tolerance) is :disagreed))
+  })
+
+  expect disagreed <= shrunk <= differences / 2
 }
 
 // Any two calculators that differ on a case differ in some finding. If nobody has faults, the

@@ -60,6 +60,14 @@ pub Answer is Shown {
   }
 }
 
+// Keeps just what's compared, since the text can be as long as a line.
+pub fn Answer.without_text(self) -> Answer {
+  match self {
+    :accrual(days, years, _) => :accrual(days, years, "")
+    :refusal(_) => :refusal("")
+  }
+}
+
 // Returns the question's number that a line begins with.
 pub fn number_of(line: [u8]) -> Int? { (try line.words().first()).to_int() }
 
