@@ -25,6 +25,7 @@ None.
 - A line that begins with the number of an earlier, agreed case makes that case count as faulted too, however late it comes.
 - Faults are grouped by calculator, kind and convention. The first of each group is announced on standard error as soon as its turn ends, and is shown in the report with the last 2,000 bytes of that calculator's standard error. Faults aren't shrunk.
 - While it's being shrunk or run again, a pair is asked once more if one of the two calculators has a fault. If it meets another, those two are taken not to differ on it.
+- Every calculator is asked the questions of a shrinking, except one that has both answered a question about that convention and failed to answer one. That's only asked when it's one of the two, or when a pair is run again.
 - A case counts as disagreed if it shrinks to any reported pair. If no two calculators' difference survives a restart, either on the case or on the pair that it shrank to, it counts as unrepeated.
 - A pair that's already a finding is only run again for two more calculators if it doesn't yet show them differing. Their two rows are then replaced.
 - A finding names its first case only if that survives the restarts too. Its later cases aren't run again.

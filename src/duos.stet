@@ -5,6 +5,8 @@ import ./verdict { Reply }
 // Their positions on the command line.
 pub data Duo { first: Size, second: Size }
 
+pub fn Duo.has(self, at: Int) -> Bool { at == @first or at == @second }
+
 pub fn Duo.has_answered(self, replies: [Reply]) -> Bool {
   replies[@first] is :answered(_) and replies[@second] is :answered(_)
 }

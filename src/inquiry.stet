@@ -62,7 +62,7 @@ pub fn Inquiry.investigate(
   first_replies: [Reply],
 ) -> Bool {
   // Shrinking keeps to the convention, and doesn't leave the range.
-  claim before Panel.ask(_, asked) {
+  claim before Panel.ask(_, asked, _) {
     asked.convention == found.convention and (asked == found or (old @range).covers(asked.pair))
   }
 
@@ -135,10 +135,10 @@ fn Inquiry.shrink_with_restarts(
 
 fn Inquiry.disagrees(edit self, edit calculators: Panel, question: Question, duo: Duo) -> Bool {
   // A pair is asked a second time just when one of the two had a fault, and never a third time.
-  claim before Panel.ask(_, asked) { asked == question }
+  claim before Panel.ask(_, asked, _) { asked == question }
   claim Panel.ask.calls.size <= 2
-  claim before Panel.ask(_, _) {
-    every Panel.ask(_, _) returned replies { not duo.has_answered(replies) }
+  claim before Panel.ask(_, _, _) {
+    every Panel.ask(_, _, _) returned replies { not duo.has_answered(replies) }
   }
 
   claim if succeeds
@@ -155,8 +155,8 @@ fn Inquiry.disagrees(edit self, edit calculators: Panel, question: Question, duo
   }
 
   // A crash may have nothing to do with this pair, so the restarted calculator gets a second try.
-  var replies = calculators.ask(question)
-  if not duo.has_answered(replies) { replies = calculators.ask(question) }
+  var replies = calculators.ask(question, duo)
+  if not duo.has_answered(replies) { replies = calculators.ask(question, duo) }
   @remember(question, replies)
   if not duo.has_answered(replies) {
     @dismissed.add((question, duo))

@@ -407,6 +407,19 @@ test "however short the periods that a calculator fails on, more cases cost few 
   })
 }
 
+test "nor is a calculator restarted at every step of the shrinking for two others" with scenarios {
+  with_calculators(() => {
+    var totals = List<Int>()
+    for cases in [20, 40] {
+      result = run_command("-n {cases} --seed 1 -c A a=good b=long-weeks 'c=crashes-under days=7'")
+      expect reported(result).map(it => days_of(it)) == [7]
+      totals.push(Exec.calls.count(call => call[0] == "crashes-under"))
+    }
+
+    expect totals[1] - 2 * totals[0] <= 20
+  })
+}
+
 test "a length that has met faults is still reached if it disagrees elsewhere" with scenarios {
   with_calculators(() => {
     result = run_command("-n 3 --seed 1 -c A a=one-more b=crashes-in-july")

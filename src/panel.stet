@@ -5,6 +5,7 @@ import exec
 import io
 import system
 import tasks
+import ./duos { Duo }
 import ./faults { FaultLog, Incident }
 import ./protocol { Convention, Question }
 import ./standing { GivenUp, Standing }
@@ -94,28 +95,29 @@ fn Panel.seat(edit self, at: Int, take started: exec.StartResult) {
 }
 
 // Returns each calculator's reply, in order. One that fails is stopped, and is restarted for the
-// next question that it's asked.
-pub fn Panel.ask(edit self, question: Question) -> List<Reply> {
+// next question that it's asked. `needed` is given if only two of the replies matter.
+pub fn Panel.ask(edit self, question: Question, needed: Duo? = none) -> List<Reply> {
   claim if succeeds { result.size == @size() }
 
-  // Everyone is asked, apart from those that have been given up on for this convention.
   claim if succeeds {
-    every at, reply in result { (reply is :unasked) == not (old @seats)[at].takes(question) }
+    every at, reply in result {
+      (reply is :unasked) == not (old self).will_ask(at, question, needed)
+    }
   }
 
   // Those that are asked are running, and none has a reply left from an earlier turn.
   claim before Panel.finish_turns(panel, _) {
     every at, seat in panel.seats {
-      if (old @seats)[at].takes(question) { seat.is_running and seat.turn.reply is none }
+      if (old self).will_ask(at, question, needed) { seat.is_running and seat.turn.reply is none }
     }
   }
 
   claim before Children<Int>.send(_, at, bytes) {
-    (old @seats)[at].takes(question) and bytes == question.line(old @turn_number + 1).bytes
+    (old self).will_ask(at, question, needed) and bytes == question.line(old @turn_number + 1).bytes
   }
 
-  claim launch.calls.size
-    == (old @seats).count(seat => seat.takes(question) and not seat.is_running)
+  claim launch.calls.size == range_list(0, old @seats.size)
+    .count(at => (old self).will_ask(at, question, needed) and not (old @seats)[at].is_running)
 
   // A fault is charged to the calculator that had it, whose process has ended.
   claim if succeeds {
@@ -130,7 +132,7 @@ pub fn Panel.ask(edit self, question: Question) -> List<Reply> {
 
   @turn_number += 1
   line = question.line(@turn_number)
-  is_asked = @seats.map(seat => seat.takes(question))
+  is_asked = List.filled_by(@seats.size, at => @will_ask(at, question, needed))
   for at in 0..@seats.size {
     if not is_asked[at] {
       @sit_out(at)
@@ -155,8 +157,12 @@ pub fn Panel.ask(edit self, question: Question) -> List<Reply> {
   })
 }
 
-fn Seat.takes(self, question: Question) -> Bool {
-  not (@standings.get(question.convention) is some(standing) and standing.is_given_up())
+// An erratic calculator is spared the questions that don't need it, or it might be restarted at
+// every step of the shrinking for two others.
+fn Panel.will_ask(self, at: Int, question: Question, needed: Duo?) -> Bool {
+  standing = @seats[at].standings.get(question.convention) else return true
+  is_spared = standing.is_erratic() and needed is some(duo) and not duo.has(at)
+  not standing.is_given_up() and not is_spared
 }
 
 // A calculator that's still running stays in its last turn, so that an exit or a late word is
@@ -167,7 +173,7 @@ fn Panel.sit_out(edit self, at: Int) {
 
 // Asks calculators that have just been started, so that no earlier question can affect the replies.
 pub fn Panel.ask_afresh(edit self, question: Question) -> List<Reply> {
-  claim before Panel.ask(panel, asked) { panel.is_stopped() and asked == question }
+  claim before Panel.ask(panel, asked, _) { panel.is_stopped() and asked == question }
   claim if succeeds { last Panel.ask returned replies and replies == result }
 
   _ = @close()

@@ -35,7 +35,7 @@ type Referee {
 
 // Every question so far got a reply from each calculator, with no fault and no disagreement.
 pub spec fn was_all_well(plan: Plan) -> Bool {
-  every Panel.ask(_, _) returned replies {
+  every Panel.ask(_, _, _) returned replies {
     replies.size == plan.calculators.size and verdict.is_sound(replies, plan.tolerance)
   }
 }
@@ -43,7 +43,7 @@ pub spec fn was_all_well(plan: Plan) -> Bool {
 // If the task is canceled, this returns what was found until then.
 pub fn run(plan: Plan) -> Results {
   // No question has a date outside the range, whether it was generated, shrunk or run again.
-  claim before Panel.ask(_, question) { plan.range.covers(question.pair) }
+  claim before Panel.ask(_, question, _) { plan.range.covers(question.pair) }
 
   // Nothing is reported that's within the analyst's tolerance.
   claim if succeeds {
@@ -93,7 +93,7 @@ fn Referee.try_cases(edit self) {
 }
 
 fn Referee.try_case(edit self, question: Question) {
-  claim before Panel.ask(_, asked) { asked == question or (old @plan).range.covers(asked.pair) }
+  claim before Panel.ask(_, asked, _) { asked == question or (old @plan).range.covers(asked.pair) }
 
   // The case is counted once, by all of the replies that the calculators gave to it.
   claim before Referee.count(_, counted, replies) {

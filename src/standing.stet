@@ -13,6 +13,9 @@ pub fn Standing.new() -> Standing { Standing {} }
 
 pub fn Standing.is_given_up(self) -> Bool { not @has_answered and @faults >= max_first_faults }
 
+// It has had a fault, but will never be given up on.
+pub fn Standing.is_erratic(self) -> Bool { @has_answered and @faults > 0 }
+
 pub fn Standing.note(edit self, reply: Reply) {
   match reply {
     :answered(_) => @has_answered = true

@@ -11,7 +11,8 @@ pub table FaultKind | description: Str {
 
 pub data Fault { kind: FaultKind, detail: Text = "" }
 
-// A calculator that's been given up on is `unasked`. That spoils a case as a fault does.
+// A calculator is `unasked` if it's been given up on, which spoils a case as a fault does, or if
+// it's spared a step of the shrinking.
 pub type Reply = answered(Answer) | failed(Fault) | unasked
 
 pub type Verdict = agreed | disagreed | refused | faulted
