@@ -85,6 +85,7 @@ pub fn Inquiry.investigate(
   case = Case { question: found, replies: first_replies }
   var reached = Set<Question>()
   for duo in duos.differing(first_replies, @tolerance) {
+    panel.notice_interrupt()  // A large panel has many duos, which mostly shrink from memory.
     if @follow(edit calculators, case, duo) is some(smallest) { reached.add(found.about(smallest)) }
   }
 

@@ -27,6 +27,11 @@ pub data CannotStart { calculator: Text, reason: Text }
 // The task was canceled, as by Ctrl-C.
 pub data Interrupted {}
 
+// Ctrl-C is noticed while waiting for a calculator, so work that may never wait has to call this.
+pub fn notice_interrupt() {
+  if not tasks.yield_now() { fail Interrupted {} }
+}
+
 type Seat {
   calculator: Calculator,
   is_running: Bool = false,
@@ -147,9 +152,7 @@ pub fn Panel.ask(edit self, question: Question, needed: Duo? = none) -> List<Rep
   }
 
   @finish_turns(@timeout)
-
-  // With nobody to wait for, nothing else would notice Ctrl-C.
-  if not is_asked.has(true) and not tasks.yield_now() { fail Interrupted {} }
+  if not is_asked.has(true) { notice_interrupt() }
 
   List.filled_by(@seats.size, at => {
     if not is_asked[at] { return Reply.unasked }
