@@ -262,8 +262,8 @@ fn Inquiry.confirm(
   claim if succeeds and result {
     minimal = found.question.about(smallest)
     @shows(minimal, duo) and ((old self).shows(minimal, duo) or Inquiry.add_finding called)
-  } else if succeeds {
-    identical(@findings, old @findings)
+  } else {
+    identical(@findings, old @findings) or (fails and Inquiry.add_finding called)
   }
 
   question = found.question.about(smallest)
@@ -307,7 +307,7 @@ fn Inquiry.recheck(self, edit calculators: Panel, found: Case, duo: Duo) -> Bool
 // If the pair was found for two others, one of these may have had a fault then. Only their own
 // replies are replaced, so that a new fault can't hide the others' difference in turn.
 fn Inquiry.add_finding(edit self, question: Question, replies: [Reply], duo: Duo) {
-  proved require duo.differs(replies, @tolerance)
+  proved require duo.is_at_odds(replies, @tolerance)
   claim @shows(question, duo)
 
   edit finding = @findings.get_or_insert(question, Finding { question, replies })

@@ -139,6 +139,17 @@ pub fn Panel.ask(edit self, question: Question, needed: Duo? = none) -> List<Rep
   line = question.line(@turn_number)
   is_asked = List.filled_by(@seats.size, at => @will_ask(at, question, needed))
   for at in 0..@seats.size {
+    invariant every other, seat in @seats {
+      if other >= at {
+        seat.is_running == (old @seats)[other].is_running
+      } else if is_asked[other] {
+        seat.question == question
+      }
+    }
+
+    invariant launch.calls.size == range_list(0, at)
+      .count(it => (old self).will_ask(it, question, needed) and not (old @seats)[it].is_running)
+
     if not is_asked[at] {
       @sit_out(at)
       continue
@@ -197,6 +208,7 @@ pub fn Panel.close(edit self) -> List<Reply> {
   }
 
   @finish_turns(closing_time)
+  prove every seat in @seats { seat.turn.reply is none or not @faults.is_empty() }
   @seats.filter_map(seat => seat.turn.reply)
 }
 
@@ -215,6 +227,7 @@ fn Panel.begin_turn(edit self, at: Int, take next: Turn, take question: Question
 // events can be taken for its successor's.
 fn Panel.finish_turns(edit self, time_limit: Duration) {
   claim every at, seat in @seats { seat.turn.is_closing == (old @seats)[at].turn.is_closing }
+  claim every at, seat in @seats { seat.question == (old @seats)[at].question }
   claim if succeeds {
     every seat in @seats { not seat.is_running or seat.turn.reply is some(:answered(_)) }
   }

@@ -129,10 +129,10 @@ fn Referee.count(edit self, question: Question, replies: [Reply]) {
 
   claim if succeeds {
     @results.has_trouble()
-      or (not (old @results).has_trouble()
-        and verdict.is_sound(replies, @plan.tolerance)
-        and Panel.ask never called)
+      or (not (old @results).has_trouble() and verdict.is_sound(replies, @plan.tolerance))
   }
+
+  claim if not verdict.has_disagreement(replies, old @plan.tolerance) { Panel.ask never called }
 
   match verdict.judge(replies, @plan.tolerance) {
     :agreed => {

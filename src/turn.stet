@@ -19,6 +19,7 @@ pub type Turn {
   pub readonly answered_again: List<Int> = [],
 }
   claim if @is_closing { @reply is not some(:answered(_)) }
+  claim @reply is not some(:unasked)
 
 pub fn Turn.answering(number: Int) -> Turn { Turn { number, is_closing: false } }
 

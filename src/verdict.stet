@@ -54,6 +54,14 @@ pub spec fn has_disagreement(replies: [Reply], tolerance: Years) -> Bool {
   }
 }
 
+// Both replied, and they neither gave the same accrual nor both refused.
+pub spec fn are_at_odds(a: Reply, b: Reply, tolerance: Years) -> Bool {
+  a is :answered(first)
+    and b is :answered(second)
+    and not (first is :refusal(_) and second is :refusal(_))
+    and not is_same_accrual(a, b, tolerance)
+}
+
 pub spec fn has_fault(replies: [Reply]) -> Bool {
   any reply in replies { reply is not :answered(_) }
 }
