@@ -34,10 +34,6 @@ pub fn differing(replies: [Reply], tolerance: Years) -> List<Duo> {
 
   var duos = List<Duo>()
   for second in 0..replies.size {
-    invariant every it: Duo {
-      duos.has(it) == (it.first < it.second < second and it.is_at_odds(replies, tolerance))
-    }
-
     for first in 0..second {
       invariant every it: Duo {
         is_done = it.first < it.second < second or (it.second == second and it.first < first)

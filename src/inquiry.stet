@@ -74,7 +74,8 @@ pub fn Inquiry.investigate(
   claim never uses Inquiry.name_first except [Inquiry.confirm]
   claim identical(@findings, old @findings)
     or Inquiry.confirm returned true
-    or Inquiry.add_finding called
+    or (fails and Inquiry.add_finding called)
+
   claim if succeeds { result == (Inquiry.confirm returned true) }
 
   // No two calculators that differ are passed over.
@@ -97,6 +98,10 @@ pub fn Inquiry.investigate(
 // leads to.
 fn Inquiry.follow(edit self, edit calculators: Panel, case: Case, duo: Duo) -> Pair? {
   claim if succeeds and result is some(pair) { @shows(case.question.about(pair), duo) }
+  claim if succeeds { (result is not none) == (Inquiry.confirm returned true) }
+  claim identical(@findings, old @findings)
+    or Inquiry.confirm returned true
+    or (fails and Inquiry.add_finding called)
 
   smallest = @shrink_quickly(edit calculators, case.question, duo)
   if @confirm(edit calculators, case, smallest, duo) { return smallest }
@@ -146,7 +151,7 @@ fn Inquiry.disagrees(edit self, edit calculators: Panel, question: Question, duo
       and not (old @remembered).has(question)
       and not (old @dismissed).has((question, duo)) {
     last Panel.ask returned replies
-      and result == duo.differs(replies, @tolerance)
+      and result == duo.is_at_odds(replies, @tolerance)
       and (Panel.ask.calls.size == 2 or duo.has_answered(replies))
   }
 
@@ -196,13 +201,13 @@ fn Inquiry.rerun(edit self, edit calculators: Panel, question: Question, duo: Du
   claim if succeeds and result is some(replies) {
     last Panel.ask_afresh(question: question) returned given
       and given == replies
-      and duo.differs(replies, @tolerance)
+      and duo.is_at_odds(replies, @tolerance)
   }
 
   // One fault isn't enough to give up on a pair.
   claim if succeeds and result is none {
     last Panel.ask_afresh returned replies
-      and not duo.differs(replies, @tolerance)
+      and not duo.is_at_odds(replies, @tolerance)
       and (Panel.ask_afresh.calls.size == 2 or duo.has_answered(replies))
   }
 
@@ -227,13 +232,15 @@ fn Inquiry.survive_restarts(
       }
   }
 
+  claim if succeeds and result is some(replies) { duo.is_at_odds(replies, @tolerance) }
+
   for _ in 1..confirmations { _ = try @rerun(edit calculators, question, duo) }
   @rerun(edit calculators, question, duo)
 }
 
-// Returns true if there's a finding for this question, in which these two differ.
-fn Inquiry.shows(self, question: Question, duo: Duo) -> Bool {
-  @findings.get(question) is some(finding) and duo.differs(finding.replies, @tolerance)
+// There's a finding for this question, in which these two differ.
+spec fn Inquiry.shows(self, question: Question, duo: Duo) -> Bool {
+  @findings.get(question) is some(finding) and duo.is_at_odds(finding.replies, @tolerance)
 }
 
 // Makes sure of a finding for the pair that a case shrank to. Returns false if the difference
@@ -267,7 +274,8 @@ fn Inquiry.confirm(
   }
 
   question = found.question.about(smallest)
-  if not @shows(question, duo) {
+  is_shown = @findings.get(question) is some(finding) and duo.differs(finding.replies, @tolerance)
+  if not is_shown {
     replies = @survive_restarts(edit calculators, question, duo) else return false
     @add_finding(question, replies, duo)
   }
@@ -315,5 +323,7 @@ fn Inquiry.add_finding(edit self, question: Question, replies: [Reply], duo: Duo
 }
 
 fn Inquiry.name_first(edit self, minimal: Question, first: Pair) {
+  claim every duo: Duo { @shows(minimal, duo) == (old self).shows(minimal, duo) }
+
   @findings[minimal].first_seen = first
 }
