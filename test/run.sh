@@ -25,3 +25,18 @@ done < reported
 # The widest range that Python's dates allow.
 "$PROGRAM" --seed 1 --from 0001-01-01 --to 9999-12-31 a="$new" b="$new" c="$new" > out
 test "$(tail -n 1 out)" = "The calculators agree (seed 1)"
+
+# A third calculator that always answers 0 differs almost everywhere, and hides none of those pairs.
+zero="python3 -c 'import sys
+for line in sys.stdin: print(line.split()[0], 0, 0, flush=True)'"
+code=0
+"$PROGRAM" --seed 1 zero="$zero" old="$old" new="$new" > out || code=$?
+test "$code" = 1
+while read -r question; do grep -qx "Disagreement: $question" out; done < reported
+
+# A mistyped script is given up on for each of the five conventions.
+code=0
+"$PROGRAM" --seed 1 new="$new" typo="python3 missing.py" > out 2> err || code=$?
+test "$code" = 3
+test "$(grep -c '^Given up: typo on .*, after 10 faults$' out)" = 5
+test "$(tail -n 1 out)" = "Inconclusive: 50 faults (seed 1)"
