@@ -43,16 +43,16 @@ A case is shrunk for every two calculators that differ on it, for as long as tho
 Two bugs between the same two calculators can still hide each other, if they're in the same convention. So run the referee again after a fix.
 
 ## What's proved, and what isn't
-A *reply* is what the referee makes of one calculator's output for one question: an answer, a refusal or a fault. The proofs about findings and counts start from the replies, and stop before the report is written.
+A *reply* is what the referee makes of one calculator's output for one question: an answer, a refusal or a fault. A calculator that's been given up on has none. The proofs about findings and counts start from the replies, and stop before the report is written.
 
 Proved:
 - **Dates.** The validity function is right for any year, month and day. Every question is about calendar dates from `--from` to `--to`, whether it was generated, shrunk or run again. Writing the dates into its line is only tested.
-- **Shrinking.** Each step proposes only strictly smaller pairs, and never a longer one. Shrinking ends, provided that each question gets a reply or a timeout. It only moves to a pair that was taken to disagree, and only stops when each proposal has been taken not to. A proposal that a fault leaves unsettled is asked once more. It's only tested that earlier proposals are remembered rightly, that the proposals are enough to reach a simple pair, and that this is the pair that's reported.
-- **Findings.** The replies kept for a finding disagree, by your `--tolerance`.
-- **Counts.** A case is counted by one reply from every calculator. It's counted as agreed exactly when they all answered, with the same days, and with every two fractions within the tolerance. So a reply that's a fault never agrees. A second answer, however late, then moves its case to the faulted ones. That's only tested, as is the rule that no case is skipped.
-- **The conclusion.** The run only concludes that the calculators agree, with exit code 0, if no question met a fault or a disagreement, and no calculator had a fault after its input was closed.
-- **Faults.** While a question is open, a calculator's exit is a fault, and so is any output after its answer. Later output never undoes a fault. A reply that's a fault is logged under that calculator's name, its process is seen to end, and it's started again before the next question. Starting and stopping the processes, collecting their output, timeouts, and listing the logged faults in the report are only tested.
+- **Shrinking.** Each step proposes only strictly smaller pairs, and never a longer one. Shrinking ends, provided that each question gets a reply or a timeout. It only moves to a pair that was taken to disagree, and only stops when each proposal has been taken not to. A proposal is asked once more if one of the two calculators had a fault. It's only tested that earlier proposals are remembered rightly, that the proposals are enough to reach a simple pair, and that this is the pair that's reported.
+- **Findings.** The replies kept for a finding disagree, by your `--tolerance`. A case that disagreed is shrunk for every two calculators that differ on it, and if that leads to a finding, those two differ in it then. It's only tested that steady calculators always get such a finding, that it still shows their difference in the report, and that its cases are counted rightly.
+- **Counts.** A case is counted once, by all of the calculators' replies. It's counted as agreed exactly when every calculator answered, with the same days, and with every two fractions within the tolerance. So a fault never agrees, and nor does a calculator that wasn't asked. A second answer, however late, or a fault while a calculator sits out, then moves its case to the faulted ones. That's only tested, as is the rule that no case is skipped.
+- **The conclusion.** The run only concludes that the calculators agree, with exit code 0, if every calculator replied to every question without a fault or a disagreement, and no calculator had a fault after its input was closed.
+- **Faults.** While a question is open, a calculator's exit is a fault, and so is any output after its answer. Later output never undoes a fault. A reply that's a fault is logged under that calculator's name, its process is seen to end, and it's started again before the next question that it's asked. Which questions it's left out of, and so when it's given up on, is only tested. Starting and stopping the processes, collecting their output, timeouts, and listing the logged faults in the report are only tested too.
 
-Checked on every run: a finding only names a pair once it has disagreed three more times, each after all the calculators were restarted. That goes for its minimal pair, whose answers are from the last of those runs, and for its first case. The other cases that it counts aren't run again. That there are three such runs, and that each disagreed, is proved at the place where a finding is added. A calculator that answers at random could still pass the check by chance.
+Checked on every run: a finding only names a pair once it has disagreed three more times, each after all the calculators were restarted. That goes for its minimal pair, whose answers are from the last of those runs, and for its first case. Two more calculators that shrink to the same pair only get runs of their own if it doesn't yet show them differing. The other cases that it counts aren't run again. That there are three such runs, and that each disagreed, is proved at the places where a finding is added and its first case is named. A calculator that answers at random could still pass the check by chance.
 
 Only tested, besides the above: reading the command line and the calculators' lines, naming a calculator whose answer changed, Ctrl-C, and the report's text. The tests compare the whole command with a plain model, on two to five simulated calculators with generated quirks, and the scripts in test/ run real processes.
