@@ -1,0 +1,94 @@
+// The differences that the analyst already knows of, one to each line of a file.
+//
+//     old 30/360-US start=*-02-last days=3 years=0.009
+import ./patterns { Pattern }
+import ./protocol
+
+// How far two counts may differ, in days or in the units of Years.
+pub type Allowance = up_to(i128) | unlimited
+
+pub data Line {
+  text: Text,         // its words, with single spaces
+  calculator: Size?,  // a position on the command line, or none if it isn't in this run
+  convention: Text?,  // none for any
+  start: Pattern? = none,
+  end: Pattern? = none,
+  spans: Pattern? = none,
+  days: Allowance = :up_to(0),
+  years: Allowance = :up_to(0),
+  may_refuse: Bool = false,
+}
+
+pub table Problem | message: LogLine {
+  too_short       | "it needs a calculator, a convention and an allowance"
+  unknown_term    | "the terms are start=P, end=P, spans=P, days=N, years=Y and refused"
+  repeated        | "it has the same term twice"
+  bad_pattern     | "a pattern has to match a real date, as *-02-last and 2100-*-* do"
+  bad_days        | "days= takes a whole number that isn't negative, or any"
+  bad_years       | "years= takes a number of years that isn't negative, or any"
+  no_allowance    | "it needs days=N, years=Y or refused"
+}
+
+pub data BadLine { number: Int, problem: Problem }
+
+// `calculators` has the names of those in this run, in order.
+pub fn parse(file: Str, calculators: [Text]) -> List<Line> {
+  var lines = List<Line>()
+  for at, text in file.lines() {
+    if text.is_blank() or text.trim_start().starts_with("#") { continue }
+    line = parse_line(text, calculators) catch problem { fail BadLine { number: at + 1, problem } }
+    lines.push(line)
+  }
+
+  lines
+}
+
+fn parse_line(text: Str, calculators: [Text]) -> Line {
+  words = text.words().list()
+  [name, convention, _, ..] = words else fail Problem.too_short
+  var line = Line {
+    text: words.join(" "),
+    calculator: calculators.find_where(it => it == name),
+    convention: if convention == "*" { none } else { Text(convention) },
+  }
+
+  var keys = Set<Text>()
+  for term in words[2..] {
+    (key, value) = term.cut('=')
+    match (key, value) {
+      ("start", some(pattern)) => line.start = parse_pattern(pattern)
+      ("end", some(pattern)) => line.end = parse_pattern(pattern)
+      ("spans", some(pattern)) => line.spans = parse_pattern(pattern)
+      ("days", some(days)) => line.days = parse_days(days)
+      ("years", some(years)) => line.years = parse_years(years)
+      ("refused", none) => line.may_refuse = true
+      else => fail Problem.unknown_term
+    }
+
+    if not keys.add(key) { fail Problem.repeated }
+  }
+
+  if not (keys.has("days") or keys.has("years") or keys.has("refused")) {
+    fail Problem.no_allowance
+  }
+
+  line
+}
+
+fn parse_pattern(text: Str) -> Pattern { patterns.parse(text) else fail Problem.bad_pattern }
+
+fn parse_days(text: Str) -> Allowance {
+  if text == "any" { return :unlimited }
+  digits = text.trim_prefix("+")
+  if digits.is_empty() or not digits.bytes.all(it => it.is_digit()) { fail Problem.bad_days }
+
+  // No two counts of days are further apart than a u64 can hold.
+  if digits.to_u64() is some(days) { :up_to(days) } else { :unlimited }
+}
+
+fn parse_years(text: Str) -> Allowance {
+  if text == "any" { return :unlimited }
+  years = protocol.parse_years(text) else fail Problem.bad_years
+  if years < 0 { fail Problem.bad_years }
+  :up_to(years)
+}
