@@ -1,5 +1,7 @@
 import time { Date }
 import ./pairs { Pair }
+import ./protocol
+import ./verdict { Fault, Reply }
 
 pub fn pair(start: Str, end: Str) -> Pair {
   Pair {
@@ -13,3 +15,9 @@ pub fn three_centuries() -> Pair { pair("1900-01-01", "2199-12-31") }
 pub fn is_leap_day(date: Date) -> Bool { date.month == 2 and date.day == 29 }
 
 pub fn ends_february(date: Date) -> Bool { date.month == 2 and date.plus_days(1)?.month == 3 }
+
+// An answer as a calculator writes it, where "crash" stands for a fault.
+pub fn reply(text: Str) -> Reply {
+  if text == "crash" { return :failed(Fault { kind: :crashed }) }
+  :answered(protocol.parse_answer("1 {text}") else panic("it isn't an answer"))
+}

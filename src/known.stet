@@ -2,7 +2,8 @@
 //
 //     old 30/360-US start=*-02-last days=3 years=0.009
 import ./patterns { Pattern }
-import ./protocol
+import ./protocol { Answer, Question, Years }
+import ./verdict { Reply }
 
 // How far two counts may differ, in days or in the units of Years.
 pub type Allowance = up_to(i128) | unlimited
@@ -17,6 +18,51 @@ pub data Line {
   days: Allowance = :up_to(0),
   years: Allowance = :up_to(0),
   may_refuse: Bool = false,
+}
+
+// Returns true if the calculator that this line names differs from the one at `other`, and the line
+// allows all of that difference.
+pub fn Line.covers(
+  self,
+  question: Question,
+  replies: [Reply],
+  other: Size,
+  tolerance: Years,
+) -> Bool {
+  @calculator is some(named)
+    and replies[named] is :answered(own)
+    and replies[other] is :answered(theirs)
+    and verdict.differ(own, theirs, tolerance)
+    and @allows(own, theirs, tolerance)
+    and @applies_to(question)
+}
+
+fn Line.allows(self, own: Answer, theirs: Answer, tolerance: Years) -> Bool {
+  match (own, theirs) {
+    (:accrual(own_days, own_years, _), :accrual(days, years, _)) => {
+      years_apart = gap(own_years, years)
+      @days.admits(gap(own_days, days)) and (years_apart <= tolerance or @years.admits(years_apart))
+    }
+    (:refusal(_), _) => @may_refuse
+    (_, :refusal(_)) => false
+  }
+}
+
+fn gap(a: i128, b: i128) -> i128 { max(a, b) - min(a, b) }
+
+fn Allowance.admits(self, apart: i128) -> Bool {
+  match self {
+    :up_to(most) => apart <= most
+    :unlimited => true
+  }
+}
+
+fn Line.applies_to(self, question: Question) -> Bool {
+  if @convention is some(convention) and convention != question.convention { return false }
+  if @start is some(pattern) and not pattern.matches(question.pair.start) { return false }
+  if @end is some(pattern) and not pattern.matches(question.pair.end) { return false }
+  if @spans is some(pattern) and not pattern.occurs_in(question.pair) { return false }
+  true
 }
 
 pub table Problem | message: LogLine {

@@ -1,3 +1,5 @@
+import ./helpers { pair, reply }
+
 const names: List<Text> = ["new", "old"]
 
 fn line(text: Str) -> Line { parse(text, names)[0] }
@@ -66,3 +68,68 @@ test "the first bad line is named, counting every line" {
 }
 
 test "no file panics" (text: Text) { _ = first_bad("old A {text}") }
+
+// The question is A 2024-01-31 2024-03-15, and the tolerance is 0.01.
+fn is_covered(text: Str, by_old: Str, by_new: Str) -> Bool {
+  question = Question { convention: "A", pair: pair("2024-01-31", "2024-03-15") }
+  tolerance = protocol.parse_years("0.01") else panic("it isn't a tolerance")
+  line(text).covers(question, [reply(by_new), reply(by_old)], 0, tolerance)
+}
+
+test "days and fractions may differ by exactly their allowances, either way" {
+  expect is_covered(
+    "old A days=2 years=0.1",
+    each("42 0.4", "46 0.6", "44 0.6", "46 0.5"),
+    "44 0.5",
+  )
+  expect not is_covered(
+    "old A days=2 years=0.1",
+    each("41 0.5", "47 0.5", "44 0.39", "45 0.600000000000000000000001"),
+    "44 0.5",
+  )
+}
+
+test "without an allowance, days have to be equal and fractions within the tolerance" {
+  expect not is_covered("old A years=any", "45 0.5", "44 0.5")
+  expect is_covered(each("old A days=1", "old A days=1 years=0.001"), "45 0.51", "44 0.5")
+  expect not is_covered("old A days=any", "45 0.511", "44 0.5")
+}
+
+test "the furthest answers that can be read are compared exactly" {
+  (low, high) = ("{Int.min_value()} -999999999999", "{Int.max_value()} 999999999999")
+  expect is_covered("old A days=18446744073709551615 years=any", low, high)
+  expect not is_covered("old A days=18446744073709551614 years=any", low, high)
+  expect not is_covered("old A days=any years=999999999999", high, low)
+}
+
+test "only `refused` covers a refusal, and only the named calculator's" {
+  expect is_covered("old A refused", "error no", "44 0.5")
+  expect not is_covered("old A days=any years=any", "error no", "44 0.5")
+  expect not is_covered("old A days=any years=any refused", "44 0.5", "error no")
+  expect not is_covered("old A refused", "45 0.5", "44 0.5")
+}
+
+test "a line covers nothing where there's a fault, or no difference" {
+  (by_old, by_new) = each(
+    ("crash", "44 0.5"),
+    ("error no", "crash"),
+    ("44 0.51", "44 0.5"),
+    ("error no", "error never"),
+  )
+  expect not is_covered("old * days=any years=any refused", by_old, by_new)
+}
+
+test "the calculator, the convention and every condition have to fit" {
+  expect is_covered("old A start=*-*-last end=*-03-* spans=*-02-29 days=1", "45 0.5", "44 0.5")
+  expect not is_covered(
+    each(
+      "port A days=1",
+      "old B days=1",
+      "old A start=*-03-* end=*-03-* spans=*-02-29 days=1",
+      "old A start=*-*-last end=*-*-last spans=*-02-29 days=1",
+      "old A start=*-*-last end=*-03-* spans=*-03-16 days=1",
+    ),
+    "45 0.5",
+    "44 0.5",
+  )
+}

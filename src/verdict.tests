@@ -1,12 +1,8 @@
-// Judges answers as calculators write them, where "crash" stands for a fault.
+import ./helpers { reply }
+
 fn judged(tolerance: Str, answers: [Str]) -> Verdict {
   replies = answers.map(text => reply(text))
   judge(replies, protocol.parse_years(tolerance) else panic("it isn't a tolerance"))
-}
-
-fn reply(text: Str) -> Reply {
-  if text == "crash" { return :failed(Fault { kind: :crashed }) }
-  :answered(protocol.parse_answer("1 {text}") else panic("it isn't an answer"))
 }
 
 test "fractions may differ by exactly the tolerance, and no more" {
