@@ -1,5 +1,6 @@
 // Two calculators that are compared with each other, whatever the rest say.
-import ./protocol { Years }
+import ./known { Criteria }
+import ./protocol { Question }
 import ./verdict { Reply }
 
 // Their positions on the command line.
@@ -11,25 +12,44 @@ pub fn Duo.has_answered(self, replies: [Reply]) -> Bool {
   replies[@first] is :answered(_) and replies[@second] is :answered(_)
 }
 
-pub spec fn Duo.is_at_odds(self, replies: [Reply], tolerance: Years) -> Bool {
+// They differ, and no one line covers all of it.
+pub spec fn Duo.is_at_odds(self, question: Question, replies: [Reply], criteria: Criteria) -> Bool {
   @first < replies.size
     and @second < replies.size
-    and verdict.are_at_odds(replies[@first], replies[@second], tolerance)
+    and verdict.are_at_odds(replies[@first], replies[@second], criteria.tolerance)
+    and not any line in criteria.known {
+      line.excuses(question, replies, @first, @second, criteria.tolerance)
+        or line.excuses(question, replies, @second, @first, criteria.tolerance)
+    }
 }
 
-pub fn Duo.differs(self, replies: [Reply], tolerance: Years) -> Bool {
-  claim result == @is_at_odds(replies, tolerance)
-  claim if result { verdict.has_disagreement(replies, tolerance) }
+pub spec fn has_new_difference(question: Question, replies: [Reply], criteria: Criteria) -> Bool {
+  any duo: Duo {
+    duo.first < duo.second and duo.is_at_odds(question, replies, criteria)
+  }
+}
+
+// A known difference counts as none.
+pub fn Duo.differs(self, question: Question, replies: [Reply], criteria: Criteria) -> Bool {
+  claim result == @is_at_odds(question, replies, criteria)
+  claim if result { verdict.has_disagreement(replies, criteria.tolerance) }
 
   a = replies[@first]
   b = replies[@second]
-  a is :answered(first) and b is :answered(second) and verdict.differ(first, second, tolerance)
+  a is :answered(first)
+    and b is :answered(second)
+    and verdict.differ(first, second, criteria.tolerance)
+    and not criteria.known.any(line => {
+      (line.calculator == @first and line.covers(question, replies, @second, criteria.tolerance))
+        or (line.calculator == @second
+          and line.covers(question, replies, @first, criteria.tolerance))
+    })
 }
 
-// Returns every two calculators that differ.
-pub fn differing(replies: [Reply], tolerance: Years) -> List<Duo> {
+// Returns every two calculators whose difference isn't known.
+pub fn differing(question: Question, replies: [Reply], criteria: Criteria) -> List<Duo> {
   claim every duo: Duo {
-    result.has(duo) == (duo.first < duo.second and duo.is_at_odds(replies, tolerance))
+    result.has(duo) == (duo.first < duo.second and duo.is_at_odds(question, replies, criteria))
   }
 
   var duos = List<Duo>()
@@ -37,11 +57,11 @@ pub fn differing(replies: [Reply], tolerance: Years) -> List<Duo> {
     for first in 0..second {
       invariant every it: Duo {
         is_done = it.first < it.second < second or (it.second == second and it.first < first)
-        duos.has(it) == (is_done and it.is_at_odds(replies, tolerance))
+        duos.has(it) == (is_done and it.is_at_odds(question, replies, criteria))
       }
 
       duo = Duo { first, second }
-      if duo.differs(replies, tolerance) { duos.push(duo) }
+      if duo.differs(question, replies, criteria) { duos.push(duo) }
     }
   }
 

@@ -2,9 +2,10 @@
 // two that differ are followed by themselves, so that no other calculator can hide their
 // difference.
 import ./duos { Duo }
+import ./known { Criteria }
 import ./pairs { Pair }
 import ./panel { Panel }
-import ./protocol { Convention, Question, Years }
+import ./protocol { Convention, Question }
 import ./shrink
 import ./verdict { Fault, Reply }
 
@@ -30,7 +31,7 @@ data Case { question: Question, replies: List<Reply> }
 
 pub type Inquiry {
   pub readonly range: Pair,
-  pub readonly tolerance: Years,
+  pub readonly criteria: Criteria,
   findings: Map<Question, Finding> = Map(),
   // Each calculator's answer to the smaller pairs that were tried. Many cases and many duos shrink
   // along the same path.
@@ -40,14 +41,18 @@ pub type Inquiry {
   // The lengths, in days, of the smaller pairs that met a fault at both of their tries.
   faulty_lengths: Set<(Convention, Duo, Int)> = Set(),
 }
-  claim every _, finding in @findings { verdict.has_disagreement(finding.replies, @tolerance) }
+  claim every _, finding in @findings {
+    duos.has_new_difference(finding.question, finding.replies, @criteria)
+  }
   claim every question, finding in @findings { finding.question == question }
 
-pub fn Inquiry.new(range: Pair, tolerance: Years) -> Inquiry { Inquiry { range, tolerance } }
+pub fn Inquiry.new(range: Pair, criteria: Criteria) -> Inquiry { Inquiry { range, criteria } }
 
 // By convention, and smallest first. A case that was interrupted leaves no finding.
 pub fn Inquiry.sorted_findings(self) -> List<Finding> {
-  claim every finding in result { verdict.has_disagreement(finding.replies, @tolerance) }
+  claim every finding in result {
+    duos.has_new_difference(finding.question, finding.replies, @criteria)
+  }
 
   counted = @findings.values().filter(it => it.cases > 0)
   counted.sorted_by(it => (it.question.convention[..], shrink.measure(it.question.pair)))
@@ -80,12 +85,12 @@ pub fn Inquiry.investigate(
 
   // No two calculators that differ are passed over.
   claim if succeeds {
-    every duo in duos.differing(first_replies, @tolerance) { Inquiry.follow(duo: duo) called }
+    every duo in duos.differing(found, first_replies, @criteria) { Inquiry.follow(duo: duo) called }
   }
 
   case = Case { question: found, replies: first_replies }
   var reached = Set<Question>()
-  for duo in duos.differing(first_replies, @tolerance) {
+  for duo in duos.differing(found, first_replies, @criteria) {
     panel.notice_interrupt()  // A large panel has many duos, which mostly shrink from memory.
     if @follow(edit calculators, case, duo) is some(smallest) { reached.add(found.about(smallest)) }
   }
@@ -151,13 +156,13 @@ fn Inquiry.disagrees(edit self, edit calculators: Panel, question: Question, duo
       and not (old @remembered).has(question)
       and not (old @dismissed).has((question, duo)) {
     last Panel.ask returned replies
-      and result == duo.is_at_odds(replies, @tolerance)
+      and result == duo.is_at_odds(question, replies, @criteria)
       and (Panel.ask.calls.size == 2 or duo.has_answered(replies))
   }
 
   if @dismissed.has((question, duo)) { return false }
-  if @remembered.get(question) is some(known) and duo.has_answered(known) {
-    return duo.differs(known, @tolerance)
+  if @remembered.get(question) is some(earlier) and duo.has_answered(earlier) {
+    return duo.differs(question, earlier, @criteria)
   }
 
   // A crash may have nothing to do with this pair, so the restarted calculator gets a second try.
@@ -169,7 +174,7 @@ fn Inquiry.disagrees(edit self, edit calculators: Panel, question: Question, duo
     @faulty_lengths.add((question.convention, duo, question.pair.days()))
   }
 
-  duo.differs(replies, @tolerance)
+  duo.differs(question, replies, @criteria)
 }
 
 fn Inquiry.remember(edit self, question: Question, replies: [Reply]) {
@@ -178,9 +183,9 @@ fn Inquiry.remember(edit self, question: Question, replies: [Reply]) {
     @dismissed.clear()
   }
 
-  edit known = @remembered.get_or_insert(question, List.filled(replies.size, Reply.unasked))
+  edit kept = @remembered.get_or_insert(question, List.filled(replies.size, Reply.unasked))
   for at, reply in replies {
-    if reply is :answered(answer) { known[at] = :answered(answer.without_text()) }
+    if reply is :answered(answer) { kept[at] = :answered(answer.without_text()) }
   }
 }
 
@@ -201,18 +206,18 @@ fn Inquiry.rerun(edit self, edit calculators: Panel, question: Question, duo: Du
   claim if succeeds and result is some(replies) {
     last Panel.ask_afresh(question: question) returned given
       and given == replies
-      and duo.is_at_odds(replies, @tolerance)
+      and duo.is_at_odds(question, replies, @criteria)
   }
 
   // One fault isn't enough to give up on a pair.
   claim if succeeds and result is none {
     last Panel.ask_afresh returned replies
-      and not duo.is_at_odds(replies, @tolerance)
+      and not duo.is_at_odds(question, replies, @criteria)
       and (Panel.ask_afresh.calls.size == 2 or duo.has_answered(replies))
   }
 
   replies = @fresh_replies(edit calculators, question, duo)
-  if duo.differs(replies, @tolerance) { return replies }
+  if duo.differs(question, replies, @criteria) { return replies }
   @dismissed.add((question, duo))
   none
 }
@@ -232,7 +237,7 @@ fn Inquiry.survive_restarts(
       }
   }
 
-  claim if succeeds and result is some(replies) { duo.is_at_odds(replies, @tolerance) }
+  claim if succeeds and result is some(replies) { duo.is_at_odds(question, replies, @criteria) }
 
   for _ in 1..confirmations { _ = try @rerun(edit calculators, question, duo) }
   @rerun(edit calculators, question, duo)
@@ -240,7 +245,7 @@ fn Inquiry.survive_restarts(
 
 // There's a finding for this question, in which these two differ.
 spec fn Inquiry.shows(self, question: Question, duo: Duo) -> Bool {
-  @findings.get(question) is some(finding) and duo.is_at_odds(finding.replies, @tolerance)
+  @findings.get(question) is some(finding) and duo.is_at_odds(question, finding.replies, @criteria)
 }
 
 // Makes sure of a finding for the pair that a case shrank to. Returns false if the difference
@@ -274,7 +279,8 @@ fn Inquiry.confirm(
   }
 
   question = found.question.about(smallest)
-  is_shown = @findings.get(question) is some(finding) and duo.differs(finding.replies, @tolerance)
+  is_shown =
+    @findings.get(question) is some(finding) and duo.differs(question, finding.replies, @criteria)
   if not is_shown {
     replies = @survive_restarts(edit calculators, question, duo) else return false
     @add_finding(question, replies, duo)
@@ -295,13 +301,13 @@ fn Inquiry.confirm(
 }
 
 // Returns true if these two still differ on a case after a restart. An answer that has changed is
-// a fault.
+// a fault, whatever is known.
 fn Inquiry.recheck(self, edit calculators: Panel, found: Case, duo: Duo) -> Bool {
   later = @fresh_replies(edit calculators, found.question, duo)
   for at, reply in found.replies {
     if reply is :answered(was)
         and later[at] is :answered(now)
-        and verdict.differ(was, now, @tolerance) {
+        and verdict.differ(was, now, @criteria.tolerance) {
       calculators.charge(at, found.question, Fault {
         kind: :unsteady,
         detail: "\"{was}\" became \"{now}\"",
@@ -309,13 +315,13 @@ fn Inquiry.recheck(self, edit calculators: Panel, found: Case, duo: Duo) -> Bool
     }
   }
 
-  duo.differs(later, @tolerance)
+  duo.differs(found.question, later, @criteria)
 }
 
 // If the pair was found for two others, one of these may have had a fault then. Only their own
 // replies are replaced, so that a new fault can't hide the others' difference in turn.
 fn Inquiry.add_finding(edit self, question: Question, replies: [Reply], duo: Duo) {
-  proved require duo.is_at_odds(replies, @tolerance)
+  proved require duo.is_at_odds(question, replies, @criteria)
   claim @shows(question, duo)
 
   edit finding = @findings.get_or_insert(question, Finding { question, replies })

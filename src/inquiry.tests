@@ -30,7 +30,7 @@ test "a pair that meets a fault is asked once more, and that answer decides" {
   Exec.register("a", answering([1, 2], 1))
   Exec.register_once("b", crashing())
   Exec.register("b", answering([2], days))
-  var panel = start_two(), inquiry = Inquiry.new(three_centuries(), 0)
+  var panel = start_two(), inquiry = Inquiry.new(three_centuries(), Criteria { tolerance: 0 })
   expect inquiry.disagrees(edit panel, question(), both) == (days == 2)
   expect questions_asked() == 2
 }
@@ -39,7 +39,7 @@ test "a pair that meets two faults is taken not to disagree" {
   Exec.register("a", answering([1, 2, 3], 1))
   for _ in 0..2 { Exec.register_once("b", crashing()) }
   Exec.register("b", answering([3], 2))
-  var panel = start_two(), inquiry = Inquiry.new(three_centuries(), 0)
+  var panel = start_two(), inquiry = Inquiry.new(three_centuries(), Criteria { tolerance: 0 })
   expect not inquiry.disagrees(edit panel, question(), both)
   expect questions_asked() == 2
 }
@@ -48,7 +48,7 @@ test "a pair that meets no fault is asked once, and then remembered for its own 
   days = each(1, 2)
   Exec.register("a", answering([1, 2], 1))
   Exec.register("b", answering([1, 2], days))
-  var panel = start_two(), inquiry = Inquiry.new(three_centuries(), 0)
+  var panel = start_two(), inquiry = Inquiry.new(three_centuries(), Criteria { tolerance: 0 })
   for _ in 0..2 {
     expect inquiry.disagrees(edit panel, question(), both) == (days == 2)
   }
@@ -63,7 +63,7 @@ test "a pair that a restart cured doesn't lure the next shrinking" {
   Exec.register_once("a", answering([1], 1))
   Exec.register_once("b", answering([1], 2))
   for name in ["a", "b"] { Exec.register(name, answering([3], 1)) }
-  var panel = start_two(), inquiry = Inquiry.new(three_centuries(), 0)
+  var panel = start_two(), inquiry = Inquiry.new(three_centuries(), Criteria { tolerance: 0 })
   expect inquiry.disagrees(edit panel, question(), both)
   expect inquiry.rerun(edit panel, question(), both) is none
   expect not inquiry.disagrees(edit panel, question(), both)
@@ -78,7 +78,7 @@ test "one question serves every two calculators, and a third's fault earns no se
   Exec.register("b", answering([1, 2], 1))
   Exec.register_once("c", crashing())
   Exec.register("c", answering([2], 2))
-  var panel = start_three(), inquiry = Inquiry.new(three_centuries(), 0)
+  var panel = start_three(), inquiry = Inquiry.new(three_centuries(), Criteria { tolerance: 0 })
   expect not inquiry.disagrees(edit panel, question(), both) and questions_asked() == 1
   for first in [0, 1] {
     expect inquiry.disagrees(edit panel, question(), Duo { first, second: 2 })

@@ -20,6 +20,43 @@ pub data Line {
   may_refuse: Bool = false,
 }
 
+// What a run's answers are compared by.
+pub data Criteria { tolerance: Years, known: List<Line> = [] }
+
+// This line names the calculator at `named`, fits the question,
+// and allows all that lies between that calculator's answer and the one at `other`.
+pub spec fn Line.excuses(
+  self,
+  question: Question,
+  replies: [Reply],
+  named: Int,
+  other: Int,
+  tolerance: Years,
+) -> Bool {
+  @calculator is some(at)
+    and at == named
+    and 0 <= named < replies.size
+    and 0 <= other < replies.size
+    and @fits(question)
+    and replies[other] is :answered(:accrual(days, years, _))
+    and match replies[named] {
+      :answered(:accrual(own_days, own_years, _)) => (@days is :unlimited
+          or (@days is :up_to(most) and days - most <= own_days <= days + most))
+        and (@years is :unlimited
+          or (@years is :up_to(most) and years - most <= own_years <= years + most)
+          or years - tolerance <= own_years <= years + tolerance)
+      :answered(:refusal(_)) => @may_refuse
+      :failed(_) | :unasked => false
+    }
+}
+
+spec fn Line.fits(self, question: Question) -> Bool {
+  (@convention is none or (@convention is some(convention) and convention == question.convention))
+    and (@start is none or (@start is some(pattern) and pattern.describes(question.pair.start)))
+    and (@end is none or (@end is some(pattern) and pattern.describes(question.pair.end)))
+    and (@spans is none or (@spans is some(pattern) and pattern.describes_some(question.pair)))
+}
+
 // Returns true if the calculator that this line names differs from the one at `other`, and the line
 // allows all of that difference.
 pub fn Line.covers(
@@ -29,6 +66,11 @@ pub fn Line.covers(
   other: Size,
   tolerance: Years,
 ) -> Bool {
+  claim result
+    == (@calculator is some(named)
+      and @excuses(question, replies, named, other, tolerance)
+      and verdict.are_at_odds(replies[named], replies[other], tolerance))
+
   @calculator is some(named)
     and replies[named] is :answered(own)
     and replies[other] is :answered(theirs)
@@ -58,6 +100,8 @@ fn Allowance.admits(self, apart: i128) -> Bool {
 }
 
 fn Line.applies_to(self, question: Question) -> Bool {
+  claim result == @fits(question)
+
   if @convention is some(convention) and convention != question.convention { return false }
   if @start is some(pattern) and not pattern.matches(question.pair.start) { return false }
   if @end is some(pattern) and not pattern.matches(question.pair.end) { return false }

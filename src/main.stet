@@ -6,6 +6,7 @@ import shlex
 import sockets
 import system
 import time { Date }
+import ./known { Criteria }
 import ./pairs { Pair }
 import ./panel { Calculator, Panel }
 import ./protocol { Convention }
@@ -32,6 +33,7 @@ data Options {
   from: Date = Date { year: 1900, month: 1, day: 1 },  // the earliest date
   to: Date = Date { year: 2199, month: 12, day: 31 },  // the latest date
   tolerance: Text = "1e-9",  // how far year fractions may differ and still agree
+  known: cli.File?,  // the differences to set aside, one to each line
   timeout: Timeout = 10s,  // how long a calculator may take over one answer
 }
 
@@ -42,6 +44,7 @@ Options is cli.Cli {
   from as "--from DATE"
   to as "--to DATE"
   tolerance as "--tolerance YEARS"
+  known as "--known FILE"
 }
 
 type Cases = Int where it >= 1, "has to be at least 1"
@@ -52,8 +55,9 @@ fn read_plan() -> Plan {
     last cli.read<Options> returned options
       and result.range.start == options.from
       and result.range.end == options.to
-      and result.tolerance == protocol.parse_years(options.tolerance)
+      and result.criteria.tolerance == protocol.parse_years(options.tolerance)
       and result.calculators.size == options.calculators.size
+      and (options.known is not none or result.criteria.known.is_empty())
   }
 
   options = cli.read<Options>("referee")
@@ -70,6 +74,7 @@ fn read_plan() -> Plan {
   tolerance = protocol.parse_years(options.tolerance)
     else fail invalid("--tolerance has to be a number of years, such as 1e-9")
   if tolerance < 0 { fail invalid("--tolerance can't be negative") }
+  lines = if options.known is some(file) { read_known(file.path(), calculators) } else { [] }
 
   Plan {
     calculators,
@@ -81,8 +86,18 @@ fn read_plan() -> Plan {
     cases: options.cases,
     seed: options.seed else Random.below(1_000_000_000),
     range,
-    tolerance,
+    criteria: Criteria { tolerance, known: lines },
+    has_known_file: options.known is not none,
     timeout: options.timeout,
+  }
+}
+
+fn read_known(file: Path, calculators: [Calculator]) -> List<known.Line> {
+  contents = io.read(file) catch e { fail invalid("--known: {e}") }
+
+  // A comment in another encoding is still a comment.
+  known.parse(contents.utf8_lossy(), calculators.map(calculator => calculator.name)) catch bad {
+    fail invalid("--known: line {bad.number}: {bad.problem.message}")
   }
 }
 
@@ -102,7 +117,8 @@ fn not_a_calculator() -> cli.Error {
 fn invalid(message: LogLine) -> cli.Error { cli.invalid("referee", message) }
 
 fn run(plan: Plan) -> u8 {
-  claim if result == 0 { referee.was_all_well(plan) }
+  claim if result == 0 { referee.was_nothing_new(plan) }
+  claim if result == 0 and plan.criteria.known.is_empty() { referee.was_all_well(plan) }
 
   results = referee.run(plan) catch panel.CannotStart(e) {
     return io.report(2, "referee: can't start {e.calculator}: {system.unquoted_line(e.reason)}")

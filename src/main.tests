@@ -2,7 +2,7 @@
 import exec
 import random
 import unix { SignalKind }
-import server/scenarios { CommandResult, read_file, run_command, start_command, wait }
+import server/scenarios { CommandResult, read_file, run_command, start_command, wait, write_file }
 import ./calculators
 import ./generate
 import ./helpers { pair }
@@ -1086,5 +1086,111 @@ test "a calculator is given up on just where its first ten questions all had fau
 
     // It's only started again after a fault, and only for a question that it's then asked.
     expect Exec.calls.size <= names.size + fault_count
+  })
+}
+
+fn run_knowing(file: [u8], arguments: Str) -> CommandResult {
+  write_file("known.txt", file)
+  run_command("--known known.txt {arguments}")
+}
+
+const one_day = "--from 2024-02-29 --to 2024-02-29"
+
+test "known differences aren't shrunk or run again, and show that a convention was answered"
+    with scenarios {
+  with_calculators(() => {
+    result = run_knowing("b * days=1 years=0.001", "--seed 1 -n 3 -c A -c B a=logs b=one-more")
+    expect result.exit_code == 0 and row(result, "B") == "B 3 0 3 0 0 0 0" and asked().size == 6
+    expect result.stdout.ends_with("\nOnly known differences, in 6 cases (seed 1)\n")
+
+    result_with_typo =
+      run_knowing("b * days=1 years=0.001", "--seed 1 -n 3 -c A -c TYPO a=good b=one-more")
+    expect result_with_typo.exit_code == 3
+      and result_with_typo.stdout.ends_with(
+        "\nInconclusive: a convention was never answered (seed 1)\n"
+      )
+  })
+}
+
+test "a file that lists nothing only adds the column" with scenarios {
+  with_calculators(() => {
+    expect run_knowing(concat(["# caf", [u8(0xe9)], "\n\n"]), "-n 20 --seed 7 -c A a=good b=good")
+      == CommandResult {
+        stdout: """
+          Convention  Cases  Agreed  Known  Disagreed  Unrepeated  Refused  Faulted
+          A              20      20      0          0           0        0        0
+
+          The calculators agree (seed 7)
+
+          """,
+      }
+  })
+}
+
+test "two lines are never added together" with scenarios {
+  file = each(
+    "b * days=1\nb * years=1",
+    "a * days=1\nb * years=1",
+    "a * years=6e-4 days=1\nb * years=6e-4 days=1",
+  )
+  with_calculators(() => {
+    result = run_knowing(file, "-n 3 -c A a=good b=one-more")
+    expect result.exit_code == 1 and row(result, "A") == "A 3 0 0 3 0 0 0"
+  })
+}
+
+test "a late fault takes a case out of Known, as it does out of Agreed and Refused" with scenarios {
+  (convention, first) = each(("A", "good"), ("A", "one-more"), ("TYPO", "good"))
+  with_calculators(() => {
+    result = run_knowing(
+      "b * days=any years=any refused",
+      "-n 4 -c {convention} a={first} b=corrects-late",
+    )
+    counts = if convention == "TYPO" {
+      "0 0 0 0 2"
+    } else if first == "good" {
+      "2 0 0 0 0"
+    } else {
+      "0 2 0 0 0"
+    }
+
+    expect result.exit_code == 3 and row(result, convention) == "{convention} 4 {counts} 2"
+  })
+}
+
+test "so does a fault while a calculator sits out" with scenarios {
+  with_calculators(() => {
+    result = run_knowing(
+      "c * years=any",
+      "-n 13 -c A -c B {one_day} a=slow 'b=stirs-when-idle exit' c=rounds",
+    )
+    expect row(result, "A") == "A 13 0 12 0 0 0 1" and row(result, "B") == "B 13 0 0 0 0 0 13"
+  })
+}
+
+test "a difference that a restart turns into a known one isn't reported, and is a fault"
+    with scenarios {
+  with_calculators(() => {
+    // When it's warm, b is a day out as well as a's fraction. No line excuses the change.
+    result =
+      run_knowing("a * years=any\nb * days=any", "-n 2 -c A {one_day} a=rounds b=wrong-when-warm")
+    expect result.exit_code == 3 and row(result, "A") == "A 2 0 1 0 1 0 0"
+    expect lines_after("Fault: ", result) == ["b changed its answer after a restart (1 time)"]
+  })
+}
+
+test "a bad line or an unreadable file starts nothing" with scenarios {
+  with_calculators(() => {
+    bad = run_knowing(
+      "# February\nold * start=*-02-29 days=1\nold * start=2100-02-29 days=1\nold A\n",
+      "--seed 1 -n 40 {late_february} -c A new=good old=rounds",
+    )
+    expect bad.exit_code == 2 and bad.stdout == "" and bad.stderr.contains("line 3:")
+
+    missing = run_command("--known missing.txt a=good b=good")
+    expect missing.exit_code == 2
+      and missing.stdout == ""
+      and missing.stderr.contains("missing.txt")
+    expect Exec.calls.is_empty()
   })
 }

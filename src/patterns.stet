@@ -33,7 +33,23 @@ fn digits(text: Str, width: Int) -> Int? {
   if text.size == width { text.parse_digits(10) } else { none }
 }
 
+pub spec fn Pattern.describes(self, date: Date) -> Bool {
+  (if @year is some(year) { date.year == year } else { true })
+    and (if @month is some(month) { date.month == month } else { true })
+    and match @day {
+      :whichever => true
+      :last => not calendar.is_on_calendar(date.year, date.month, date.day + 1)
+      :numbered(day) => date.day == day
+    }
+}
+
+pub spec fn Pattern.describes_some(self, pair: Pair) -> Bool {
+  any date: Date { pair.has(date) and @describes(date) }
+}
+
 pub fn Pattern.matches(self, date: Date) -> Bool {
+  claim result == @describes(date)
+
   is_day = match @day {
     :whichever => true
     :last => date == calendar.month_end(date)
@@ -47,6 +63,8 @@ pub fn Pattern.matches(self, date: Date) -> Bool {
 // days, so this tries one day of each month that could match. If the year is open, the next match
 // is at most eight years away.
 pub fn Pattern.occurs_in(self, pair: Pair) -> Bool {
+  claim result == @describes_some(pair)
+
   for year in (@year else pair.start.year)..=(@year else pair.end.year) {
     for month in (@month else 1)..=(@month else 12) {
       day = match @day {

@@ -1,13 +1,15 @@
 // Puts generated cases to the calculators, and keeps the score.
 import bitset { BitSet }
 import random
+import ./duos
 import ./generate
 import ./inquiry { Inquiry }
+import ./known { Criteria }
 import ./pairs { Pair }
 import ./panel { Calculator, Panel }
-import ./protocol { Convention, Question, Years }
+import ./protocol { Convention, Question }
 import ./results { Results, Tally }
-import ./verdict { Reply }
+import ./verdict { Reply, Verdict }
 
 pub data Plan {
   calculators: List<Calculator>,
@@ -15,28 +17,44 @@ pub data Plan {
   cases: Int,
   seed: Int,
   range: Pair,
-  tolerance: Years,
+  criteria: Criteria,
+  has_known_file: Bool,  // even if it lists nothing
   timeout: Duration,
 }
+
+// The columns of the table that a late fault can take a case out of.
+type Column = agreed | known | refused
 
 type Referee {
   plan: Plan,
   panel: Panel,
   inquiry: Inquiry,
   results: Results,
-  // The question numbers of the agreed cases. They're bits, since a run can have many millions.
-  agreed_numbers: Map<Convention, BitSet> = Map(),
+  // The question numbers of those columns' cases. They're bits, since a run can have many millions.
+  numbers: Map<(Convention, Column), BitSet> = Map(),
 }
-  claim @inquiry.tolerance == @plan.tolerance and @inquiry.range == @plan.range
+  claim @inquiry.criteria == @plan.criteria and @inquiry.range == @plan.range
   claim @panel.size() == @plan.calculators.size
   claim every _, tally in @results.tallies {
-    tally.disagreed >= 0 and tally.unrepeated >= 0 and tally.faulted >= 0
+    tally.disagreed >= 0
+      and tally.unrepeated >= 0
+      and tally.faulted >= 0
+      and (tally.known >= 0 or tally.faulted > 0)
   }
 
 // Every question so far got a reply from each calculator, with no fault and no disagreement.
 pub spec fn was_all_well(plan: Plan) -> Bool {
   every Panel.ask(_, _, _) returned replies {
-    replies.size == plan.calculators.size and verdict.is_sound(replies, plan.tolerance)
+    replies.size == plan.calculators.size and verdict.is_sound(replies, plan.criteria.tolerance)
+  }
+}
+
+// The same, except that known differences are allowed.
+pub spec fn was_nothing_new(plan: Plan) -> Bool {
+  every Panel.ask(_, question, _) returned replies {
+    replies.size == plan.calculators.size
+      and not verdict.has_fault(replies)
+      and not duos.has_new_difference(question, replies, plan.criteria)
   }
 }
 
@@ -45,27 +63,30 @@ pub fn run(plan: Plan) -> Results {
   // No question has a date outside the range, whether it was generated, shrunk or run again.
   claim before Panel.ask(_, question, _) { plan.range.covers(question.pair) }
 
-  // Nothing is reported that's within the analyst's tolerance.
+  // Nothing is reported that's within the analyst's tolerance, or known.
   claim if succeeds {
-    every finding in result.findings { verdict.has_disagreement(finding.replies, plan.tolerance) }
+    every finding in result.findings {
+      duos.has_new_difference(finding.question, finding.replies, plan.criteria)
+    }
   }
 
   // The analyst is never told that all is well if any calculator ever failed or differed, even
   // after its input was closed.
   claim if succeeds and result.outcome() is :agreement { was_all_well(plan) }
-  claim if succeeds and result.outcome() is :agreement {
+  claim if succeeds and result.outcome() is :only_known { was_nothing_new(plan) }
+  claim if succeeds and result.outcome() is :agreement | :only_known {
     last Panel.close returned faults and faults.is_empty()
   }
 
   var referee = Referee {
     plan,
     panel: Panel.start(plan.calculators, plan.timeout),
-    inquiry: Inquiry.new(plan.range, plan.tolerance),
+    inquiry: Inquiry.new(plan.range, plan.criteria),
     results: Results { tallies: Map.of(plan.conventions, convention => (convention, Tally {})) },
   }
 
   referee.try_cases() catch panel.Interrupted(_) { referee.results.is_interrupted = true }
-  for number in copy referee.panel.spoiled_later { referee.take_back_agreement(number) }
+  for number in copy referee.panel.spoiled_later { referee.take_back(number) }
 
   Results {
     ..referee.results,
@@ -77,7 +98,11 @@ pub fn run(plan: Plan) -> Results {
 
 // Every convention gets the same pairs, so a seed repeats them whichever conventions are chosen.
 fn Referee.try_cases(edit self) {
-  claim if succeeds { @results.has_trouble() or was_all_well(@plan) }
+  claim if succeeds {
+    @results.has_trouble() or @results.has_known() or was_all_well(@plan)
+  }
+
+  claim if succeeds { @results.has_trouble() or was_nothing_new(@plan) }
   claim if succeeds {
     last Panel.close returned faults and (faults.is_empty() or not @panel.faults.is_empty())
   }
@@ -102,7 +127,13 @@ fn Referee.try_case(edit self, question: Question) {
 
   claim if succeeds { Referee.count.calls.size == 1 }
   claim if succeeds {
-    @results.has_trouble() or (not (old @results).has_trouble() and was_all_well(@plan))
+    @results.has_trouble() or (not (old @results).has_trouble() and was_nothing_new(@plan))
+  }
+
+  claim if succeeds {
+    @results.has_trouble()
+      or @results.has_known()
+      or (not (old @results).has_known() and was_all_well(@plan))
   }
 
   replies = @panel.ask(question)
@@ -113,12 +144,11 @@ fn Referee.count(edit self, question: Question, replies: [Reply]) {
   claim if succeeds {
     was = (old @results).tallies[question.convention]
     now = @results.tallies[question.convention]
-    now.agreed == was.agreed + one_if(verdict.all_agree(replies, @plan.tolerance))
-      and now.faulted == was.faulted + one_if(verdict.is_spoiled(replies, @plan.tolerance))
-      and now.disagreed + now.unrepeated
-        == was.disagreed
-          + was.unrepeated
-          + one_if(verdict.has_disagreement(replies, @plan.tolerance))
+    is_new = duos.has_new_difference(question, replies, @plan.criteria)
+    now.agreed == was.agreed + one_if(verdict.all_agree(replies, @plan.criteria.tolerance))
+      and now.known == was.known + one_if(is_known(question, replies, @plan.criteria))
+      and now.faulted == was.faulted + one_if(verdict.has_fault(replies) and not is_new)
+      and now.disagreed + now.unrepeated == was.disagreed + was.unrepeated + one_if(is_new)
       and now.refused == was.refused + one_if(verdict.all_refuse(replies))
   }
 
@@ -129,51 +159,109 @@ fn Referee.count(edit self, question: Question, replies: [Reply]) {
 
   claim if succeeds {
     @results.has_trouble()
-      or (not (old @results).has_trouble() and verdict.is_sound(replies, @plan.tolerance))
+      or (not (old @results).has_trouble()
+        and not verdict.has_fault(replies)
+        and not duos.has_new_difference(question, replies, @plan.criteria))
   }
 
-  claim if not verdict.has_disagreement(replies, old @plan.tolerance) { Panel.ask never called }
+  claim if succeeds {
+    @results.has_trouble()
+      or @results.has_known()
+      or (not (old @results).has_known() and verdict.is_sound(replies, @plan.criteria.tolerance))
+  }
 
-  match verdict.judge(replies, @plan.tolerance) {
+  // A known difference isn't shrunk.
+  claim if not duos.has_new_difference(question, replies, old @plan.criteria) {
+    Panel.ask never called
+  }
+
+  match judge(question, replies, @plan.criteria) {
     :agreed => {
       @tally(question.convention).agreed += 1
-      @agreed_numbers.get_or_insert(question.convention, BitSet.new()).add(@panel.turn_number)
+      @keep_number(question.convention, :agreed)
+    }
+    :known => {
+      @tally(question.convention).known += 1
+      @keep_number(question.convention, :known)
     }
     :disagreed => if @inquiry.investigate(edit @panel, question, replies) {
       @tally(question.convention).disagreed += 1
     } else {
       @tally(question.convention).unrepeated += 1
     }
-    :refused => @tally(question.convention).refused += 1
+    :refused => {
+      @tally(question.convention).refused += 1
+      if @plan.has_known_file { @keep_number(question.convention, :refused) }  // See NOTES.md.
+    }
     :faulted => @tally(question.convention).faulted += 1
   }
+}
+
+// Everyone replied, and some differ, but only in ways that are known.
+spec fn is_known(question: Question, replies: [Reply], criteria: Criteria) -> Bool {
+  verdict.has_disagreement(replies, criteria.tolerance)
+    and not duos.has_new_difference(question, replies, criteria)
+    and not verdict.has_fault(replies)
+}
+
+fn judge(question: Question, replies: [Reply], criteria: Criteria) -> Verdict {
+  claim (result is :disagreed) == duos.has_new_difference(question, replies, criteria)
+  claim (result is :faulted)
+    == (verdict.has_fault(replies) and not duos.has_new_difference(question, replies, criteria))
+  claim (result is :known) == is_known(question, replies, criteria)
+  claim (result is :refused) == verdict.all_refuse(replies)
+  claim (result is :agreed) == verdict.all_agree(replies, criteria.tolerance)
+
+  // Whatever the lines say, one that failed or wasn't asked is never let off.
+  claim if replies.any(reply => reply is :failed(_) | :unasked) { result is :disagreed | :faulted }
+
+  plain = verdict.judge(replies, criteria.tolerance)
+  if plain is not :disagreed or not duos.differing(question, replies, criteria).is_empty() {
+    return plain
+  }
+
+  if replies.all(reply => reply is :answered(_)) { :known } else { :faulted }
 }
 
 spec fn one_if(condition: Bool) -> Int {
   if condition { 1 } else { 0 }
 }
 
-// A case that got a second answer or a late fault wasn't agreed after all.
-fn Referee.take_back_agreement(edit self, number: Int) {
-  claim if (old self).agreed_convention(number) is some(convention) {
+fn Referee.keep_number(edit self, convention: Convention, column: Column) {
+  @numbers.get_or_insert((convention, column), BitSet.new()).add(@panel.turn_number)
+}
+
+// A case that got a second answer or a late fault was faulted after all.
+fn Referee.take_back(edit self, number: Int) {
+  claim if (old self).place_of(number) is some((convention, column)) {
     was = (old @results).tallies[convention]
-    @results.tallies[convention]
-      == Tally { ..was, agreed: was.agreed - 1, faulted: was.faulted + 1 }
+    @results.tallies[convention] == match column {
+      :agreed => Tally { ..was, agreed: was.agreed - 1, faulted: was.faulted + 1 }
+      :known => Tally { ..was, known: was.known - 1, faulted: was.faulted + 1 }
+      :refused => Tally { ..was, refused: was.refused - 1, faulted: was.faulted + 1 }
+    }
   } else {
     identical(@results, old @results)
   }
 
   claim if (old @results).has_trouble() { @results.has_trouble() }
+  claim if (old @results).has_known() { @results.has_known() or @results.has_trouble() }
 
-  convention = @agreed_convention(number) else return
-  @tally(convention).agreed -= 1
-  @tally(convention).faulted += 1
+  (convention, column) = @place_of(number) else return
+  edit tally = @tally(convention)
+  match column {
+    :agreed => tally.agreed -= 1
+    :known => tally.known -= 1
+    :refused => tally.refused -= 1
+  }
+
+  tally.faulted += 1
 }
 
-// Returns the convention of the question with this number, if that was an agreed case.
-fn Referee.agreed_convention(self, number: Int) -> Convention? {
-  for convention, numbers in @agreed_numbers {
-    if numbers.has(number) { return convention }
+// Returns where the question with this number is counted, if it's a case that can be taken back.
+fn Referee.place_of(self, number: Int) -> (Convention, Column)? {
+  for place, numbers in @numbers {
+    if numbers.has(number) { return place }
   }
 
   none

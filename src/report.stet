@@ -12,7 +12,7 @@ pub fn text(results: Results, plan: Plan) -> Text {
   sections = results.findings.map(finding => finding_section(finding, results.given_up, plan))
     + results.faults.map(series => fault_section(series))
     + given_up_sections(results.given_up)
-    + [tally_table(results), "{conclusion(results)} (seed {plan.seed})\n"]
+    + [tally_table(results, plan.has_known_file), "{conclusion(results)} (seed {plan.seed})\n"]
   sections.join("\n")
 }
 
@@ -70,14 +70,17 @@ fn given_up_sections(given_up: [GivenUp]) -> List<Text> {
   if lines.is_empty() { [] } else { [lines.join("")] }
 }
 
-fn tally_table(results: Results) -> Text {
+const known_column = 3
+
+fn tally_table(results: Results, has_known_column: Bool) -> Text {
   var rows: List<List<Text>> = [
-    ["Convention", "Cases", "Agreed", "Disagreed", "Unrepeated", "Refused", "Faulted"],
+    ["Convention", "Cases", "Agreed", "Known", "Disagreed", "Unrepeated", "Refused", "Faulted"],
   ]
   for convention, tally in results.tallies {
     counts = [
       tally.cases(),
       tally.agreed,
+      tally.known,
       tally.disagreed,
       tally.unrepeated,
       tally.refused,
@@ -86,7 +89,11 @@ fn tally_table(results: Results) -> Text {
     rows.push([Text(convention)] + counts.map(count => "{count}"))
   }
 
-  unicode.format_table(rows, [:left, :right, :right, :right, :right, :right, :right])
+  if not has_known_column {
+    for edit row in rows { _ = row.remove(known_column) }
+  }
+
+  unicode.format_table(rows, [:left, :right, :right, :right, :right, :right, :right, :right])
 }
 
 fn conclusion(results: Results) -> Text {
@@ -100,6 +107,10 @@ fn conclusion(results: Results) -> Text {
 
   match results.outcome() {
     :agreement => "The calculators agree"
+    :only_known => {
+      cases = results.tallies.values().sum(tally => tally.known)
+      "Only known differences, in {cases.with_noun("case", "cases")}"
+    }
     :disagreement => "{findings}, {fault_count}"
     :inconclusive if not results.faults.is_empty() => "Inconclusive: {fault_count}"
     :inconclusive if results.tallies.any((_, tally) => tally.unrepeated > 0) =>

@@ -8,13 +8,16 @@ import ./standing { GivenUp }
 // A case is `unrepeated` if it led to no disagreement that survived a restart.
 pub data Tally {
   agreed: Int = 0,
+  known: Int = 0,
   disagreed: Int = 0,
   unrepeated: Int = 0,
   refused: Int = 0,
   faulted: Int = 0,
 }
 
-pub fn Tally.cases(self) -> Int { @agreed + @disagreed + @unrepeated + @refused + @faulted }
+pub fn Tally.cases(self) -> Int {
+  @agreed + @known + @disagreed + @unrepeated + @refused + @faulted
+}
 
 pub data Results {
   tallies: Map<Convention, Tally>,
@@ -31,8 +34,13 @@ pub spec fn Results.has_trouble(self) -> Bool {
   }
 }
 
+pub spec fn Results.has_known(self) -> Bool {
+  any _, tally in @tallies { tally.known > 0 }
+}
+
 pub table Outcome | exit_code: u8 {
   agreement       | 0
+  only_known      | 0
   disagreement    | 1
   inconclusive    | 3
 }
@@ -41,13 +49,28 @@ pub fn Results.outcome(self) -> Outcome {
   // All is well only if the run finished, nothing failed, and every convention was really compared.
   claim (result is :agreement)
     == (not @is_interrupted and @faults.is_empty() and every _, tally in @tallies {
-      tally.agreed > 0 and tally.disagreed == 0 and tally.unrepeated == 0 and tally.faulted == 0
+      tally.agreed > 0
+        and tally.known <= 0
+        and tally.disagreed == 0
+        and tally.unrepeated == 0
+        and tally.faulted == 0
+    })
+
+  claim (result is :agreement | :only_known)
+    == (not @is_interrupted and @faults.is_empty() and every _, tally in @tallies {
+      (tally.agreed > 0 or tally.known > 0)
+        and tally.disagreed == 0
+        and tally.unrepeated == 0
+        and tally.faulted == 0
     })
 
   claim (result is :disagreement) == any _, tally in @tallies { tally.disagreed != 0 }
 
   if @tallies.any((_, tally) => tally.disagreed != 0) { return :disagreement }
-  has_doubt =
-    @tallies.any((_, tally) => tally.agreed <= 0 or tally.unrepeated != 0 or tally.faulted != 0)
-  if has_doubt or @is_interrupted or not @faults.is_empty() { :inconclusive } else { :agreement }
+  has_doubt = @tallies.any((_, tally) => {
+    (tally.agreed <= 0 and tally.known <= 0) or tally.unrepeated != 0 or tally.faulted != 0
+  })
+
+  if has_doubt or @is_interrupted or not @faults.is_empty() { return :inconclusive }
+  if @tallies.any((_, tally) => tally.known > 0) { :only_known } else { :agreement }
 }

@@ -15,7 +15,7 @@ pub data Fault { kind: FaultKind, detail: Text = "" }
 // it's spared a step of the shrinking.
 pub type Reply = answered(Answer) | failed(Fault) | unasked
 
-pub type Verdict = agreed | disagreed | refused | faulted
+pub type Verdict = agreed | known | disagreed | refused | faulted
 
 // Two calculators that both refuse don't differ, however they word it.
 pub fn differ(a: Answer, b: Answer, tolerance: Years) -> Bool {
@@ -75,7 +75,8 @@ pub spec fn is_spoiled(replies: [Reply], tolerance: Years) -> Bool {
   has_fault(replies) and not has_disagreement(replies, tolerance)
 }
 
-// A fault in one calculator doesn't hide a disagreement between the others.
+// A fault in one calculator doesn't hide a disagreement between the others. This goes by the
+// tolerance alone, so no case is known yet.
 pub fn judge(replies: [Reply], tolerance: Years) -> Verdict {
   claim (result is :disagreed) == has_disagreement(replies, tolerance)
   claim (result is :faulted) == is_spoiled(replies, tolerance)
