@@ -45,6 +45,10 @@ fn reply(program: Str, asked: Int, number: Str, convention: Str, start: Date, en
     "long-weeks" => if days >= 7 { days += 1 }
     "rounds" => years = "{days}.1e-3"
     "no-leap-day" => if end.month == 2 and end.day == 29 and days > 0 { days -= 1 }
+    "rounds-no-leap-day" => {
+      if end.month == 2 and end.day == 29 and days > 0 { days -= 1 }
+      years = "{days}.1e-3"
+    }
     "refuses-long" => if days >= 3 {
       io.write_stdout("{number} error too long\n")
       return

@@ -79,6 +79,15 @@ pub fn Line.covers(
     and @applies_to(question)
 }
 
+// Returns true if it covers the difference between any two of the replies.
+pub fn Line.covers_any(self, question: Question, replies: [Reply], tolerance: Years) -> Bool {
+  for other in 0..replies.size {
+    if @covers(question, replies, other, tolerance) { return true }
+  }
+
+  false
+}
+
 fn Line.allows(self, own: Answer, theirs: Answer, tolerance: Years) -> Bool {
   match (own, theirs) {
     (:accrual(own_days, own_years, _), :accrual(days, years, _)) => {

@@ -8,7 +8,7 @@ import ./known { Criteria }
 import ./pairs { Pair }
 import ./panel { Calculator, Panel }
 import ./protocol { Convention, Question }
-import ./results { Results, Tally }
+import ./results { Results, Sightings, Tally }
 import ./verdict { Reply, Verdict }
 
 pub data Plan {
@@ -138,6 +138,15 @@ fn Referee.try_case(edit self, question: Question) {
 
   replies = @panel.ask(question)
   @count(question, replies)
+  @note_sightings(question, replies)  // This comes last, so that it leaves out an interrupted case.
+}
+
+fn Referee.note_sightings(edit self, question: Question, replies: [Reply]) {
+  for at, line in @plan.criteria.known {
+    if line.covers_any(question, replies, @plan.criteria.tolerance) {
+      @results.sightings.get_or_insert(at, Sightings { first: question, cases: 0 }).cases += 1
+    }
+  }
 }
 
 fn Referee.count(edit self, question: Question, replies: [Reply]) {

@@ -3,8 +3,9 @@ import printf { replace_control_chars }
 import unicode
 import ./faults { Series }
 import ./inquiry { Finding }
+import ./known
 import ./referee { Plan }
-import ./results { Results }
+import ./results { Results, Sightings }
 import ./standing { GivenUp }
 import ./verdict { Reply }
 
@@ -12,6 +13,7 @@ pub fn text(results: Results, plan: Plan) -> Text {
   sections = results.findings.map(finding => finding_section(finding, results.given_up, plan))
     + results.faults.map(series => fault_section(series))
     + given_up_sections(results.given_up)
+    + known_sections(plan.criteria.known, results.sightings)
     + [tally_table(results, plan.has_known_file), "{conclusion(results)} (seed {plan.seed})\n"]
   sections.join("\n")
 }
@@ -68,6 +70,20 @@ fn given_up_sections(given_up: [GivenUp]) -> List<Text> {
   })
 
   if lines.is_empty() { [] } else { [lines.join("")] }
+}
+
+fn known_sections(lines: [known.Line], sightings: Map<Size, Sightings>) -> List<Text> {
+  var section = ""
+  for at, line in lines {
+    section += "Known: {replace_control_chars(line.text)}\n"
+    section += if sightings.get(at) is some(seen) {
+      "  {seen.cases.with_noun("case", "cases")}, first {seen.first}\n"
+    } else {
+      "  never seen\n"
+    }
+  }
+
+  if lines.is_empty() { [] } else { [section] }
 }
 
 const known_column = 3

@@ -1,7 +1,7 @@
 // What a run has found so far.
 import ./faults { Series }
 import ./inquiry { Finding }
-import ./protocol { Convention }
+import ./protocol { Convention, Question }
 import ./standing { GivenUp }
 
 // How a convention's generated cases came out. The questions asked while shrinking aren't counted.
@@ -19,11 +19,15 @@ pub fn Tally.cases(self) -> Int {
   @agreed + @known + @disagreed + @unrepeated + @refused + @faulted
 }
 
+// The generated cases on which one line of the --known file covered a difference.
+pub data Sightings { first: Question, cases: Int }
+
 pub data Results {
   tallies: Map<Convention, Tally>,
   findings: List<Finding> = [],
   faults: List<Series> = [],
   given_up: List<GivenUp> = [],
+  sightings: Map<Size, Sightings> = Map(),  // by position among the known lines
   is_interrupted: Bool = false,
 }
 
