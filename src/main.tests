@@ -7,7 +7,7 @@ import ./calculators
 import ./generate
 import ./helpers { pair }
 import ./pairs { Pair }
-import ./quirks { Column, Habit }
+import ./quirks { Column, Habit, Model, Rule }
 import ./shrink
 
 const late_february = "--from 2024-02-20 --to 2024-02-29"
@@ -867,8 +867,50 @@ test "each calculator of four counts, whatever it does" with scenarios {
   check_against_model(habits, 1, 1)
 }
 
-// `planned` has a row for each calculator, with its habit for each pair.
-fn check_against_model(planned: [List<Habit>], tolerance: Int, seed: Int) {
+type Rules = List<Rule> where it.size <= 8
+
+test "any known differences are set aside as a plain model says" (
+  size: PanelSize,
+  changes: Quirks,
+  tolerance: Tenths,
+  seed: Int,
+  rules: Rules,
+) with scenarios {
+  // Most habits are sound, since a fault keeps a case out of the Known column.
+  var habits = List.filled(size, List.filled(quirks.pairs.size, Habit.right))
+  sound = Habit.all.filter(habit => not habit.is_fault)
+  for it in changes {
+    habit = if it.pair % 5 == 4 { it.habit } else { sound[Int(it.habit) % sound.size] }
+    habits[it.calculator % size][it.pair % quirks.pairs.size] = habit
+  }
+
+  check_against_model(habits, tolerance, seed, rules)
+}
+
+test "a line that allows everything sets aside any habit but a fault" with scenarios {
+  var habits = List.filled(3, List.filled(quirks.pairs.size, Habit.right))
+  seat = each(0..3)
+  habits[seat] = List.filled(quirks.pairs.size, each(Habit.all))
+  rule = Rule {
+    seat,
+    scope: :this_one,
+    condition: each(:always, :spans_leap),
+    days: :unlimited,
+    years: :unlimited,
+    may_refuse: true,
+  }
+
+  check_against_model(habits, 0, 1, [rule])
+}
+
+// `planned` has a row for each calculator, with its habit for each pair. `rules` is none for a run
+// without --known.
+fn check_against_model(
+  planned: [List<Habit>],
+  tolerance: Int,
+  seed: Int,
+  rules: List<Rule>? = none,
+) {
   var rng = random.new(seed)
   drawn =
     List.filled_by(8, _ => generate.draw_pair(edit rng, pair(quirks.first_day, quirks.last_day)))
@@ -880,28 +922,44 @@ fn check_against_model(planned: [List<Habit>], tolerance: Int, seed: Int) {
   }
 
   with_calculators(() => {
-    result = run_command(arguments)
+    result = if rules is some(lines) {
+      run_knowing(lines.map(rule => rule.line()).join("\n"), arguments)
+    } else {
+      run_command(arguments)
+    }
 
     // Shrinking can use up a calculator's ten questions, and it then answers no case at all.
-    habits = List.filled_by(planned.size, at => {
-      if not result.stdout.contains("Given up: c{at} ") { return copy planned[at] }
-      expect habits_at(planned, dates_of(drawn[0]))[at].is_fault
-      planned[at].map(_ => Habit.crashes)
-    })
+    var model = Model { habits: planned, tolerance, rules: rules else [] }
+    for at in 0..planned.size {
+      if result.stdout.contains("Given up: c{at} ") {
+        expect model.habits_at(dates_of(drawn[0]))[at].is_fault
+        model.habits[at] = planned[at].map(_ => Habit.crashes)
+      }
+    }
 
-    cases = drawn.map(it => habits_at(habits, dates_of(it)))
-    counts = Column.all.map(column => cases.count(it => quirks.column(it, tolerance) == column))
-    [agreed, disagreed, refused, faulted] = counts else panic("there are four columns")
-    exit_code = if disagreed > 0 { 1 } else if faulted > 0 or agreed == 0 { 3 } else { 0 }
+    cases = drawn.map(it => dates_of(it))
+    counts = Column.all.map(column => cases.count(it => model.column_of(it) == column))
+    [agreed, set_aside, disagreed, refused, faulted] = counts else panic("there are five columns")
+    exit_code = if disagreed > 0 {
+      1
+    } else if faulted > 0 or agreed + set_aside == 0 {
+      3
+    } else {
+      0
+    }
 
-    expect row(result, "A") == "A 8 {agreed} {disagreed} 0 {refused} {faulted}"
+    known_cell: Text = if rules is none { "" } else { " {set_aside}" }
+    expect row(result, "A") == "A 8 {agreed}{known_cell} {disagreed} 0 {refused} {faulted}"
     expect result.exit_code == exit_code
-    expect result.stdout.contains("The calculators agree") == (exit_code == 0)
-    check_findings(result, habits, tolerance, cases)
-    check_nothing_is_hidden(result, habits, tolerance, drawn)
+    expect result.stdout.contains("The calculators agree") == (exit_code == 0 and set_aside == 0)
+    expect result.stdout.contains("Only known differences, in {set_aside} case")
+      == (exit_code == 0 and set_aside > 0)
+    check_findings(result, model, cases)
+    check_nothing_is_hidden(result, model, drawn)
+    check_known_lines(result, model, cases)
     for at, own in planned {
       is_listed = result.stdout.contains("Fault: c{at} ")
-      if cases.any(it => it[at].is_fault) { expect is_listed }
+      if cases.any(it => model.habits_at(it)[at].is_fault) { expect is_listed }
       if not own.any(it => it.is_fault) { expect not is_listed }
     }
   })
@@ -909,26 +967,16 @@ fn check_against_model(planned: [List<Habit>], tolerance: Int, seed: Int) {
 
 fn dates_of(it: Pair) -> Text { "{it.start} {it.end}" }
 
-fn habits_at(habits: [List<Habit>], dates: Str) -> List<Habit> {
-  habits.map(own => own[quirks.pairs.find(dates) else panic("a pair is out of range")])
-}
-
 // Each finding really disagrees and has every calculator's reply, and together they account for
 // every case that disagreed, at most once for each two calculators.
-fn check_findings(
-  result: CommandResult,
-  habits: [List<Habit>],
-  tolerance: Int,
-  cases: [List<Habit>],
-) {
-  disagreed = cases.count(it => quirks.column(it, tolerance) is :disagreed)
+fn check_findings(result: CommandResult, model: Model, cases: [Text]) {
+  disagreed = cases.count(it => model.column_of(it) is :disagreed)
   lines = result.stdout.lines().map(line => line.words().list().join(" "))
   var shrunk = 0
   for at, line in lines {
     if line.strip_prefix("Disagreement: A ") is some(dates) {
-      shown = habits_at(habits, dates)
-      expect quirks.column(shown, tolerance) == :disagreed
-      for seat, habit in shown {
+      expect model.column_of(dates) == :disagreed
+      for seat, habit in model.habits_at(dates) {
         expect lines[at + 1 + seat].starts_with("c{seat} {habit.shown()}")
       }
     } else if line.strip_prefix("shrunk from ") is some(rest) {
@@ -938,42 +986,29 @@ fn check_findings(
     }
   }
 
-  // A difference shows from both sides, so this counts each twice.
-  differences = cases.sum(case => {
-    case.sum(a => case.count(b => quirks.column([a, b], tolerance) is :disagreed))
-  })
-
-  expect disagreed <= shrunk <= differences / 2
+  differences = cases.sum(case => model.twos().count(two => model.is_new(case, two)))
+  expect disagreed <= shrunk <= differences
 }
 
-// Any two calculators that differ on a case differ in some finding. If nobody has faults, the
-// findings are just where the cases shrink to for each two.
-fn check_nothing_is_hidden(
-  result: CommandResult,
-  habits: [List<Habit>],
-  tolerance: Int,
-  drawn: [Pair],
-) {
+// Any two calculators with a new difference on a case have one in some finding. If nobody has
+// faults, the findings are just where the cases shrink to for each two.
+fn check_nothing_is_hidden(result: CommandResult, model: Model, drawn: [Pair]) {
   range = pair(quirks.first_day, quirks.last_day)
   shown = lines_after("Disagreement: A ", result)
   var sources = Map<Text, List<Pair>>()
   for case in drawn {
     var reached = Set<Text>()
-    for second in 0..habits.size {
-      for first in 0..second {
-        two = [habits[first], habits[second]]
-        if disagree_at(two, dates_of(case), tolerance) {
-          expect shown.any(dates => disagree_at(two, dates, tolerance))
-          smallest = shrink.shrink(case, range, it => disagree_at(two, dates_of(it), tolerance))
-          reached.add(dates_of(smallest))
-        }
+    for two in model.twos() {
+      if model.is_new(dates_of(case), two) {
+        expect shown.any(dates => model.is_new(dates, two))
+        reached.add(dates_of(shrink.shrink(case, range, it => model.is_new(dates_of(it), two))))
       }
     }
 
     for dates in reached { sources.get_or_insert(dates, []).push(case) }
   }
 
-  if habits.any(own => own.any(it => it.is_fault)) { return }
+  if model.habits.any(own => own.any(it => it.is_fault)) { return }
   expect shown.sorted() == sources.keys().sorted()
   for at, line in lines_after("  shrunk from ", result) {
     cases = sources[shown[at]]
@@ -981,8 +1016,20 @@ fn check_nothing_is_hidden(
   }
 }
 
-fn disagree_at(habits: [List<Habit>], dates: Str, tolerance: Int) -> Bool {
-  quirks.column(habits_at(habits, dates), tolerance) is :disagreed
+fn check_known_lines(result: CommandResult, model: Model, cases: [Text]) {
+  paragraph = model.rules.map(rule => {
+    seen = cases.filter(case => model.twos().any(two => model.covers(rule, case, two)))
+    count: Text = if seen.is_empty() {
+      "never seen"
+    } else {
+      "{seen.size.with_noun("case", "cases")}, first A {seen[0]}"
+    }
+
+    "Known: {rule.line()}\n  {count}\n"
+  })
+
+  expect lines_after("Known: ", result).size == paragraph.size
+  expect paragraph.is_empty() or result.stdout.contains("{paragraph.join("")}\nConvention")
 }
 
 table Steady | program: Str {

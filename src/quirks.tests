@@ -86,9 +86,9 @@ pub fn Habit.shown(self) -> Text {
   "{days.with_noun("day", "days")} 0.{@tenths}"
 }
 
-pub type Column = agreed | disagreed | refused | faulted
+pub type Column = agreed | known | disagreed | refused | faulted
 
-// Where a case is counted, given each calculator's habit for its pair.
+// Where a case is counted if nothing is known, given each calculator's habit for its pair.
 pub fn column(habits: [Habit], tolerance_tenths: Int) -> Column {
   sound = habits.filter(habit => not habit.is_fault)
   tenths = sound.map(habit => habit.tenths)
@@ -102,4 +102,87 @@ pub fn column(habits: [Habit], tolerance_tenths: Int) -> Column {
   } else {
     :agreed
   }
+}
+
+// `holds` has a y for each of the six pairs that meets the condition.
+pub table Condition | terms: Str                     | holds: Str {
+  always            | ""                             | "yyyyyy"
+  starts_last       | "start=*-02-last"              | "...yy."
+  ends_march        | "end=*-03-*"                   | "..y.yy"
+  spans_leap        | "spans=*-02-29"                | ".yyyy."
+  both_ends         | "end=2024-*-last start=*-*-28" | ".y...."
+}
+
+// No two habits are more than 3 apart.
+pub table Limit | days: Str  | years: Str  | most: Int {
+  unstated      | ""         | ""          | 0
+  one           | "days=1"   | "years=0.1" | 1
+  two           | "days=2"   | "years=0.2" | 2
+  unlimited     | "days=any" | "years=any" | 9
+}
+
+pub table Scope   | word: Str {
+  all_conventions | "*"
+  this_one        | "A"
+  another         | "B"
+}
+
+pub type Seat = Size where it <= 4
+
+// A line of the --known file.
+pub data Rule {
+  seat: Seat,
+  scope: Scope,
+  condition: Condition,
+  days: Limit,
+  years: Limit,
+  may_refuse: Bool,
+}
+
+pub fn Rule.line(self) -> Text {
+  allowances = "{@days.days} {@years.years} {if @may_refuse { "refused" } else { "" }}"
+  terms: Text = if allowances.is_blank() { "years=0" } else { allowances }
+  "c{@seat} {@scope.word} {terms} {@condition.terms}".words().list().join(" ")
+}
+
+// A run's calculators, each with its habit for each pair, and what they're compared by.
+pub data Model { habits: List<List<Habit>>, tolerance: Int, rules: List<Rule> }
+
+fn position(dates: Str) -> Int { pairs.find(dates) else panic("a pair is out of range") }
+
+pub fn Model.habits_at(self, dates: Str) -> List<Habit> { @habits.map(own => own[position(dates)]) }
+
+// Every two calculators, by position.
+pub fn Model.twos(self) -> List<(Int, Int)> {
+  List
+    .filled_by(@habits.size, second => List.filled_by(second, first => (Int(first), Int(second))))
+    .flat_map(it => it)
+}
+
+fn Model.differ(self, dates: Str, two: (Int, Int)) -> Bool {
+  habits = @habits_at(dates)
+  column([habits[two.0], habits[two.1]], @tolerance) is :disagreed
+}
+
+pub fn Model.covers(self, rule: Rule, dates: Str, two: (Int, Int)) -> Bool {
+  if rule.scope is :another or rule.condition.holds[position(dates)] != 'y' { return false }
+  if not @differ(dates, two) or (rule.seat != two.0 and rule.seat != two.1) { return false }
+
+  habits = @habits_at(dates)
+  (own, other) = (habits[rule.seat], habits[two.0 + two.1 - rule.seat])
+  other_days = other.days else return false
+  own_days = own.days else return rule.may_refuse
+  (own_days - other_days).abs() <= rule.days.most
+    and (own.tenths - other.tenths).abs() <= max(rule.years.most, @tolerance)
+}
+
+pub fn Model.is_new(self, dates: Str, two: (Int, Int)) -> Bool {
+  @differ(dates, two) and not @rules.any(rule => @covers(rule, dates, two))
+}
+
+pub fn Model.column_of(self, dates: Str) -> Column {
+  habits = @habits_at(dates)
+  if @twos().any(two => @is_new(dates, two)) { return :disagreed }
+  if habits.any(habit => habit.is_fault) { return :faulted }
+  if @twos().any(two => @differ(dates, two)) { :known } else { column(habits, @tolerance) }
 }
