@@ -871,17 +871,18 @@ type Rules = List<Rule> where it.size <= 8
 
 test "any known differences are set aside as a plain model says" (
   size: PanelSize,
+  usual: [u8; 5],
   changes: Quirks,
   tolerance: Tenths,
   seed: Int,
   rules: Rules,
 ) with scenarios {
-  // Most habits are sound, since a fault keeps a case out of the Known column.
-  var habits = List.filled(size, List.filled(quirks.pairs.size, Habit.right))
+  // Each calculator has a sound habit of its own, so that the lines have plenty to cover.
   sound = Habit.all.filter(habit => not habit.is_fault)
+  var habits =
+    List.filled_by(size, at => List.filled(quirks.pairs.size, sound[usual[at] % sound.size]))
   for it in changes {
-    habit = if it.pair % 5 == 4 { it.habit } else { sound[Int(it.habit) % sound.size] }
-    habits[it.calculator % size][it.pair % quirks.pairs.size] = habit
+    habits[it.calculator % size][it.pair % quirks.pairs.size] = it.habit
   }
 
   check_against_model(habits, tolerance, seed, rules)
