@@ -4,7 +4,7 @@ import ./protocol { Question }
 import ./verdict { Reply }
 
 // Their positions on the command line.
-pub data Duo { first: Size, second: Size }
+pub data Duo { first: Size, second: Size } where first < second
 
 pub fn Duo.has(self, at: Int) -> Bool { at == @first or at == @second }
 
@@ -24,9 +24,19 @@ pub spec fn Duo.is_at_odds(self, question: Question, replies: [Reply], criteria:
 }
 
 pub spec fn has_new_difference(question: Question, replies: [Reply], criteria: Criteria) -> Bool {
-  any duo: Duo {
-    duo.first < duo.second and duo.is_at_odds(question, replies, criteria)
+  // With nothing known, every difference is new. Any real list is within this size.
+  claim if criteria.known.is_empty() and replies.size <= 1 << 56 {
+    result == verdict.has_disagreement(replies, criteria.tolerance)
+  } by {
+    prove every first in 0..replies.size {
+      every second in first + 1..replies.size {
+        Duo { first, second }.is_at_odds(question, replies, criteria)
+          == verdict.are_at_odds(replies[first], replies[second], criteria.tolerance)
+      }
+    }
   }
+
+  any duo: Duo { duo.is_at_odds(question, replies, criteria) }
 }
 
 // A known difference counts as none.
@@ -49,14 +59,14 @@ pub fn Duo.differs(self, question: Question, replies: [Reply], criteria: Criteri
 // Returns every two calculators whose difference isn't known.
 pub fn differing(question: Question, replies: [Reply], criteria: Criteria) -> List<Duo> {
   claim every duo: Duo {
-    result.has(duo) == (duo.first < duo.second and duo.is_at_odds(question, replies, criteria))
+    result.has(duo) == duo.is_at_odds(question, replies, criteria)
   }
 
   var duos = List<Duo>()
   for second in 0..replies.size {
     for first in 0..second {
       invariant every it: Duo {
-        is_done = it.first < it.second < second or (it.second == second and it.first < first)
+        is_done = it.second < second or (it.second == second and it.first < first)
         duos.has(it) == (is_done and it.is_at_odds(question, replies, criteria))
       }
 

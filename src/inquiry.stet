@@ -325,7 +325,9 @@ fn Inquiry.add_finding(edit self, question: Question, replies: [Reply], duo: Duo
   claim @shows(question, duo)
 
   edit finding = @findings.get_or_insert(question, Finding { question, replies })
-  for at in [duo.first, duo.second] { finding.replies[at] = replies[at] }
+  finding.replies[duo.first] = replies[duo.first]
+  finding.replies[duo.second] = replies[duo.second]
+  prove duo.is_at_odds(question, finding.replies, @criteria)
 }
 
 fn Inquiry.name_first(edit self, minimal: Question, first: Pair) {

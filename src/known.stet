@@ -21,7 +21,7 @@ pub data Line {
 }
 
 // What a run's answers are compared by.
-pub data Criteria { tolerance: Years, known: List<Line> = [] }
+pub data Criteria { tolerance: Years, known: List<Line> = [] } where tolerance >= 0
 
 // This line names the calculator at `named`, fits the question,
 // and allows all that lies between that calculator's answer and the one at `other`.
