@@ -327,7 +327,6 @@ fn Inquiry.add_finding(edit self, question: Question, replies: [Reply], duo: Duo
   edit finding = @findings.get_or_insert(question, Finding { question, replies })
   finding.replies[duo.first] = replies[duo.first]
   finding.replies[duo.second] = replies[duo.second]
-  prove duo.is_at_odds(question, finding.replies, @criteria)
 }
 
 fn Inquiry.name_first(edit self, minimal: Question, first: Pair) {

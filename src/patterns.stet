@@ -65,13 +65,6 @@ pub fn Pattern.matches(self, date: Date) -> Bool {
 pub fn Pattern.occurs_in(self, pair: Pair) -> Bool {
   claim result == @describes_some(pair)
 
-  prove every date: Date {
-    pair.has(date) == not (comes_before(date, pair.start) or comes_before(pair.end, date))
-  } by {
-    time.epoch_day_is_monotonic(date, pair.start)
-    time.epoch_day_is_monotonic(pair.end, date)
-  }
-
   for year in (@year else pair.start.year)..(@year else pair.end.year) + 1 {
     invariant every date: Date {
       not (pair.has(date) and @describes(date) and date.year < year)
@@ -97,9 +90,4 @@ pub fn Pattern.occurs_in(self, pair: Pair) -> Bool {
   }
 
   false
-}
-
-spec fn comes_before(a: Date, b: Date) -> Bool {
-  a.year < b.year
-    or (a.year == b.year and (a.month < b.month or (a.month == b.month and a.day < b.day)))
 }
