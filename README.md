@@ -19,10 +19,44 @@ Give two or more calculators, each as `NAME=COMMAND`. A command is split into wo
 | `-n N` | Pairs for each convention | 1000 |
 | `--from DATE`, `--to DATE` | The range of the dates | 1900-01-01 to 2199-12-31 |
 | `--tolerance YEARS` | How far year fractions may differ, read to 24 decimal places. Days have to be equal | 1e-9 |
+| `--known FILE` | Differences to set aside, as described below | none |
 | `--timeout TIME` | The time for one answer, including a calculator's start-up | 10s |
 | `--seed N` | Repeats a run's pairs | random, and printed |
 
-The exit code is 0 if the calculators agree, 1 if a disagreement is reported, and 2 for a wrong command line or a calculator that can't be started. It's 3 if no disagreement is reported but the run is inconclusive: there was a fault, a disagreement didn't repeat, or a convention was never answered.
+The exit code is 0 if the calculators agree or only have known differences, 1 if a disagreement is reported, and 2 for a wrong command line, a bad `--known` file or a calculator that can't be started. It's 3 if no disagreement is reported but the run is inconclusive: there was a fault, a disagreement didn't repeat, or a convention was never answered.
+
+## Setting known differences aside
+List the differences that you know of in a file, to see the rest and to pass a run that has nothing new. examples/known.txt has the sample's three bugs:
+
+    old 30/360-US start=*-02-last days=3 years=0.009
+    old 30E/360 end=*-*-31 days=1 years=0.003
+    old ACT/ACT-ISDA spans=1900-*-* years=0.003
+    old ACT/ACT-ISDA spans=2100-*-* years=0.003
+
+So this exits with 0:
+
+    tmp/referee --seed 1 --known examples/known.txt old='python3 examples/calculator.py --legacy' new='python3 examples/calculator.py'
+
+The report lists each line with the generated cases on which it covered a difference, or with `never seen`, and the table gains a `Known` column.
+
+    Known: old 30/360-US start=*-02-last days=3 years=0.009
+      143 cases, first 30/360-US 1900-02-28 2134-06-12
+    ...
+    Only known differences, in 359 cases (seed 1)
+
+A line has a calculator, a convention or `*` for any, and then terms in any order, each once at most. It needs at least one allowance, and all of its conditions have to hold.
+
+| Term | Kind | Meaning |
+|-|-|-|
+| `start=P`, `end=P` | condition | That date matches P |
+| `spans=P` | condition | Some date from the start to the end, both included, matches P |
+| `days=N` | allowance | The days may differ by up to N. Otherwise they have to be equal |
+| `years=Y` | allowance | The fractions may differ by up to Y, which is read like `--tolerance`. A gap within the tolerance is always allowed |
+| `refused` | allowance | This calculator may refuse where the other answers. Nothing else covers a refusal |
+
+P is written as a date, but any part may be `*`, and the day may be `last`. N and Y may be `any`. Blank lines and those beginning with `#` are skipped. A line may name a calculator or a convention that isn't in the run. A bad line, such as one with a negative allowance or a P that no real date matches, is named by its number before any calculator starts.
+
+A difference between two calculators is known if one line names either of them and covers all of it. Lines are never added together. A known difference isn't shrunk, and counts as no difference while another is shrunk or run again. A case counts as known if some calculators differ on it, every such difference is known, and every calculator replied without a fault, even a late one. A line counts a case however the table does, and several lines can count the same one.
 
 ## Writing a calculator
 Read a question from each line of standard input, write one line that begins with the question's number, and flush it. Exit with 0 when the input ends. Use standard error for anything else.
@@ -40,19 +74,20 @@ One pair is smaller than another if it spans fewer days. Ties go to the dates th
 
 A case is shrunk for every two calculators that differ on it, for as long as those two still differ. So steady calculators without faults get the pairs that each two of them would get alone. Each pair is reported once, with every calculator's answer. A case counts once in each finding that it leads to, and once in the table.
 
-Two bugs between the same two calculators can still hide each other, if they're in the same convention. So run the referee again after a fix.
+Two bugs between the same two calculators can still hide each other, if they're in the same convention. So run the referee again after a fix, or after listing the one that it found in `--known`.
 
 ## What's proved, and what isn't
-A *reply* is what the referee makes of one calculator's output for one question: an answer, a refusal or a fault. A calculator that's been given up on has none. The proofs about findings and counts start from the replies, and stop before the report is written.
+A *reply* is what the referee makes of one calculator's output for one question: an answer, a refusal or a fault. A calculator that's been given up on has none. The proofs about findings and counts start from the replies and from the known lines as they were read, and stop before the report is written. A difference is *new* if it isn't known.
 
 Proved:
 - **Dates.** The validity function is right for any year, month and day. Every question is about calendar dates from `--from` to `--to`, whether it was generated, shrunk or run again. Writing the dates into its line is only tested.
 - **Shrinking.** Each step proposes only strictly smaller pairs, and never a longer one. Shrinking ends, provided that each question gets a reply or a timeout. It only moves to a pair that was taken to disagree, and only stops when each proposal has been taken not to. A proposal is asked once more if one of the two calculators had a fault. It's only tested that earlier proposals are remembered rightly, that the proposals are enough to reach a simple pair, and that this is the pair that's reported.
-- **Findings.** The replies kept for a finding disagree, by your `--tolerance`. A case that disagreed is shrunk for every two calculators that differ on it, and if that leads to a finding, those two differ in it then. It's only tested that steady calculators always get such a finding, that it still shows their difference in the report, and that its cases are counted rightly.
-- **Counts.** A case is counted once, by all of the calculators' replies. It's counted as agreed exactly when every calculator answered, with the same days, and with every two fractions within the tolerance. So a fault never agrees, and nor does a calculator that wasn't asked. A second answer, however late, or a fault while a calculator sits out, then moves its case to the faulted ones. That's only tested, as is the rule that no case is skipped.
-- **The conclusion.** The run only concludes that the calculators agree, with exit code 0, if every calculator replied to every question without a fault or a disagreement, and no calculator had a fault after its input was closed.
+- **Known differences.** A difference between two calculators is taken as known exactly when one line names either of them, fits the convention and the dates, and allows both the days and the fraction, or that calculator's refusal. That includes matching the patterns, for any span. Reading the file, matching its names to the calculators, and each line's count and first case are only tested.
+- **Findings.** The replies kept for a finding have a new difference, by your `--tolerance` and your file. A case is shrunk for every two calculators that have a new difference on it, and if that leads to a finding, those two have one in it then. A case with none causes no further questions. It's only tested that steady calculators always get such a finding, that it still shows their difference in the report, and that its cases are counted rightly.
+- **Counts.** A case is counted once, by all of the calculators' replies. It's counted as agreed exactly when every calculator answered, with the same days, and with every two fractions within the tolerance. It's counted as known exactly when every calculator answered or refused, some differ, and no difference is new. So a case with a fault, or with a calculator that wasn't asked, is never agreed or known. A second answer, however late, or a fault while a calculator sits out, then moves an agreed or known case to the faulted ones. That's only tested, as is the rule that no case is skipped.
+- **The conclusion.** The run only concludes that the calculators agree, with exit code 0, if every calculator replied to every question without a fault or any difference, even a known one, and no calculator had a fault after its input was closed. The only other way to exit with 0 has the same conditions, except that known differences are allowed.
 - **Faults.** While a question is open, a calculator's exit is a fault, and so is any output after its answer. Later output never undoes a fault. A reply that's a fault is logged under that calculator's name, its process is seen to end, and it's started again before the next question that it's asked. Which questions it's left out of, and so when it's given up on, is only tested. Starting and stopping the processes, collecting their output, timeouts, and listing the logged faults in the report are only tested too.
 
 Checked on every run: a finding only names a pair once it has disagreed three more times, each after all the calculators were restarted. That goes for its minimal pair, whose answers are from the last of those runs, and for its first case. Two more calculators that shrink to the same pair only get runs of their own if it doesn't yet show them differing. The other cases that it counts aren't run again. That there are three such runs, and that each disagreed, is proved at the places where a finding is added and its first case is named. A calculator that answers at random could still pass the check by chance.
 
-Only tested, besides the above: reading the command line and the calculators' lines, naming a calculator whose answer changed, Ctrl-C, and the report's text. The tests compare the whole command with a plain model, on two to five simulated calculators with generated quirks, and the scripts in test/ run real processes.
+Only tested, besides the above: reading the command line and the calculators' lines, naming a calculator whose answer changed, Ctrl-C, and the report's text. The tests compare the whole command with a plain model, on two to five simulated calculators with generated quirks and known differences, and the scripts in test/ run real processes.
