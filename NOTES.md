@@ -1,7 +1,7 @@
 # Notes
 
 ## Open questions
-1. Should a late fault make a refused case faulted without `--known` too? The ticket for `--known` says that a fault, "even a late one", makes a case faulted, and also that nothing changes without the option. So a case that every calculator refused moves to Faulted with `--known`, and stays under Refused without it. The exit code and the last line are the same either way.
+1. Should a pair in the `--pairs` file be asked if it reaches outside `--from` to `--to`? The ticket says that my pairs are asked exactly as written, and doesn't call such a line bad. But rule 1 says that no calculator gets a date outside the range, and skipping the pair would break rule 10. So the run exits with 2 before any calculator starts, and names the line. That goes for the default range too. Widening the range gets the pair asked, though it also changes the generated pairs.
 
 ## Rules that must always hold
 1. Every date that a calculator gets is a real calendar date, inside the range that I asked for.
@@ -13,6 +13,8 @@
 7. If two steady calculators differ on a case in a way that isn't known, the report has a pair on which those two differ in a way that isn't known, whatever other calculators are in the run.
 8. A difference is set aside only if one line of my `--known` file covers all of it.
 9. No line of that file excuses a fault.
+10. A run that exits with 0 has asked every pair of my `--pairs` file, for every convention.
+11. If two steady calculators differ on a pair of mine in a way that isn't known, I'm never told that they agree, or that they have only known differences.
 
 ## Other rules
 - "Never counted as agreeing" goes case by case. A fault spoils its own case, and the calculator's other answers still count, although the run never exits with 0.
@@ -21,10 +23,10 @@
 - A refusal disagrees with an answer, unless that's known. A case that every calculator refuses counts as refused, and not as agreed.
 - If one calculator has a fault and the others disagree, the case counts as a disagreement, and the fault is listed too.
 - A fault is charged to the question that was open when it showed. Only a calculator's first fault in a turn is listed, and it's then stopped.
-- If a calculator exits or writes while it's left out of a question, the fault is charged to the last question that it was asked, and that case no longer counts as agreed or known.
+- If a calculator exits or writes while it's left out of a question, the fault is charged to the last question that it was asked, and that case no longer counts as agreed, known or refused.
 - Whether a question counts toward giving up is settled when its turn ends. An answer that was sound then saves the calculator, even if it's later repeated or changed.
 - A calculator that's been given up on shows as `given up` in every finding of that convention, even one that was made earlier.
-- A line that begins with the number of an earlier, agreed or known case makes that case count as faulted too, however late it comes.
+- A line that begins with the number of an earlier, agreed, known or refused case makes that case count as faulted too, however late it comes.
 - Faults are grouped by calculator, kind and convention. The first of each group is announced on standard error as soon as its turn ends, and is shown in the report with the last 2,000 bytes of that calculator's standard error. Faults aren't shrunk.
 - While it's being shrunk or run again, a pair is asked once more if one of the two calculators has a fault. If it meets another, those two are taken not to differ on it.
 - Every calculator is asked the questions of a shrinking, except one that has both answered a question about that convention and failed to answer one. That's only asked when it's one of the two, or when a pair is run again.
@@ -38,6 +40,8 @@
 - Dates have years from 0000 to 9999, on the Gregorian calendar throughout.
 - A case that's still being asked or shrunk when the run is interrupted is left out of the counts, including those of the known differences, and the findings. The faults that it met until then are listed.
 - A known difference isn't run again, so an answer that a restart would change goes unnoticed there. If a case is run again for another difference, a changed answer is a fault, however little it changed beyond the tolerance.
-- In the `--known` file, a `#` after leading spaces still begins a comment, but one after a word doesn't. A calculator called `*` is just a name.
+- In the `--known` and `--pairs` files, a `#` after leading spaces still begins a comment, but one after a word doesn't.
+- In the `--known` file, a calculator called `*` is just a name.
 - A date pattern has four digits for a year, and two for a month or a day. It has to match some date from 0000 to 9999, but needn't match one from `--from` to `--to`.
 - `days=` takes a whole number of any size. `days=0` and `years=0` count as allowances, though they add nothing.
+- A pair of mine that's outside the range is only named if the file has no bad line, even a later one.
