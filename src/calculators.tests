@@ -25,6 +25,10 @@ pub fn run(program: Str) -> u8 {
     return 70
   }
 
+  if program == "refuses-again" {
+    io.write_stdout("1 error no\n") catch _ { return 70 }
+  }
+
   0
 }
 
@@ -37,7 +41,7 @@ data Crash {}
 fn reply(program: Str, asked: Int, number: Str, convention: Str, start: Date, end: Date) {
   var days = time.days_between(start, end), years: Text? = none
   match program {
-    "good" | "logs" => {}
+    "good" | "logs" | "refuses-again" => {}
     "one-more" => days += 1
     "short-years" => years = "{2 * days}e-3"
     "off-by-1e-9" => years = "{days}000001e-9"

@@ -623,11 +623,10 @@ test "a second answer spoils its case, even if it follows the next answer" with 
   })
 }
 
-test "a second answer is charged to its own convention, and only takes back an agreement"
-    with scenarios {
+test "a second answer is charged to its own convention" with scenarios {
   (conventions, first, second) = each(
     ("-c A -c B", "A 2 1 0 0 0 1", "B 2 1 0 0 0 1"),
-    ("-c A -c TYPO", "A 2 1 0 0 0 1", "TYPO 2 0 0 0 2 0"),
+    ("-c A -c TYPO", "A 2 1 0 0 0 1", "TYPO 2 0 0 0 1 1"),
   )
   with_calculators(() => {
     result = run_command("-n 2 {conventions} a=good b=corrects-second")
@@ -644,11 +643,28 @@ test "a second answer spoils its case, however late it comes" with scenarios {
   })
 }
 
+test "a late fault spoils a case that every calculator refused, without --known too"
+    with scenarios {
+  with_calculators(() => {
+    result = run_command("--seed 1 -n 3 -c TYPO late=refuses-again no=good")
+    expect result.exit_code == 3 and result.stdout == """
+      Fault: late answered out of turn (1 time)
+        first after its input was closed: it wrote "1 error no"
+
+      Convention  Cases  Agreed  Disagreed  Unrepeated  Refused  Faulted
+      TYPO            3       0          0           0        2        1
+
+      Inconclusive: 1 fault (seed 1)
+
+      """
+  })
+}
+
 type CaseNumber = Int where 1 <= it <= 9
 type Named = List<CaseNumber> where it.size <= 4
 type Lead = nothing | own_answer | babble
 
-test "a case is agreed unless its turn had a fault, or a later line gave its number again" (
+test "a case is faulted just if its turn had a fault, or a later line gave its number again" (
   at: CaseNumber,
   lead: Lead,
   named: Named,
@@ -669,12 +685,12 @@ test "a case is agreed unless its turn had a fault, or a later line gave its num
     result = run_command(
       "-n 3 -c A -c B -c TYPO --from 2024-02-29 --to 2024-02-29 a=good \"b=interjects at={at} '{text}'\""
     )
-    for convention, numbers in Map.of_pairs([("A", [1, 4, 7]), ("B", [2, 5, 8])]) {
+    cases = Map.of_pairs([("A", [1, 4, 7]), ("B", [2, 5, 8]), ("TYPO", [3, 6, 9])])
+    for convention, numbers in cases {
       spoiled = numbers.count(number => number == at or (number < at and named.has(number)))
-      expect row(result, convention) == "{convention} 3 {3 - spoiled} 0 0 0 {spoiled}"
+      (agreed, refused) = if convention == "TYPO" { (0, 3 - spoiled) } else { (3 - spoiled, 0) }
+      expect row(result, convention) == "{convention} 3 {agreed} 0 0 {refused} {spoiled}"
     }
-
-    expect row(result, "TYPO") == if at % 3 == 0 { "TYPO 3 0 0 0 2 1" } else { "TYPO 3 0 0 0 3 0" }
   })
 }
 

@@ -200,7 +200,7 @@ fn Referee.count(edit self, question: Question, replies: [Reply]) {
     }
     :refused => {
       @tally(question.convention).refused += 1
-      if @plan.has_known_file { @keep_number(question.convention, :refused) }  // See NOTES.md.
+      @keep_number(question.convention, :refused)
     }
     :faulted => @tally(question.convention).faulted += 1
   }
