@@ -134,13 +134,16 @@ pub data BadLine { number: Int, problem: Problem }
 pub fn parse(file: Str, calculators: [Text]) -> List<Line> {
   var lines = List<Line>()
   for at, text in file.lines() {
-    if text.is_blank() or text.trim_start().starts_with("#") { continue }
+    if is_skipped(text) { continue }
     line = parse_line(text, calculators) catch problem { fail BadLine { number: at + 1, problem } }
     lines.push(line)
   }
 
   lines
 }
+
+// A blank line or a comment, here or in the --pairs file.
+pub fn is_skipped(text: Str) -> Bool { text.is_blank() or text.trim_start().starts_with("#") }
 
 fn parse_line(text: Str, calculators: [Text]) -> Line {
   words = text.words().list()

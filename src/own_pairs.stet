@@ -1,0 +1,36 @@
+// The pairs that the analyst wants asked, one to each line of a file.
+//
+//     2024-05-15 2024-11-15
+import time { Date }
+import ./known
+import ./pairs { Pair }
+
+pub table Problem | message: LogLine {
+  not_two_dates   | "it needs a start and an end, such as 2024-05-15 2024-11-15"
+  backward        | "its start is after its end"
+  out_of_range    | "it has a date before --from or after --to, so widen those to have it asked"
+}
+
+pub data BadLine { number: Int, problem: Problem }
+
+// No calculator may get a date outside `range`, and no pair may be left out. So a file with such a
+// date is refused, though any mistake in the file itself is named first.
+pub fn parse(file: Str, range: Pair) -> List<Pair> {
+  var listed = List<Pair>(), first_outside: Int? = none
+  for at, text in file.lines() {
+    if known.is_skipped(text) { continue }
+    pair = parse_line(text) catch problem { fail BadLine { number: at + 1, problem } }
+    if first_outside is none and not range.covers(pair) { first_outside = at + 1 }
+    listed.push(pair)
+  }
+
+  if first_outside is some(number) { fail BadLine { number, problem: :out_of_range } }
+  listed
+}
+
+fn parse_line(text: Str) -> Pair {
+  [start, end] = text.words().list() else fail Problem.not_two_dates
+  Pair.of(parse_date(start), parse_date(end)) else fail Problem.backward
+}
+
+fn parse_date(text: Str) -> Date { Date.parse(text) else fail Problem.not_two_dates }
