@@ -16,9 +16,9 @@ const max_remembered = 1_000_000
 // and then got a pair reported by chance.
 const confirmations = 3
 
-// `replies` are from the calculators after a restart. `cases` is how many generated cases shrank to
-// this pair, and `first_seen` is the first of them, if that survived the restarts too. A case is
-// only counted once all of its shrinking is done.
+// `replies` are from the calculators after a restart. `cases` is how many cases shrank to this
+// pair, and `first_seen` is the first of them, if that survived the restarts too. A case is only
+// counted once all of its shrinking is done.
 pub data Finding {
   question: Question,
   replies: List<Reply>,
@@ -26,7 +26,7 @@ pub data Finding {
   cases: Int = 0,
 }
 
-// A generated question, and the replies that disagreed about it.
+// A listed or generated question, and the replies that disagreed about it.
 data Case { question: Question, replies: List<Reply> }
 
 pub type Inquiry {

@@ -7,6 +7,7 @@ import sockets
 import system
 import time { Date }
 import ./known { Criteria }
+import ./own_pairs
 import ./pairs { Pair }
 import ./panel { Calculator, Panel }
 import ./protocol { Convention }
@@ -28,7 +29,8 @@ data Options {
   calculators: List<Text>,  // two or more, each as NAME=COMMAND
   // a convention to try, in place of the usual five
   conventions: List<Convention>,
-  cases: Cases = 1000,  // how many pairs to generate for each convention
+  pairs: cli.File?,  // your own pairs to ask first, a start and an end to each line
+  cases: Int = 1000,  // how many pairs to generate for each convention
   seed: Int?,  // repeat the pairs of an earlier run
   from: Date = Date { year: 1900, month: 1, day: 1 },  // the earliest date
   to: Date = Date { year: 2199, month: 12, day: 31 },  // the latest date
@@ -40,6 +42,7 @@ data Options {
 Options is cli.Cli {
   calculators as "CALCULATOR"
   conventions as "-c --convention NAME"
+  pairs as "--pairs FILE"
   cases as "-n --cases N"
   from as "--from DATE"
   to as "--to DATE"
@@ -47,7 +50,6 @@ Options is cli.Cli {
   known as "--known FILE"
 }
 
-type Cases = Int where it >= 1, "has to be at least 1"
 type Timeout = Duration where it > 0s, "has to be more than 0s"
 
 fn read_plan() -> Plan {
@@ -61,6 +63,9 @@ fn read_plan() -> Plan {
   }
 
   options = cli.read<Options>("referee")
+  fewest_cases = if options.pairs is none { 1 } else { 0 }
+  if options.cases < fewest_cases { fail invalid("--cases: has to be at least {fewest_cases}") }
+
   calculators = options.calculators.map(operand => parse_calculator(operand))
   if calculators.size < 2 {
     fail invalid("it takes at least two calculators to disagree")
@@ -83,6 +88,7 @@ fn read_plan() -> Plan {
     } else {
       options.conventions
     },
+    own_pairs: if options.pairs is some(file) { read_pairs(file.path(), range) } else { [] },
     cases: options.cases,
     seed: options.seed else Random.below(1_000_000_000),
     range,
@@ -99,6 +105,16 @@ fn read_known(file: Path, calculators: [Calculator]) -> List<known.Line> {
   known.parse(contents.utf8_lossy(), calculators.map(calculator => calculator.name)) catch bad {
     fail invalid("--known: line {bad.number}: {bad.problem.message}")
   }
+}
+
+fn read_pairs(file: Path, range: Pair) -> List<Pair> {
+  contents = io.read(file) catch e { fail invalid("--pairs: {e}") }
+  listed = own_pairs.parse(contents.utf8_lossy(), range) catch bad {
+    fail invalid("--pairs: line {bad.number}: {bad.problem.message}")
+  }
+
+  if listed.is_empty() { fail invalid("--pairs: the file has no pairs") }
+  listed
 }
 
 fn parse_calculator(operand: Str) -> Calculator {

@@ -1,4 +1,4 @@
-// Puts generated cases to the calculators, and keeps the score.
+// Puts the analyst's own cases and the generated ones to the calculators, and keeps the score.
 import bitset { BitSet }
 import random
 import ./duos
@@ -14,7 +14,8 @@ import ./verdict { Reply, Verdict }
 pub data Plan {
   calculators: List<Calculator>,
   conventions: List<Convention>,
-  cases: Int,
+  own_pairs: List<Pair>,
+  cases: Int,  // how many pairs to generate
   seed: Int,
   range: Pair,
   criteria: Criteria,
@@ -60,7 +61,8 @@ pub spec fn was_nothing_new(plan: Plan) -> Bool {
 
 // If the task is canceled, this returns what was found until then.
 pub fn run(plan: Plan) -> Results {
-  // No question has a date outside the range, whether it was generated, shrunk or run again.
+  // No question has a date outside the range, whether it was listed, generated, shrunk or run
+  // again.
   claim before Panel.ask(_, question, _) { plan.range.covers(question.pair) }
 
   // Nothing is reported that's within the analyst's tolerance, or known.
@@ -107,8 +109,12 @@ fn Referee.try_cases(edit self) {
     last Panel.close returned faults and (faults.is_empty() or not @panel.faults.is_empty())
   }
 
-  var rng = random.new(@plan.seed)
   conventions = @results.tallies.keys()
+  for pair in copy @plan.own_pairs {
+    for convention in conventions { @try_case(Question { convention, pair }) }
+  }
+
+  var rng = random.new(@plan.seed)
   for _ in 0..@plan.cases {
     pair = generate.draw_pair(edit rng, @plan.range)
     for convention in conventions { @try_case(Question { convention, pair }) }

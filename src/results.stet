@@ -4,7 +4,7 @@ import ./inquiry { Finding }
 import ./protocol { Convention, Question }
 import ./standing { GivenUp }
 
-// How a convention's generated cases came out. The questions asked while shrinking aren't counted.
+// How a convention's cases came out. The questions asked while shrinking aren't counted.
 // A case is `unrepeated` if it led to no disagreement that survived a restart.
 pub data Tally {
   agreed: Int = 0,
@@ -19,7 +19,7 @@ pub fn Tally.cases(self) -> Int {
   @agreed + @known + @disagreed + @unrepeated + @refused + @faulted
 }
 
-// The generated cases on which one line of the --known file covered a difference.
+// The cases on which one line of the --known file covered a difference.
 pub data Sightings { first: Question, cases: Int }
 
 pub data Results {
