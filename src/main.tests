@@ -895,7 +895,11 @@ test "any known differences are set aside as a plain model says" (
   seed: Int,
   rules: Rules,
 ) with scenarios {
-  // Each calculator has a sound habit of its own, so that the lines have plenty to cover.
+  check_against_model(varied_habits(size, usual, changes), tolerance, seed, rules)
+}
+
+// Each calculator has a sound habit of its own, so that the lines have plenty to cover.
+fn varied_habits(size: PanelSize, usual: [u8; 5], changes: Quirks) -> List<List<Habit>> {
   sound = Habit.all.filter(habit => not habit.is_fault)
   var habits =
     List.filled_by(size, at => List.filled(quirks.pairs.size, sound[usual[at] % sound.size]))
@@ -903,7 +907,30 @@ test "any known differences are set aside as a plain model says" (
     habits[it.calculator % size][it.pair % quirks.pairs.size] = it.habit
   }
 
-  check_against_model(habits, tolerance, seed, rules)
+  habits
+}
+
+type Picks = List<u8> where 1 <= it.size <= 6
+type Generated = Size where it <= 4
+
+test "my own pairs are counted and reported like generated ones, as a plain model says" (
+  size: PanelSize,
+  usual: [u8; 5],
+  changes: Quirks,
+  tolerance: Tenths,
+  seed: Int,
+  rules: Rules?,
+  picks: Picks,
+  generated: Generated,
+) with scenarios {
+  mine = picks.map(pick => quirks.pairs[pick % quirks.pairs.size])
+  check_against_model(varied_habits(size, usual, changes), tolerance, seed, rules, mine, generated)
+}
+
+test "whatever a calculator does on just one pair of mine, it counts" with scenarios {
+  var habits = List.filled(2, List.filled(quirks.pairs.size, Habit.right))
+  habits[1][each(0..quirks.pairs.size)] = each(Habit.all)
+  check_against_model(habits, 0, 1, mine: quirks.pairs, generated: 0)
 }
 
 test "a line that allows everything sets aside any habit but a fault" with scenarios {
@@ -923,24 +950,30 @@ test "a line that allows everything sets aside any habit but a fault" with scena
 }
 
 // `planned` has a row for each calculator, with its habit for each pair. `rules` is none for a run
-// without --known.
+// without --known, and `mine` is empty for one without --pairs.
 fn check_against_model(
   planned: [List<Habit>],
   tolerance: Int,
   seed: Int,
   rules: List<Rule>? = none,
+  mine: List<Text> = [],
+  generated: Size = 8,
 ) {
   var rng = random.new(seed)
-  drawn =
-    List.filled_by(8, _ => generate.draw_pair(edit rng, pair(quirks.first_day, quirks.last_day)))
+  range = pair(quirks.first_day, quirks.last_day)
+  drawn = mine.map(dates => pair(dates[..10], dates[11..]))
+    + List.filled_by(generated, _ => generate.draw_pair(edit rng, range))
 
-  var arguments = "-n 8 -c A --seed {seed} --tolerance 0.{tolerance}"
+  var arguments = "-n {generated} -c A --seed {seed} --tolerance 0.{tolerance}"
   arguments += " --from {quirks.first_day} --to {quirks.last_day}"
   for at, own in planned {
     arguments += " 'c{at}=quirky {own.map(it => it.name).join(" ")}'"
   }
 
+  if not mine.is_empty() { arguments += " --pairs pairs.txt" }
+
   with_calculators(() => {
+    write_file("pairs.txt", mine.join("\n"))
     result = if rules is some(lines) {
       run_knowing(lines.map(rule => rule.line()).join("\n"), arguments)
     } else {
@@ -968,7 +1001,8 @@ fn check_against_model(
     }
 
     known_cell: Text = if rules is none { "" } else { " {set_aside}" }
-    expect row(result, "A") == "A 8 {agreed}{known_cell} {disagreed} 0 {refused} {faulted}"
+    expect row(result, "A")
+      == "A {cases.size} {agreed}{known_cell} {disagreed} 0 {refused} {faulted}"
     expect result.exit_code == exit_code
     expect result.stdout.contains("The calculators agree") == (exit_code == 0 and set_aside == 0)
     expect result.stdout.contains("Only known differences, in {set_aside} case")
