@@ -45,3 +45,4 @@
 - A date pattern has four digits for a year, and two for a month or a day. It has to match some date from 0000 to 9999, but needn't match one from `--from` to `--to`.
 - `days=` takes a whole number of any size. `days=0` and `years=0` count as allowances, though they add nothing.
 - A pair of mine that's outside the range is only named if the file has no bad line, even a later one.
+- If `--pairs` is given twice, only the last file is read, as with `--known`.

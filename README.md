@@ -16,14 +16,41 @@ Give two or more calculators, each as `NAME=COMMAND`. A command is split into wo
 | Option | Meaning | Default |
 |-|-|-|
 | `-c NAME` | A convention to try. It can be any word, and can be repeated | ACT/360, ACT/365F, ACT/ACT-ISDA, 30/360-US, 30E/360 |
-| `-n N` | Pairs for each convention | 1000 |
-| `--from DATE`, `--to DATE` | The range of the dates | 1900-01-01 to 2199-12-31 |
+| `--pairs FILE` | Your own pairs, which are asked first, as described below | none |
+| `-n N` | Generated pairs for each convention. With `--pairs`, it can be 0 | 1000 |
+| `--from DATE`, `--to DATE` | The range of the dates, including your own | 1900-01-01 to 2199-12-31 |
 | `--tolerance YEARS` | How far year fractions may differ, read to 24 decimal places. Days have to be equal | 1e-9 |
 | `--known FILE` | Differences to set aside, as described below | none |
 | `--timeout TIME` | The time for one answer, including a calculator's start-up | 10s |
 | `--seed N` | Repeats a run's pairs | random, and printed |
 
-The exit code is 0 if the calculators agree or only have known differences, 1 if a disagreement is reported, and 2 for a wrong command line, a bad `--known` file or a calculator that can't be started. It's 3 if no disagreement is reported but the run is inconclusive: there was a fault, a disagreement didn't repeat, or a convention was never answered.
+The exit code is 0 if the calculators agree or only have known differences, 1 if a disagreement is reported, and 2 for a wrong command line, a bad `--known` or `--pairs` file, or a calculator that can't be started. It's 3 if no disagreement is reported but the run is inconclusive: there was a fault, a disagreement didn't repeat, or a convention was never answered.
+
+## Trying your own pairs
+Generated pairs seldom land on a bond's coupon periods. List those in a file, or the last report's pairs after a fix. examples/pairs.txt has:
+
+    # 4.25% of 2054
+    2024-05-15 2024-11-15
+    2024-11-15 2025-05-15
+
+    # 4% of 2030, which pays at month ends
+    2024-08-31 2025-02-28
+    2025-02-28 2025-08-31
+
+With `-n 0`, they're asked alone:
+
+    tmp/referee --seed 1 -n 0 --pairs examples/pairs.txt old='python3 examples/calculator.py --legacy' new='python3 examples/calculator.py'
+
+The last period meets two of the sample's bugs, and the report begins like this.
+
+    Disagreement: 30/360-US 2023-02-28 2023-03-01
+      old  3 days  0.008333333333333333
+      new  1 day   0.002777777777777778
+      shrunk from 1 case, first 2025-02-28 to 2025-08-31
+
+Your pairs come first, in order, and each is asked for every convention before the next. One that's listed twice counts twice. They're counted, set aside and shrunk like the generated pairs, which follow and are the same for a seed as without `--pairs`.
+
+A line has a start and an end, with spaces or tabs between them. Blank lines and those beginning with `#` are skipped. A file with no pairs is refused. So is a line that isn't two dates, or whose start is after its end, or that has a date outside `--from` to `--to`, and it's named by its number before any calculator starts.
 
 ## Setting known differences aside
 List the differences that you know of in a file, to see the rest and to pass a run that has nothing new. examples/known.txt has the sample's three bugs:
@@ -37,7 +64,7 @@ So this exits with 0:
 
     tmp/referee --seed 1 --known examples/known.txt old='python3 examples/calculator.py --legacy' new='python3 examples/calculator.py'
 
-The report lists each line with the generated cases on which it covered a difference, or with `never seen`, and the table gains a `Known` column.
+The report lists each line with the cases on which it covered a difference, or with `never seen`, and the table gains a `Known` column.
 
     Known: old 30/360-US start=*-02-last days=3 years=0.009
       143 cases, first 30/360-US 1900-02-28 2134-06-12
