@@ -107,14 +107,15 @@ Two bugs between the same two calculators can still hide each other, if they're 
 A *reply* is what the referee makes of one calculator's output for one question: an answer, a refusal or a fault. A calculator that's been given up on has none. The proofs about findings and counts start from the replies and from the known lines as they were read, and stop before the report is written. A difference is *new* if it isn't known.
 
 Proved:
-- **Dates.** The validity function is right for any year, month and day. Every question is about calendar dates from `--from` to `--to`, whether it was generated, shrunk or run again. Writing the dates into its line is only tested.
+- **Dates.** The validity function is right for any year, month and day. Every question is about calendar dates from `--from` to `--to`, whether it was your own, generated, shrunk or run again. Writing the dates into its line is only tested.
+- **Your own pairs.** If the file is accepted, each line that isn't blank or a comment is read as the two dates that it has. A run that exits with 0 has asked each of those pairs, for every convention of the run. So by the conclusion below, it met no new difference on any of them. Opening the file, telling blank lines and comments apart, accepting every good file, naming its first bad line, the order of the questions, and counting a repeated pair twice are only tested.
 - **Shrinking.** Each step proposes only strictly smaller pairs, and never a longer one. Shrinking ends, provided that each question gets a reply or a timeout. It only moves to a pair that was taken to disagree, and only stops when each proposal has been taken not to. A proposal is asked once more if one of the two calculators had a fault. It's only tested that earlier proposals are remembered rightly, that the proposals are enough to reach a simple pair, and that this is the pair that's reported.
 - **Known differences.** A difference between two calculators is taken as known exactly when one line names either of them, fits the convention and the dates, and allows both the days and the fraction, or that calculator's refusal. That includes matching the patterns, for any span. Reading the file, matching its names to the calculators, and each line's count and first case are only tested.
 - **Findings.** The replies kept for a finding have a new difference, by your `--tolerance` and your file. A case is shrunk for every two calculators that have a new difference on it, and if that leads to a finding, those two have one in it then. A case with none causes no further questions. It's only tested that steady calculators always get such a finding, that it still shows their difference in the report, and that its cases are counted rightly.
-- **Counts.** A case is counted once, by all of the calculators' replies. It's counted as agreed exactly when every calculator answered, with the same days, and with every two fractions within the tolerance. It's counted as known exactly when every calculator answered or refused, some differ, and no difference is new. So a case with a fault, or with a calculator that wasn't asked, is never agreed or known. A second answer, however late, or a fault while a calculator sits out, then moves an agreed, known or refused case to the faulted ones. That's only tested, as is the rule that no case is skipped.
+- **Counts.** A case is counted once, by all of the calculators' replies. It's counted as agreed exactly when every calculator answered, with the same days, and with every two fractions within the tolerance. It's counted as known exactly when every calculator answered or refused, some differ, and no difference is new. So a case with a fault, or with a calculator that wasn't asked, is never agreed or known. A second answer, however late, or a fault while a calculator sits out, then moves an agreed, known or refused case to the faulted ones. That's only tested, as is the rule that no generated case is skipped, and none of yours in a run that doesn't exit with 0.
 - **The conclusion.** The run only concludes that the calculators agree, with exit code 0, if every calculator replied to every question without a fault or any difference, even a known one, and no calculator had a fault after its input was closed. The only other way to exit with 0 has the same conditions, except that known differences are allowed.
 - **Faults.** While a question is open, a calculator's exit is a fault, and so is any output after its answer. Later output never undoes a fault. A reply that's a fault is logged under that calculator's name, its process is seen to end, and it's started again before the next question that it's asked. Which questions it's left out of, and so when it's given up on, is only tested. Starting and stopping the processes, collecting their output, timeouts, and listing the logged faults in the report are only tested too.
 
 Checked on every run: a finding only names a pair once it has disagreed three more times, each after all the calculators were restarted. That goes for its minimal pair, whose answers are from the last of those runs, and for its first case. Two more calculators that shrink to the same pair only get runs of their own if it doesn't yet show them differing. The other cases that it counts aren't run again. That there are three such runs, and that each disagreed, is proved at the places where a finding is added and its first case is named. A calculator that answers at random could still pass the check by chance.
 
-Only tested, besides the above: reading the command line and the calculators' lines, naming a calculator whose answer changed, Ctrl-C, and the report's text. The tests compare the whole command with a plain model, on two to five simulated calculators with generated quirks and known differences, and the scripts in test/ run real processes.
+Only tested, besides the above: reading the command line and the calculators' lines, naming a calculator whose answer changed, Ctrl-C, and the report's text. The tests compare the whole command with a plain model, on two to five simulated calculators with generated quirks, known differences and files of pairs, and the scripts in test/ run real processes.

@@ -60,6 +60,14 @@ fn read_plan() -> Plan {
       and result.criteria.tolerance == protocol.parse_years(options.tolerance)
       and result.calculators.size == options.calculators.size
       and (options.known is not none or result.criteria.known.is_empty())
+      and (options.pairs is none
+        or (last own_pairs.parse returned listed and listed == result.own_pairs))
+      and result.conventions
+        == if options.conventions.is_empty() { usual_conventions } else { options.conventions }
+  }
+
+  claim if succeeds {
+    every pair in result.own_pairs { result.range.covers(pair) }
   }
 
   options = cli.read<Options>("referee")
@@ -133,6 +141,8 @@ fn not_a_calculator() -> cli.Error {
 fn invalid(message: LogLine) -> cli.Error { cli.invalid("referee", message) }
 
 fn run(plan: Plan) -> u8 {
+  proved require every pair in plan.own_pairs { plan.range.covers(pair) }
+  claim if result == 0 { referee.were_own_pairs_asked(plan) }
   claim if result == 0 { referee.was_nothing_new(plan) }
   claim if result == 0 and plan.criteria.known.is_empty() { referee.was_all_well(plan) }
 

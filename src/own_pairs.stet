@@ -13,9 +13,27 @@ pub table Problem | message: LogLine {
 
 pub data BadLine { number: Int, problem: Problem }
 
+// Each line that isn't blank or a comment is one of these pairs.
+pub spec fn has_every_line(listed: [Pair], file: Str) -> Bool {
+  every text in file.lines() {
+    known.is_skipped(text) or any pair in listed { is_written_as(pair, text) }
+  }
+}
+
+spec fn is_written_as(pair: Pair, text: Str) -> Bool {
+  words = text.words().list()
+  words.size == 2 and Date.parse(words[0]) == pair.start and Date.parse(words[1]) == pair.end
+}
+
 // No calculator may get a date outside `range`, and no pair may be left out. So a file with such a
 // date is refused, though any mistake in the file itself is named first.
 pub fn parse(file: Str, range: Pair) -> List<Pair> {
+  claim if succeeds {
+    every pair in result { range.covers(pair) }
+  }
+
+  claim if succeeds { has_every_line(result, file) }
+
   var listed = List<Pair>(), first_outside: Int? = none
   for at, text in file.lines() {
     if known.is_skipped(text) { continue }
@@ -29,6 +47,8 @@ pub fn parse(file: Str, range: Pair) -> List<Pair> {
 }
 
 fn parse_line(text: Str) -> Pair {
+  claim if succeeds { is_written_as(result, text) }
+
   [start, end] = text.words().list() else fail Problem.not_two_dates
   Pair.of(parse_date(start), parse_date(end)) else fail Problem.backward
 }

@@ -59,8 +59,21 @@ pub spec fn was_nothing_new(plan: Plan) -> Bool {
   }
 }
 
+// The calculators have replied about this pair, for each of these conventions.
+spec fn was_asked(pair: Pair, conventions: [Convention]) -> Bool {
+  every convention in conventions {
+    Panel.ask(question: Question { convention, pair }) returned _
+  }
+}
+
+pub spec fn were_own_pairs_asked(plan: Plan) -> Bool {
+  every pair in plan.own_pairs { was_asked(pair, plan.conventions) }
+}
+
 // If the task is canceled, this returns what was found until then.
 pub fn run(plan: Plan) -> Results {
+  proved require every pair in plan.own_pairs { plan.range.covers(pair) }
+
   // No question has a date outside the range, whether it was listed, generated, shrunk or run
   // again.
   claim before Panel.ask(_, question, _) { plan.range.covers(question.pair) }
@@ -79,6 +92,9 @@ pub fn run(plan: Plan) -> Results {
   claim if succeeds and result.outcome() is :agreement | :only_known {
     last Panel.close returned faults and faults.is_empty()
   }
+
+  // Nor if a pair of the analyst's own was left out, for any convention.
+  claim if succeeds and result.outcome() is :agreement | :only_known { were_own_pairs_asked(plan) }
 
   var referee = Referee {
     plan,
@@ -101,6 +117,10 @@ pub fn run(plan: Plan) -> Results {
 // Every convention gets the same pairs, so a seed repeats them whichever conventions are chosen.
 fn Referee.try_cases(edit self) {
   claim if succeeds {
+    every pair in @plan.own_pairs { was_asked(pair, (old @results).tallies.keys()) }
+  }
+
+  claim if succeeds {
     @results.has_trouble() or @results.has_known() or was_all_well(@plan)
   }
 
@@ -110,17 +130,29 @@ fn Referee.try_cases(edit self) {
   }
 
   conventions = @results.tallies.keys()
-  for pair in copy @plan.own_pairs {
-    for convention in conventions { @try_case(Question { convention, pair }) }
-  }
+  for pair in copy @plan.own_pairs { @try_pair(pair, conventions) }
 
   var rng = random.new(@plan.seed)
   for _ in 0..@plan.cases {
-    pair = generate.draw_pair(edit rng, @plan.range)
-    for convention in conventions { @try_case(Question { convention, pair }) }
+    @try_pair(generate.draw_pair(edit rng, @plan.range), conventions)
   }
 
   _ = @panel.close()
+}
+
+fn Referee.try_pair(edit self, pair: Pair, conventions: [Convention]) {
+  claim if succeeds { was_asked(pair, conventions) }
+  claim if succeeds {
+    @results.has_trouble() or (not (old @results).has_trouble() and was_nothing_new(@plan))
+  }
+
+  claim if succeeds {
+    @results.has_trouble()
+      or @results.has_known()
+      or (not (old @results).has_known() and was_all_well(@plan))
+  }
+
+  for convention in conventions { @try_case(Question { convention, pair }) }
 }
 
 fn Referee.try_case(edit self, question: Question) {
@@ -131,6 +163,7 @@ fn Referee.try_case(edit self, question: Question) {
     counted == question and last Panel.ask(question: question) returned given and given == replies
   }
 
+  claim if succeeds { Panel.ask(question: question) returned _ }
   claim if succeeds { Referee.count.calls.size == 1 }
   claim if succeeds {
     @results.has_trouble() or (not (old @results).has_trouble() and was_nothing_new(@plan))
