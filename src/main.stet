@@ -70,6 +70,11 @@ fn read_plan() -> Plan {
     every pair in result.own_pairs { result.range.covers(pair) }
   }
 
+  // A run always has something to ask.
+  claim if succeeds {
+    result.cases >= 1 or (result.cases == 0 and not result.own_pairs.is_empty())
+  }
+
   options = cli.read<Options>("referee")
   fewest_cases = if options.pairs is none { 1 } else { 0 }
   if options.cases < fewest_cases { fail invalid("--cases: has to be at least {fewest_cases}") }

@@ -14,7 +14,7 @@ pub table Problem | message: LogLine {
 pub data BadLine { number: Int, problem: Problem }
 
 // Each line that isn't blank or a comment is one of these pairs.
-pub spec fn has_every_line(listed: [Pair], file: Str) -> Bool {
+spec fn has_every_line(listed: [Pair], file: Str) -> Bool {
   every text in file.lines() {
     known.is_skipped(text) or any pair in listed { is_written_as(pair, text) }
   }
