@@ -104,18 +104,20 @@ A case is shrunk for every two calculators that differ on it, for as long as tho
 Two bugs between the same two calculators can still hide each other, if they're in the same convention. So run the referee again after a fix, or after listing the one that it found in `--known`.
 
 ## What's proved, and what isn't
-A *reply* is what the referee makes of one calculator's output for one question: an answer, a refusal or a fault. A calculator that's been given up on has none. The proofs about findings and counts start from the replies and from the known lines as they were read, and stop before the report is written. A difference is *new* if it isn't known.
+A *reply* is a calculator's answer, refusal or fault for one question. A difference is *new* if it's beyond the tolerance and isn't known.
+
+The proofs start from your options, your known lines and the replies as the referee has read them, and stop before the report is written. So these are only tested, for every rule below: reading the command line and the `--known` file, opening the `--pairs` file, writing the questions, reading the calculators' lines, and the report's text.
 
 Proved:
-- **Dates.** The validity function is right for any year, month and day. Every question is about calendar dates from `--from` to `--to`, whether it was your own, generated, shrunk or run again. Writing the dates into its line is only tested.
-- **Your own pairs.** If the file is accepted, each line that isn't blank or a comment is read as the two dates that it has. A run that exits with 0 has asked each of those pairs, for every convention of the run. So by the conclusion below, it met no new difference on any of them. Opening the file, telling blank lines and comments apart, accepting every good file, naming its first bad line, the order of the questions, and counting a repeated pair twice are only tested.
-- **Shrinking.** Each step proposes only strictly smaller pairs, and never a longer one. Shrinking ends, provided that each question gets a reply or a timeout. It only moves to a pair that was taken to disagree, and only stops when each proposal has been taken not to. A proposal is asked once more if one of the two calculators had a fault. It's only tested that earlier proposals are remembered rightly, that the proposals are enough to reach a simple pair, and that this is the pair that's reported.
-- **Known differences.** A difference between two calculators is taken as known exactly when one line names either of them, fits the convention and the dates, and allows both the days and the fraction, or that calculator's refusal. That includes matching the patterns, for any span. Reading the file, matching its names to the calculators, and each line's count and first case are only tested.
-- **Findings.** The replies kept for a finding have a new difference, by your `--tolerance` and your file. A case is shrunk for every two calculators that have a new difference on it, and if that leads to a finding, those two have one in it then. A case with none causes no further questions. It's only tested that steady calculators always get such a finding, that it still shows their difference in the report, and that its cases are counted rightly.
-- **Counts.** A case is counted once, by all of the calculators' replies. It's counted as agreed exactly when every calculator answered, with the same days, and with every two fractions within the tolerance. It's counted as known exactly when every calculator answered or refused, some differ, and no difference is new. So a case with a fault, or with a calculator that wasn't asked, is never agreed or known. A second answer, however late, or a fault while a calculator sits out, then moves an agreed, known or refused case to the faulted ones. That's only tested, as is the rule that no generated case is skipped, and none of yours in a run that doesn't exit with 0.
-- **The conclusion.** The run only concludes that the calculators agree, with exit code 0, if every calculator replied to every question without a fault or any difference, even a known one, and no calculator had a fault after its input was closed. The only other way to exit with 0 has the same conditions, except that known differences are allowed.
-- **Faults.** While a question is open, a calculator's exit is a fault, and so is any output after its answer. Later output never undoes a fault. A reply that's a fault is logged under that calculator's name, its process is seen to end, and it's started again before the next question that it's asked. Which questions it's left out of, and so when it's given up on, is only tested. Starting and stopping the processes, collecting their output, timeouts, and listing the logged faults in the report are only tested too.
+- **Dates.** The validity function is right for any year, month and day. Every question is about calendar dates from `--from` to `--to`, whether it was your own, generated, shrunk or run again.
+- **The conclusion.** A run only exits with 0 if every calculator answered or refused every question, with no new difference and no fault listed. It only says that the calculators agree if there was no known difference either. A case that they all refused doesn't prevent that, even if it's your own, as long as each convention has some case that was answered. It's only tested that all `-n` generated pairs are asked.
+- **Your own pairs.** If the file is accepted, each line that isn't blank or a comment is read as its two dates. A run that exits with 0 has asked each of those pairs, for every convention of the run. The rest is only tested: which lines are skipped or called bad, the order of the questions, counting a repeated pair twice, and that none is left out of a run with another exit code.
+- **Known differences.** A difference between two calculators is known exactly when one line names either of them, fits the convention and the dates, and allows all of the difference. That includes matching the date patterns. Each line's count and first case are only tested.
+- **Counts.** A case is counted once. It's agreed exactly when every calculator answered, with the same days, and with every two fractions within the tolerance. It's known exactly when every calculator answered or refused, some differ, and no difference is new. So a case on which a calculator had a fault, or had been given up on, is never agreed or known. It's only tested that a late fault, such as a second answer, then moves its case to Faulted.
+- **Shrinking.** Each step proposes only strictly smaller pairs, and never a longer one. Shrinking ends, provided that each question gets a reply. It only moves to a proposal that it's told disagrees, and only stops when it's told that none does. It's only tested that it's told this rightly from the calculators' replies, and that the proposals are enough to reach a simple pair. A proposal gets a second try if one of the two calculators has a fault on it, and after another fault it's taken not to disagree.
+- **Findings.** The replies in every finding have a new difference. It's only tested that every two steady calculators with a new difference get a finding that shows it, that its pair is the minimal one, and that its cases are counted rightly.
+- **Faults.** It's a fault if a calculator exits, or writes more after its answer, while a question is open. Later output never undoes a fault. A reply that's a fault is logged under that calculator's name, and the calculator is restarted before its next question. The rest is only tested: timeouts, faults after its input is closed, giving up on it, and starting, stopping and listening to the real processes.
 
-Checked on every run: a finding only names a pair once it has disagreed three more times, each after all the calculators were restarted. That goes for its minimal pair, whose answers are from the last of those runs, and for its first case. Two more calculators that shrink to the same pair only get runs of their own if it doesn't yet show them differing. The other cases that it counts aren't run again. That there are three such runs, and that each disagreed, is proved at the places where a finding is added and its first case is named. A calculator that answers at random could still pass the check by chance.
+Checked on every run: a finding only names a pair once it has disagreed three more times, each after all the calculators were restarted. It's proved that this check is made, for the minimal pair and for the first case. The finding's other cases aren't run again. If two more calculators shrink to the same pair, it's only run again if it doesn't yet show them differing. The three runs only have to disagree, and needn't give the same answers, so a calculator that answers at random can pass the check.
 
-Only tested, besides the above: reading the command line and the calculators' lines, naming a calculator whose answer changed, Ctrl-C, and the report's text. The tests compare the whole command with a plain model, on two to five simulated calculators with generated quirks, known differences and files of pairs, and the scripts in test/ run real processes.
+Ctrl-C and naming a calculator whose answer changed are only tested too. The tests compare the whole command with a plain model, on two to five simulated calculators with generated quirks, known differences and files of pairs. The scripts in test/ run real processes.
