@@ -1697,3 +1697,50 @@ test "whatever fails, a difference on my last pair is never taken for a known on
     expect ["The calculators agree", "Only known"].all(it => not result.stdout.contains(it))
   })
 }
+
+test "a second file of pairs doesn't drop the first" with scenarios {
+  with_calculators(() => {
+    write_file("a.txt", "2023-11-15 2024-05-15\n2024-05-15 2024-11-15")
+    write_file("b.txt", "2024-11-15 2025-05-15\n")
+    result = run_command("--seed 1 -n 0 -c A --pairs a.txt --pairs b.txt may=one-coupon one=good")
+    expect result.exit_code == 1 and result.stdout == coupon_report
+  })
+}
+
+// What a run reports if it asks just the three coupon periods.
+const coupon_report = """
+  Disagreement: A 2024-05-15 2024-11-15
+    may  184 days  0.5
+    one  184 days  184e-3
+    shrunk from 1 case, first 2024-05-15 to 2024-11-15
+
+  Convention  Cases  Agreed  Disagreed  Unrepeated  Refused  Faulted
+  A               3       2          1           0        0        0
+
+  1 minimal disagreement, 0 faults (seed 1)
+
+  """
+
+test "nor does a second file of known lines, and both kinds keep the command line's order"
+    with scenarios {
+  with_calculators(() => {
+    write_file("a.txt", "2023-11-15 2024-05-15\n2024-05-15 2024-11-15\n")
+    write_file("b.txt", "2024-11-15 2025-05-15\n")
+    write_file("x.txt", "two A start=*-05-15 years=1\n")
+    write_file("y.txt", "two * start=*-11-15 years=1\n")
+    files = "--pairs b.txt --known y.txt --pairs a.txt --known x.txt"
+    result = run_command("--seed 1 -n 0 -c A {files} one=good two=rounds")
+    expect result.exit_code == 0 and result.stdout == """
+      Known: two * start=*-11-15 years=1
+        2 cases, first A 2024-11-15 2025-05-15
+      Known: two A start=*-05-15 years=1
+        1 case, first A 2024-05-15 2024-11-15
+
+      Convention  Cases  Agreed  Known  Disagreed  Unrepeated  Refused  Faulted
+      A               3       0      3          0           0        0        0
+
+      Only known differences, in 3 cases (seed 1)
+
+      """
+  })
+}
