@@ -1744,3 +1744,77 @@ test "nor does a second file of known lines, and both kinds keep the command lin
       """
   })
 }
+
+// A file for --pairs or for --known, with a line for each pick.
+data Listing { is_known: Bool, picks: Picks, has_byte_order_mark: Bool }
+type Listings = List<Listing> where 1 <= it.size <= 5
+
+fn Listing.option(self) -> Text {
+  if @is_known { "--known" } else { "--pairs" }
+}
+
+fn Listing.entries(self) -> List<Text> {
+  @picks.map(pick => {
+    if @is_known { "b * days={pick}" } else { quirks.pairs[pick % quirks.pairs.size] }
+  })
+}
+
+// Each file begins with a comment, and its last line has no end, so joining them would lose a line.
+fn Listing.contents(self) -> Text {
+  "{if @has_byte_order_mark { "\u{feff}" } else { "" }}# mine\n{@entries().join("\n")}"
+}
+
+// Writes 0.txt, 1.txt and so on, and returns the options that name them.
+fn write_listings(listings: [Listing]) -> Text {
+  var options = ""
+  for at, listing in listings {
+    write_file("{at}.txt", listing.contents())
+    options += " {listing.option()} {at}.txt"
+  }
+
+  options
+}
+
+test "every line of every file counts, in the command line's order" (listings: Listings)
+    with scenarios {
+  with_calculators(() => {
+    result = run_command("-n 1 -c A -c B {write_listings(listings)} a=logs b=good")
+    mine = listings.filter(it => not it.is_known).flat_map(it => it.entries())
+    questions = asked().map(line => line.words().list()[1..].join(" "))
+    expect result.exit_code == 0
+    expect questions[..questions.size - 2] == mine.flat_map(dates => ["A {dates}", "B {dates}"])
+    expect lines_after("Known: ", result)
+      == listings.filter(it => it.is_known).flat_map(it => it.entries())
+  })
+}
+
+type Flaw = bad_line | outside_range | no_entries | missing
+
+test "a flaw in any one of my files starts nothing, and is named with its file" (
+  listings: Listings,
+  place: u8,
+  flaw: Flaw,
+) with scenarios {
+  at = place % listings.size
+  flawed = listings[at]
+  line = "{at}.txt: line {flawed.picks.size + 2}: "
+  with_calculators(() => {
+    options = write_listings(listings)
+    (contents, message): (Text, Text) = match flaw {
+      :bad_line => ("{flawed.contents()}\noops", line)
+      :outside_range => ("{flawed.contents()}\n1899-12-31 1900-01-01", line)
+      :no_entries => ("# none yet\n", "{at}.txt: the file has no pairs")
+      :missing => ("", "missing.txt")
+    }
+
+    write_file("{at}.txt", contents)
+    named = if flaw is :missing { options.replace("{at}.txt", "missing.txt") } else { options }
+    result = run_command("-n 1 -c A {named} a=good b=good")
+    if flawed.is_known and flaw is :no_entries {
+      expect result.exit_code == 0
+    } else {
+      expect result.exit_code == 2 and result.stdout == "" and Exec.calls.is_empty()
+      expect result.stderr.contains("{flawed.option()}: ") and result.stderr.contains(message)
+    }
+  })
+}
