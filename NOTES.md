@@ -11,9 +11,9 @@
 5. If two calculators give different answers, I'm never told that they agree. So a run with a known case never says that they do.
 6. No case counts as agreed unless every calculator answered it, so a run that gave up on one never tells me that they agree.
 7. If two steady calculators differ on a case in a way that isn't known, the report has a pair on which those two differ in a way that isn't known, whatever other calculators are in the run.
-8. A difference is set aside only if one line of my `--known` file covers all of it.
-9. No line of that file excuses a fault.
-10. A run that exits with 0 has asked every pair of my `--pairs` file, for every convention.
+8. A difference is set aside only if one line of my `--known` files covers all of it.
+9. No line of those files excuses a fault.
+10. A run that exits with 0 has asked every pair of every file that I gave, for every convention.
 11. If two steady calculators differ on a pair of mine in a way that isn't known, I'm never told that they agree, or that they have only known differences.
 
 ## Other rules
@@ -44,5 +44,6 @@
 - In the `--known` file, a calculator called `*` is just a name.
 - A date pattern has four digits for a year, and two for a month or a day. It has to match some date from 0000 to 9999, but needn't match one from `--from` to `--to`.
 - `days=` takes a whole number of any size. `days=0` and `years=0` count as allowances, though they add nothing.
-- A pair of mine that's outside the range is only named if the file has no bad line, even a later one.
-- If `--pairs` is given twice, only the last file is read, as with `--known`.
+- A pair of mine that's outside the range is only named if its file has no bad line, even a later one.
+- Only the first file that's refused is named. The `--known` files are checked before the `--pairs` files.
+- A file that's given twice counts twice.

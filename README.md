@@ -16,11 +16,11 @@ Give two or more calculators, each as `NAME=COMMAND`. A command is split into wo
 | Option | Meaning | Default |
 |-|-|-|
 | `-c NAME` | A convention to try. It can be any word, and can be repeated | ACT/360, ACT/365F, ACT/ACT-ISDA, 30/360-US, 30E/360 |
-| `--pairs FILE` | Your own pairs, which are asked first, as described below | none |
+| `--pairs FILE` | Your own pairs, which are asked first, as described below. It can be repeated | none |
 | `-n N` | Generated pairs for each convention. With `--pairs`, it can be 0 | 1000 |
 | `--from DATE`, `--to DATE` | The range of the dates, including your own | 1900-01-01 to 2199-12-31 |
 | `--tolerance YEARS` | How far year fractions may differ, read to 24 decimal places. Days have to be equal | 1e-9 |
-| `--known FILE` | Differences to set aside, as described below | none |
+| `--known FILE` | Differences to set aside, as described below. It can be repeated | none |
 | `--timeout TIME` | The time for one answer, including a calculator's start-up | 10s |
 | `--seed N` | Repeats a run's pairs | random, and printed |
 
@@ -48,9 +48,9 @@ The last period meets two of the sample's bugs, and the report begins like this.
       new  1 day   0.002777777777777778
       shrunk from 1 case, first 2025-02-28 to 2025-08-31
 
-Your pairs come first, in order, and each is asked for every convention before the next. One that's listed twice counts twice. They're counted, set aside and shrunk like the generated pairs, which follow and are the same for a seed as without `--pairs`.
+Your pairs come first, in order, with one file's after another's as on the command line. Each is asked for every convention before the next. One that's listed twice counts twice. They're counted, set aside and shrunk like the generated pairs, which follow and are the same for a seed as without `--pairs`.
 
-A line has a start and an end, with spaces or tabs between them. Blank lines and those beginning with `#` are skipped. A file with no pairs is refused. So is a line that isn't two dates, or whose start is after its end, or that has a date outside `--from` to `--to`, and it's named by its number before any calculator starts.
+A line has a start and an end, with spaces or tabs between them. Blank lines and those beginning with `#` are skipped. A file with no pairs is refused, even if another has some. So is a line that isn't two dates, or whose start is after its end, or that has a date outside `--from` to `--to`, and it's named by its file and its number there before any calculator starts.
 
 ## Setting known differences aside
 List the differences that you know of in a file, to see the rest and to pass a run that has nothing new. examples/known.txt has the sample's three bugs:
@@ -64,7 +64,7 @@ So this exits with 0:
 
     tmp/referee --seed 1 --known examples/known.txt old='python3 examples/calculator.py --legacy' new='python3 examples/calculator.py'
 
-The report lists each line with the cases on which it covered a difference, or with `never seen`, and the table gains a `Known` column.
+The report lists each line, with one file's after another's as on the command line. Each has the cases on which it covered a difference, or `never seen`, and the table gains a `Known` column.
 
     Known: old 30/360-US start=*-02-last days=3 years=0.009
       143 cases, first 30/360-US 1900-02-28 2134-06-12
@@ -81,7 +81,7 @@ A line has a calculator, a convention or `*` for any, and then terms in any orde
 | `years=Y` | allowance | The fractions may differ by up to Y, which is read like `--tolerance`. A gap within the tolerance is always allowed |
 | `refused` | allowance | This calculator may refuse where the other answers. Nothing else covers a refusal |
 
-P is written as a date, but any part may be `*`, and the day may be `last`. N and Y may be `any`. Blank lines and those beginning with `#` are skipped. A line may name a calculator or a convention that isn't in the run. A bad line, such as one with a negative allowance or a P that no real date matches, is named by its number before any calculator starts.
+P is written as a date, but any part may be `*`, and the day may be `last`. N and Y may be `any`. Blank lines and those beginning with `#` are skipped. A line may name a calculator or a convention that isn't in the run. A bad line, such as one with a negative allowance or a P that no real date matches, is named by its file and its number there before any calculator starts.
 
 A difference between two calculators is known if one line names either of them and covers all of it. Lines are never added together. A known difference isn't shrunk, and counts as no difference while another is shrunk or run again. A case counts as known if some calculators differ on it, every such difference is known, and every calculator replied without a fault, even a late one. A line counts a case however the table does, and several lines can count the same one.
 
@@ -106,12 +106,12 @@ Two bugs between the same two calculators can still hide each other, if they're 
 ## What's proved, and what isn't
 A *reply* is a calculator's answer, refusal or fault for one question. A difference is *new* if it's beyond the tolerance and isn't known.
 
-The proofs start from your options, your known lines and the replies as the referee has read them, and stop before the report is written. So these are only tested, for every rule below: reading the command line and the `--known` file, opening the `--pairs` file, writing the questions, reading the calculators' lines, and the report's text.
+The proofs start from your options, your known lines and the replies as the referee has read them, and stop before the report is written. So these are only tested, for every rule below: reading the command line and the `--known` files, opening the `--pairs` files, writing the questions, reading the calculators' lines, and the report's text.
 
 Proved:
 - **Dates.** The validity function is right for any year, month and day. Every question is about calendar dates from `--from` to `--to`, whether it was your own, generated, shrunk or run again.
 - **The conclusion.** A run only exits with 0 if every calculator answered or refused every question, with no new difference and no fault listed. It only says that the calculators agree if there was no known difference either. A case that they all refused doesn't prevent that, even if it's your own, as long as each convention has some case that was answered. It's only tested that all `-n` generated pairs are asked.
-- **Your own pairs.** If the file is accepted, each line that isn't blank or a comment is read as its two dates. A run that exits with 0 has asked each of those pairs, for every convention of the run. The rest is only tested: which lines are skipped or called bad, the order of the questions, counting a repeated pair twice, and that none is left out of a run with another exit code.
+- **Your own pairs.** If the files are accepted, each of their lines that isn't blank or a comment is read as its two dates. A run that exits with 0 has asked each of those pairs, for every convention of the run. The rest is only tested: which lines are skipped or called bad, the order of the questions, counting a repeated pair twice, and that none is left out of a run with another exit code.
 - **Known differences.** A difference between two calculators is known exactly when one line names either of them, fits the convention and the dates, and allows all of the difference. That includes matching the date patterns. Each line's count and first case are only tested.
 - **Counts.** A case is counted once. It's agreed exactly when every calculator answered, with the same days, and with every two fractions within the tolerance. It's known exactly when every calculator answered or refused, some differ, and no difference is new. So a case on which a calculator had a fault, or had been given up on, is never agreed or known. It's only tested that a late fault, such as a second answer, then moves its case to Faulted.
 - **Shrinking.** Each step proposes only strictly smaller pairs, and never a longer one. Shrinking ends, provided that each question gets a reply. It only moves to a proposal that it's told disagrees, and only stops when it's told that none does. It's only tested that it's told this rightly from the calculators' replies, and that the proposals are enough to reach a simple pair. A proposal gets a second try if one of the two calculators has a fault on it, and after another fault it's taken not to disagree.

@@ -4,5 +4,5 @@ stet 55 sha384:26ddffcae810c9e652173bd82c143449b901fbec22662ef3d37be99e9c436ea6b
 limits src/main.stet
   // The analyst chooses the calculators.
   may run anything
-  may read $--known, $--pairs
+  may read each $--known, each $--pairs
   only src/panel may use programs

@@ -29,13 +29,13 @@ data Options {
   calculators: List<Text>,  // two or more, each as NAME=COMMAND
   // a convention to try, in place of the usual five
   conventions: List<Convention>,
-  pairs: cli.File?,  // your own pairs to ask first, a start and an end to each line
+  pairs: List<cli.File>,  // your own pairs to ask first, a start and an end to each line
   cases: Int = 1000,  // how many pairs to generate for each convention
   seed: Int?,  // repeat the pairs of an earlier run
   from: Date = Date { year: 1900, month: 1, day: 1 },  // the earliest date
   to: Date = Date { year: 2199, month: 12, day: 31 },  // the latest date
   tolerance: Text = "1e-9",  // how far year fractions may differ and still agree
-  known: cli.File?,  // the differences to set aside, one to each line
+  known: List<cli.File>,  // the differences to set aside, one to each line
   timeout: Timeout = 10s,  // how long a calculator may take over one answer
 }
 
@@ -59,9 +59,9 @@ fn read_plan() -> Plan {
       and result.range.end == options.to
       and result.criteria.tolerance == protocol.parse_years(options.tolerance)
       and result.calculators.size == options.calculators.size
-      and (options.known is not none or result.criteria.known.is_empty())
-      and (options.pairs is none
-        or (last own_pairs.parse returned listed and listed == result.own_pairs))
+      and (not options.known.is_empty() or result.criteria.known.is_empty())
+      and own_pairs.parse.calls.size == options.pairs.size
+      and result.own_pairs == own_pairs.parse.calls.flat_map(call => call.result else [])
       and result.conventions
         == if options.conventions.is_empty() { usual_conventions } else { options.conventions }
   }
@@ -76,7 +76,7 @@ fn read_plan() -> Plan {
   }
 
   options = cli.read<Options>("referee")
-  fewest_cases = if options.pairs is none { 1 } else { 0 }
+  fewest_cases = if options.pairs.is_empty() { 1 } else { 0 }
   if options.cases < fewest_cases { fail invalid("--cases: has to be at least {fewest_cases}") }
 
   calculators = options.calculators.map(operand => parse_calculator(operand))
@@ -92,7 +92,7 @@ fn read_plan() -> Plan {
   tolerance = protocol.parse_years(options.tolerance)
     else fail invalid("--tolerance has to be a number of years, such as 1e-9")
   if tolerance < 0 { fail invalid("--tolerance can't be negative") }
-  lines = if options.known is some(file) { read_known(file.path(), calculators) } else { [] }
+  lines = options.known.flat_map(file => read_known(file, calculators))
 
   Plan {
     calculators,
@@ -101,32 +101,32 @@ fn read_plan() -> Plan {
     } else {
       options.conventions
     },
-    own_pairs: if options.pairs is some(file) { read_pairs(file.path(), range) } else { [] },
+    own_pairs: options.pairs.flat_map(file => read_pairs(file, range)),
     cases: options.cases,
     seed: options.seed else Random.below(1_000_000_000),
     range,
     criteria: Criteria { tolerance, known: lines },
-    has_known_file: options.known is not none,
+    has_known_file: not options.known.is_empty(),
     timeout: options.timeout,
   }
 }
 
-fn read_known(file: Path, calculators: [Calculator]) -> List<known.Line> {
-  contents = io.read(file) catch e { fail invalid("--known: {e}") }
+fn read_known(file: cli.File, calculators: [Calculator]) -> List<known.Line> {
+  contents = io.read(file.path()) catch e { fail invalid("--known: {e}") }
 
   // A comment in another encoding is still a comment.
   known.parse(contents.utf8_lossy(), calculators.map(calculator => calculator.name)) catch bad {
-    fail invalid("--known: line {bad.number}: {bad.problem.message}")
+    fail invalid("--known: {file}: line {bad.number}: {bad.problem.message}")
   }
 }
 
-fn read_pairs(file: Path, range: Pair) -> List<Pair> {
-  contents = io.read(file) catch e { fail invalid("--pairs: {e}") }
+fn read_pairs(file: cli.File, range: Pair) -> List<Pair> {
+  contents = io.read(file.path()) catch e { fail invalid("--pairs: {e}") }
   listed = own_pairs.parse(contents.utf8_lossy(), range) catch bad {
-    fail invalid("--pairs: line {bad.number}: {bad.problem.message}")
+    fail invalid("--pairs: {file}: line {bad.number}: {bad.problem.message}")
   }
 
-  if listed.is_empty() { fail invalid("--pairs: the file has no pairs") }
+  if listed.is_empty() { fail invalid("--pairs: {file}: the file has no pairs") }
   listed
 }
 

@@ -25,6 +25,13 @@ test "$(grep '^Disagreement' again)" = "$(grep '^Disagreement' out)"
 cat reported.txt | "$PROGRAM" --seed 1 -n 0 --pairs /dev/stdin old="$new" new="$new" > out
 test "$(tail -n 1 out)" = "The calculators agree (seed 1)"
 
+# A second book, on which the two agree, takes nothing from the first.
+echo '2024-05-15 2024-11-15' > other.txt
+code=0
+"$PROGRAM" --seed 1 -n 0 --pairs pairs.txt --pairs other.txt old="$old" new="$new" > out || code=$?
+test "$code" = 1
+test "$(tail -n 1 out)" = "2 minimal disagreements, 0 faults (seed 1)"
+
 # Every pair of a long file reaches a calculator, as written and in order.
 echo 'while read n c dates; do echo "$dates" >&3; echo "$n 1 1"; done 3> "$1"' > logs.sh
 for year in $(seq -w 0 9999); do
@@ -41,4 +48,4 @@ for file in . long.txt; do
   test "$code" = 2
   test ! -e started
 done
-grep -q 'line 1: ' err
+grep -q 'long.txt: line 1: ' err
