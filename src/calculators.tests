@@ -48,6 +48,11 @@ fn reply(program: Str, asked: Int, number: Str, convention: Str, start: Date, en
     "off-by-11e-10" => years = "{days}0000011e-10"
     "long-weeks" => if days >= 7 { days += 1 }
     "one-coupon" => if "{start} {end}" == "2024-05-15 2024-11-15" { years = "0.5" }
+    "one-far-period" => if "{start} {end}" == "2109-02-01 2110-07-31" { days += 1 }
+    "port" => {
+      if end.year >= 2100 { fail Crash {} }
+      if start.month == 2 and start.day == 29 { days += 1 }
+    }
     "rounds" => years = "{days}.1e-3"
     "no-leap-day" => if end.month == 2 and end.day == 29 and days > 0 { days -= 1 }
     "rounds-no-leap-day" => {

@@ -572,6 +572,65 @@ test "questions asked while shrinking or running again count toward the ten" wit
   })
 }
 
+test "shrinking for two others doesn't get a third given up on, and hide its difference"
+    with scenarios {
+  with_calculators(() => {
+    result = run_with_pairs(
+      "2109-02-01 2110-07-31\n2024-02-29 2024-08-29\n",
+      "--seed 1 -n 0 -c A far=one-far-period one=good port=port",
+    )
+    expect result.exit_code == 1 and result.stdout == """
+      Disagreement: A 2024-02-29 2024-02-29
+        far   0 days  0e-3
+        one   0 days  0e-3
+        port  1 day   1e-3
+        shrunk from 1 case, first 2024-02-29 to 2024-08-29
+
+      Disagreement: A 2109-02-01 2110-07-31
+        far   546 days  546e-3
+        one   545 days  545e-3
+        port  fault     crashed
+        shrunk from 1 case, first 2109-02-01 to 2110-07-31
+
+      Fault: port crashed (4 times)
+        first at A 2109-02-01 2110-07-31: exit code 70
+
+      Convention  Cases  Agreed  Disagreed  Unrepeated  Refused  Faulted
+      A               2       0          2           0        0        0
+
+      2 minimal disagreements, 4 faults (seed 1)
+
+      """
+  })
+}
+
+test "faults while a pair is run again are listed, on top of those of the ten cases"
+    with scenarios {
+  file = List.filled_by(12, at => "{2024 + at}-05-15 {2024 + at}-11-15").join("\n")
+  with_calculators(() => {
+    result = run_with_pairs(file, "--seed 1 -n 0 -c A may=one-coupon one=good dead=dead")
+    expect result.exit_code == 1 and result.stdout == """
+      Disagreement: A 2024-05-15 2024-11-15
+        may   184 days  0.5
+        one   184 days  184e-3
+        dead  fault     given up
+        shrunk from 1 case, first 2024-05-15 to 2024-11-15
+
+      Fault: dead crashed (13 times)
+        first at A 2024-05-15 2024-11-15: exit code 70
+        | no such table
+
+      Given up: dead on A, after 10 faults
+
+      Convention  Cases  Agreed  Disagreed  Unrepeated  Refused  Faulted
+      A              12       0          1           0        0       11
+
+      1 minimal disagreement, 13 faults (seed 1)
+
+      """
+  })
+}
+
 test "a fault while a calculator sits out is charged to its last question" with scenarios {
   (deed, fault) =
     each(("exit", "crashed"), ("21,9,9;", "answered out of turn"), ("half", "answered out of turn"))
