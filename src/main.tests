@@ -986,6 +986,26 @@ test "my own pairs are counted and reported like generated ones, as a plain mode
   check_against_model(varied_habits(size, usual, changes), tolerance, seed, rules, mine, generated)
 }
 
+// A calculator has this kind of fault on one pair, which my file begins with so many times.
+data Stumble { calculator: u8, pair: u8, kind: u8, times: u8 }
+
+test "a calculator is given up on by its own first ten cases, whatever the others do" (
+  size: PanelSize,
+  usual: [u8; 5],
+  changes: Quirks,
+  stumble: Stumble,
+  picks: Picks,
+) with scenarios {
+  kinds = Habit.all.filter(habit => habit.is_fault)
+  bad_pair = stumble.pair % quirks.pairs.size
+  var habits = varied_habits(size, usual, changes)
+  habits[stumble.calculator % size][bad_pair] = kinds[stumble.kind % kinds.size]
+
+  mine = List.filled([1, 4, 9, 10, 11][stumble.times % 5], quirks.pairs[bad_pair])
+    + picks.map(pick => quirks.pairs[pick % quirks.pairs.size])
+  check_against_model(habits, 0, 1, mine: mine, generated: 2)
+}
+
 test "whatever a calculator does on just one pair of mine, it counts" with scenarios {
   var habits = List.filled(2, List.filled(quirks.pairs.size, Habit.right))
   habits[1][each(0..quirks.pairs.size)] = each(Habit.all)
@@ -1039,16 +1059,16 @@ fn check_against_model(
       run_command(arguments)
     }
 
-    // Shrinking can use up a calculator's ten questions, and it then answers no case at all.
+    cases = drawn.map(it => dates_of(it))
     var model = Model { habits: planned, tolerance, rules: rules else [] }
     for at in 0..planned.size {
-      if result.stdout.contains("Given up: c{at} ") {
-        expect model.habits_at(dates_of(drawn[0]))[at].is_fault
-        model.habits[at] = planned[at].map(_ => Habit.crashes)
-      }
+      is_given_up = model.gives_up_on(at, cases)
+      expect result.stdout.contains("Given up: c{at} on A, after 10 faults\n") == is_given_up
+
+      // It then answers no case at all.
+      if is_given_up { model.habits[at] = planned[at].map(_ => Habit.crashes) }
     }
 
-    cases = drawn.map(it => dates_of(it))
     counts = Column.all.map(column => cases.count(it => model.column_of(it) == column))
     [agreed, set_aside, disagreed, refused, faulted] = counts else panic("there are five columns")
     exit_code = if disagreed > 0 {

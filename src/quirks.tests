@@ -152,6 +152,10 @@ fn position(dates: Str) -> Int { pairs.find(dates) else panic("a pair is out of 
 
 pub fn Model.habits_at(self, dates: Str) -> List<Habit> { @habits.map(own => own[position(dates)]) }
 
+pub fn Model.gives_up_on(self, calculator: Int, cases: [Text]) -> Bool {
+  cases.size >= 10 and cases[..10].all(dates => @habits_at(dates)[calculator].is_fault)
+}
+
 // Every two calculators, by position.
 pub fn Model.twos(self) -> List<(Int, Int)> {
   List
