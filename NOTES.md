@@ -1,7 +1,7 @@
 # Notes
 
 ## Open questions
-1. Should a pair in the `--pairs` file be asked if it reaches outside `--from` to `--to`? The ticket says that my pairs are asked exactly as written, and doesn't call such a line bad. But rule 1 says that no calculator gets a date outside the range, and skipping the pair would break rule 10. So the run exits with 2 before any calculator starts, and names the line. That goes for the default range too. Widening the range gets the pair asked, though it also changes the generated pairs.
+1. Is a calculator steady if it always answers and then exits, or answers again a moment later? It's taken not to be, so rule 12 doesn't cover it. Its fault is charged to the question that's open when the fault shows. Beside a slow calculator that's the same case, so it's given up on. Beside quick ones it may be the next case, and then the first answer saves it.
 
 ## Rules that must always hold
 1. Every date that a calculator gets is a real calendar date, inside the range that I asked for.
@@ -15,6 +15,7 @@
 9. No line of those files excuses a fault.
 10. A run that exits with 0 has asked every pair of every file that I gave, for every convention.
 11. If two steady calculators differ on a pair of mine in a way that isn't known, I'm never told that they agree, or that they have only known differences.
+12. Whether a steady calculator is given up on doesn't depend on the other calculators.
 
 ## Other rules
 - "Never counted as agreeing" goes case by case. A fault spoils its own case, and the calculator's other answers still count, although the run never exits with 0.
@@ -24,12 +25,12 @@
 - If one calculator has a fault and the others disagree, the case counts as a disagreement, and the fault is listed too.
 - A fault is charged to the question that was open when it showed. Only a calculator's first fault in a turn is listed, and it's then stopped.
 - If a calculator exits or writes while it's left out of a question, the fault is charged to the last question that it was asked, and that case no longer counts as agreed, known or refused.
-- Whether a question counts toward giving up is settled when its turn ends. An answer that was sound then saves the calculator, even if it's later repeated or changed.
+- Whether a case counts toward giving up is settled when its turn ends. An answer that was sound then saves the calculator, even if it's later repeated or changed.
 - A calculator that's been given up on shows as `given up` in every finding of that convention, even one that was made earlier.
 - A line that begins with the number of an earlier, agreed, known or refused case makes that case count as faulted too, however late it comes.
 - Faults are grouped by calculator, kind and convention. The first of each group is announced on standard error as soon as its turn ends, and is shown in the report with the last 2,000 bytes of that calculator's standard error. Faults aren't shrunk.
 - While it's being shrunk or run again, a pair is asked once more if one of the two calculators has a fault. If it meets another, those two are taken not to differ on it.
-- Every calculator is asked the questions of a shrinking, except one that has both answered a question about that convention and failed to answer one. That's only asked when it's one of the two, or when a pair is run again.
+- Every calculator is asked the questions of a shrinking, except one that has had a fault of any kind on that convention. That's only asked when it's one of the two, or when a pair is run again. A fault after its input was closed belongs to no convention.
 - A case counts as disagreed if it shrinks to any reported pair. If no two calculators' difference survives a restart, either on the case or on the pair that it shrank to, it counts as unrepeated.
 - A pair that's already a finding is only run again for two more calculators if it doesn't yet show them differing. Their two rows are then replaced.
 - A finding names its first case only if that survives the restarts too. Its later cases aren't run again.

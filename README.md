@@ -94,7 +94,9 @@ Read a question from each line of standard input, write one line that begins wit
 
 A calculator that exits, times out, answers out of turn or writes anything else has a *fault*. It's restarted, and its faults are listed apart from the disagreements.
 
-If it has a fault on each of the first 10 questions that it's asked about a convention, the referee gives up on it for that convention, and the report says so. Questions asked while shrinking or running again count too. It's still asked about the other conventions. The other calculators go on through every case, and those count as faulted unless they disagree. One answer or refusal among the 10 means that it's never given up on for that convention.
+If it has a fault on each of a convention's first 10 cases, your own or generated, the referee gives up on it for that convention, and the report says so. Faults while shrinking or running again are listed, but neither they nor the answers there count toward this. It's still asked about the other conventions. The other calculators go on through every case, and those count as faulted unless they disagree. One answer or refusal among the 10 means that it's never given up on for that convention.
+
+So ten pairs that crash a calculator, at the top of your first file, can hide a later difference. The run then never exits with 0. Move them down to have the rest compared.
 
 ## What "minimal" means
 One pair is smaller than another if it spans fewer days. Ties go to the dates that are nearer to month ends, and then to the start that's nearer to 2023-01-01, so a minimal pair lands in a leap year or a century year only when that matters. Each step proposes up to a few hundred smaller pairs, moving one date or both by days, months and years. A pair is minimal when none of its proposals disagrees between the two calculators that it was shrunk for. Not every smaller pair is tried.

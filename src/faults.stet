@@ -35,6 +35,12 @@ pub fn FaultLog.add(edit self, incident: Incident) -> Bool {
   series.count == 1
 }
 
+pub fn FaultLog.has_any(self, calculator: Text, convention: Convention) -> Bool {
+  claim result == any kind: FaultKind { @lists(calculator, kind, convention) }
+
+  FaultKind.all.any(kind => @by_kind.has((calculator, kind, convention)))
+}
+
 pub fn FaultLog.series(self) -> List<Series> {
   claim every _, series in @by_kind { result.has(series) }
   claim result.is_empty() == @is_empty()

@@ -71,6 +71,9 @@ pub fn Inquiry.investigate(
     asked.convention == found.convention and (asked == found or (old @range).covers(asked.pair))
   }
 
+  // None of its questions counts toward giving up on a calculator.
+  claim before Panel.ask(_, _, purpose) { purpose is not :case }
+
   // No rerun goes without its second try.
   claim never uses Panel.ask_afresh except [Inquiry.fresh_replies]
 
@@ -166,8 +169,8 @@ fn Inquiry.disagrees(edit self, edit calculators: Panel, question: Question, duo
   }
 
   // A crash may have nothing to do with this pair, so the restarted calculator gets a second try.
-  var replies = calculators.ask(question, duo)
-  if not duo.has_answered(replies) { replies = calculators.ask(question, duo) }
+  var replies = calculators.ask(question, :shrinking(duo))
+  if not duo.has_answered(replies) { replies = calculators.ask(question, :shrinking(duo)) }
   @remember(question, replies)
   if not duo.has_answered(replies) {
     @dismissed.add((question, duo))

@@ -519,7 +519,7 @@ test "a calculator that's given up on is still asked about the other conventions
   })
 }
 
-test "a calculator that answers its tenth question is never given up on" with scenarios {
+test "a calculator that answers its tenth case is never given up on" with scenarios {
   with_calculators(() => {
     result = run_command("--seed 1 -n 25 {late_february} -c A new=good tenth=answers-tenth")
     expect result.exit_code == 3 and result.stdout == """
@@ -560,15 +560,36 @@ test "the others still disagree after one is given up on" with scenarios {
   })
 }
 
-test "questions asked while shrinking or running again count toward the ten" with scenarios {
-  // One case that shrinks a long way is enough. With a single pair, the finding is made after four
-  // faults, and six more cases make it ten.
-  options = each("-n 1", "-n 7 --from 2024-02-29 --to 2024-02-29")
+test "questions asked while shrinking or running again don't count toward the ten" with scenarios {
+  // c is spared the shrinking. It's asked the cases, and three reruns of each pair in the finding.
+  (options, faults, is_given_up) = each(
+    ("-n 1", 1 + 6, false),
+    ("-n 7 {one_day}", 7 + 3, false),
+    ("-n 9 {one_day}", 9 + 3, false),
+    ("-n 11 {one_day}", 10 + 3, true),
+  )
   with_calculators(() => {
     result = run_command("--seed 1 {options} -c A a=good b=one-more c=dead")
-    expect result.stdout.contains("  c  fault   given up\n")
-    expect lines_after("Given up: ", result) == ["c on A, after 10 faults"]
-    expect Exec.calls.count(call => call[0] == "dead") == 10
+    expect result.stdout.contains(
+      "  c  fault   {if is_given_up { "given up" } else { "crashed" }}\n"
+    )
+    expect lines_after("Given up: ", result)
+      == if is_given_up { ["c on A, after 10 faults"] } else { [] }
+    expect lines_after("Fault: ", result) == ["c crashed ({faults} times)"]
+    expect Exec.calls.count(call => call[0] == "dead") == faults
+  })
+}
+
+test "after a fault in a shrinking for two others, a calculator is spared the rest of it"
+    with scenarios {
+  with_calculators(() => {
+    // The known line keeps c from being one of the two itself.
+    result =
+      run_knowing("c * days=any years=any", "--seed 1 -n 1 -c A a=good b=one-more 'c=good log 2'")
+    expect lines_after("Fault: ", result) == ["c crashed (1 time)"]
+
+    // It's asked the case, the question that it crashes on, and the six reruns.
+    expect asked().size == 8 and result.stdout.contains("  c  0 days  0e-3\n")
   })
 }
 
@@ -1218,7 +1239,7 @@ fn Course.habits(self, reply: Habit) -> List<Habit> {
   })
 }
 
-test "a calculator is given up on just where its first ten questions all had faults" (
+test "a calculator is given up on just where its first ten cases all had faults" (
   on_a: [Course; 3],
   on_b: [Course; 3],
 ) with scenarios {

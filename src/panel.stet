@@ -24,6 +24,9 @@ pub data Calculator { name: Text, command: List<Text> }
 
 pub data CannotStart { calculator: Text, reason: Text }
 
+// Why a question is asked. A step of a shrinking only needs the replies of its two calculators.
+pub type Purpose = case | shrinking(Duo) | rerun
+
 // The task was canceled, as by Ctrl-C.
 pub data Interrupted {}
 
@@ -37,6 +40,7 @@ type Seat {
   is_running: Bool = false,
   turn: Turn = Turn.closing(0),
   question: Question? = none,  // what its turn is about
+  is_case: Bool = false,       // whether that counts toward giving up
   errors: List<u8> = [],
   standings: Map<Convention, Standing> = Map(),
 }
@@ -100,29 +104,30 @@ fn Panel.seat(edit self, at: Int, take started: exec.StartResult) {
 }
 
 // Returns each calculator's reply, in order. One that fails is stopped, and is restarted for the
-// next question that it's asked. `needed` is given if only two of the replies matter.
-pub fn Panel.ask(edit self, question: Question, needed: Duo? = none) -> List<Reply> {
+// next question that it's asked.
+pub fn Panel.ask(edit self, question: Question, purpose: Purpose = :case) -> List<Reply> {
   claim if succeeds { result.size == @size() }
 
   claim if succeeds {
     every at, reply in result {
-      (reply is :unasked) == not (old self).will_ask(at, question, needed)
+      (reply is :unasked) == not (old self).will_ask(at, question, purpose)
     }
   }
 
   // Those that are asked are running, and none has a reply left from an earlier turn.
   claim before Panel.finish_turns(panel, _) {
     every at, seat in panel.seats {
-      if (old self).will_ask(at, question, needed) { seat.is_running and seat.turn.reply is none }
+      if (old self).will_ask(at, question, purpose) { seat.is_running and seat.turn.reply is none }
     }
   }
 
   claim before Children<Int>.send(_, at, bytes) {
-    (old self).will_ask(at, question, needed) and bytes == question.line(old @turn_number + 1).bytes
+    (old self).will_ask(at, question, purpose)
+      and bytes == question.line(old @turn_number + 1).bytes
   }
 
   claim launch.calls.size == range_list(0, old @seats.size)
-    .count(at => (old self).will_ask(at, question, needed) and not (old @seats)[at].is_running)
+    .count(at => (old self).will_ask(at, question, purpose) and not (old @seats)[at].is_running)
 
   // A fault is charged to the calculator that had it, whose process has ended.
   claim if succeeds {
@@ -137,7 +142,7 @@ pub fn Panel.ask(edit self, question: Question, needed: Duo? = none) -> List<Rep
 
   @turn_number += 1
   line = question.line(@turn_number)
-  is_asked = List.filled_by(@seats.size, at => @will_ask(at, question, needed))
+  is_asked = List.filled_by(@seats.size, at => @will_ask(at, question, purpose))
   for at in 0..@seats.size {
     invariant every other, seat in @seats {
       if other >= at {
@@ -148,7 +153,7 @@ pub fn Panel.ask(edit self, question: Question, needed: Duo? = none) -> List<Rep
     }
 
     invariant launch.calls.size == range_list(0, at)
-      .count(it => (old self).will_ask(it, question, needed) and not (old @seats)[it].is_running)
+      .count(it => (old self).will_ask(it, question, purpose) and not (old @seats)[it].is_running)
 
     if not is_asked[at] {
       @sit_out(at)
@@ -157,6 +162,7 @@ pub fn Panel.ask(edit self, question: Question, needed: Duo? = none) -> List<Rep
 
     if not @seats[at].is_running { @seat(at, launch(@seats[at].calculator)) }
     @begin_turn(at, Turn.answering(@turn_number), question)
+    @seats[at].is_case = purpose is :case
 
     // A calculator that has closed its input soon exits or times out, which is its fault.
     _ = @processes.send(at, line)
@@ -171,12 +177,15 @@ pub fn Panel.ask(edit self, question: Question, needed: Duo? = none) -> List<Rep
   })
 }
 
-// An erratic calculator is spared the questions that don't need it, or it might be restarted at
-// every step of the shrinking for two others.
-fn Panel.will_ask(self, at: Int, question: Question, needed: Duo?) -> Bool {
-  standing = @seats[at].standings.get(question.convention) else return true
-  is_spared = standing.is_erratic() and needed is some(duo) and not duo.has(at)
-  not standing.is_given_up() and not is_spared
+// A calculator that has had a fault is spared the questions that don't need it, or it might be
+// restarted at every step of the shrinking for two others.
+fn Panel.will_ask(self, at: Int, question: Question, purpose: Purpose) -> Bool {
+  seat = @seats[at]
+  is_given_up = seat.standings.get(question.convention) is some(standing) and standing.is_given_up()
+  is_spared = purpose is :shrinking(duo)
+    and not duo.has(at)
+    and @faults.has_any(seat.calculator.name, question.convention)
+  not is_given_up and not is_spared
 }
 
 // A calculator that's still running stays in its last turn, so that an exit or a late word is
@@ -191,7 +200,7 @@ pub fn Panel.ask_afresh(edit self, question: Question) -> List<Reply> {
   claim if succeeds { last Panel.ask returned replies and replies == result }
 
   _ = @close()
-  @ask(question)
+  @ask(question, :rerun)
 }
 
 // Ends every calculator by closing its input, and hears it out, so that a late answer is noticed.
@@ -286,8 +295,9 @@ fn Panel.record_turns(edit self) {
   }
 }
 
-// Notes how its turn ended, and says if that was its last chance.
+// Notes how its turn ended if that was a case, and says if it was its last chance.
 fn Seat.update_standing(edit self) -> GivenUp? {
+  if not @is_case { return none }
   convention = try @question?.convention
   edit standing = @standings.get_or_insert(convention, Standing.new())
   standing.note(try @turn.reply)

@@ -119,6 +119,20 @@ test "faults are grouped by calculator, kind and convention" {
   expect groups == ["unreadable A 1", "crashed A 2", "crashed B 1"]
 }
 
+test "an answer to a rerun doesn't save a calculator, even once it sits out another's case" {
+  other = Question { ..question(), convention: "B" }
+  Exec.register("a", lasting(answers(List.filled_by(22, at => at + 1))))
+  for _ in 0..10 { Exec.register_once("b", Script { code: 1 }) }
+  Exec.register_once("b", Script { steps: answers([11]) + [:read_until("\n")], code: 1 })
+  Exec.register("b", Script { code: 1 })
+  var panel = start_two()
+  for _ in 0..10 { _ = panel.ask(other) }
+  expect kinds(panel.ask(question(), :rerun)) == [none, none]
+  expect panel.ask(other)[1] is :unasked
+  for _ in 0..10 { expect kinds(panel.ask(question())) == [none, :crashed] }
+  expect panel.given_up.map(it => Text(it.convention)) == ["B", "ACT/360"]
+}
+
 test "a calculator has one second to exit once its input is closed" {
   (delay, faults) = each((900ms, 1), (1100ms, 0))
   Exec.register("a", lasting([]))

@@ -175,7 +175,7 @@ fn Referee.try_case(edit self, question: Question) {
       or (not (old @results).has_known() and was_all_well(@plan))
   }
 
-  replies = @panel.ask(question)
+  replies = @panel.ask(question, :case)
   @count(question, replies)
   @note_sightings(question, replies)  // This comes last, so that it leaves out an interrupted case.
 }

@@ -4,7 +4,8 @@ import ./verdict { Reply }
 
 pub const max_first_faults = 10
 
-// How a calculator has done with its questions about one convention.
+// How a calculator has done with one convention's cases. Its other questions don't count, since
+// those depend on the other calculators.
 pub type Standing { faults: Int = 0, has_answered: Bool = false }
 
 pub data GivenUp { calculator: Text, convention: Convention }
@@ -12,9 +13,6 @@ pub data GivenUp { calculator: Text, convention: Convention }
 pub fn Standing.new() -> Standing { Standing {} }
 
 pub fn Standing.is_given_up(self) -> Bool { not @has_answered and @faults >= max_first_faults }
-
-// It has had a fault, but will never be given up on.
-pub fn Standing.is_erratic(self) -> Bool { @has_answered and @faults > 0 }
 
 pub fn Standing.note(edit self, reply: Reply) {
   match reply {
