@@ -1845,6 +1845,26 @@ test "nor does a second file of known lines, and both kinds keep the command lin
   })
 }
 
+test "a comment that ends in a bare CR doesn't swallow the pairs after it" with scenarios {
+  file = "# book\r2024-05-15 2024-11-15\r2023-11-15 2024-05-15\r\n2024-11-15 2025-05-15\n"
+  with_calculators(() => {
+    result = run_with_pairs(file, "--seed 1 -n 0 -c A may=one-coupon one=good")
+    expect result.exit_code == 1 and result.stdout == coupon_report
+  })
+}
+
+test "a bad line's number counts a bare CR, and counts CR LF once" with scenarios {
+  with_calculators(() => {
+    write_file("a.txt", "2023-11-15 2024-05-15\n")
+    write_file("b.txt", "# coupons\r\n\r2024-11-15\r")
+    files = "--pairs a.txt --pairs b.txt --pairs a.txt"
+    result = run_command("--seed 1 -n 0 -c A {files} may=one-coupon one=good")
+    expect result.exit_code == 2
+      and result.stdout == ""
+      and result.stderr.contains("b.txt: line 3:")
+  })
+}
+
 // A file for --pairs or for --known, with a line for each pick.
 data Listing { is_known: Bool, picks: Picks, has_byte_order_mark: Bool }
 type Listings = List<Listing> where 1 <= it.size <= 5
