@@ -21,3 +21,35 @@ pub fn reply(text: Str) -> Reply {
   if text == "crash" { return :failed(Fault { kind: :crashed }) }
   :answered(protocol.parse_answer("1 {text}") else panic("it isn't an answer"))
 }
+
+pub table LineEnd | characters: Str {
+  lf              | "\n"
+  cr_lf           | "\r\n"
+  cr              | "\r"
+}
+
+pub type LineKind = entry | comment | blank | bad
+
+pub data FileLine { kind: LineKind, end: LineEnd }
+
+// A --pairs or --known file with these lines, where `entry` writes the one at a position.
+pub fn file_of(lines: [FileLine], entry: fn(Int) -> Text) -> Text {
+  var file = ""
+  for at, line in lines {
+    file += match line.kind {
+      :entry => entry(at)
+      :comment => "# {entry(at)}"
+      // An empty line between a CR and an LF would make them one line end.
+      :blank => if file.ends_with("\r") and line.end is :lf { " " } else { "" }
+      :bad => "oops"
+    }
+
+    file += line.end.characters
+  }
+
+  file
+}
+
+pub fn positions_of_entries(lines: [FileLine]) -> List<Int> {
+  List.filled_by(lines.size, at => at).filter(at => lines[at].kind is :entry)
+}

@@ -1,4 +1,4 @@
-import ./helpers { pair, reply }
+import ./helpers { FileLine, pair, reply }
 
 const names: List<Text> = ["new", "old"]
 
@@ -65,6 +65,18 @@ test "the first bad line is named, counting every line" {
     ("old A years=NaN", :bad_years),
   )
   expect first_bad("# Quirks\n\nold * days=1\n{text}\nworse\n") == BadLine { number: 4, problem }
+}
+
+test "however its lines end, a file gives all its entries or names its first bad line" (
+  lines: List<FileLine>,
+) {
+  file = helpers.file_of(lines, at => "old * days={at}")
+  if lines.find_where(it => it.kind is :bad) is some(at) {
+    expect first_bad(file) == BadLine { number: at + 1, problem: :too_short }
+  } else {
+    expect parse(file, names).map(it => it.text)
+      == helpers.positions_of_entries(lines).map(at => "old * days={at}")
+  }
 }
 
 test "no file panics" (text: Text) { _ = first_bad("old A {text}") }

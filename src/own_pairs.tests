@@ -1,4 +1,4 @@
-import ./helpers { pair, three_centuries }
+import ./helpers { FileLine, pair, three_centuries }
 
 test "pairs are kept as written, in order, and as often as they're listed" {
   file = "2024-11-15 2025-05-15\n\t2024-02-29 \t 2024-02-29 \n2024-11-15\t2025-05-15"
@@ -60,4 +60,21 @@ test "a bad line is named before an earlier pair that's outside the range" {
 test "any pairs are read back" (listed: List<Pair>) {
   file = listed.map(it => "{it.start} {it.end}").join("\n")
   expect parse(file, pair("0000-01-01", "9999-12-31")) == listed
+}
+
+fn first_bad(file: Str, range: Pair) -> BadLine? {
+  _ = parse(file, range) catch e { return e }
+  none
+}
+
+test "however its lines end, a file gives all its pairs or names its first bad line" (
+  lines: List<FileLine>,
+) {
+  file = helpers.file_of(lines, at => "2000-01-01 {2000 + at}-12-31")
+  range = pair("0000-01-01", "9999-12-31")
+  if lines.find_where(line => line.kind is :bad) is some(at) {
+    expect first_bad(file, range) == BadLine { number: at + 1, problem: :not_two_dates }
+  } else {
+    expect parse(file, range).map(it => it.end.year - 2000) == helpers.positions_of_entries(lines)
+  }
 }
