@@ -50,7 +50,7 @@ The last period meets two of the sample's bugs, and the report begins like this.
 
 Your pairs come first, in order, with one file's after another's as on the command line. Each is asked for every convention before the next. One that's listed twice counts twice. They're counted, set aside and shrunk like the generated pairs, which follow and are the same for a seed as without `--pairs`.
 
-A line has a start and an end, with spaces or tabs between them. Blank lines and those beginning with `#` are skipped. A file with no pairs is refused, even if another has some. So is a line that isn't two dates, or whose start is after its end, or that has a date outside `--from` to `--to`, and it's named by its file and its number there before any calculator starts.
+A line has a start and an end, with spaces or tabs between them. It ends with LF, CR LF or a bare CR. Blank lines and those beginning with `#` are skipped. A file with no pairs is refused, even if another has some. So is a line that isn't two dates, or whose start is after its end, or that has a date outside `--from` to `--to`, and it's named by its file and its number there before any calculator starts.
 
 ## Setting known differences aside
 List the differences that you know of in a file, to see the rest and to pass a run that has nothing new. examples/known.txt has the sample's three bugs:
@@ -81,7 +81,7 @@ A line has a calculator, a convention or `*` for any, and then terms in any orde
 | `years=Y` | allowance | The fractions may differ by up to Y, which is read like `--tolerance`. A gap within the tolerance is always allowed |
 | `refused` | allowance | This calculator may refuse where the other answers. Nothing else covers a refusal |
 
-P is written as a date, but any part may be `*`, and the day may be `last`. N and Y may be `any`. Blank lines and those beginning with `#` are skipped. A line may name a calculator or a convention that isn't in the run. A bad line, such as one with a negative allowance or a P that no real date matches, is named by its file and its number there before any calculator starts.
+P is written as a date, but any part may be `*`, and the day may be `last`. N and Y may be `any`. Lines end as in a `--pairs` file. Blank lines and those beginning with `#` are skipped. A line may name a calculator or a convention that isn't in the run. A bad line, such as one with a negative allowance or a P that no real date matches, is named by its file and its number there before any calculator starts.
 
 A difference between two calculators is known if one line names either of them and covers all of it. Lines are never added together. A known difference isn't shrunk, and counts as no difference while another is shrunk or run again. A case counts as known if some calculators differ on it, every such difference is known, and every calculator replied without a fault, even a late one. A line counts a case however the table does, and several lines can count the same one.
 

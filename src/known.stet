@@ -133,7 +133,7 @@ pub data BadLine { number: Int, problem: Problem }
 // `calculators` has the names of those in this run, in order.
 pub fn parse(file: Str, calculators: [Text]) -> List<Line> {
   var lines = List<Line>()
-  for at, text in file.lines() {
+  for at, text in lines_of(file) {
     if is_skipped(text) { continue }
     line = parse_line(text, calculators) catch problem { fail BadLine { number: at + 1, problem } }
     lines.push(line)
@@ -142,7 +142,10 @@ pub fn parse(file: Str, calculators: [Text]) -> List<Line> {
   lines
 }
 
-// A blank line or a comment, here or in the --pairs file.
+// A line ends with LF, CR LF or a bare CR, here or in a --pairs file.
+pub fn lines_of(file: Str) -> List<Str> { file.lines().flat_map(line => line.split_in("\r")) }
+
+// A blank line or a comment, here or in a --pairs file.
 pub fn is_skipped(text: Str) -> Bool { text.is_blank() or text.trim_start().starts_with("#") }
 
 fn parse_line(text: Str, calculators: [Text]) -> Line {

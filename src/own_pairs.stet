@@ -13,10 +13,12 @@ pub table Problem | message: LogLine {
 
 pub data BadLine { number: Int, problem: Problem }
 
-// Each line that isn't blank or a comment is one of these pairs.
+// Each line that isn't blank or a comment is one of these pairs, even if a bare CR begins it.
 spec fn has_every_line(listed: [Pair], file: Str) -> Bool {
-  every text in file.lines() {
-    known.is_skipped(text) or any pair in listed { is_written_as(pair, text) }
+  every stretch in file.lines() {
+    every text in stretch.split_in("\r") {
+      known.is_skipped(text) or any pair in listed { is_written_as(pair, text) }
+    }
   }
 }
 
@@ -35,7 +37,7 @@ pub fn parse(file: Str, range: Pair) -> List<Pair> {
   claim if succeeds { has_every_line(result, file) }
 
   var listed = List<Pair>(), first_outside: Int? = none
-  for at, text in file.lines() {
+  for at, text in known.lines_of(file) {
     if known.is_skipped(text) { continue }
     pair = parse_line(text) catch problem { fail BadLine { number: at + 1, problem } }
     if first_outside is none and not range.covers(pair) { first_outside = at + 1 }
