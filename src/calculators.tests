@@ -10,6 +10,7 @@ import ./quirks
 pub fn run(program: Str) -> u8 {
   if program == "quirky" { return quirks.run() }
   if program == "in-turn" { return quirks.run_in_turn() }
+  if program is "by-convention" | "cached" { return run_by_convention(program == "cached") }
   var asked = 0
   io.each_stdin_line(line => {
     asked += 1
@@ -27,6 +28,26 @@ pub fn run(program: Str) -> u8 {
 
   if program == "refuses-again" {
     io.write_stdout("1 error no\n") catch _ { return 70 }
+  }
+
+  0
+}
+
+// Answers 5 days under A, and otherwise the days in its argument. Its cache holds the last dates'
+// answer, and forgets the convention.
+fn run_by_convention(has_cache: Bool) -> u8 {
+  var last_dates = "", days = ""
+  io.each_stdin_line(line => {
+    text = line.utf8_lossy()
+    [number, convention, start, end] = text.words().list() else panic("a question has four words")
+    if not has_cache or "{start} {end}" != last_dates {
+      days = if convention == "A" { "5" } else { "{Env.args()[0]}" }
+    }
+
+    last_dates = "{start} {end}"
+    io.write_stdout("{number} {days} 1\n")
+  }) catch _ {
+    return 70
   }
 
   0

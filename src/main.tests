@@ -325,6 +325,42 @@ test "a case that only disagreed before a restart isn't shown with a real findin
   })
 }
 
+test "a changed answer is a fault, even if its case still disagrees" with scenarios {
+  with_calculators(() => {
+    result = run_with_pairs(
+      "2025-02-28 2025-08-31\n",
+      "--seed 1 -n 0 -c A -c B 'cached=cached 2' 'plain=by-convention 1'",
+    )
+    expect result.exit_code == 1 and result.stdout == """
+      Disagreement: B 2022-12-31 2022-12-31
+        cached  2 days  1
+        plain   1 day   1
+        shrunk from 1 case, first 2025-02-28 to 2025-08-31
+
+      Fault: cached changed its answer after a restart (1 time)
+        first at B 2025-02-28 2025-08-31: "5 1" became "2 1"
+
+      Convention  Cases  Agreed  Disagreed  Unrepeated  Refused  Faulted
+      A               1       1          0           0        0        0
+      B               1       0          1           0        0        0
+
+      1 minimal disagreement, 1 fault (seed 1)
+
+      """
+  })
+}
+
+test "a changed answer is a fault, even if that calculator's own difference is known"
+    with scenarios {
+  with_calculators(() => {
+    result = run_knowing("c * days=any years=any", "-n 1 -c A {one_day} a=good b=rounds c=drifts")
+    expect result.exit_code == 1 and result.stdout.contains("""
+      Fault: c changed its answer after a restart (1 time)
+        first at A 2024-02-29 2024-02-29: "1 1e-3" became "3 3e-3"
+      """)
+  })
+}
+
 table Unsteadiness | program: Str {
   long             | "long-when-warm"
   same_day         | "wrong-when-warm"
