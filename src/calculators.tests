@@ -10,6 +10,7 @@ import ./quirks
 pub fn run(program: Str) -> u8 {
   if program == "quirky" { return quirks.run() }
   if program == "in-turn" { return quirks.run_in_turn() }
+  if program == "fickle" { return quirks.run_fickle() }
   if program is "by-convention" | "cached" { return run_by_convention(program == "cached") }
   var asked = 0
   io.each_stdin_line(line => {

@@ -1221,6 +1221,44 @@ fn check_known_lines(result: CommandResult, model: Model, cases: [Text]) {
   expect paragraph.is_empty() or result.stdout.contains("{paragraph.join("")}\nConvention")
 }
 
+// A calculator departs from its usual habit at one question of every twelve.
+data Slip { calculator: u8, turn: u8, habit: Habit }
+type Slips = List<Slip> where it.size <= 12
+
+test "each answer to a case that any rerun changes is one fault, and nothing else is" (
+  size: PanelSize,
+  usual: [u8; 5],
+  slips: Slips,
+  tolerance: Tenths,
+  rules: Rules,
+) with scenarios {
+  cases: List<Text> = ["2024-02-29 2024-02-29", "2024-02-28 2024-02-29", "2024-02-28 2024-03-01"]
+  var habits = varied_habits(size, usual, []).map(own => List.filled(12, own[0]))
+  for it in slips { habits[it.calculator % size][it.turn % 12] = it.habit }
+
+  var arguments = "--pairs pairs.txt -n 0 -c A --tolerance 0.{tolerance}"
+  arguments += " --from {quirks.first_day} --to {quirks.last_day}"
+  for at, own in habits {
+    arguments += " 'c{at}=fickle c{at} {own.map(it => it.name).join(" ")}'"
+  }
+
+  with_calculators(() => {
+    for at in 0..size { write_file("c{at}", "") }
+    write_file("pairs.txt", cases.join("\n"))
+    result = run_knowing(rules.map(rule => rule.line()).join("\n"), arguments)
+    for at in 0..size {
+      changes = quirks.changes(read_file("c{at}") else panic("it has a log"), cases, tolerance)
+      heading = "Fault: c{at} changed its answer after a restart"
+      if changes is [first, ..] {
+        times = changes.size.with_noun("time", "times")
+        expect result.stdout.contains("{heading} ({times})\n  first at A {first}\n\n")
+      } else {
+        expect not result.stdout.contains(heading)
+      }
+    }
+  })
+}
+
 table Steady | program: Str {
   right      | "good"
   one_more   | "one-more"

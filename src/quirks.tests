@@ -66,6 +66,52 @@ pub fn run_in_turn() -> u8 {
   0
 }
 
+// Its arguments are its name, and then its habits for its questions, in turn and over again. It
+// logs each question's dates with what it did.
+pub fn run_fickle() -> u8 {
+  arguments = Env.args()
+  log: Path = "./{arguments[0]}"
+  io.each_stdin_line(line => {
+    text = line.utf8_lossy()
+    [number, _, start, end] = text.words().list() else panic("a question has four words")
+    habit = arguments[1 + io.read_text(log).count("\n") % (arguments.size - 1)]
+    io.append_lines(log, "{start} {end} {habit}\n")
+    act(Habit.from_name(habit) else panic("there's no such habit"), number)
+  }) catch _ {
+    return 70
+  }
+
+  0
+}
+
+// Reads such a log, and returns the first change in its answer to each case, as a fault words it.
+// The cases have to grow, so that no shrinking asks one before its turn.
+pub fn changes(log: Str, cases: [Text], tolerance_tenths: Int) -> List<Text> {
+  var answers = List<List<Habit>>()
+  for line in log.lines() {
+    (dates, name) = line.cut_last(' ')
+    habit = Habit.from_name(name else "") else panic("there's no such habit")
+    if answers.size < cases.size and dates == cases[answers.size] { answers.push([]) }
+    if dates == cases[answers.size - 1] and not habit.is_fault {
+      answers[answers.size - 1].push(habit)
+    }
+  }
+
+  var found = List<Text>()
+  for at, given in answers {
+    if given.first_where(it => column([given[0], it], tolerance_tenths) is :disagreed)
+        is some(later) {
+      found.push("{cases[at]}: \"{given[0].written()}\" became \"{later.written()}\"")
+    }
+  }
+
+  found
+}
+
+fn Habit.written(self) -> Text {
+  if @days is some(days) { "{days} 0.{@tenths}" } else { "error no" }
+}
+
 fn act(habit: Habit, number: Str) {
   match habit {
     :right | :low | :high | :far | :miscounts =>
