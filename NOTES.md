@@ -2,6 +2,7 @@
 
 ## Open questions
 1. Is a calculator steady if it always answers and then exits, or answers again a moment later? It's taken not to be, so rule 12 doesn't cover it. Its fault is charged to the question that's open when the fault shows. Beside a slow calculator that's the same case, so it's given up on. Beside quick ones it may be the next case, and then the first answer saves it.
+2. Is a case "run again" if a later case shrinks to the same pair? It's taken not to be, so rule 13 covers the reruns that are made for the case itself. Comparing the others would mean keeping every answer of the run.
 
 ## Rules that must always hold
 1. Every date that a calculator gets is a real calendar date, inside the range that I asked for.
@@ -16,6 +17,7 @@
 10. A run that exits with 0 has asked every pair of every file that I gave, for every convention.
 11. If two steady calculators differ on a pair of mine in a way that isn't known, I'm never told that they agree, or that they have only known differences.
 12. Whether a steady calculator is given up on doesn't depend on the other calculators.
+13. If a rerun changes a calculator's answer to a case, I'm told.
 
 ## Other rules
 - "Never counted as agreeing" goes case by case. A fault spoils its own case, and the calculator's other answers still count, although the run never exits with 0.
@@ -34,13 +36,13 @@
 - A case counts as disagreed if it shrinks to any reported pair. If no two calculators' difference survives a restart, either on the case or on the pair that it shrank to, it counts as unrepeated.
 - A pair that's already a finding is only run again for two more calculators if it doesn't yet show them differing. Their two rows are then replaced.
 - A finding names its first case only if that survives the restarts too. Its later cases aren't run again.
-- If a case is run again and a calculator's answer has changed, that's listed as the calculator's fault.
+- A rerun's answer is compared with the calculator's first answer to that case. If it had a fault on the case, that's the first that it gives in a rerun. A pair that's listed twice is two cases.
 - Time for which the referee is suspended, as by Ctrl-Z, doesn't count toward a timeout, apart from its first 0.2 seconds.
 - A calculator is killed if it's still running a second after its input is closed, which isn't a fault. Writing then, or exiting with an error, is one.
 - Year fractions are compared exactly to 24 decimal places, and later digits are ignored, even with `--tolerance 0`. NaN, infinity, a fraction of 10^12 years or more, and a line of over 1 MiB are unreadable answers.
 - Dates have years from 0000 to 9999, on the Gregorian calendar throughout.
 - A case that's still being asked or shrunk when the run is interrupted is left out of the counts, including those of the known differences, and the findings. The faults that it met until then are listed.
-- A known difference isn't run again, so an answer that a restart would change goes unnoticed there. If a case is run again for another difference, a changed answer is a fault, however little it changed beyond the tolerance.
+- A known difference isn't run again, so an answer that a restart would change goes unnoticed there, unless the case is run again for another difference.
 - In the `--known` and `--pairs` files, a `#` after leading spaces still begins a comment, but one after a word doesn't.
 - In the `--known` file, a calculator called `*` is just a name.
 - A date pattern has four digits for a year, and two for a month or a day. It has to match some date from 0000 to 9999, but needn't match one from `--from` to `--to`.

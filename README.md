@@ -94,6 +94,8 @@ Read a question from each line of standard input, write one line that begins wit
 
 A calculator that exits, times out, answers out of turn or writes anything else has a *fault*. It's restarted, and its faults are listed apart from the disagreements.
 
+It's also a fault if a case is run again after a restart, and the calculator's answer has changed: in its days, by more than the tolerance, or to or from a refusal. That holds even if the case still disagrees, or the calculator's own difference is known. It counts once for a calculator and a case, and the report quotes the first change.
+
 If it has a fault on each of a convention's first 10 cases, your own or generated, the referee gives up on it for that convention, and the report says so. Faults while shrinking or running again are listed, but neither they nor the answers there count toward this. It's still asked about the other conventions. The other calculators go on through every case, and those count as faulted unless they disagree. One answer or refusal among the 10 means that it's never given up on for that convention.
 
 So ten pairs that crash a calculator, at the top of your first file, can hide a later difference. The run then never exits with 0. Move them down to have the rest compared.
@@ -120,6 +122,6 @@ Proved:
 - **Findings.** The replies in every finding have a new difference. It's only tested that every two steady calculators with a new difference get a finding that shows it, that its pair is the minimal one, and that its cases are counted rightly.
 - **Faults.** It's a fault if a calculator exits, or writes more after its answer, while a question is open. Later output never undoes a fault. A reply that's a fault is logged under that calculator's name, and the calculator is restarted before its next question. The rest is only tested: timeouts, faults after its input is closed, giving up on it, and starting, stopping and listening to the real processes.
 
-Checked on every run: a finding only names a pair once it has disagreed three more times, each after all the calculators were restarted. It's proved that this check is made, for the minimal pair and for the first case. The finding's other cases aren't run again. If two more calculators shrink to the same pair, it's only run again if it doesn't yet show them differing. The three runs only have to disagree, and needn't give the same answers, so a calculator that answers at random can pass the check.
+Checked on every run: a finding only names a pair once it has disagreed three more times, each after all the calculators were restarted. It's proved that this check is made, for the minimal pair and for the first case. The finding's other cases aren't run again. If two more calculators shrink to the same pair, it's only run again if it doesn't yet show them differing. The three runs only have to disagree, and needn't give the same answers, so a calculator that answers at random can pass the check, though a changed answer to the case is then listed as its fault.
 
 Ctrl-C and naming a calculator whose answer changed are only tested too. The tests compare the whole command with a plain model, on two to five simulated calculators with generated quirks, known differences and files of pairs. The scripts in test/ run real processes.

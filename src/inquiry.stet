@@ -26,8 +26,12 @@ pub data Finding {
   cases: Int = 0,
 }
 
-// A listed or generated question, and the replies that disagreed about it.
-data Case { question: Question, replies: List<Reply> }
+// A listed or generated question that the calculators disagreed about.
+data Case {
+  question: Question,
+  replies: List<Reply>,       // each one's first answer, even if that came in a rerun
+  changed: Set<Int> = Set(),  // the positions of those that have since given another
+}
 
 pub type Inquiry {
   pub readonly range: Pair,
@@ -74,8 +78,9 @@ pub fn Inquiry.investigate(
   // None of its questions counts toward giving up on a calculator.
   claim before Panel.ask(_, _, purpose) { purpose is not :case }
 
-  // No rerun goes without its second try.
+  // No rerun goes without its second try, or its look for changed answers.
   claim never uses Panel.ask_afresh except [Inquiry.fresh_replies]
+  claim never uses Panel.ask_afresh except [Inquiry.ask_again]
 
   // Only `confirm` adds a finding, and a case only counts if it leads to one.
   claim never uses Inquiry.add_finding except [Inquiry.confirm]
@@ -91,11 +96,13 @@ pub fn Inquiry.investigate(
     every duo in duos.differing(found, first_replies, @criteria) { Inquiry.follow(duo: duo) called }
   }
 
-  case = Case { question: found, replies: first_replies }
+  var case = Case { question: found, replies: first_replies }
   var reached = Set<Question>()
   for duo in duos.differing(found, first_replies, @criteria) {
     panel.notice_interrupt()  // A large panel has many duos, which mostly shrink from memory.
-    if @follow(edit calculators, case, duo) is some(smallest) { reached.add(found.about(smallest)) }
+    if @follow(edit calculators, edit case, duo) is some(smallest) {
+      reached.add(found.about(smallest))
+    }
   }
 
   for minimal in reached { @findings[minimal].cases += 1 }
@@ -104,7 +111,7 @@ pub fn Inquiry.investigate(
 
 // Shrinks a case for as long as these two differ, and returns the pair of the finding that it
 // leads to.
-fn Inquiry.follow(edit self, edit calculators: Panel, case: Case, duo: Duo) -> Pair? {
+fn Inquiry.follow(edit self, edit calculators: Panel, edit case: Case, duo: Duo) -> Pair? {
   claim if succeeds and result is some(pair) { @shows(case.question.about(pair), duo) }
   claim if succeeds { (result is not none) == (Inquiry.confirm returned true) }
   claim identical(@findings, old @findings)
@@ -112,12 +119,12 @@ fn Inquiry.follow(edit self, edit calculators: Panel, case: Case, duo: Duo) -> P
     or (fails and Inquiry.add_finding called)
 
   smallest = @shrink_quickly(edit calculators, case.question, duo)
-  if @confirm(edit calculators, case, smallest, duo) { return smallest }
+  if @confirm(edit calculators, edit case, smallest, duo) { return smallest }
 
   // An unsteady calculator may have lured the shrinking away from a real disagreement.
-  if not @recheck(edit calculators, case, duo) { return none }
-  checked = @shrink_with_restarts(edit calculators, case.question, duo)
-  if @confirm(edit calculators, case, checked, duo) { checked } else { none }
+  if not @recheck(edit calculators, edit case, duo) { return none }
+  checked = @shrink_with_restarts(edit calculators, edit case, duo)
+  if @confirm(edit calculators, edit case, checked, duo) { checked } else { none }
 }
 
 // Every step proposes the shortest periods first, and a calculator that can't handle those would
@@ -136,14 +143,15 @@ fn Inquiry.shrink_quickly(edit self, edit calculators: Panel, found: Question, d
 fn Inquiry.shrink_with_restarts(
   edit self,
   edit calculators: Panel,
-  found: Question,
+  edit case: Case,
   duo: Duo,
 ) -> Pair {
   range = @range
+  found = case.question
   shrink.shrink(found.pair, range, pair => {
     question = found.about(pair)
     @disagrees(edit calculators, question, duo)
-      and @rerun(edit calculators, question, duo) is not none
+      and @rerun(edit calculators, edit case, question, duo) is not none
   })
 }
 
@@ -192,20 +200,59 @@ fn Inquiry.remember(edit self, question: Question, replies: [Reply]) {
   }
 }
 
-// Asks calculators that have just been started. Here too, a fault earns the pair a second try.
+// Asks calculators that have just been started, about a case or a pair that it shrank to. An answer
+// to the case that has changed is a fault, whatever is known, but only the first time.
+fn Inquiry.ask_again(
+  self,
+  edit calculators: Panel,
+  edit case: Case,
+  question: Question,
+) -> List<Reply> {
+  claim if succeeds {
+    last Panel.ask_afresh(question: question) returned given and given == result
+  }
+
+  replies = calculators.ask_afresh(question)
+  if question != case.question { return replies }
+  for at, reply in replies {
+    :answered(now) = reply else continue
+    :answered(was) = case.replies[at] else {
+      case.replies[at] = reply
+      continue
+    }
+
+    if verdict.differ(was, now, @criteria.tolerance) and case.changed.add(at) {
+      calculators.charge(at, question, Fault {
+        kind: :unsteady,
+        detail: "\"{was}\" became \"{now}\"",
+      })
+    }
+  }
+
+  replies
+}
+
+// Here too, a fault earns the pair a second try.
 fn Inquiry.fresh_replies(
   self,
   edit calculators: Panel,
+  edit case: Case,
   question: Question,
   duo: Duo,
 ) -> List<Reply> {
-  replies = calculators.ask_afresh(question)
-  if not duo.has_answered(replies) { return calculators.ask_afresh(question) }
+  replies = @ask_again(edit calculators, edit case, question)
+  if not duo.has_answered(replies) { return @ask_again(edit calculators, edit case, question) }
   replies
 }
 
 // Returns the replies of freshly started calculators, if these two still differ.
-fn Inquiry.rerun(edit self, edit calculators: Panel, question: Question, duo: Duo) -> List<Reply>? {
+fn Inquiry.rerun(
+  edit self,
+  edit calculators: Panel,
+  edit case: Case,
+  question: Question,
+  duo: Duo,
+) -> List<Reply>? {
   claim if succeeds and result is some(replies) {
     last Panel.ask_afresh(question: question) returned given
       and given == replies
@@ -219,7 +266,7 @@ fn Inquiry.rerun(edit self, edit calculators: Panel, question: Question, duo: Du
       and (Panel.ask_afresh.calls.size == 2 or duo.has_answered(replies))
   }
 
-  replies = @fresh_replies(edit calculators, question, duo)
+  replies = @fresh_replies(edit calculators, edit case, question, duo)
   if duo.differs(question, replies, @criteria) { return replies }
   @dismissed.add((question, duo))
   none
@@ -229,21 +276,22 @@ fn Inquiry.rerun(edit self, edit calculators: Panel, question: Question, duo: Du
 fn Inquiry.survive_restarts(
   edit self,
   edit calculators: Panel,
+  edit case: Case,
   question: Question,
   duo: Duo,
 ) -> List<Reply>? {
   // README.md promises three restarts, so this doesn't take the number from `confirmations`.
   claim if succeeds and result is not none {
     Inquiry.rerun.calls.size == 3
-      and every Inquiry.rerun(_, _, asked, compared) returned replies {
+      and every Inquiry.rerun(_, _, _, asked, compared) returned replies {
         asked == question and compared == duo and replies is not none
       }
   }
 
   claim if succeeds and result is some(replies) { duo.is_at_odds(question, replies, @criteria) }
 
-  for _ in 1..confirmations { _ = try @rerun(edit calculators, question, duo) }
-  @rerun(edit calculators, question, duo)
+  for _ in 1..confirmations { _ = try @rerun(edit calculators, edit case, question, duo) }
+  @rerun(edit calculators, edit case, question, duo)
 }
 
 // There's a finding for this question, in which these two differ.
@@ -256,13 +304,13 @@ spec fn Inquiry.shows(self, question: Question, duo: Duo) -> Bool {
 fn Inquiry.confirm(
   edit self,
   edit calculators: Panel,
-  found: Case,
+  edit found: Case,
   smallest: Pair,
   duo: Duo,
 ) -> Bool {
   // Every finding is a pair that has survived the restarts, with the replies that it last got.
   claim before Inquiry.add_finding(_, minimal, replies, _) {
-    minimal == found.question.about(smallest)
+    minimal == (old found).question.about(smallest)
       and Inquiry.survive_restarts(question: minimal, duo: duo) returned some(_)
       and last Panel.ask_afresh(question: minimal) returned given
       and given == replies
@@ -285,7 +333,7 @@ fn Inquiry.confirm(
   is_shown =
     @findings.get(question) is some(finding) and duo.differs(question, finding.replies, @criteria)
   if not is_shown {
-    replies = @survive_restarts(edit calculators, question, duo) else return false
+    replies = @survive_restarts(edit calculators, edit found, question, duo) else return false
     @add_finding(question, replies, duo)
   }
 
@@ -293,31 +341,19 @@ fn Inquiry.confirm(
   // reporting, but the case isn't.
   if @findings[question].cases == 0 and @findings[question].first_seen is none {
     if found.question == question
-        or @survive_restarts(edit calculators, found.question, duo) is not none {
+        or @survive_restarts(edit calculators, edit found, found.question, duo) is not none {
       @name_first(question, found.question.pair)
     } else {
-      _ = @recheck(edit calculators, found, duo)
+      _ = @recheck(edit calculators, edit found, duo)
     }
   }
 
   true
 }
 
-// Returns true if these two still differ on a case after a restart. An answer that has changed is
-// a fault, whatever is known.
-fn Inquiry.recheck(self, edit calculators: Panel, found: Case, duo: Duo) -> Bool {
-  later = @fresh_replies(edit calculators, found.question, duo)
-  for at, reply in found.replies {
-    if reply is :answered(was)
-        and later[at] is :answered(now)
-        and verdict.differ(was, now, @criteria.tolerance) {
-      calculators.charge(at, found.question, Fault {
-        kind: :unsteady,
-        detail: "\"{was}\" became \"{now}\"",
-      })
-    }
-  }
-
+// Returns true if these two still differ on a case after a restart.
+fn Inquiry.recheck(self, edit calculators: Panel, edit found: Case, duo: Duo) -> Bool {
+  later = @fresh_replies(edit calculators, edit found, found.question, duo)
   duo.differs(found.question, later, @criteria)
 }
 

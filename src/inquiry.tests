@@ -65,7 +65,9 @@ test "a pair that a restart cured doesn't lure the next shrinking" {
   for name in ["a", "b"] { Exec.register(name, answering([3], 1)) }
   var panel = start_two(), inquiry = Inquiry.new(three_centuries(), Criteria { tolerance: 0 })
   expect inquiry.disagrees(edit panel, question(), both)
-  expect inquiry.rerun(edit panel, question(), both) is none
+
+  var case = Case { question: question().about(three_centuries()), replies: [] }
+  expect inquiry.rerun(edit panel, edit case, question(), both) is none
   expect not inquiry.disagrees(edit panel, question(), both)
 }
 

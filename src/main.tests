@@ -361,6 +361,31 @@ test "a changed answer is a fault, even if that calculator's own difference is k
   })
 }
 
+test "a changed answer is a fault, even in a rerun that the other calculator crashes in"
+    with scenarios {
+  with_calculators(() => {
+    // The first rerun is question 3, and it's the only one in which b slips.
+    result = run_command("-n 1 -c A {one_day} 'a=rounds 3' b=slips-at-rerun")
+    expect result.exit_code == 1
+      and lines_after("Fault: ", result)
+        == ["a crashed (1 time)", "b changed its answer after a restart (1 time)"]
+  })
+}
+
+test "a calculator that has changed its answer is spared the shrinking for two others"
+    with scenarios {
+  with_calculators(() => {
+    write_file("known.txt", "c * days=any years=any")
+    _ = run_with_pairs(
+      "2024-02-29 2024-02-29\n2024-05-15 2024-11-15",
+      "--known known.txt -n 0 -c A --from 2024-02-29 a=good b=rounds 'c=drifts log'",
+    )
+
+    // The second case shrinks to the first one's finding, so it isn't run again.
+    expect asked().map(line => Text(line.last_bytes(10)))[4..] == ["2024-11-15"]
+  })
+}
+
 table Unsteadiness | program: Str {
   long             | "long-when-warm"
   same_day         | "wrong-when-warm"
