@@ -12,6 +12,7 @@ pub fn run(program: Str) -> u8 {
   if program == "in-turn" { return quirks.run_in_turn() }
   if program == "fickle" { return quirks.run_fickle() }
   if program is "by-convention" | "cached" { return run_by_convention(program == "cached") }
+  if program == "audit" { return run_audit() }
   var asked = 0
   io.each_stdin_line(line => {
     asked += 1
@@ -52,6 +53,29 @@ fn run_by_convention(has_cache: Bool) -> u8 {
   }
 
   0
+}
+
+// Complains while it answers a start in November, and dies at its next question. It also exits with
+// an error once its input ends.
+fn run_audit() -> u8 {
+  io.print_error("started")
+  var is_full = false
+  io.each_stdin_line(line => {
+    if is_full { fail Crash {} }
+    text = line.utf8_lossy()
+    [number, convention, start, end] = text.words().list() else panic("a question has four words")
+    if date(start).month == 11 {
+      io.print_error("audit log is full")
+      is_full = true
+      _ = tasks.sleep(100ms)
+    }
+
+    reply("good", 0, number, convention, date(start), date(end))
+  }) catch _ {
+    return 1
+  }
+
+  4
 }
 
 fn date(text: Str) -> Date {

@@ -502,6 +502,30 @@ test "a crash is reported apart, and the calculator is restarted" with scenarios
   })
 }
 
+test "a crash shows what the calculator wrote before its last answer" with scenarios {
+  file =
+    "2024-05-15 2024-11-15\n2024-11-15 2025-05-15\n2024-08-31 2025-02-28\n2025-02-28 2025-08-31\n"
+  with_calculators(() => {
+    result = run_with_pairs(file, "--seed 1 -n 0 -c A audit=audit one=good")
+    expect result.exit_code == 3 and result.stdout == """
+      Fault: audit crashed (1 time)
+        first at A 2024-08-31 2025-02-28: exit code 1
+        | started
+        | audit log is full
+
+      Fault: audit crashed (1 time)
+        first after its input was closed: exit code 4
+        | started
+
+      Convention  Cases  Agreed  Disagreed  Unrepeated  Refused  Faulted
+      A               4       3          0           0        0        1
+
+      Inconclusive: 2 faults (seed 1)
+
+      """
+  })
+}
+
 test "a calculator that hangs is restarted" with scenarios {
   with_calculators(() => {
     result = run_command("-n 7 -c A --timeout 2s a=hangs-third b=good")

@@ -28,6 +28,15 @@ for pid in $(cat pids); do
   if kill -0 "$pid" 2> /dev/null; then echo "process $pid outlived its calculator"; exit 1; fi
 done
 
+# A message that follows an answer is shown with the crash, whichever calculator is slower.
+echo 'read n rest; echo "$n 1 1"; echo "audit log is full" >&2; sleep $1; exit 1' > audit.sh
+echo 'while read n rest; do sleep $1; echo "$n 1 1"; done' > slow.sh
+for delays in "0 0.2" "0.2 0" "0.3 0.2"; do
+  set -- $delays
+  "$PROGRAM" -n 2 -c A audit="sh audit.sh $1" slow="sh slow.sh $2" > out 2> err || true
+  test "$(sed -n 3p out)" = "  | audit log is full"
+done
+
 code=0
 "$PROGRAM" good="sh good.sh" bad=./missing 2> err || code=$?
 test "$code" = 2
