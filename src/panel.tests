@@ -106,6 +106,57 @@ test "a fault keeps only the last 2,000 bytes of that turn's errors" {
   expect panel.faults.series().map(it => it.first.errors) == ["{noise.last_bytes(1997)}end"]
 }
 
+// What a calculator writes to standard error, before or after an answer. A late one follows a
+// pause.
+data Remark { length: u8, is_late: Bool }
+type Remarks = List<(Remark, Remark)> where 1 <= it.size <= 4
+type Ending = exits | exits_when_asked | hangs | babbles | fails_at_close
+
+fn Remark.written(self, label: Str) -> Text { "<{label}>".repeat([0, 1, 150, 700][@length % 4]) }
+
+fn Remark.steps(self, label: Str) -> List<ScriptStep> {
+  [:sleep(if @is_late { 400ms } else { 0s }), :stderr(@written(label))]
+}
+
+test "any fault shows the end of all that its calculator wrote since it was last started" (
+  remarks: Remarks,
+  last_words: Remark,
+  ending: Ending,
+) {
+  var steps = List<ScriptStep>(), written = ""
+  for at, (before, after) in remarks {
+    steps += [ScriptStep.read_until("\n")] + before.steps("b{at}")
+    steps += [ScriptStep.stdout("{at + 2} 90 0.25\n")] + after.steps("a{at}")
+    written += before.written("b{at}") + after.written("a{at}")
+  }
+
+  written += last_words.written("end")
+  steps += match ending {
+    :exits => last_words.steps("end")
+    :exits_when_asked => [ScriptStep.read_until("\n")] + last_words.steps("end")
+    :hangs => last_words.steps("end") + [:sleep(1h)]
+    :babbles => last_words.steps("end") + [:stdout("hello\n"), :sleep(1h)]
+    :fails_at_close => [:read_to_end, :stderr(last_words.written("end"))]
+  }
+
+  // Neither the other calculator's errors nor those of an earlier process may be shown. The other
+  // takes 300ms, so that a remark can fall on either side of its answer.
+  Exec.register_once("a", lasting([]))
+  Exec.register("a", lasting([ScriptStep.stderr("other")] + answers([2, 3, 4, 5, 6], 300ms)))
+  Exec.register_once("b", lasting([:stderr("earlier")]))
+  Exec.register("b", Script { steps, code: 1 })
+  var panel = start_two()
+  _ = panel.close()
+  for _ in remarks { _ = panel.ask(question()) }
+  if ending is :fails_at_close {
+    _ = panel.close()
+  } else if panel.faults.series().is_empty() {
+    _ = panel.ask(question())
+  }
+
+  expect panel.faults.series().map(it => it.first.errors) == [written.last_bytes(2000)]
+}
+
 test "faults are grouped by calculator, kind and convention" {
   Exec.register("a", lasting(answers([1, 2, 3, 4])))
   Exec.register_once("b", lasting([:stdout("hello\n")]))
