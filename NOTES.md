@@ -30,7 +30,7 @@
 - Whether a case counts toward giving up is settled when its turn ends. An answer that was sound then saves the calculator, even if it's later repeated or changed.
 - A calculator that's been given up on shows as `given up` in every finding of that convention, even one that was made earlier.
 - A line that begins with the number of an earlier, agreed, known or refused case makes that case count as faulted too, however late it comes.
-- Faults are grouped by calculator, kind and convention. The first of each group is announced on standard error as soon as its turn ends, and is shown in the report with the last 2,000 bytes of that calculator's standard error. Faults aren't shrunk.
+- Faults are grouped by calculator, kind and convention. The first of each group is announced on standard error as soon as its turn ends, and is the one that the report shows. Faults aren't shrunk.
 - While it's being shrunk or run again, a pair is asked once more if one of the two calculators has a fault. If it meets another, those two are taken not to differ on it.
 - Every calculator is asked the questions of a shrinking, except one that has had a fault of any kind on that convention. That's only asked when it's one of the two, or when a pair is run again. A fault after its input was closed belongs to no convention.
 - A case counts as disagreed if it shrinks to any reported pair. If no two calculators' difference survives a restart, either on the case or on the pair that it shrank to, it counts as unrepeated.

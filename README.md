@@ -92,9 +92,9 @@ Read a question from each line of standard input, write one line that begins wit
     17 90 0.25                            an answer: number, days, year fraction
     17 error unknown convention           or a refusal
 
-A calculator that exits, times out, answers out of turn or writes anything else has a *fault*. It's restarted, and its faults are listed apart from the disagreements.
+A calculator that exits, times out, answers out of turn or writes anything else has a *fault*. It's restarted, and its faults are listed apart from the disagreements. A fault is shown with the last 2,000 bytes that the calculator wrote to standard error since it was last started.
 
-It's also a fault if a case is run again after a restart, and the calculator's answer has changed: in its days, by more than the tolerance, or to or from a refusal. That holds even if the case still disagrees, or the calculator's own difference is known. It counts once for a calculator and a case, and the report quotes the first change.
+It's also a fault if a case is run again after a restart, and the calculator's answer has changed: in its days, by more than the tolerance, or to or from a refusal. That holds even if the case still disagrees, or the calculator's own difference is known. It counts once for a calculator and a case, and the report quotes the first change, with no standard error.
 
 If it has a fault on each of a convention's first 10 cases, your own or generated, the referee gives up on it for that convention, and the report says so. Faults while shrinking or running again are listed, but neither they nor the answers there count toward this. It's still asked about the other conventions. The other calculators go on through every case, and those count as faulted unless they disagree. One answer or refusal among the 10 means that it's never given up on for that convention.
 

@@ -130,6 +130,11 @@ fn reply(program: Str, asked: Int, number: Str, convention: Str, start: Date, en
     "slips-thrice" => if number is "1" | "3" | "5" { days += 1 }  // And its second rerun too.
     "slips-at-rerun" => if number == "3" { days += 1 }
     "drifts" => days += number.to_int() else panic("a question begins with its number")
+    "drifts-aloud" => {
+      io.print_error("drifting")
+      reply("drifts", asked, number, convention, start, end)
+      return
+    }
     "crashes-third" => if asked == 3 {
       io.print_error("out of\tcheese")
       fail Crash {}

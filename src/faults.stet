@@ -3,7 +3,7 @@ import ./protocol { Convention, Question }
 import ./verdict { Fault, FaultKind }
 
 // `question` is the one that was open, or none if the calculator's input had been closed. `errors`
-// is the end of what it wrote to standard error meanwhile.
+// is the end of what it wrote to standard error since it was last started.
 pub data Incident { calculator: Text, fault: Fault, question: Question?, errors: Text = "" }
 
 // A broken calculator can fail at every question, so only the first of each kind is kept whole.

@@ -526,6 +526,13 @@ test "a crash shows what the calculator wrote before its last answer" with scena
   })
 }
 
+test "a changed answer shows no standard error" with scenarios {
+  with_calculators(() => {
+    result = run_command("-n 1 -c A {one_day} a=good b=drifts-aloud")
+    expect result.stdout.contains("\"1 1e-3\" became \"3 3e-3\"\n\nConvention")
+  })
+}
+
 test "a calculator that hangs is restarted" with scenarios {
   with_calculators(() => {
     result = run_command("-n 7 -c A --timeout 2s a=hangs-third b=good")

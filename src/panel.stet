@@ -41,7 +41,7 @@ type Seat {
   turn: Turn = Turn.closing(0),
   question: Question? = none,  // what its turn is about
   is_case: Bool = false,       // whether that counts toward giving up
-  errors: List<u8> = [],
+  errors: List<u8> = [],       // the end of its standard error, since it was last started
   standings: Map<Convention, Standing> = Map(),
 }
 
@@ -101,6 +101,7 @@ fn launch(calculator: Calculator) -> exec.StartResult {
 fn Panel.seat(edit self, at: Int, take started: exec.StartResult) {
   if not @processes.add(at, started) { panic("a seat is only filled once its process has ended") }
   @seats[at].is_running = true
+  @seats[at].errors.clear()
 }
 
 // Returns each calculator's reply, in order. One that fails is stopped, and is restarted for the
@@ -229,7 +230,6 @@ pub fn Panel.charge(edit self, at: Int, question: Question, fault: Fault) {
 fn Panel.begin_turn(edit self, at: Int, take next: Turn, take question: Question?) {
   @seats[at].turn = next
   @seats[at].question = question
-  @seats[at].errors.clear()
 }
 
 // Waits until every calculator has answered or has ended, so that none of a failed process's

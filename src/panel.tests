@@ -91,7 +91,7 @@ test "a program that can't run stops the start, but later it's only a fault" {
   for _ in 0..2 { expect kinds(panel.ask(question())) == [none, :crashed] }
 }
 
-test "a fault keeps only the last 2,000 bytes of that turn's errors" {
+test "a fault keeps only the last 2,000 bytes of its errors, even from an earlier turn" {
   noise = "x".repeat(each(0, 3000))
   Exec.register("a", lasting(answers([1, 2])))
   Exec.register("b", Script {
@@ -103,7 +103,8 @@ test "a fault keeps only the last 2,000 bytes of that turn's errors" {
 
   var panel = start_two()
   for _ in 0..2 { _ = panel.ask(question()) }
-  expect panel.faults.series().map(it => it.first.errors) == ["{noise.last_bytes(1997)}end"]
+  expect panel.faults.series().map(it => it.first.errors)
+    == [if noise.is_empty() { "earlierend" } else { "{noise.last_bytes(1997)}end" }]
 }
 
 // What a calculator writes to standard error, before or after an answer. A late one follows a
