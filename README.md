@@ -115,13 +115,14 @@ The proofs start from your options, your known lines and the replies as the refe
 Proved:
 - **Dates.** The validity function is right for any year, month and day. Every question is about calendar dates from `--from` to `--to`, whether it was your own, generated, shrunk or run again.
 - **The conclusion.** A run only exits with 0 if every calculator answered or refused every question, with no new difference and no fault listed. It only says that the calculators agree if there was no known difference either. A case that they all refused doesn't prevent that, even if it's your own, as long as each convention has some case that was answered. It's only tested that all `-n` generated pairs are asked.
-- **Your own pairs.** If the files are accepted, each of their lines that isn't blank or a comment is read as its two dates. A run that exits with 0 has asked each of those pairs, for every convention of the run. The rest is only tested: which lines are skipped or called bad, the order of the questions, counting a repeated pair twice, and that none is left out of a run with another exit code.
+- **Your own pairs.** If the files are accepted, each of their lines that isn't blank or a comment is read as its two dates. A run that exits with 0 has asked each of those pairs, for every convention of the run. The rest is only tested: which lines are skipped or called bad, their numbers, the order of the questions, counting a repeated pair twice, and that none is left out of a run with another exit code.
 - **Known differences.** A difference between two calculators is known exactly when one line names either of them, fits the convention and the dates, and allows all of the difference. That includes matching the date patterns. Each line's count and first case are only tested.
 - **Counts.** A case is counted once. It's agreed exactly when every calculator answered, with the same days, and with every two fractions within the tolerance. It's known exactly when every calculator answered or refused, some differ, and no difference is new. So a case on which a calculator had a fault, or had been given up on, is never agreed or known. It's only tested that a late fault, such as a second answer, then moves its case to Faulted.
 - **Shrinking.** Each step proposes only strictly smaller pairs, and never a longer one. Shrinking ends, provided that each question gets a reply. It only moves to a proposal that it's told disagrees, and only stops when it's told that none does. It's only tested that it's told this rightly from the calculators' replies, and that the proposals are enough to reach a simple pair. A proposal gets a second try if one of the two calculators has a fault on it, and after another fault it's taken not to disagree.
 - **Findings.** The replies in every finding have a new difference. It's only tested that every two steady calculators with a new difference get a finding that shows it, that its pair is the minimal one, and that its cases are counted rightly.
-- **Faults.** It's a fault if a calculator exits, or writes more after its answer, while a question is open. Later output never undoes a fault. A reply that's a fault is logged under that calculator's name, and the calculator is restarted before its next question. The rest is only tested: timeouts, faults after its input is closed, giving up on it, and starting, stopping and listening to the real processes.
+- **Faults.** It's a fault if a calculator exits, or writes more after its answer, while a question is open. Later output never undoes a fault. A reply that's a fault is logged under that calculator's name, and the calculator is restarted before its next question. The rest is only tested: timeouts, faults after its input is closed, giving up on it, keeping its standard error, and starting, stopping and listening to the real processes.
+- **Changed answers.** Each time a case is run again, a calculator is charged with a fault exactly when its answer differs from the one kept for that case, and it isn't marked as charged already. It's only tested that the kept answers are the first ones, that the marks last for just that case, and that the fault reaches the report.
 
 Checked on every run: a finding only names a pair once it has disagreed three more times, each after all the calculators were restarted. It's proved that this check is made, for the minimal pair and for the first case. The finding's other cases aren't run again. If two more calculators shrink to the same pair, it's only run again if it doesn't yet show them differing. The three runs only have to disagree, and needn't give the same answers, so a calculator that answers at random can pass the check, though a changed answer to the case is then listed as its fault.
 
-Ctrl-C and naming a calculator whose answer changed are only tested too. The tests compare the whole command with a plain model, on two to five simulated calculators with generated quirks, known differences and files of pairs. The scripts in test/ run real processes.
+Ctrl-C is only tested too. The tests compare the whole command with a plain model, on two to five simulated calculators with generated quirks, known differences and files of pairs. The scripts in test/ run real processes.

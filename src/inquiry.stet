@@ -33,6 +33,13 @@ data Case {
   changed: Set<Int> = Set(),  // the positions of those that have since given another
 }
 
+spec fn Case.is_first_change(self, at: Int, later: [Reply], criteria: Criteria) -> Bool {
+  0 <= at < @replies.size
+    and at < later.size
+    and verdict.are_at_odds(@replies[at], later[at], criteria.tolerance)
+    and not @changed.has(at)
+}
+
 pub type Inquiry {
   pub readonly range: Pair,
   pub readonly criteria: Criteria,
@@ -212,9 +219,37 @@ fn Inquiry.ask_again(
     last Panel.ask_afresh(question: question) returned given and given == result
   }
 
+  // A calculator is charged just when its answer to the case has changed for the first time.
+  claim before Panel.charge(_, at, charged, fault) {
+    charged == (old case).question
+      and fault.kind is :unsteady
+      and last Panel.ask_afresh(question: charged) returned given
+      and (old case).is_first_change(at, given, @criteria)
+  }
+
+  claim if succeeds and question == case.question {
+    every at in 0..result.size {
+      if (old case).is_first_change(at, result, @criteria) {
+        Panel.charge(at: at) called and case.changed.has(at)
+      }
+    }
+  }
+
   replies = calculators.ask_afresh(question)
   if question != case.question { return replies }
   for at, reply in replies {
+    invariant case.replies.size == (old case).replies.size
+    invariant every other in at..case.replies.size {
+      case.replies[other] == (old case).replies[other]
+        and case.changed.has(other) == (old case).changed.has(other)
+    }
+
+    invariant every other in 0..at {
+      if (old case).is_first_change(other, replies, @criteria) {
+        Panel.charge(at: other) called and case.changed.has(other)
+      }
+    }
+
     :answered(now) = reply else continue
     :answered(was) = case.replies[at] else {
       case.replies[at] = reply

@@ -143,7 +143,13 @@ pub fn parse(file: Str, calculators: [Text]) -> List<Line> {
 }
 
 // A line ends with LF, CR LF or a bare CR, here or in a --pairs file.
-pub fn lines_of(file: Str) -> List<Str> { file.lines().flat_map(line => line.split_in("\r")) }
+pub fn lines_of(file: Str) -> List<Str> {
+  claim every stretch in file.lines() {
+    every text in stretch.split_in("\r") { result.has(text) }
+  }
+
+  file.lines().flat_map(stretch => stretch.split_in("\r"))
+}
 
 // A blank line or a comment, here or in a --pairs file.
 pub fn is_skipped(text: Str) -> Bool { text.is_blank() or text.trim_start().starts_with("#") }

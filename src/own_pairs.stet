@@ -36,8 +36,13 @@ pub fn parse(file: Str, range: Pair) -> List<Pair> {
 
   claim if succeeds { has_every_line(result, file) }
 
+  lines = known.lines_of(file)
   var listed = List<Pair>(), first_outside: Int? = none
-  for at, text in known.lines_of(file) {
+  for at, text in lines {
+    invariant every earlier in lines[..at] {
+      known.is_skipped(earlier) or any pair in listed { is_written_as(pair, earlier) }
+    }
+
     if known.is_skipped(text) { continue }
     pair = parse_line(text) catch problem { fail BadLine { number: at + 1, problem } }
     if first_outside is none and not range.covers(pair) { first_outside = at + 1 }
