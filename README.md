@@ -85,6 +85,10 @@ P is written as a date, but any part may be `*`, and the day may be `last`. N an
 
 A difference between two calculators is known if one line names either of them and covers all of it. Lines are never added together. A known difference isn't shrunk, and counts as no difference while another is shrunk or run again. A case counts as known if some calculators differ on it, every such difference is known, and every calculator replied without a fault, even a late one. A line counts a case however the table does, and several lines can count the same one.
 
+Take care with two things, since both exit with 0:
+- A known line doesn't say which calculator is wrong. A line that names old also sets the same bug aside in new, so remove it once old is fixed.
+- `refused` can pass a calculator that refuses everything, with no two answers compared. Give such a line a convention and conditions, and look at its count.
+
 ## Writing a calculator
 Read a question from each line of standard input, write one line that begins with the question's number, and flush it. Exit with 0 when the input ends. Use standard error for anything else.
 
@@ -98,7 +102,7 @@ It's also a fault if a case is run again after a restart, and the calculator's a
 
 If it has a fault on each of a convention's first 10 cases, your own or generated, the referee gives up on it for that convention, and the report says so. Faults while shrinking or running again are listed, but neither they nor the answers there count toward this. It's still asked about the other conventions. The other calculators go on through every case, and those count as faulted unless they disagree. One answer or refusal among the 10 means that it's never given up on for that convention.
 
-So ten pairs that crash a calculator, at the top of your first file, can hide a later difference. The run then never exits with 0. Move them down to have the rest compared.
+So ten pairs that crash a calculator, at the top of your first file, can hide a later difference. The run then never exits with 0. Put a pair that it answers first, to have the rest compared.
 
 ## What "minimal" means
 One pair is smaller than another if it spans fewer days. Ties go to the dates that are nearer to month ends, and then to the start that's nearer to 2023-01-01, so a minimal pair lands in a leap year or a century year only when that matters. Each step proposes up to a few hundred smaller pairs, moving one date or both by days, months and years. A pair is minimal when none of its proposals disagrees between the two calculators that it was shrunk for. Not every smaller pair is tried.
