@@ -24,6 +24,8 @@ Give two or more calculators, each as `NAME=COMMAND`. A command is split into wo
 | `--timeout TIME` | The time for one answer, including a calculator's start-up | 10s |
 | `--seed N` | Repeats a run's pairs | random, and printed |
 
+A refusal disagrees with an answer, unless that's known, and a case that every calculator refuses counts as refused. A case counts as disagreed if it shrinks to any reported pair. If no difference survives a restart, either on the case or on the pair that it shrank to, it counts as unrepeated.
+
 The exit code is 0 if the calculators agree or only have known differences, 1 if a disagreement is reported, and 2 for a wrong command line, a bad `--known` or `--pairs` file, or a calculator that can't be started. It's 3 if no disagreement is reported but the run is inconclusive: there was a fault, a disagreement didn't repeat, or a convention was never answered.
 
 ## Trying your own pairs
@@ -105,7 +107,7 @@ If it has a fault on each of a convention's first 10 cases, your own or generate
 So ten pairs that crash a calculator, at the top of your first file, can hide a later difference. The run then never exits with 0. Put a pair that it answers first, to have the rest compared.
 
 ## What "minimal" means
-One pair is smaller than another if it spans fewer days. Ties go to the dates that are nearer to month ends, and then to the start that's nearer to 2023-01-01, so a minimal pair lands in a leap year or a century year only when that matters. Each step proposes up to a few hundred smaller pairs, moving one date or both by days, months and years. A pair is minimal when none of its proposals disagrees between the two calculators that it was shrunk for. Not every smaller pair is tried.
+One pair is smaller than another if it spans fewer days. Ties go to the dates that are nearer to month ends, and then to the start that's nearer to 2023-01-01, so a minimal pair lands in a leap year or a century year only when that matters. Each step proposes up to a few hundred smaller pairs, moving one date or both by days, months and years. A pair is minimal when none of its proposals disagrees between the two calculators that it was shrunk for. Not every smaller pair is tried, so one convention can have several minimal pairs.
 
 A case is shrunk for every two calculators that differ on it, for as long as those two still differ. So steady calculators without faults get the pairs that each two of them would get alone. Each pair is reported once, with every calculator's answer. A case counts once in each finding that it leads to, and once in the table.
 
