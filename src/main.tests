@@ -10,10 +10,28 @@ import ./pairs { Pair }
 import ./quirks { Column, Habit, Model, Rule }
 import ./shrink
 
+const one_day = "--from 2024-02-29 --to 2024-02-29"
 const late_february = "--from 2024-02-20 --to 2024-02-29"
+
+const coupons = """
+  # 4.25% of 2054
+  2023-11-15 2024-05-15
+  2024-05-15 2024-11-15
+  2024-11-15 2025-05-15
+  """
 
 fn with_calculators(scene: fn()) {
   scenarios.run(main, autostart: false, other_programs: name => calculators.run(name), scene)
+}
+
+fn run_knowing(file: [u8], arguments: Str) -> CommandResult {
+  write_file("known.txt", file)
+  run_command("--known known.txt {arguments}")
+}
+
+fn run_with_pairs(file: [u8], arguments: Str) -> CommandResult {
+  write_file("pairs.txt", file)
+  run_command("--pairs pairs.txt {arguments}")
 }
 
 // Returns a convention's row of the table, with single spaces.
@@ -21,6 +39,22 @@ fn row(result: CommandResult, convention: Str) -> Text {
   lines = result.stdout.lines()
   line = lines.first_where(line => line.starts_with(convention)) else panic("there's no such row")
   line.words().list().join(" ")
+}
+
+fn lines_after(prefix: Str, result: CommandResult) -> List<Text> {
+  result.stdout.lines().filter_map(line => Text(try line.strip_prefix(prefix)))
+}
+
+fn reported(result: CommandResult) -> List<Text> { lines_after("Disagreement: ", result) }
+
+fn days_of(question: Str) -> Int {
+  [_, start, end] = question.words().list() else panic("a question has three words")
+  pair(start, end).days()
+}
+
+// The lines that the calculators that log have been sent.
+fn asked() -> List<Text> {
+  (read_file("asked") else panic("nothing was asked")).lines().map(line => Text(line))
 }
 
 test "calculators that agree" with scenarios {
@@ -44,12 +78,6 @@ test "calculators that disagree" with scenarios {
     expect result.exit_code == 1 and row(result, "30E/360") == "30E/360 5 0 5 0 0 0"
   })
 }
-
-fn lines_after(prefix: Str, result: CommandResult) -> List<Text> {
-  result.stdout.lines().filter_map(line => Text(try line.strip_prefix(prefix)))
-}
-
-fn reported(result: CommandResult) -> List<Text> { lines_after("Disagreement: ", result) }
 
 test "a disagreement is shrunk, and shown once with every calculator's answer" with scenarios {
   with_calculators(() => {
@@ -153,11 +181,6 @@ test "shrinking stops where the answers come within the tolerance" with scenario
   })
 }
 
-fn days_of(question: Str) -> Int {
-  [_, start, end] = question.words().list() else panic("a question has three words")
-  pair(start, end).days()
-}
-
 test "every finding is shown, by convention and smallest first" with scenarios {
   with_calculators(() => {
     result = run_command("-n 100 --seed 1 -c B -c A a=good b=two-bugs")
@@ -168,8 +191,7 @@ test "every finding is shown, by convention and smallest first" with scenarios {
 
 test "a third calculator's crash is shown in a finding, and listed apart too" with scenarios {
   with_calculators(() => {
-    result =
-      run_command("-n 1 --seed 1 -c A --from 2024-02-29 --to 2024-02-29 a=good b=escapes c=crashes")
+    result = run_command("-n 1 --seed 1 -c A {one_day} a=good b=escapes c=crashes")
     expect result == CommandResult {
       exit_code: 1,
       stderr: "referee: c crashed at A 2024-02-29 2024-02-29\n",
@@ -197,8 +219,7 @@ test "a third calculator's crash is shown in a finding, and listed apart too" wi
 test "crashes while a pair is run again hide nobody's answer from its finding" with scenarios {
   // a and b are run again as questions 3, 5 and 7, and then a and c as 9, 11 and 13.
   with_calculators(() => {
-    result =
-      run_command("-n 1 -c A --from 2024-02-29 --to 2024-02-29 a=good 'b=one-more 13' 'c=rounds 7'")
+    result = run_command("-n 1 -c A {one_day} a=good 'b=one-more 13' 'c=rounds 7'")
     expect result.stdout.starts_with("""
       Disagreement: A 2024-02-29 2024-02-29
         a  0 days  0e-3
@@ -213,7 +234,7 @@ test "crashes while a pair is run again hide nobody's answer from its finding" w
 
 test "a pair that several calculators differ on is only run again three times" with scenarios {
   with_calculators(() => {
-    _ = run_command("-n 2 -c A --from 2024-02-29 --to 2024-02-29 a=good b=one-more c=rounds")
+    _ = run_command("-n 2 -c A {one_day} a=good b=one-more c=rounds")
     expect Exec.calls.count(call => call[0] == "good") == 4
   })
 }
@@ -221,9 +242,7 @@ test "a pair that several calculators differ on is only run again three times" w
 test "a case that Ctrl-C cuts short between two shrinkings leaves no finding" with scenarios {
   with_calculators(() => {
     // a and b have their finding by question 7, and c's then hangs at question 9.
-    process = start_command(
-      "-n 1 -c A --from 2024-02-29 --to 2024-02-29 a=good b=one-more 'c=hangs-ninth 7'"
-    )
+    process = start_command("-n 1 -c A {one_day} a=good b=one-more 'c=hangs-ninth 7'")
     wait(5s)
     process.signal(:int)
     expect process.wait_for_exit(1s) == 130
@@ -234,7 +253,7 @@ test "a case that Ctrl-C cuts short between two shrinkings leaves no finding" wi
 
 test "a refusal is shown beside the other calculator's answer" with scenarios {
   with_calculators(() => {
-    result = run_command("-n 1 -c A --from 2024-02-29 --to 2024-02-29 a=good b=refuses-same-day")
+    result = run_command("-n 1 -c A {one_day} a=good b=refuses-same-day")
     expect result.stdout.starts_with("""
       Disagreement: A 2024-02-29 2024-02-29
         a  0 days   0e-3
@@ -246,7 +265,7 @@ test "a refusal is shown beside the other calculator's answer" with scenarios {
 
 test "a disagreement that a restart cures isn't reported, and isn't agreement" with scenarios {
   with_calculators(() => {
-    result = run_command("-n 4 -c A --from 2024-02-29 --to 2024-02-29 a=good b=wrong-when-warm")
+    result = run_command("-n 4 -c A {one_day} a=good b=wrong-when-warm")
     expect result.exit_code == 3
       and reported(result).is_empty()
       and row(result, "A") == "A 4 1 0 3 0 0"
@@ -262,9 +281,7 @@ test "a disagreement that a restart cures isn't reported, and isn't agreement" w
 test "only the calculator whose answer changed by over the tolerance is called unsteady"
     with scenarios {
   with_calculators(() => {
-    result = run_command(
-      "-n 2 -c A --from 2024-02-29 --to 2024-02-29 a=refuses-when-warm b=wobbles-when-warm"
-    )
+    result = run_command("-n 2 -c A {one_day} a=refuses-when-warm b=wobbles-when-warm")
     expect result.stdout.starts_with("""
       Fault: a changed its answer after a restart (1 time)
         first at A 2024-02-29 2024-02-29: "error tired" became "0 0e-3"
@@ -276,14 +293,14 @@ test "only the calculator whose answer changed by over the tolerance is called u
 
 test "a slip that happens to repeat once isn't reported" with scenarios {
   with_calculators(() => {
-    result = run_command("-n 1 -c A --from 2024-02-29 --to 2024-02-29 a=good b=slips-twice")
+    result = run_command("-n 1 -c A {one_day} a=good b=slips-twice")
     expect reported(result).is_empty() and row(result, "A") == "A 1 0 0 1 0 0"
   })
 }
 
-test "nor is a slip that repeats twice" with scenarios {
+test "a slip that happens to repeat twice isn't reported" with scenarios {
   with_calculators(() => {
-    result = run_command("-n 1 -c A --from 2024-02-29 --to 2024-02-29 a=good b=slips-thrice")
+    result = run_command("-n 1 -c A {one_day} a=good b=slips-thrice")
     expect result.exit_code == 3 and row(result, "A") == "A 1 0 0 1 0 0"
     expect reported(result).is_empty()
   })
@@ -291,9 +308,8 @@ test "nor is a slip that repeats twice" with scenarios {
 
 test "a disagreement that goes away is inconclusive, even with nobody to blame" with scenarios {
   with_calculators(() => {
-    result = run_command(
-      "-n 2 -c A --from 2024-02-29 --to 2024-02-29 --tolerance 1e-10 a=wobbles-when-warm b=sags-when-warm"
-    )
+    result =
+      run_command("-n 2 -c A {one_day} --tolerance 1e-10 a=wobbles-when-warm b=sags-when-warm")
     expect result.exit_code == 3 and row(result, "A") == "A 2 1 0 1 0 0"
     expect result.stdout.contains("Inconclusive: a disagreement went away after a restart")
   })
@@ -301,7 +317,7 @@ test "a disagreement that goes away is inconclusive, even with nobody to blame" 
 
 test "a finding is run on three fresh sets of calculators, and shows the last" with scenarios {
   with_calculators(() => {
-    result = run_command("-n 1 -c A --from 2024-02-29 --to 2024-02-29 a=good b=drifts")
+    result = run_command("-n 1 -c A {one_day} a=good b=drifts")
     expect ["good", "drifts"].all(name => Exec.calls.count(call => call[0] == name) == 4)
 
     // A restart uses up a number, so the reruns are questions 3, 5 and 7.
@@ -468,7 +484,7 @@ test "however short the periods that a calculator fails on, more cases cost few 
   })
 }
 
-test "nor is a calculator restarted at every step of the shrinking for two others" with scenarios {
+test "a calculator isn't restarted at every step of the shrinking for two others" with scenarios {
   with_calculators(() => {
     var totals = List<Int>()
     for cases in [20, 40] {
@@ -491,7 +507,7 @@ test "a length that has met faults is still reached if it disagrees elsewhere" w
 
 test "a crash is reported apart, and the calculator is restarted" with scenarios {
   with_calculators(() => {
-    result = run_command("-n 9 -c A --from 2024-02-29 --to 2024-02-29 a=good b=crashes-third")
+    result = run_command("-n 9 -c A {one_day} a=good b=crashes-third")
     expect result.exit_code == 3 and row(result, "A") == "A 9 6 0 0 0 3"
     expect result.stdout.starts_with("""
       Fault: b crashed (3 times)
@@ -748,9 +764,7 @@ test "a fault while a calculator sits out is charged to its last question" with 
   (deed, fault) =
     each(("exit", "crashed"), ("21,9,9;", "answered out of turn"), ("half", "answered out of turn"))
   with_calculators(() => {
-    result = run_command(
-      "-n 13 -c A -c B --from 2024-02-29 --to 2024-02-29 a=slow \"b=stirs-when-idle '{deed}'\""
-    )
+    result = run_command("-n 13 -c A -c B {one_day} a=slow \"b=stirs-when-idle '{deed}'\"")
     expect lines_after("Fault: b ", result) == ["crashed (10 times)", "{fault} (1 time)"]
     expect lines_after("  first at ", result).map(it => it[0]) == ['B', 'A']
     expect row(result, "A") == "A 13 12 0 0 0 1" and row(result, "B") == "B 13 0 0 0 0 13"
@@ -759,7 +773,7 @@ test "a fault while a calculator sits out is charged to its last question" with 
 
 test "a fault is announced at once, and Ctrl-C reports the run so far" with scenarios {
   with_calculators(() => {
-    process = start_command("-c A --seed 1 --from 2024-02-29 --to 2024-02-29 a=hangs-third b=good")
+    process = start_command("-c A --seed 1 {one_day} a=hangs-third b=good")
     wait(15s)
     expect process.stderr() == "referee: a didn't answer in time at A 2024-02-29 2024-02-29\n"
     process.signal(:int)
@@ -854,9 +868,8 @@ test "a case is faulted just if its turn had a fault, or a later line gave its n
 
   with_calculators(() => {
     text = output.join(";") + if is_cut_short { "" } else { ";" }
-    result = run_command(
-      "-n 3 -c A -c B -c TYPO --from 2024-02-29 --to 2024-02-29 a=good \"b=interjects at={at} '{text}'\""
-    )
+    result =
+      run_command("-n 3 -c A -c B -c TYPO {one_day} a=good \"b=interjects at={at} '{text}'\"")
     cases = Map.of_pairs([("A", [1, 4, 7]), ("B", [2, 5, 8]), ("TYPO", [3, 6, 9])])
     for convention, numbers in cases {
       spoiled = numbers.count(number => number == at or (number < at and named.has(number)))
@@ -880,11 +893,6 @@ test "a convention that every calculator refuses isn't taken for agreement" with
     expect result.exit_code == 3 and row(result, "TYPO") == "TYPO 3 0 0 0 3 0"
     expect result.stdout.contains("Inconclusive: a convention was never answered")
   })
-}
-
-// The lines that the calculators that log have been sent.
-fn asked() -> List<Text> {
-  (read_file("asked") else panic("nothing was asked")).lines().map(line => Text(line))
 }
 
 test "every calculator is asked the same questions, inside the range" with scenarios {
@@ -1023,9 +1031,7 @@ test "a file that is no program is an error" with scenarios {
 
 test "whatever fails, a third calculator that differs is never said to agree" with scenarios {
   with_calculators(() => {
-    result = simulate(
-      () => run_command("-n 2 -c A --from 2024-02-29 --to 2024-02-29 a=good b=good c=one-more")
-    )
+    result = simulate(() => run_command("-n 2 -c A {one_day} a=good b=good c=one-more"))
     expect result.exit_code != 0 and not result.stdout.contains("The calculators agree")
     expect result.exit_code != 101  // That's a panic.
     if result.stdout.contains("Convention") { expect row(result, "A").split(' ').get(2) == "0" }
@@ -1279,6 +1285,7 @@ fn check_known_lines(result: CommandResult, model: Model, cases: [Text]) {
 
 // A calculator departs from its usual habit at one question of every twelve.
 data Slip { calculator: u8, turn: u8, habit: Habit }
+
 type Slips = List<Slip> where it.size <= 12
 
 test "each answer to a case that any rerun changes is one fault, and nothing else is" (
@@ -1419,13 +1426,6 @@ test "a calculator is given up on just where its first ten cases all had faults"
   })
 }
 
-fn run_knowing(file: [u8], arguments: Str) -> CommandResult {
-  write_file("known.txt", file)
-  run_command("--known known.txt {arguments}")
-}
-
-const one_day = "--from 2024-02-29 --to 2024-02-29"
-
 test "known differences aren't shrunk or run again, and show that a convention was answered"
     with scenarios {
   with_calculators(() => {
@@ -1488,7 +1488,7 @@ test "a late fault takes a case out of Known, as it does out of Agreed and Refus
   })
 }
 
-test "so does a fault while a calculator sits out" with scenarios {
+test "a fault while a calculator sits out takes its last case out of Known" with scenarios {
   with_calculators(() => {
     result = run_knowing(
       "c * years=any",
@@ -1747,18 +1747,6 @@ test "a case that Ctrl-C cuts short counts for no line" with scenarios {
   })
 }
 
-fn run_with_pairs(file: [u8], arguments: Str) -> CommandResult {
-  write_file("pairs.txt", file)
-  run_command("--pairs pairs.txt {arguments}")
-}
-
-const coupons = """
-  # 4.25% of 2054
-  2023-11-15 2024-05-15
-  2024-05-15 2024-11-15
-  2024-11-15 2025-05-15
-  """
-
 test "with -n 0, my pairs are asked alone, in order, and each for every convention in turn"
     with scenarios {
   file = "# none ends on the 29th\n\n2024-02-21 2024-02-28\n  # twice\n2024-02-21\t2024-02-28\n 2024-02-25   2024-02-25"
@@ -1951,7 +1939,7 @@ const coupon_report = """
 
   """
 
-test "nor does a second file of known lines, and both kinds keep the command line's order"
+test "a second file of known lines drops none, and both kinds keep the command line's order"
     with scenarios {
   with_calculators(() => {
     write_file("a.txt", "2023-11-15 2024-05-15\n2024-05-15 2024-11-15\n")
@@ -1997,6 +1985,7 @@ test "a bad line's number counts a bare CR, and counts CR LF once" with scenario
 
 // A file for --pairs or for --known, with a line for each pick.
 data Listing { is_known: Bool, picks: Picks, has_byte_order_mark: Bool }
+
 type Listings = List<Listing> where 1 <= it.size <= 5
 
 fn Listing.option(self) -> Text {
