@@ -1,8 +1,8 @@
-// These tests run the real main, with the simulated calculators of calculators.tests.
+// Runs the real main on simulated calculators, and reads its report. The tests that use these
+// helpers are in command/, with a file for each subject.
 import exec
 import random
-import unix { SignalKind }
-import server/scenarios { CommandResult, read_file, run_command, start_command, wait, write_file }
+import server/scenarios { CommandResult, read_file, run_command, write_file }
 import ./calculators
 import ./generate
 import ./helpers { pair }
@@ -10,50 +10,50 @@ import ./pairs { Pair }
 import ./quirks { Column, Habit, Model, Rule }
 import ./shrink
 
-const one_day = "--from 2024-02-29 --to 2024-02-29"
-const late_february = "--from 2024-02-20 --to 2024-02-29"
+pub const one_day = "--from 2024-02-29 --to 2024-02-29"
+pub const late_february = "--from 2024-02-20 --to 2024-02-29"
 
-const coupons = """
+pub const coupons = """
   # 4.25% of 2054
   2023-11-15 2024-05-15
   2024-05-15 2024-11-15
   2024-11-15 2025-05-15
   """
 
-fn with_calculators(scene: fn()) {
+pub fn with_calculators(scene: fn()) {
   scenarios.run(main, autostart: false, other_programs: name => calculators.run(name), scene)
 }
 
-fn run_knowing(file: [u8], arguments: Str) -> CommandResult {
+pub fn run_knowing(file: [u8], arguments: Str) -> CommandResult {
   write_file("known.txt", file)
   run_command("--known known.txt {arguments}")
 }
 
-fn run_with_pairs(file: [u8], arguments: Str) -> CommandResult {
+pub fn run_with_pairs(file: [u8], arguments: Str) -> CommandResult {
   write_file("pairs.txt", file)
   run_command("--pairs pairs.txt {arguments}")
 }
 
 // Returns a convention's row of the table, with single spaces.
-fn row(result: CommandResult, convention: Str) -> Text {
+pub fn row(result: CommandResult, convention: Str) -> Text {
   lines = result.stdout.lines()
   line = lines.first_where(line => line.starts_with(convention)) else panic("there's no such row")
   line.words().list().join(" ")
 }
 
-fn lines_after(prefix: Str, result: CommandResult) -> List<Text> {
+pub fn lines_after(prefix: Str, result: CommandResult) -> List<Text> {
   result.stdout.lines().filter_map(line => Text(try line.strip_prefix(prefix)))
 }
 
-fn reported(result: CommandResult) -> List<Text> { lines_after("Disagreement: ", result) }
+pub fn reported(result: CommandResult) -> List<Text> { lines_after("Disagreement: ", result) }
 
-fn days_of(question: Str) -> Int {
+pub fn days_of(question: Str) -> Int {
   [_, start, end] = question.words().list() else panic("a question has three words")
   pair(start, end).days()
 }
 
 // The lines that the calculators that log have been sent.
-fn asked() -> List<Text> {
+pub fn asked() -> List<Text> {
   (read_file("asked") else panic("nothing was asked")).lines().map(line => Text(line))
 }
 
@@ -236,18 +236,6 @@ test "a pair that several calculators differ on is only run again three times" w
   with_calculators(() => {
     _ = run_command("-n 2 -c A {one_day} a=good b=one-more c=rounds")
     expect Exec.calls.count(call => call[0] == "good") == 4
-  })
-}
-
-test "a case that Ctrl-C cuts short between two shrinkings leaves no finding" with scenarios {
-  with_calculators(() => {
-    // a and b have their finding by question 7, and c's then hangs at question 9.
-    process = start_command("-n 1 -c A {one_day} a=good b=one-more 'c=hangs-ninth 7'")
-    wait(5s)
-    process.signal(:int)
-    expect process.wait_for_exit(1s) == 130
-    result = CommandResult { stdout: process.stdout() }
-    expect reported(result).is_empty() and row(result, "A") == "A 0 0 0 0 0 0"
   })
 }
 
@@ -771,29 +759,6 @@ test "a fault while a calculator sits out is charged to its last question" with 
   })
 }
 
-test "a fault is announced at once, and Ctrl-C reports the run so far" with scenarios {
-  with_calculators(() => {
-    process = start_command("-c A --seed 1 {one_day} a=hangs-third b=good")
-    wait(15s)
-    expect process.stderr() == "referee: a didn't answer in time at A 2024-02-29 2024-02-29\n"
-    process.signal(:int)
-    expect process.wait_for_exit(1s) == 130
-    expect row(CommandResult { stdout: process.stdout() }, "A") == "A 5 4 0 0 0 1"
-    expect process.stdout().ends_with("with 0 minimal disagreements and 1 fault so far (seed 1)\n")
-  })
-}
-
-test "Ctrl-C loses no fault of the turn that it cuts short" with scenarios {
-  with_calculators(() => {
-    process = start_command("-c A --seed 1 a=hangs-second b=corrects-first")
-    wait(5s)
-    process.signal(:int)
-    expect process.wait_for_exit(1s) == 130
-    expect process.stdout().starts_with("Fault: b answered out of turn")
-    expect row(CommandResult { stdout: process.stdout() }, "A") == "A 1 0 0 0 0 1"
-  })
-}
-
 test "a calculator that answers everything twice never agrees" with scenarios {
   with_calculators(() => {
     cases = each(1, 6, 7)
@@ -935,40 +900,6 @@ test "a calculator gets the whole timeout and no more, which by default is 10s" 
   })
 }
 
-test "an answer that came while the referee was suspended, as by Ctrl-Z, is in time"
-    with scenarios {
-  with_calculators(() => {
-    process = start_command("-n 2 -c A a=good b=slow")
-    wait(500ms)
-    process.signal(:stop)
-    wait(1m)
-    process.signal(:cont)
-    expect process.wait_for_exit(5s) == 0 and process.stderr() == ""
-  })
-}
-
-type Millis = Int where 0 <= it <= 1900
-
-test "a pause of the referee, or of the whole machine, doesn't change the report" (
-  after: Millis,
-  seconds: u16,
-  is_whole_machine: Bool,
-  has_hang: Bool,
-) with scenarios {
-  arguments =
-    "-n 2 -c A --seed 1 --timeout 2s a=slow b={if has_hang { "hangs-second" } else { "good" }}"
-  pause = Duration.from_seconds(seconds)
-  with_calculators(() => {
-    calm = run_command(arguments)
-    process = start_command(arguments)
-    wait(Duration.from_ms(after))
-    if is_whole_machine { scenarios.main_host().pause(pause) } else { process.signal(:stop) }
-    wait(pause)
-    if not is_whole_machine { process.signal(:cont) }
-    expect process.wait_for_exit(5s) == calm.exit_code and process.stdout() == calm.stdout
-  })
-}
-
 test "each run has a new seed, which repeats its pairs whatever the conventions" with scenarios {
   with_calculators(() => {
     seeds = [1, 2].map(_ => {
@@ -979,18 +910,6 @@ test "each run has a new seed, which repeats its pairs whatever the conventions"
     _ = run_command("-n 5 -c B -c A --seed {seeds[0]} a=logs b=good")
     dates = asked().filter_map(line => Text(try line.cut_text(" A ").1))
     expect dates.size == 15 and dates[10..] == dates[..5] and dates[5..10] != dates[..5]
-  })
-}
-
-test "any signal to stop prints the report so far" with scenarios {
-  (signal, exit_code) = each((SignalKind.int, 130), (SignalKind.term, 143), (SignalKind.hup, 129))
-  with_calculators(() => {
-    process = start_command("-c A a=hangs-second b=good")
-    wait(5s)
-    process.signal(signal)
-    expect process.wait_for_exit(1s) == exit_code
-    expect row(CommandResult { stdout: process.stdout() }, "A") == "A 1 1 0 0 0 0"
-    expect not process.stdout().contains("The calculators agree")
   })
 }
 
@@ -1734,19 +1653,6 @@ test "a line counts a case once, however many calculators it differs from" with 
   })
 }
 
-test "a case that Ctrl-C cuts short counts for no line" with scenarios {
-  with_calculators(() => {
-    // a and b have a known difference, and c hangs while its own is run again.
-    write_file("known.txt", "b * days=1 years=0.001")
-    process =
-      start_command("--known known.txt -n 1 -c A {one_day} a=good b=one-more 'c=hangs-ninth 3'")
-    wait(5s)
-    process.signal(:int)
-    expect process.wait_for_exit(1s) == 130
-    expect process.stdout().contains("Known: b * days=1 years=0.001\n  never seen\n")
-  })
-}
-
 test "with -n 0, my pairs are asked alone, in order, and each for every convention in turn"
     with scenarios {
   file = "# none ends on the 29th\n\n2024-02-21 2024-02-28\n  # twice\n2024-02-21\t2024-02-28\n 2024-02-25   2024-02-25"
@@ -1886,18 +1792,6 @@ test "a pair outside the range is neither asked nor skipped, and a wider range l
 
     widened = run_with_pairs(file, "-n 0 -c A --from 1899-12-31 --to 2200-01-01 a=logs b=good")
     expect widened.exit_code == 0 and asked() == ["1 A 2024-02-21 2024-02-28", "2 A {dates}"]
-  })
-}
-
-test "Ctrl-C among my pairs isn't taken for agreement" with scenarios {
-  with_calculators(() => {
-    write_file("pairs.txt", coupons)
-    process = start_command("--pairs pairs.txt --seed 1 -n 0 -c A a=hangs-second b=good")
-    wait(5s)
-    process.signal(:int)
-    expect process.wait_for_exit(1s) == 130
-    expect row(CommandResult { stdout: process.stdout() }, "A") == "A 1 1 0 0 0 0"
-    expect process.stdout().contains("\nInterrupted, ")
   })
 }
 
