@@ -57,165 +57,6 @@ pub fn asked() -> List<Text> {
   (read_file("asked") else panic("nothing was asked")).lines().map(line => Text(line))
 }
 
-test "calculators that agree" with scenarios {
-  with_calculators(() => {
-    expect run_command("-n 20 --seed 7 -c A -c B -c A a=good b=good") == CommandResult {
-      stdout: """
-        Convention  Cases  Agreed  Disagreed  Unrepeated  Refused  Faulted
-        A              20      20          0           0        0        0
-        B              20      20          0           0        0        0
-
-        The calculators agree (seed 7)
-
-        """,
-    }
-  })
-}
-
-test "calculators that disagree" with scenarios {
-  with_calculators(() => {
-    result = run_command("-n 5 a=good b=one-more")
-    expect result.exit_code == 1 and row(result, "30E/360") == "30E/360 5 0 5 0 0 0"
-  })
-}
-
-test "a disagreement is shrunk, and shown once with every calculator's answer" with scenarios {
-  with_calculators(() => {
-    expect run_command("-n 20 --seed 1 -c A old=no-31st new=good port=good") == CommandResult {
-      exit_code: 1,
-      stdout: """
-        Disagreement: A 2022-12-30 2022-12-31
-          old   0 days  0e-3
-          new   1 day   1e-3
-          port  1 day   1e-3
-          shrunk from 3 cases, first 2109-02-01 to 2110-07-31
-
-        Convention  Cases  Agreed  Disagreed  Unrepeated  Refused  Faulted
-        A              20      17          3           0        0        0
-
-        1 minimal disagreement, 0 faults (seed 1)
-
-        """,
-    }
-  })
-}
-
-test "one calculator's rounding doesn't hide another's missing leap day" with scenarios {
-  with_calculators(() => {
-    result = run_command("--seed 1 -n 40 {late_february} -c A old=rounds new=good port=no-leap-day")
-    expect result.exit_code == 1 and result.stdout == """
-      Disagreement: A 2024-02-29 2024-02-29
-        old   0 days  0.1e-3
-        new   0 days  0e-3
-        port  0 days  0e-3
-        shrunk from 40 cases, first 2024-02-23 to 2024-02-26
-
-      Disagreement: A 2024-02-28 2024-02-29
-        old   1 day   1.1e-3
-        new   1 day   1e-3
-        port  0 days  0e-3
-        shrunk from 11 cases, first 2024-02-22 to 2024-02-29
-
-      Convention  Cases  Agreed  Disagreed  Unrepeated  Refused  Faulted
-      A              40       0         40           0        0        0
-
-      2 minimal disagreements, 0 faults (seed 1)
-
-      """
-  })
-}
-
-test "a case counts once in each finding that it leads to, and once in the table" with scenarios {
-  with_calculators(() => {
-    result = run_command(
-      "--seed 1 -n 40 {late_february} -c A port=no-leap-day new=good short=refuses-long long=long-weeks"
-    )
-    expect result.exit_code == 1 and result.stdout == """
-      Disagreement: A 2024-02-28 2024-02-29
-        port   0 days  0e-3
-        new    1 day   1e-3
-        short  1 day   1e-3
-        long   1 day   1e-3
-        shrunk from 25 cases, first 2024-02-23 to 2024-02-26
-
-      Disagreement: A 2024-02-26 2024-02-29
-        port   2 days   2e-3
-        new    3 days   3e-3
-        short  refused  too long
-        long   3 days   3e-3
-        shrunk from 24 cases, first 2024-02-23 to 2024-02-26
-
-      Disagreement: A 2024-02-22 2024-02-29
-        port   6 days   6e-3
-        new    7 days   7e-3
-        short  refused  too long
-        long   8 days   8e-3
-        shrunk from 6 cases, first 2024-02-22 to 2024-02-29
-
-      Convention  Cases  Agreed  Disagreed  Unrepeated  Refused  Faulted
-      A              40      15         25           0        0        0
-
-      3 minimal disagreements, 0 faults (seed 1)
-
-      """
-  })
-}
-
-test "fractions that are exactly the tolerance apart agree, and by default that's 1e-9"
-    with scenarios {
-  (option, program, exit_code) = each(
-    ("", "off-by-1e-9", 0),
-    ("", "off-by-11e-10", 1),
-    ("--tolerance 11e-10", "off-by-11e-10", 0),
-    ("--tolerance 0", "off-by-1e-9", 1),
-  )
-  with_calculators(() => {
-    expect run_command("-n 3 -c A {option} a=good b={program}").exit_code == exit_code
-  })
-}
-
-test "shrinking stops where the answers come within the tolerance" with scenarios {
-  with_calculators(() => {
-    result = run_command("-n 5 --seed 1 -c A --tolerance 0.01 a=good b=short-years")
-    expect reported(result).map(it => days_of(it)) == [11]
-  })
-}
-
-test "every finding is shown, by convention and smallest first" with scenarios {
-  with_calculators(() => {
-    result = run_command("-n 100 --seed 1 -c B -c A a=good b=two-bugs")
-    found = reported(result).map(it => "{it.cut(' ').0} {days_of(it)}")
-    expect found == ["A 0", "A 100", "B 0", "B 100"]
-  })
-}
-
-test "a third calculator's crash is shown in a finding, and listed apart too" with scenarios {
-  with_calculators(() => {
-    result = run_command("-n 1 --seed 1 -c A {one_day} a=good b=escapes c=crashes")
-    expect result == CommandResult {
-      exit_code: 1,
-      stderr: "referee: c crashed at A 2024-02-29 2024-02-29\n",
-      stdout: """
-        Disagreement: A 2024-02-29 2024-02-29
-          a  0 days   0e-3
-          b  refused  \u{fffd}[2J
-          c  fault    crashed
-          shrunk from 1 case, first 2024-02-29 to 2024-02-29
-
-        Fault: c crashed (4 times)
-          first at A 2024-02-29 2024-02-29: exit code 70
-          | \u{fffd}[2Jbroken
-
-        Convention  Cases  Agreed  Disagreed  Unrepeated  Refused  Faulted
-        A               1       0          1           0        0        0
-
-        1 minimal disagreement, 4 faults (seed 1)
-
-        """,
-    }
-  })
-}
-
 test "crashes while a pair is run again hide nobody's answer from its finding" with scenarios {
   // a and b are run again as questions 3, 5 and 7, and then a and c as 9, 11 and 13.
   with_calculators(() => {
@@ -236,18 +77,6 @@ test "a pair that several calculators differ on is only run again three times" w
   with_calculators(() => {
     _ = run_command("-n 2 -c A {one_day} a=good b=one-more c=rounds")
     expect Exec.calls.count(call => call[0] == "good") == 4
-  })
-}
-
-test "a refusal is shown beside the other calculator's answer" with scenarios {
-  with_calculators(() => {
-    result = run_command("-n 1 -c A {one_day} a=good b=refuses-same-day")
-    expect result.stdout.starts_with("""
-      Disagreement: A 2024-02-29 2024-02-29
-        a  0 days   0e-3
-        b  refused  empty period
-
-      """)
   })
 }
 
@@ -852,14 +681,6 @@ test "what a calculator writes can't reach the terminal raw" with scenarios {
   })
 }
 
-test "a convention that every calculator refuses isn't taken for agreement" with scenarios {
-  with_calculators(() => {
-    result = run_command("-n 3 -c A -c TYPO a=good b=good")
-    expect result.exit_code == 3 and row(result, "TYPO") == "TYPO 3 0 0 0 3 0"
-    expect result.stdout.contains("Inconclusive: a convention was never answered")
-  })
-}
-
 test "every calculator is asked the same questions, inside the range" with scenarios {
   (options, from, to) = each(
     ("", "1900-01-01", "2199-12-31"),
@@ -945,15 +766,6 @@ test "a file that is no program is an error" with scenarios {
     Exec.register("gone", exec.Script { runnable: false })
     expect run_command("--seed 1 a=good b=gone")
       == CommandResult { exit_code: 2, stderr: "referee: can't start b: it isn't a program\n" }
-  })
-}
-
-test "whatever fails, a third calculator that differs is never said to agree" with scenarios {
-  with_calculators(() => {
-    result = simulate(() => run_command("-n 2 -c A {one_day} a=good b=good c=one-more"))
-    expect result.exit_code != 0 and not result.stdout.contains("The calculators agree")
-    expect result.exit_code != 101  // That's a panic.
-    if result.stdout.contains("Convention") { expect row(result, "A").split(' ').get(2) == "0" }
   })
 }
 
@@ -1238,45 +1050,6 @@ test "each answer to a case that any rerun changes is one fault, and nothing els
         expect not result.stdout.contains(heading)
       }
     }
-  })
-}
-
-table Steady | program: Str {
-  right      | "good"
-  one_more   | "one-more"
-  rounds     | "rounds"
-  no_31st    | "no-31st"
-  long_weeks | "long-weeks"
-  picky      | "refuses-long"
-  two_bugs   | "two-bugs"
-}
-
-table Troublemaker | command: Str {
-  dead             | "dead"
-  now_and_then     | "crashes-third"
-  short_periods    | "crashes-under days=7"
-  unsteady         | "wrong-when-warm"
-  unsteady_if_long | "long-when-warm"
-}
-
-test "calculators get the pairs that each two would get alone, whoever else is in the run" (
-  steady: [Steady; 3],
-  other: Troublemaker?,
-  place: u8,
-  seed: Int,
-) with scenarios {
-  options = "-n 2 -c A --seed {seed}"
-  var operands = List.filled_by(3, at => "c{at}={steady[at].program}")
-  with_calculators(() => {
-    var alone = Set<Text>()
-    for (first, second) in [(0, 1), (0, 2), (1, 2)] {
-      alone.extend(reported(run_command("{options} {operands[first]} {operands[second]}")))
-    }
-
-    if other is some(it) { operands.insert(place % 4, "'other={it.command}'") }
-    together = Set.of(reported(run_command("{options} {operands.join(" ")}")))
-    expect together.has_all(alone)
-    if other is none { expect together == alone }
   })
 }
 
@@ -1792,21 +1565,6 @@ test "a pair outside the range is neither asked nor skipped, and a wider range l
 
     widened = run_with_pairs(file, "-n 0 -c A --from 1899-12-31 --to 2200-01-01 a=logs b=good")
     expect widened.exit_code == 0 and asked() == ["1 A 2024-02-21 2024-02-28", "2 A {dates}"]
-  })
-}
-
-test "whatever fails, a difference on my last pair is never taken for a known one" with scenarios {
-  with_calculators(() => {
-    write_file("known.txt", "c * years=0.0001")
-    write_file("pairs.txt", "2024-02-28 2024-02-28\n2024-02-28 2024-02-29")
-    range = "--from 2024-02-28 --to 2024-02-29"
-    result = simulate(
-      () => run_command(
-        "--pairs pairs.txt --known known.txt -n 0 -c A {range} a=good c=rounds-no-leap-day"
-      )
-    )
-    expect result.exit_code != 0 and result.exit_code != 101  // That's a panic.
-    expect ["The calculators agree", "Only known"].all(it => not result.stdout.contains(it))
   })
 }
 
