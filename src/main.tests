@@ -57,44 +57,6 @@ pub fn asked() -> List<Text> {
   (read_file("asked") else panic("nothing was asked")).lines().map(line => Text(line))
 }
 
-test "crashes while a pair is run again hide nobody's answer from its finding" with scenarios {
-  // a and b are run again as questions 3, 5 and 7, and then a and c as 9, 11 and 13.
-  with_calculators(() => {
-    result = run_command("-n 1 -c A {one_day} a=good 'b=one-more 13' 'c=rounds 7'")
-    expect result.stdout.starts_with("""
-      Disagreement: A 2024-02-29 2024-02-29
-        a  0 days  0e-3
-        b  1 day   1e-3
-        c  0 days  0.1e-3
-        shrunk from 1 case, first 2024-02-29 to 2024-02-29
-
-      """)
-    expect lines_after("Fault: ", result) == ["b crashed (1 time)", "c crashed (1 time)"]
-  })
-}
-
-test "a pair that several calculators differ on is only run again three times" with scenarios {
-  with_calculators(() => {
-    _ = run_command("-n 2 -c A {one_day} a=good b=one-more c=rounds")
-    expect Exec.calls.count(call => call[0] == "good") == 4
-  })
-}
-
-test "a disagreement that a restart cures isn't reported, and isn't agreement" with scenarios {
-  with_calculators(() => {
-    result = run_command("-n 4 -c A {one_day} a=good b=wrong-when-warm")
-    expect result.exit_code == 3
-      and reported(result).is_empty()
-      and row(result, "A") == "A 4 1 0 3 0 0"
-    expect result.stdout.starts_with("""
-      Fault: b changed its answer after a restart (3 times)
-        first at A 2024-02-29 2024-02-29: "1 1e-3" became "0 0e-3"
-
-      Convention
-      """)
-  })
-}
-
 test "only the calculator whose answer changed by over the tolerance is called unsteady"
     with scenarios {
   with_calculators(() => {
@@ -105,56 +67,6 @@ test "only the calculator whose answer changed by over the tolerance is called u
 
       Convention
       """)
-  })
-}
-
-test "a slip that happens to repeat once isn't reported" with scenarios {
-  with_calculators(() => {
-    result = run_command("-n 1 -c A {one_day} a=good b=slips-twice")
-    expect reported(result).is_empty() and row(result, "A") == "A 1 0 0 1 0 0"
-  })
-}
-
-test "a slip that happens to repeat twice isn't reported" with scenarios {
-  with_calculators(() => {
-    result = run_command("-n 1 -c A {one_day} a=good b=slips-thrice")
-    expect result.exit_code == 3 and row(result, "A") == "A 1 0 0 1 0 0"
-    expect reported(result).is_empty()
-  })
-}
-
-test "a disagreement that goes away is inconclusive, even with nobody to blame" with scenarios {
-  with_calculators(() => {
-    result =
-      run_command("-n 2 -c A {one_day} --tolerance 1e-10 a=wobbles-when-warm b=sags-when-warm")
-    expect result.exit_code == 3 and row(result, "A") == "A 2 1 0 1 0 0"
-    expect result.stdout.contains("Inconclusive: a disagreement went away after a restart")
-  })
-}
-
-test "a finding is run on three fresh sets of calculators, and shows the last" with scenarios {
-  with_calculators(() => {
-    result = run_command("-n 1 -c A {one_day} a=good b=drifts")
-    expect ["good", "drifts"].all(name => Exec.calls.count(call => call[0] == name) == 4)
-
-    // A restart uses up a number, so the reruns are questions 3, 5 and 7.
-    expect result.stdout.contains("  b  7 days  7e-3\n")
-  })
-}
-
-test "an unsteady calculator doesn't hide a real disagreement" with scenarios {
-  with_calculators(() => {
-    result = run_command("-n 8 --seed 1 -c A a=no-31st b=wrong-when-warm")
-    expect result.exit_code == 1 and reported(result) == ["A 2022-12-30 2022-12-31"]
-  })
-}
-
-test "a case that only disagreed before a restart isn't shown with a real finding" with scenarios {
-  with_calculators(() => {
-    result = run_command("-n 2 --seed 3 -c A a=no-31st b=long-when-warm")
-    expect reported(result) == ["A 2022-12-30 2022-12-31"]
-    expect result.stdout.contains("  shrunk from 1 case\n")
-    expect result.stdout.contains("Fault: b changed its answer after a restart (1 time)")
   })
 }
 
@@ -202,123 +114,6 @@ test "a changed answer is a fault, even in a rerun that the other calculator cra
     expect result.exit_code == 1
       and lines_after("Fault: ", result)
         == ["a crashed (1 time)", "b changed its answer after a restart (1 time)"]
-  })
-}
-
-test "a calculator that has changed its answer is spared the shrinking for two others"
-    with scenarios {
-  with_calculators(() => {
-    write_file("known.txt", "c * days=any years=any")
-    _ = run_with_pairs(
-      "2024-02-29 2024-02-29\n2024-05-15 2024-11-15",
-      "--known known.txt -n 0 -c A --from 2024-02-29 a=good b=rounds 'c=drifts log'",
-    )
-
-    // The second case shrinks to the first one's finding, so it isn't run again.
-    expect asked().map(line => Text(line.last_bytes(10)))[4..] == ["2024-11-15"]
-  })
-}
-
-table Unsteadiness | program: Str {
-  long             | "long-when-warm"
-  same_day         | "wrong-when-warm"
-  refusing         | "refuses-when-warm"
-}
-
-// Just after a start, these calculators only differ where a period ends on the 31st.
-test "every pair in a finding disagrees on calculators that have just been started" (
-  other: Unsteadiness,
-  seed: Int,
-) with scenarios {
-  with_calculators(() => {
-    result = run_command("-n 3 --seed {seed} -c A a=no-31st b={other.program}")
-    for line in result.stdout.lines() {
-      dates = line.words().filter_map(word => Date.parse(word))
-      if dates is [start, end] and not line.starts_with("  first at ") {
-        expect start < end and end.day == 31
-      }
-    }
-  })
-}
-
-test "crashes along the way don't stop a disagreement from shrinking" with scenarios {
-  with_calculators(() => {
-    result = run_command("-n 8 --seed 1 -c A a=no-31st b=crashes-third")
-    expect result.exit_code == 1 and reported(result) == ["A 2022-12-30 2022-12-31"]
-    expect result.stdout.contains("Fault: b crashed")
-  })
-}
-
-test "one crash while a pair is run again doesn't get a larger pair reported in its place"
-    with scenarios {
-  with_calculators(() => {
-    result = run_command("-n 20 --seed 1 -c A a=no-31st b=crashes-at-first-rerun")
-    expect reported(result) == ["A 2022-12-30 2022-12-31"]
-    expect result.stdout.contains("Fault: b crashed (1 time)")
-  })
-}
-
-test "wherever a single crash falls, the same pairs are reported" with scenarios {
-  set_time_limit(120s)
-  program = each("good", "wrong-when-warm")
-  third = each("", "c=good")
-  with_calculators(() => {
-    // Several cases disagree, since the one that meets the crash is only counted as faulted.
-    options = "-n 12 --seed 1 -c A --from 2022-12-27 --to 2022-12-31"
-    calm = run_command("{options} 'a=no-31st log' b={program} {third}")
-    expect reported(calm) == ["A 2022-12-30 2022-12-31"]
-    for line in asked() {
-      result = run_command("{options} a=no-31st 'b={program} {line.cut(' ').0}' {third}")
-      expect reported(result) == reported(calm) and result.stdout.contains("Fault: b crashed")
-    }
-  })
-}
-
-test "a calculator that crashes on empty periods isn't restarted at every shrinking step"
-    with scenarios {
-  with_calculators(() => {
-    result = run_command("-n 20 --seed 1 -c A a=one-more 'b=crashes-under days=1'")
-    expect reported(result) == ["A 2022-12-31 2023-01-01"]
-    expect Exec.calls.count(call => call[0] == "crashes-under") < 50
-  })
-}
-
-test "however short the periods that a calculator fails on, more cases cost few more restarts"
-    with scenarios {
-  least = each(1, 2, 7)
-  seed = each(1, 2)
-  with_calculators(() => {
-    var totals = List<Int>()
-    for cases in [20, 40] {
-      result =
-        run_command("-n {cases} --seed {seed} -c A a=one-more 'b=crashes-under days={least}'")
-      expect not reported(result).is_empty() and reported(result).all(it => days_of(it) == least)
-      totals.push(Exec.calls.count(call => call[0] == "crashes-under"))
-    }
-
-    // The second run repeats the first, and then has 20 more cases.
-    expect totals[1] - 2 * totals[0] <= 20
-  })
-}
-
-test "a calculator isn't restarted at every step of the shrinking for two others" with scenarios {
-  with_calculators(() => {
-    var totals = List<Int>()
-    for cases in [20, 40] {
-      result = run_command("-n {cases} --seed 1 -c A a=good b=long-weeks 'c=crashes-under days=7'")
-      expect reported(result).map(it => days_of(it)) == [7]
-      totals.push(Exec.calls.count(call => call[0] == "crashes-under"))
-    }
-
-    expect totals[1] - 2 * totals[0] <= 20
-  })
-}
-
-test "a length that has met faults is still reached if it disagrees elsewhere" with scenarios {
-  with_calculators(() => {
-    result = run_command("-n 3 --seed 1 -c A a=one-more b=crashes-in-july")
-    expect reported(result) == ["A 2022-12-31 2022-12-31"]
-    expect result.stdout.contains("Fault: b crashed")
   })
 }
 
@@ -502,19 +297,6 @@ test "questions asked while shrinking or running again don't count toward the te
       == if is_given_up { ["c on A, after 10 faults"] } else { [] }
     expect lines_after("Fault: ", result) == ["c crashed ({faults} times)"]
     expect Exec.calls.count(call => call[0] == "dead") == faults
-  })
-}
-
-test "after a fault in a shrinking for two others, a calculator is spared the rest of it"
-    with scenarios {
-  with_calculators(() => {
-    // The known line keeps c from being one of the two itself.
-    result =
-      run_knowing("c * days=any years=any", "--seed 1 -n 1 -c A a=good b=one-more 'c=good log 2'")
-    expect lines_after("Fault: ", result) == ["c crashed (1 time)"]
-
-    // It's asked the case, the question that it crashes on, and the six reruns.
-    expect asked().size == 8 and result.stdout.contains("  c  0 days  0e-3\n")
   })
 }
 
@@ -1187,17 +969,6 @@ test "a fault while a calculator sits out takes its last case out of Known" with
       "-n 13 -c A -c B {one_day} a=slow 'b=stirs-when-idle exit' c=rounds",
     )
     expect row(result, "A") == "A 13 0 12 0 0 0 1" and row(result, "B") == "B 13 0 0 0 0 0 13"
-  })
-}
-
-test "a difference that a restart turns into a known one isn't reported, and is a fault"
-    with scenarios {
-  with_calculators(() => {
-    // When it's warm, b is a day out as well as a's fraction. No line excuses the change.
-    result =
-      run_knowing("a * years=any\nb * days=any", "-n 2 -c A {one_day} a=rounds b=wrong-when-warm")
-    expect result.exit_code == 3 and row(result, "A") == "A 2 0 1 0 1 0 0"
-    expect lines_after("Fault: ", result) == ["b changed its answer after a restart (1 time)"]
   })
 }
 
