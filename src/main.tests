@@ -1,6 +1,5 @@
 // Runs the real main on simulated calculators, and reads its report. The tests that use these
 // helpers are in command/, with a file for each subject.
-import exec
 import random
 import server/scenarios { CommandResult, read_file, run_command, write_file }
 import ./calculators
@@ -311,85 +310,6 @@ test "faults while a pair is run again are listed, on top of those of the ten ca
       1 minimal disagreement, 13 faults (seed 1)
 
       """
-  })
-}
-
-test "every calculator is asked the same questions, inside the range" with scenarios {
-  (options, from, to) = each(
-    ("", "1900-01-01", "2199-12-31"),
-    ("--from 1950-06-10 --to 1952-03-20", "1950-06-10", "1952-03-20"),
-    ("--from 0000-01-01 --to 0000-03-31", "0000-01-01", "0000-03-31"),
-    ("--from 9999-01-30 --to 9999-12-31", "9999-01-30", "9999-12-31"),
-  )
-  with_calculators(() => {
-    result = run_command("-n 30 --seed 1 -c A {options} a=logs b=no-31st c=logs")
-    expect reported(result).size == 1
-
-    // Shrinking and confirming asked more than the generated cases.
-    log = asked()
-    expect log.size > 2 * 30 and log.all(line => log.count(it => it == line) == 2)
-    for line in log {
-      [_, _, start, end] = line.words().list() else panic("a question has four words")
-      expect from <= start <= end <= to
-    }
-  })
-}
-
-test "the defaults are those in README.md" with scenarios {
-  with_calculators(() => {
-    stated = "--from 1900-01-01 --to 2199-12-31 -c ACT/360 -c ACT/365F -c ACT/ACT-ISDA -c 30/360-US -c 30E/360"
-    for options in ["", stated] { _ = run_command("-n 10 --seed 1 {options} a=logs b=good") }
-    log = asked()
-    expect log.size == 100 and log[..50] == log[50..]
-    expect row(run_command("-c A a=good b=good"), "A") == "A 1000 1000 0 0 0 0"
-  })
-}
-
-test "each run has a new seed, which repeats its pairs whatever the conventions" with scenarios {
-  with_calculators(() => {
-    seeds = [1, 2].map(_ => {
-      result = run_command("-n 5 -c A a=logs b=good")
-      Text((result.stdout.trim_end().cut_last(' ').1 else "").trim_suffix(")"))
-    })
-
-    _ = run_command("-n 5 -c B -c A --seed {seeds[0]} a=logs b=good")
-    dates = asked().filter_map(line => Text(try line.cut_text(" A ").1))
-    expect dates.size == 15 and dates[10..] == dates[..5] and dates[5..10] != dates[..5]
-  })
-}
-
-test "a wrong command line starts nothing" with scenarios {
-  (arguments, message) = each(
-    ("a=good", "at least two"),
-    ("a=good a=good", "same name"),
-    ("a=good good", "NAME=COMMAND"),
-    ("a=good b=", "NAME=COMMAND"),
-    ("a=good =good", "NAME=COMMAND"),
-    ("a=good 'b c=good'", "NAME=COMMAND"),
-    ("a=good \"b='good\"", "unfinished quote"),
-    ("a=good b=good -n 0", "at least 1"),
-    ("a=good b=good -n -1", "at least 1"),
-    ("a=good b=good -n -1 --pairs pairs.txt", "at least 0"),
-    ("a=good b=good -c 'A B'", "one word"),
-    ("a=good b=good --from 2023-02-29", "--from"),
-    ("a=good b=good --from 2024-01-02 --to 2024-01-01", "after --to"),
-    ("a=good b=good --tolerance -1", "negative"),
-    ("a=good b=good --tolerance NaN", "number of years"),
-    ("a=good b=good --timeout 0s", "more than 0s"),
-  )
-  with_calculators(() => {
-    // Without an option in front, a NAME=COMMAND would be taken for an environment variable.
-    result = run_command("--seed 1 {arguments}")
-    expect result.exit_code == 2 and result.stdout == "" and result.stderr.contains(message)
-    expect Exec.calls.is_empty()
-  })
-}
-
-test "a file that is no program is an error" with scenarios {
-  with_calculators(() => {
-    Exec.register("gone", exec.Script { runnable: false })
-    expect run_command("--seed 1 a=good b=gone")
-      == CommandResult { exit_code: 2, stderr: "referee: can't start b: it isn't a program\n" }
   })
 }
 
@@ -758,110 +678,6 @@ test "a bad line or an unreadable file starts nothing" with scenarios {
   })
 }
 
-test "with -n 0, my pairs are asked alone, in order, and each for every convention in turn"
-    with scenarios {
-  file = "# none ends on the 29th\n\n2024-02-21 2024-02-28\n  # twice\n2024-02-21\t2024-02-28\n 2024-02-25   2024-02-25"
-  with_calculators(() => {
-    result =
-      run_with_pairs(file, "--seed 1 -n 0 {late_february} -c A -c B port=no-leap-day new=logs")
-    expect result == CommandResult {
-      stdout: """
-        Convention  Cases  Agreed  Disagreed  Unrepeated  Refused  Faulted
-        A               3       3          0           0        0        0
-        B               3       3          0           0        0        0
-
-        The calculators agree (seed 1)
-
-        """,
-    }
-
-    expect asked() == [
-      "1 A 2024-02-21 2024-02-28",
-      "2 B 2024-02-21 2024-02-28",
-      "3 A 2024-02-21 2024-02-28",
-      "4 B 2024-02-21 2024-02-28",
-      "5 A 2024-02-25 2024-02-25",
-      "6 B 2024-02-25 2024-02-25",
-    ]
-  })
-}
-
-test "the generated pairs follow mine, and are the same as without them" (seed: Int)
-    with scenarios {
-  arguments = "--seed {seed} -n 5 -c B -c A a=logs b=good"
-  with_calculators(() => {
-    _ = run_command(arguments)
-    _ = run_with_pairs(coupons, arguments)
-    questions = asked().map(line => line.words().list()[1..].join(" "))
-    mine = coupons.lines()[1..].flat_map(dates => ["B {dates}", "A {dates}"])
-    expect questions[10..] == mine + questions[..10]
-  })
-}
-
-test "a bug on one coupon period is found" with scenarios {
-  with_calculators(() => {
-    result = run_with_pairs(coupons, "--seed 1 -n 40 -c A may=one-coupon one=good")
-    expect result.exit_code == 1 and result.stdout == """
-      Disagreement: A 2024-05-15 2024-11-15
-        may  184 days  0.5
-        one  184 days  184e-3
-        shrunk from 1 case, first 2024-05-15 to 2024-11-15
-
-      Convention  Cases  Agreed  Disagreed  Unrepeated  Refused  Faulted
-      A              43      42          1           0        0        0
-
-      1 minimal disagreement, 0 faults (seed 1)
-
-      """
-  })
-}
-
-test "a pair of mine is shrunk, is named as the first, and counts twice if it's listed twice"
-    with scenarios {
-  file = "2024-02-21 2024-02-23\n2024-02-26 2024-02-29\n2024-02-26 2024-02-29\n"
-  with_calculators(() => {
-    result = run_with_pairs(file, "--seed 1 -n 40 {late_february} -c A port=no-leap-day new=good")
-    expect result.exit_code == 1 and result.stdout == """
-      Disagreement: A 2024-02-28 2024-02-29
-        port  0 days  0e-3
-        new   1 day   1e-3
-        shrunk from 13 cases, first 2024-02-26 to 2024-02-29
-
-      Convention  Cases  Agreed  Disagreed  Unrepeated  Refused  Faulted
-      A              43      30         13           0        0        0
-
-      1 minimal disagreement, 0 faults (seed 1)
-
-      """
-  })
-}
-
-test "my pairs count for the known lines" with scenarios {
-  with_calculators(() => {
-    write_file(
-      "known.txt",
-      "two * years=1\ntwo A start=*-05-15 years=1\ntwo * end=2025-*-* years=1",
-    )
-    result =
-      run_with_pairs(coupons, "--seed 1 -n 40 -c B -c A --known known.txt one=good two=rounds")
-    expect result.exit_code == 0 and result.stdout == """
-      Known: two * years=1
-        86 cases, first B 2023-11-15 2024-05-15
-      Known: two A start=*-05-15 years=1
-        1 case, first A 2024-05-15 2024-11-15
-      Known: two * end=2025-*-* years=1
-        2 cases, first B 2024-11-15 2025-05-15
-
-      Convention  Cases  Agreed  Known  Disagreed  Unrepeated  Refused  Faulted
-      B              43       0     43          0           0        0        0
-      A              43       0     43          0           0        0        0
-
-      Only known differences, in 86 cases (seed 1)
-
-      """
-  })
-}
-
 test "a file of pairs that's bad, empty or unreadable starts nothing" with scenarios {
   (file, message) = each(
     ("# coupons\n2024-05-15 2024-11-15\n2025-05-15 2024-11-15\n2025-05-15\n", "line 3: its start"),
@@ -878,25 +694,6 @@ test "a file of pairs that's bad, empty or unreadable starts nothing" with scena
       and missing.stdout == ""
       and missing.stderr.contains("missing.txt")
     expect Exec.calls.is_empty()
-  })
-}
-
-test "a pair outside the range is neither asked nor skipped, and a wider range lets it in"
-    with scenarios {
-  (dates, range) = each(
-    ("2024-02-19 2024-02-29", late_february),
-    ("2024-02-20 2024-03-01", late_february),
-    ("1899-12-31 2024-02-29", ""),
-    ("2024-02-20 2200-01-01", ""),
-  )
-  file = concat(["# caf", [u8(0xe9)], "\n2024-02-21 2024-02-28\n{dates}\n"])
-  with_calculators(() => {
-    result = run_with_pairs(file, "-n 0 -c A {range} a=logs b=good")
-    expect result.exit_code == 2 and result.stdout == "" and Exec.calls.is_empty()
-    expect result.stderr.contains("line 3: it has a date before --from or after --to")
-
-    widened = run_with_pairs(file, "-n 0 -c A --from 1899-12-31 --to 2200-01-01 a=logs b=good")
-    expect widened.exit_code == 0 and asked() == ["1 A 2024-02-21 2024-02-28", "2 A {dates}"]
   })
 }
 
