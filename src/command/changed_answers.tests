@@ -1,0 +1,113 @@
+// It's a fault if a calculator's answer to a case changes when the case is run again.
+import server/scenarios { read_file, run_command, write_file }
+import /src/main {
+  PanelSize, Quirks, Rules, Tenths, varied_habits, lines_after, one_day, run_knowing,
+  run_with_pairs, with_calculators,
+}
+import /src/quirks { Habit }
+
+test "only the calculator whose answer changed by over the tolerance is called unsteady"
+    with scenarios {
+  with_calculators(() => {
+    result = run_command("-n 2 -c A {one_day} a=refuses-when-warm b=wobbles-when-warm")
+    expect result.stdout.starts_with("""
+      Fault: a changed its answer after a restart (1 time)
+        first at A 2024-02-29 2024-02-29: "error tired" became "0 0e-3"
+
+      Convention
+      """)
+  })
+}
+
+test "a changed answer is a fault, even if its case still disagrees" with scenarios {
+  with_calculators(() => {
+    result = run_with_pairs(
+      "2025-02-28 2025-08-31\n",
+      "--seed 1 -n 0 -c A -c B 'cached=cached 2' 'plain=by-convention 1'",
+    )
+    expect result.exit_code == 1 and result.stdout == """
+      Disagreement: B 2022-12-31 2022-12-31
+        cached  2 days  1
+        plain   1 day   1
+        shrunk from 1 case, first 2025-02-28 to 2025-08-31
+
+      Fault: cached changed its answer after a restart (1 time)
+        first at B 2025-02-28 2025-08-31: "5 1" became "2 1"
+
+      Convention  Cases  Agreed  Disagreed  Unrepeated  Refused  Faulted
+      A               1       1          0           0        0        0
+      B               1       0          1           0        0        0
+
+      1 minimal disagreement, 1 fault (seed 1)
+
+      """
+  })
+}
+
+test "a changed answer is a fault, even if that calculator's own difference is known"
+    with scenarios {
+  with_calculators(() => {
+    result = run_knowing("c * days=any years=any", "-n 1 -c A {one_day} a=good b=rounds c=drifts")
+    expect result.exit_code == 1 and result.stdout.contains("""
+      Fault: c changed its answer after a restart (1 time)
+        first at A 2024-02-29 2024-02-29: "1 1e-3" became "3 3e-3"
+      """)
+  })
+}
+
+test "a changed answer is a fault, even in a rerun that the other calculator crashes in"
+    with scenarios {
+  with_calculators(() => {
+    // The first rerun is question 3, and it's the only one in which b slips.
+    result = run_command("-n 1 -c A {one_day} 'a=rounds 3' b=slips-at-rerun")
+    expect result.exit_code == 1
+      and lines_after("Fault: ", result)
+        == ["a crashed (1 time)", "b changed its answer after a restart (1 time)"]
+  })
+}
+
+test "a changed answer shows no standard error" with scenarios {
+  with_calculators(() => {
+    result = run_command("-n 1 -c A {one_day} a=good b=drifts-aloud")
+    expect result.stdout.contains("\"1 1e-3\" became \"3 3e-3\"\n\nConvention")
+  })
+}
+
+// A calculator departs from its usual habit at one question of every twelve.
+data Slip { calculator: u8, turn: u8, habit: Habit }
+
+type Slips = List<Slip> where it.size <= 12
+
+test "each answer to a case that any rerun changes is one fault, and nothing else is" (
+  size: PanelSize,
+  usual: [u8; 5],
+  slips: Slips,
+  tolerance: Tenths,
+  rules: Rules,
+) with scenarios {
+  cases: List<Text> = ["2024-02-29 2024-02-29", "2024-02-28 2024-02-29", "2024-02-28 2024-03-01"]
+  var habits = varied_habits(size, usual, []).map(own => List.filled(12, own[0]))
+  for it in slips { habits[it.calculator % size][it.turn % 12] = it.habit }
+
+  var arguments = "--pairs pairs.txt -n 0 -c A --tolerance 0.{tolerance}"
+  arguments += " --from {quirks.first_day} --to {quirks.last_day}"
+  for at, own in habits {
+    arguments += " 'c{at}=fickle c{at} {own.map(it => it.name).join(" ")}'"
+  }
+
+  with_calculators(() => {
+    for at in 0..size { write_file("c{at}", "") }
+    write_file("pairs.txt", cases.join("\n"))
+    result = run_knowing(rules.map(rule => rule.line()).join("\n"), arguments)
+    for at in 0..size {
+      changes = quirks.changes(read_file("c{at}") else panic("it has a log"), cases, tolerance)
+      heading = "Fault: c{at} changed its answer after a restart"
+      if changes is [first, ..] {
+        times = changes.size.with_noun("time", "times")
+        expect result.stdout.contains("{heading} ({times})\n  first at A {first}\n\n")
+      } else {
+        expect not result.stdout.contains(heading)
+      }
+    }
+  })
+}
