@@ -1,10 +1,8 @@
 // It's a fault if a calculator's answer to a case changes when the case is run again.
 import server/scenarios { read_file, run_command, write_file }
-import /src/main {
-  PanelSize, Quirks, Rules, Tenths, varied_habits, lines_after, one_day, run_knowing,
-  run_with_pairs, with_calculators,
-}
+import /src/main { lines_after, one_day, run_knowing, run_with_pairs, with_calculators }
 import /src/quirks { Habit }
+import ./against_model { PanelSize, Rules, Tenths, varied_habits }
 
 test "only the calculator whose answer changed by over the tolerance is called unsteady"
     with scenarios {

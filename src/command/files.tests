@@ -4,6 +4,7 @@ import /src/main {
   asked, coupons, late_february, lines_after, run_knowing, run_with_pairs, with_calculators,
 }
 import /src/quirks
+import ./against_model { Picks }
 
 // What a run reports if it asks just the three coupon periods.
 const coupon_report = """
@@ -106,8 +107,6 @@ test "a file of pairs that's bad, empty or unreadable starts nothing" with scena
     expect Exec.calls.is_empty()
   })
 }
-
-type Picks = List<u8> where 1 <= it.size <= 6
 
 // A file for --pairs or for --known, with a line for each pick.
 data Listing { is_known: Bool, picks: Picks, has_byte_order_mark: Bool }
