@@ -64,6 +64,48 @@ test "a changed answer is a fault, even in a rerun that the other calculator cra
   })
 }
 
+test "a changed answer is a fault, even if it only comes in the third rerun" with scenarios {
+  with_calculators(() => {
+    result = run_command("--seed 1 -n 1 -c A {one_day} one=good slips=slips-thrice")
+    expect result.exit_code == 3 and result.stdout == """
+      Fault: slips changed its answer after a restart (1 time)
+        first at A 2024-02-29 2024-02-29: "1 1e-3" became "0 0e-3"
+
+      Convention  Cases  Agreed  Disagreed  Unrepeated  Refused  Faulted
+      A               1       0          0           1        0        0
+
+      Inconclusive: 1 fault (seed 1)
+
+      """
+  })
+}
+
+test "after a fault on the case, it's the first answer in a rerun that mustn't change"
+    with scenarios {
+  with_calculators(() => {
+    result = run_command("--seed 1 -n 1 -c A {one_day} one=good two=rounds 'drifts=drifts 1'")
+    expect result.exit_code == 1 and result.stdout == """
+      Disagreement: A 2024-02-29 2024-02-29
+        one     0 days  0e-3
+        two     0 days  0.1e-3
+        drifts  7 days  7e-3
+        shrunk from 1 case, first 2024-02-29 to 2024-02-29
+
+      Fault: drifts crashed (1 time)
+        first at A 2024-02-29 2024-02-29: exit code 70
+
+      Fault: drifts changed its answer after a restart (1 time)
+        first at A 2024-02-29 2024-02-29: "3 3e-3" became "5 5e-3"
+
+      Convention  Cases  Agreed  Disagreed  Unrepeated  Refused  Faulted
+      A               1       0          1           0        0        0
+
+      1 minimal disagreement, 2 faults (seed 1)
+
+      """
+  })
+}
+
 test "a changed answer shows no standard error" with scenarios {
   with_calculators(() => {
     result = run_command("-n 1 -c A {one_day} a=good b=drifts-aloud")

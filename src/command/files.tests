@@ -53,6 +53,27 @@ test "a second file of known lines drops none, and both kinds keep the command l
   })
 }
 
+test "a file that's given twice counts twice" with scenarios {
+  with_calculators(() => {
+    write_file("a.txt", "2024-05-15 2024-11-15\n")
+    write_file("known.txt", "two A years=1\n")
+    files = "--pairs a.txt --known known.txt"
+    result = run_command("--seed 1 -n 0 -c A {files} {files} one=good two=rounds")
+    expect result.exit_code == 0 and result.stdout == """
+      Known: two A years=1
+        2 cases, first A 2024-05-15 2024-11-15
+      Known: two A years=1
+        2 cases, first A 2024-05-15 2024-11-15
+
+      Convention  Cases  Agreed  Known  Disagreed  Unrepeated  Refused  Faulted
+      A               2       0      2          0           0        0        0
+
+      Only known differences, in 2 cases (seed 1)
+
+      """
+  })
+}
+
 test "a comment that ends in a bare CR doesn't swallow the pairs after it" with scenarios {
   file = "# book\r2024-05-15 2024-11-15\r2023-11-15 2024-05-15\r\n2024-11-15 2025-05-15\n"
   with_calculators(() => {
@@ -105,6 +126,26 @@ test "a file of pairs that's bad, empty or unreadable starts nothing" with scena
       and missing.stdout == ""
       and missing.stderr.contains("missing.txt")
     expect Exec.calls.is_empty()
+  })
+}
+
+test "a bad file of known lines is named before an earlier bad file of pairs" with scenarios {
+  with_calculators(() => {
+    write_file("book.txt", "oops\n")
+    write_file("quirks.txt", "two A\n")
+    result = run_command("-n 0 -c A --pairs book.txt --known quirks.txt one=good two=rounds")
+    expect result.exit_code == 2 and result.stdout == ""
+    expect result.stderr.contains("--known: quirks.txt: line 1: it needs a calculator")
+  })
+}
+
+test "a pair outside the range is named with its own file" with scenarios {
+  with_calculators(() => {
+    write_file("a.txt", "1900-01-01 2199-12-31\n")
+    write_file("far.txt", "2199-07-01 2200-01-01\n")
+    result = run_command("-n 0 -c A --pairs a.txt --pairs far.txt one=good two=rounds")
+    expect result.exit_code == 2 and result.stdout == ""
+    expect result.stderr.contains("--pairs: far.txt: line 1: it has a date before --from")
   })
 }
 

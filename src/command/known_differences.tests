@@ -143,6 +143,30 @@ test "a line doesn't cover the difference between two other calculators" with sc
   })
 }
 
+test "a line only applies to the calculator with exactly its name" with scenarios {
+  file = "old A years=1\nolder2 A years=1\n"
+  with_calculators(() => {
+    result = run_knowing(file, "--seed 1 -n 1 -c A {one_day} older=rounds one=good")
+    expect result.exit_code == 1 and result.stdout == """
+      Disagreement: A 2024-02-29 2024-02-29
+        older  0 days  0.1e-3
+        one    0 days  0e-3
+        shrunk from 1 case, first 2024-02-29 to 2024-02-29
+
+      Known: old A years=1
+        never seen
+      Known: older2 A years=1
+        never seen
+
+      Convention  Cases  Agreed  Known  Disagreed  Unrepeated  Refused  Faulted
+      A               1       0      0          1           0        0        0
+
+      1 minimal disagreement, 0 faults (seed 1)
+
+      """
+  })
+}
+
 test "only a line that lets this calculator refuse covers its refusal" with scenarios {
   file = """
     new * refused

@@ -124,6 +124,34 @@ test "crashes while a pair is run again hide nobody's answer from its finding" w
   })
 }
 
+test "running a finding again for two more calculators leaves the others' rows alone"
+    with scenarios {
+  with_calculators(() => {
+    // Their seventh and fourth questions are the last reruns that are made for each other.
+    result =
+      run_command("--seed 1 -n 1 -c A {one_day} one=good 'seventh=rounds 13' 'fourth=rounds 7'")
+    expect result.exit_code == 1 and result.stdout == """
+      Disagreement: A 2024-02-29 2024-02-29
+        one      0 days  0e-3
+        seventh  0 days  0.1e-3
+        fourth   0 days  0.1e-3
+        shrunk from 1 case, first 2024-02-29 to 2024-02-29
+
+      Fault: fourth crashed (1 time)
+        first at A 2024-02-29 2024-02-29: exit code 70
+
+      Fault: seventh crashed (1 time)
+        first at A 2024-02-29 2024-02-29: exit code 70
+
+      Convention  Cases  Agreed  Disagreed  Unrepeated  Refused  Faulted
+      A               1       0          1           0        0        0
+
+      1 minimal disagreement, 2 faults (seed 1)
+
+      """
+  })
+}
+
 test "one crash while a pair is run again doesn't get a larger pair reported in its place"
     with scenarios {
   with_calculators(() => {
