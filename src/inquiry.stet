@@ -3,14 +3,12 @@
 // difference.
 import ./duos { Duo }
 import ./known { Criteria }
+import ./memory { Memory }
 import ./pairs { Pair }
 import ./panel { Panel }
-import ./protocol { Convention, Question }
+import ./protocol { Question }
 import ./shrink
 import ./verdict { Fault, Reply }
-
-// The memory only saves questions, so it's emptied when it holds this many replies.
-const max_remembered = 1_000_000
 
 // How many restarts a finding has to survive. With just one, a calculator that slips at random now
 // and then got a pair reported by chance.
@@ -44,13 +42,7 @@ pub type Inquiry {
   pub readonly range: Pair,
   pub readonly criteria: Criteria,
   findings: Map<Question, Finding> = Map(),
-  // Each calculator's answer to the smaller pairs that were tried. Many cases and many duos shrink
-  // along the same path.
-  remembered: Map<Question, List<Reply>> = Map(),
-  // The pairs that are taken not to disagree, since they met two faults or a restart cured them.
-  dismissed: Set<(Question, Duo)> = Set(),
-  // The lengths, in days, of the smaller pairs that met a fault at both of their tries.
-  faulty_lengths: Set<(Convention, Duo, Int)> = Set(),
+  memory: Memory = Memory.new(),
 }
   claim every _, finding in @findings {
     duos.has_new_difference(finding.question, finding.replies, @criteria)
@@ -139,7 +131,7 @@ fn Inquiry.follow(edit self, edit calculators: Panel, edit case: Case, duo: Duo)
 fn Inquiry.shrink_quickly(edit self, edit calculators: Panel, found: Question, duo: Duo) -> Pair {
   range = @range
   nearly = shrink.shrink(found.pair, range, pair => {
-    not @faulty_lengths.has((found.convention, duo, pair.days()))
+    not @memory.is_faulty_length(found.convention, duo, pair.days())
       and @disagrees(edit calculators, found.about(pair), duo)
   })
 
@@ -170,41 +162,19 @@ fn Inquiry.disagrees(edit self, edit calculators: Panel, question: Question, duo
     every Panel.ask(_, _, _) returned replies { not duo.has_answered(replies) }
   }
 
-  claim if succeeds
-      and not (old @remembered).has(question)
-      and not (old @dismissed).has((question, duo)) {
+  claim if succeeds and not (old @memory).has_met(question, duo) {
     last Panel.ask returned replies
       and result == duo.is_at_odds(question, replies, @criteria)
       and (Panel.ask.calls.size == 2 or duo.has_answered(replies))
   }
 
-  if @dismissed.has((question, duo)) { return false }
-  if @remembered.get(question) is some(earlier) and duo.has_answered(earlier) {
-    return duo.differs(question, earlier, @criteria)
-  }
+  if @memory.recall(question, duo, @criteria) is some(differs) { return differs }
 
   // A crash may have nothing to do with this pair, so the restarted calculator gets a second try.
   var replies = calculators.ask(question, :shrinking(duo))
   if not duo.has_answered(replies) { replies = calculators.ask(question, :shrinking(duo)) }
-  @remember(question, replies)
-  if not duo.has_answered(replies) {
-    @dismissed.add((question, duo))
-    @faulty_lengths.add((question.convention, duo, question.pair.days()))
-  }
-
+  @memory.remember(question, duo, replies)
   duo.differs(question, replies, @criteria)
-}
-
-fn Inquiry.remember(edit self, question: Question, replies: [Reply]) {
-  if @remembered.size * replies.size >= max_remembered {
-    @remembered.clear()
-    @dismissed.clear()
-  }
-
-  edit kept = @remembered.get_or_insert(question, List.filled(replies.size, Reply.unasked))
-  for at, reply in replies {
-    if reply is :answered(answer) { kept[at] = :answered(answer.without_text()) }
-  }
 }
 
 // Asks calculators that have just been started, about a case or a pair that it shrank to. An answer
@@ -303,7 +273,7 @@ fn Inquiry.rerun(
 
   replies = @fresh_replies(edit calculators, edit case, question, duo)
   if duo.differs(question, replies, @criteria) { return replies }
-  @dismissed.add((question, duo))
+  @memory.dismiss(question, duo)
   none
 }
 
