@@ -2,6 +2,7 @@
 // two that differ are followed by themselves, so that no other calculator can hide their
 // difference.
 import ./duos { Duo }
+import ./findings { Findings }
 import ./known { Criteria }
 import ./memory { Memory }
 import ./pairs { Pair }
@@ -13,16 +14,6 @@ import ./verdict { Fault, Reply }
 // How many restarts a finding has to survive. With just one, a calculator that slips at random now
 // and then got a pair reported by chance.
 const confirmations = 3
-
-// `replies` are from the calculators after a restart. `cases` is how many cases shrank to this
-// pair, and `first_seen` is the first of them, if that survived the restarts too. A case is only
-// counted once all of its shrinking is done.
-pub data Finding {
-  question: Question,
-  replies: List<Reply>,
-  first_seen: Pair? = none,
-  cases: Int = 0,
-}
 
 // A listed or generated question that the calculators disagreed about.
 data Case {
@@ -41,24 +32,13 @@ spec fn Case.is_first_change(self, at: Int, later: [Reply], criteria: Criteria) 
 pub type Inquiry {
   pub readonly range: Pair,
   pub readonly criteria: Criteria,
-  findings: Map<Question, Finding> = Map(),
+  pub readonly findings: Findings,
   memory: Memory = Memory.new(),
 }
-  claim every _, finding in @findings {
-    duos.has_new_difference(finding.question, finding.replies, @criteria)
-  }
-  claim every question, finding in @findings { finding.question == question }
+  claim @findings.criteria == @criteria
 
-pub fn Inquiry.new(range: Pair, criteria: Criteria) -> Inquiry { Inquiry { range, criteria } }
-
-// By convention, and smallest first. A case that was interrupted leaves no finding.
-pub fn Inquiry.sorted_findings(self) -> List<Finding> {
-  claim every finding in result {
-    duos.has_new_difference(finding.question, finding.replies, @criteria)
-  }
-
-  counted = @findings.values().filter(it => it.cases > 0)
-  counted.sorted_by(it => (it.question.convention[..], shrink.measure(it.question.pair)))
+pub fn Inquiry.new(range: Pair, criteria: Criteria) -> Inquiry {
+  Inquiry { range, criteria, findings: Findings.new(criteria) }
 }
 
 // Shrinks a case for every two calculators that differed on it, and counts it once toward each
@@ -82,11 +62,11 @@ pub fn Inquiry.investigate(
   claim never uses Panel.ask_afresh except [Inquiry.ask_again]
 
   // Only `confirm` adds a finding, and a case only counts if it leads to one.
-  claim never uses Inquiry.add_finding except [Inquiry.confirm]
-  claim never uses Inquiry.name_first except [Inquiry.confirm]
+  claim never uses Findings.add except [Inquiry.confirm]
+  claim never uses Findings.name_first_case except [Inquiry.confirm]
   claim identical(@findings, old @findings)
     or Inquiry.confirm returned true
-    or (fails and Inquiry.add_finding called)
+    or (fails and Findings.add called)
 
   claim if succeeds { result == (Inquiry.confirm returned true) }
 
@@ -104,18 +84,18 @@ pub fn Inquiry.investigate(
     }
   }
 
-  for minimal in reached { @findings[minimal].cases += 1 }
+  for minimal in reached { @findings.count_case(minimal) }
   not reached.is_empty()
 }
 
 // Shrinks a case for as long as these two differ, and returns the pair of the finding that it
 // leads to.
 fn Inquiry.follow(edit self, edit calculators: Panel, edit case: Case, duo: Duo) -> Pair? {
-  claim if succeeds and result is some(pair) { @shows(case.question.about(pair), duo) }
+  claim if succeeds and result is some(pair) { @findings.shows(case.question.about(pair), duo) }
   claim if succeeds { (result is not none) == (Inquiry.confirm returned true) }
   claim identical(@findings, old @findings)
     or Inquiry.confirm returned true
-    or (fails and Inquiry.add_finding called)
+    or (fails and Findings.add called)
 
   smallest = @shrink_quickly(edit calculators, case.question, duo)
   if @confirm(edit calculators, edit case, smallest, duo) { return smallest }
@@ -299,11 +279,6 @@ fn Inquiry.survive_restarts(
   @rerun(edit calculators, edit case, question, duo)
 }
 
-// There's a finding for this question, in which these two differ.
-spec fn Inquiry.shows(self, question: Question, duo: Duo) -> Bool {
-  @findings.get(question) is some(finding) and duo.is_at_odds(question, finding.replies, @criteria)
-}
-
 // Makes sure of a finding for the pair that a case shrank to. Returns false if the difference
 // between these two doesn't survive there.
 fn Inquiry.confirm(
@@ -314,7 +289,7 @@ fn Inquiry.confirm(
   duo: Duo,
 ) -> Bool {
   // Every finding is a pair that has survived the restarts, with the replies that it last got.
-  claim before Inquiry.add_finding(_, minimal, replies, _) {
+  claim before Findings.add(_, minimal, replies, _) {
     minimal == (old found).question.about(smallest)
       and Inquiry.survive_restarts(question: minimal, duo: duo) returned some(_)
       and last Panel.ask_afresh(question: minimal) returned given
@@ -322,32 +297,30 @@ fn Inquiry.confirm(
   }
 
   // So has the first case that it names.
-  claim before Inquiry.name_first(_, minimal, first) {
+  claim before Findings.name_first_case(_, minimal, first) {
     first == minimal.pair
       or Inquiry.survive_restarts(question: minimal.about(first)) returned some(_)
   }
 
   claim if succeeds and result {
     minimal = found.question.about(smallest)
-    @shows(minimal, duo) and ((old self).shows(minimal, duo) or Inquiry.add_finding called)
+    @findings.shows(minimal, duo) and ((old @findings).shows(minimal, duo) or Findings.add called)
   } else {
-    identical(@findings, old @findings) or (fails and Inquiry.add_finding called)
+    identical(@findings, old @findings) or (fails and Findings.add called)
   }
 
   question = found.question.about(smallest)
-  is_shown =
-    @findings.get(question) is some(finding) and duo.differs(question, finding.replies, @criteria)
-  if not is_shown {
+  if not @findings.has_difference(question, duo) {
     replies = @survive_restarts(edit calculators, edit found, question, duo) else return false
-    @add_finding(question, replies, duo)
+    @findings.add(question, replies, duo)
   }
 
   // An unsteady calculator's slip can shrink to a real disagreement. The pair is still worth
   // reporting, but the case isn't.
-  if @findings[question].cases == 0 and @findings[question].first_seen is none {
+  if @findings.awaits_first_case(question) {
     if found.question == question
         or @survive_restarts(edit calculators, edit found, found.question, duo) is not none {
-      @name_first(question, found.question.pair)
+      @findings.name_first_case(question, found.question.pair)
     } else {
       _ = @recheck(edit calculators, edit found, duo)
     }
@@ -360,21 +333,4 @@ fn Inquiry.confirm(
 fn Inquiry.recheck(self, edit calculators: Panel, edit found: Case, duo: Duo) -> Bool {
   later = @fresh_replies(edit calculators, edit found, found.question, duo)
   duo.differs(found.question, later, @criteria)
-}
-
-// If the pair was found for two others, one of these may have had a fault then. Only their own
-// replies are replaced, so that a new fault can't hide the others' difference in turn.
-fn Inquiry.add_finding(edit self, question: Question, replies: [Reply], duo: Duo) {
-  proved require duo.is_at_odds(question, replies, @criteria)
-  claim @shows(question, duo)
-
-  edit finding = @findings.get_or_insert(question, Finding { question, replies })
-  finding.replies[duo.first] = replies[duo.first]
-  finding.replies[duo.second] = replies[duo.second]
-}
-
-fn Inquiry.name_first(edit self, minimal: Question, first: Pair) {
-  claim every duo: Duo { @shows(minimal, duo) == (old self).shows(minimal, duo) }
-
-  @findings[minimal].first_seen = first
 }

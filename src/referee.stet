@@ -108,7 +108,7 @@ pub fn run(plan: Plan) -> Results {
 
   Results {
     ..referee.results,
-    findings: referee.inquiry.sorted_findings(),
+    findings: referee.inquiry.findings.sorted(),
     faults: referee.panel.faults.series(),
     given_up: referee.panel.given_up,
   }

@@ -2,7 +2,7 @@
 import printf { replace_control_chars }
 import unicode
 import ./faults { Series }
-import ./inquiry { Finding }
+import ./findings { Finding }
 import ./known
 import ./referee { Plan }
 import ./results { Results, Sightings }

@@ -1,6 +1,6 @@
 // What a run has found so far.
 import ./faults { Series }
-import ./inquiry { Finding }
+import ./findings { Finding }
 import ./protocol { Convention, Question }
 import ./standing { GivenUp }
 
