@@ -8,26 +8,13 @@ import ./memory { Memory }
 import ./pairs { Pair }
 import ./panel { Panel }
 import ./protocol { Question }
+import ./reruns { Case }
 import ./shrink
-import ./verdict { Fault, Reply }
+import ./verdict { Reply }
 
 // How many restarts a finding has to survive. With just one, a calculator that slips at random now
 // and then got a pair reported by chance.
 const confirmations = 3
-
-// A listed or generated question that the calculators disagreed about.
-data Case {
-  question: Question,
-  replies: List<Reply>,       // each one's first answer, even if that came in a rerun
-  changed: Set<Int> = Set(),  // the positions of those that have since given another
-}
-
-spec fn Case.is_first_change(self, at: Int, later: [Reply], criteria: Criteria) -> Bool {
-  0 <= at < @replies.size
-    and at < later.size
-    and verdict.are_at_odds(@replies[at], later[at], criteria.tolerance)
-    and not @changed.has(at)
-}
 
 pub type Inquiry {
   pub readonly range: Pair,
@@ -46,20 +33,21 @@ pub fn Inquiry.new(range: Pair, criteria: Criteria) -> Inquiry {
 pub fn Inquiry.investigate(
   edit self,
   edit calculators: Panel,
-  found: Question,
+  question: Question,
   first_replies: [Reply],
 ) -> Bool {
   // Shrinking keeps to the convention, and doesn't leave the range.
   claim before Panel.ask(_, asked, _) {
-    asked.convention == found.convention and (asked == found or (old @range).covers(asked.pair))
+    asked.convention == question.convention
+      and (asked == question or (old @range).covers(asked.pair))
   }
 
   // None of its questions counts toward giving up on a calculator.
   claim before Panel.ask(_, _, purpose) { purpose is not :case }
 
-  // No rerun goes without its second try, or its look for changed answers.
-  claim never uses Panel.ask_afresh except [Inquiry.fresh_replies]
-  claim never uses Panel.ask_afresh except [Inquiry.ask_again]
+  // Every restart looks for changed answers, and is part of a rerun, which has a second try.
+  claim never uses Panel.ask_afresh except [Case.ask_and_charge_changes]
+  claim never uses Case.ask_and_charge_changes except [Case.rerun]
 
   // Only `confirm` adds a finding, and a case only counts if it leads to one.
   claim never uses Findings.add except [Inquiry.confirm]
@@ -72,15 +60,17 @@ pub fn Inquiry.investigate(
 
   // No two calculators that differ are passed over.
   claim if succeeds {
-    every duo in duos.differing(found, first_replies, @criteria) { Inquiry.follow(duo: duo) called }
+    every duo in duos.differing(question, first_replies, @criteria) {
+      Inquiry.follow(duo: duo) called
+    }
   }
 
-  var case = Case { question: found, replies: first_replies }
+  var case = Case.new(question, first_replies)
   var reached = Set<Question>()
-  for duo in duos.differing(found, first_replies, @criteria) {
+  for duo in duos.differing(question, first_replies, @criteria) {
     panel.notice_interrupt()  // A large panel has many duos, which mostly shrink from memory.
     if @follow(edit calculators, edit case, duo) is some(smallest) {
-      reached.add(found.about(smallest))
+      reached.add(question.about(smallest))
     }
   }
 
@@ -101,21 +91,26 @@ fn Inquiry.follow(edit self, edit calculators: Panel, edit case: Case, duo: Duo)
   if @confirm(edit calculators, edit case, smallest, duo) { return smallest }
 
   // An unsteady calculator may have lured the shrinking away from a real disagreement.
-  if not @recheck(edit calculators, edit case, duo) { return none }
+  if case.rerun(edit calculators, case.question, duo, @criteria) is none { return none }
   checked = @shrink_with_restarts(edit calculators, edit case, duo)
   if @confirm(edit calculators, edit case, checked, duo) { checked } else { none }
 }
 
 // Every step proposes the shortest periods first, and a calculator that can't handle those would
 // be restarted at each one. So lengths that have met faults wait until nothing else disagrees.
-fn Inquiry.shrink_quickly(edit self, edit calculators: Panel, found: Question, duo: Duo) -> Pair {
+fn Inquiry.shrink_quickly(
+  edit self,
+  edit calculators: Panel,
+  question: Question,
+  duo: Duo,
+) -> Pair {
   range = @range
-  nearly = shrink.shrink(found.pair, range, pair => {
-    not @memory.is_faulty_length(found.convention, duo, pair.days())
-      and @disagrees(edit calculators, found.about(pair), duo)
+  nearly = shrink.shrink(question.pair, range, pair => {
+    not @memory.is_faulty_length(question.convention, duo, pair.days())
+      and @disagrees(edit calculators, question.about(pair), duo)
   })
 
-  shrink.shrink(nearly, range, pair => @disagrees(edit calculators, found.about(pair), duo))
+  shrink.shrink(nearly, range, pair => @disagrees(edit calculators, question.about(pair), duo))
 }
 
 // Checks each step on calculators that have just been started.
@@ -126,11 +121,11 @@ fn Inquiry.shrink_with_restarts(
   duo: Duo,
 ) -> Pair {
   range = @range
-  found = case.question
-  shrink.shrink(found.pair, range, pair => {
-    question = found.about(pair)
+  original = case.question.pair
+  shrink.shrink(original, range, pair => {
+    question = case.question.about(pair)
     @disagrees(edit calculators, question, duo)
-      and @rerun(edit calculators, edit case, question, duo) is not none
+      and @rerun_or_dismiss(edit calculators, edit case, question, duo) is not none
   })
 }
 
@@ -157,104 +152,21 @@ fn Inquiry.disagrees(edit self, edit calculators: Panel, question: Question, duo
   duo.differs(question, replies, @criteria)
 }
 
-// Asks calculators that have just been started, about a case or a pair that it shrank to. An answer
-// to the case that has changed is a fault, whatever is known, but only the first time.
-fn Inquiry.ask_again(
-  self,
-  edit calculators: Panel,
-  edit case: Case,
-  question: Question,
-) -> List<Reply> {
-  claim if succeeds {
-    last Panel.ask_afresh(question: question) returned given and given == result
-  }
-
-  // A calculator is charged just when its answer to the case has changed for the first time.
-  claim before Panel.charge(_, at, charged, fault) {
-    charged == (old case).question
-      and fault.kind is :unsteady
-      and last Panel.ask_afresh(question: charged) returned given
-      and (old case).is_first_change(at, given, @criteria)
-  }
-
-  claim if succeeds and question == case.question {
-    every at in 0..result.size {
-      if (old case).is_first_change(at, result, @criteria) {
-        Panel.charge(at: at) called and case.changed.has(at)
-      }
-    }
-  }
-
-  replies = calculators.ask_afresh(question)
-  if question != case.question { return replies }
-  for at, reply in replies {
-    invariant case.replies.size == (old case).replies.size
-    invariant every other in at..case.replies.size {
-      case.replies[other] == (old case).replies[other]
-        and case.changed.has(other) == (old case).changed.has(other)
-    }
-
-    invariant every other in 0..at {
-      if (old case).is_first_change(other, replies, @criteria) {
-        Panel.charge(at: other) called and case.changed.has(other)
-      }
-    }
-
-    :answered(now) = reply else continue
-    :answered(was) = case.replies[at] else {
-      case.replies[at] = reply
-      continue
-    }
-
-    if verdict.differ(was, now, @criteria.tolerance) and case.changed.add(at) {
-      calculators.charge(at, question, Fault {
-        kind: :unsteady,
-        detail: "\"{was}\" became \"{now}\"",
-      })
-    }
-  }
-
-  replies
-}
-
-// Here too, a fault earns the pair a second try.
-fn Inquiry.fresh_replies(
-  self,
-  edit calculators: Panel,
-  edit case: Case,
-  question: Question,
-  duo: Duo,
-) -> List<Reply> {
-  replies = @ask_again(edit calculators, edit case, question)
-  if not duo.has_answered(replies) { return @ask_again(edit calculators, edit case, question) }
-  replies
-}
-
-// Returns the replies of freshly started calculators, if these two still differ.
-fn Inquiry.rerun(
+// A pair that fails a rerun is dismissed, so that it doesn't lure the next shrinking too.
+fn Inquiry.rerun_or_dismiss(
   edit self,
   edit calculators: Panel,
   edit case: Case,
   question: Question,
   duo: Duo,
 ) -> List<Reply>? {
-  claim if succeeds and result is some(replies) {
-    last Panel.ask_afresh(question: question) returned given
-      and given == replies
-      and duo.is_at_odds(question, replies, @criteria)
+  claim if succeeds {
+    last Case.rerun(question: question, duo: duo) returned replies and replies == result
   }
 
-  // One fault isn't enough to give up on a pair.
-  claim if succeeds and result is none {
-    last Panel.ask_afresh returned replies
-      and not duo.is_at_odds(question, replies, @criteria)
-      and (Panel.ask_afresh.calls.size == 2 or duo.has_answered(replies))
-  }
-
-  replies = @fresh_replies(edit calculators, edit case, question, duo)
-  if duo.differs(question, replies, @criteria) { return replies }
-  @memory.dismiss(question, duo)
-  none
+  replies = case.rerun(edit calculators, question, duo, @criteria)
+  if replies is none { @memory.dismiss(question, duo) }
+  replies
 }
 
 // Returns the last rerun's replies, if these two differed in every rerun.
@@ -267,16 +179,19 @@ fn Inquiry.survive_restarts(
 ) -> List<Reply>? {
   // README.md promises three restarts, so this doesn't take the number from `confirmations`.
   claim if succeeds and result is not none {
-    Inquiry.rerun.calls.size == 3
-      and every Inquiry.rerun(_, _, _, asked, compared) returned replies {
+    Inquiry.rerun_or_dismiss.calls.size == 3
+      and every Inquiry.rerun_or_dismiss(_, _, _, asked, compared) returned replies {
         asked == question and compared == duo and replies is not none
       }
   }
 
   claim if succeeds and result is some(replies) { duo.is_at_odds(question, replies, @criteria) }
 
-  for _ in 1..confirmations { _ = try @rerun(edit calculators, edit case, question, duo) }
-  @rerun(edit calculators, edit case, question, duo)
+  for _ in 1..confirmations {
+    _ = try @rerun_or_dismiss(edit calculators, edit case, question, duo)
+  }
+
+  @rerun_or_dismiss(edit calculators, edit case, question, duo)
 }
 
 // Makes sure of a finding for the pair that a case shrank to. Returns false if the difference
@@ -284,13 +199,13 @@ fn Inquiry.survive_restarts(
 fn Inquiry.confirm(
   edit self,
   edit calculators: Panel,
-  edit found: Case,
+  edit case: Case,
   smallest: Pair,
   duo: Duo,
 ) -> Bool {
   // Every finding is a pair that has survived the restarts, with the replies that it last got.
   claim before Findings.add(_, minimal, replies, _) {
-    minimal == (old found).question.about(smallest)
+    minimal == (old case).question.about(smallest)
       and Inquiry.survive_restarts(question: minimal, duo: duo) returned some(_)
       and last Panel.ask_afresh(question: minimal) returned given
       and given == replies
@@ -303,34 +218,30 @@ fn Inquiry.confirm(
   }
 
   claim if succeeds and result {
-    minimal = found.question.about(smallest)
+    minimal = case.question.about(smallest)
     @findings.shows(minimal, duo) and ((old @findings).shows(minimal, duo) or Findings.add called)
   } else {
     identical(@findings, old @findings) or (fails and Findings.add called)
   }
 
-  question = found.question.about(smallest)
-  if not @findings.has_difference(question, duo) {
-    replies = @survive_restarts(edit calculators, edit found, question, duo) else return false
-    @findings.add(question, replies, duo)
+  minimal = case.question.about(smallest)
+  if not @findings.has_difference(minimal, duo) {
+    replies = @survive_restarts(edit calculators, edit case, minimal, duo) else return false
+    @findings.add(minimal, replies, duo)
   }
 
   // An unsteady calculator's slip can shrink to a real disagreement. The pair is still worth
   // reporting, but the case isn't.
-  if @findings.awaits_first_case(question) {
-    if found.question == question
-        or @survive_restarts(edit calculators, edit found, found.question, duo) is not none {
-      @findings.name_first_case(question, found.question.pair)
+  if @findings.awaits_first_case(minimal) {
+    if case.question == minimal
+        or @survive_restarts(edit calculators, edit case, case.question, duo) is not none {
+      @findings.name_first_case(minimal, case.question.pair)
     } else {
-      _ = @recheck(edit calculators, edit found, duo)
+      // The case stays unnamed however this turns out. It's one more chance to catch the calculator
+      // that changed its answer, which faults may have hidden in the rerun that failed.
+      _ = case.rerun(edit calculators, case.question, duo, @criteria)
     }
   }
 
   true
-}
-
-// Returns true if these two still differ on a case after a restart.
-fn Inquiry.recheck(self, edit calculators: Panel, edit found: Case, duo: Duo) -> Bool {
-  later = @fresh_replies(edit calculators, edit found, found.question, duo)
-  duo.differs(found.question, later, @criteria)
 }

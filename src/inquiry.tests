@@ -66,8 +66,8 @@ test "a pair that a restart cured doesn't lure the next shrinking" {
   var panel = start_two(), inquiry = Inquiry.new(three_centuries(), Criteria { tolerance: 0 })
   expect inquiry.disagrees(edit panel, question(), both)
 
-  var case = Case { question: question().about(three_centuries()), replies: [] }
-  expect inquiry.rerun(edit panel, edit case, question(), both) is none
+  var case = Case.new(question().about(three_centuries()), [])
+  expect inquiry.rerun_or_dismiss(edit panel, edit case, question(), both) is none
   expect not inquiry.disagrees(edit panel, question(), both)
 }
 
