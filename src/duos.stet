@@ -1,7 +1,7 @@
 // Two calculators that are compared with each other, whatever the rest say.
+import ./comparison { Reply }
 import ./known { Criteria }
 import ./protocol { Question }
-import ./verdict { Reply }
 
 // Their positions on the command line.
 pub data Duo { first: Size, second: Size } where first < second
@@ -16,7 +16,7 @@ pub fn Duo.has_answered(self, replies: [Reply]) -> Bool {
 pub spec fn Duo.is_at_odds(self, question: Question, replies: [Reply], criteria: Criteria) -> Bool {
   @first < replies.size
     and @second < replies.size
-    and verdict.are_at_odds(replies[@first], replies[@second], criteria.tolerance)
+    and comparison.are_at_odds(replies[@first], replies[@second], criteria.tolerance)
     and not any line in criteria.known {
       line.excuses(question, replies, @first, @second, criteria.tolerance)
         or line.excuses(question, replies, @second, @first, criteria.tolerance)
@@ -26,12 +26,12 @@ pub spec fn Duo.is_at_odds(self, question: Question, replies: [Reply], criteria:
 pub spec fn has_new_difference(question: Question, replies: [Reply], criteria: Criteria) -> Bool {
   // With nothing known, every difference is new. Any real list is within this size.
   claim if criteria.known.is_empty() and replies.size <= 1 << 56 {
-    result == verdict.has_disagreement(replies, criteria.tolerance)
+    result == comparison.has_disagreement(replies, criteria.tolerance)
   } by {
     prove every first in 0..replies.size {
       every second in first + 1..replies.size {
         Duo { first, second }.is_at_odds(question, replies, criteria)
-          == verdict.are_at_odds(replies[first], replies[second], criteria.tolerance)
+          == comparison.are_at_odds(replies[first], replies[second], criteria.tolerance)
       }
     }
   }
@@ -42,13 +42,13 @@ pub spec fn has_new_difference(question: Question, replies: [Reply], criteria: C
 // A known difference counts as none.
 pub fn Duo.differs(self, question: Question, replies: [Reply], criteria: Criteria) -> Bool {
   claim result == @is_at_odds(question, replies, criteria)
-  claim if result { verdict.has_disagreement(replies, criteria.tolerance) }
+  claim if result { comparison.has_disagreement(replies, criteria.tolerance) }
 
   a = replies[@first]
   b = replies[@second]
   a is :answered(first)
     and b is :answered(second)
-    and verdict.differ(first, second, criteria.tolerance)
+    and comparison.differ(first, second, criteria.tolerance)
     and not criteria.known.any(line => {
       (line.calculator == @first and line.covers(question, replies, @second, criteria.tolerance))
         or (line.calculator == @second

@@ -1,6 +1,6 @@
 // The calculators' faults, which are kept apart from their disagreements.
+import ./comparison { Fault, FaultKind }
 import ./protocol { Convention, Question }
-import ./verdict { Fault, FaultKind }
 
 // `question` is the one that was open, or none if the calculator's input had been closed. `errors`
 // is the end of what it wrote to standard error since it was last started.

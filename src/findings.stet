@@ -1,10 +1,10 @@
 // The minimal pairs that the report will show, each with the replies that differ on it.
+import ./comparison { Reply }
 import ./duos { Duo }
 import ./known { Criteria }
 import ./pairs { Pair }
 import ./protocol { Question }
 import ./shrink
-import ./verdict { Reply }
 
 // `replies` are from the calculators after a restart. `cases` is how many cases shrank to this
 // pair, and `first_seen` is the first of them, if that survived the restarts too. A case is only

@@ -1,7 +1,7 @@
 import time { Date }
+import ./comparison { Fault, Reply }
 import ./pairs { Pair }
 import ./protocol
-import ./verdict { Fault, Reply }
 
 pub fn pair(start: Str, end: Str) -> Pair {
   Pair {

@@ -1,6 +1,7 @@
 // Turns the cases that calculators disagree on into minimal pairs that are known to repeat. Each
 // two that differ are followed by themselves, so that no other calculator can hide their
 // difference.
+import ./comparison { Reply }
 import ./duos { Duo }
 import ./findings { Findings }
 import ./known { Criteria }
@@ -10,7 +11,6 @@ import ./panel { Panel }
 import ./protocol { Question }
 import ./reruns { Case }
 import ./shrink
-import ./verdict { Reply }
 
 // How many restarts a finding has to survive. With just one, a calculator that slips at random now
 // and then got a pair reported by chance.

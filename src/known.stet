@@ -1,9 +1,9 @@
 // The differences that the analyst already knows of, one to each line of a file.
 //
 //     old 30/360-US start=*-02-last days=3 years=0.009
+import ./comparison { Reply }
 import ./patterns { Pattern }
 import ./protocol { Answer, Question, Years }
-import ./verdict { Reply }
 
 // How far two counts may differ, in days or in the units of Years.
 pub type Allowance = up_to(i128) | unlimited
@@ -69,12 +69,12 @@ pub fn Line.covers(
   claim result
     == (@calculator is some(named)
       and @excuses(question, replies, named, other, tolerance)
-      and verdict.are_at_odds(replies[named], replies[other], tolerance))
+      and comparison.are_at_odds(replies[named], replies[other], tolerance))
 
   @calculator is some(named)
     and replies[named] is :answered(own)
     and replies[other] is :answered(theirs)
-    and verdict.differ(own, theirs, tolerance)
+    and comparison.differ(own, theirs, tolerance)
     and @allows(own, theirs, tolerance)
     and @applies_to(question)
 }

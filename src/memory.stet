@@ -1,9 +1,9 @@
 // What's been learned about the pairs that shrinking has tried. Many cases and many duos shrink
 // along the same path, so this saves most of their questions.
+import ./comparison { Reply }
 import ./duos { Duo }
 import ./known { Criteria }
 import ./protocol { Convention, Question }
-import ./verdict { Reply }
 
 // The memory only saves questions, so it's emptied when it holds this many replies.
 const max_replies = 1_000_000

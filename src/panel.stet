@@ -5,12 +5,12 @@ import exec
 import io
 import system
 import tasks
+import ./comparison { Fault, Reply }
 import ./duos { Duo }
 import ./faults { FaultLog, Incident }
 import ./protocol { Convention, Question }
 import ./standing { GivenUp, Standing }
 import ./turn { Turn }
-import ./verdict { Fault, Reply }
 
 // How long a calculator has to exit once its input is closed, before it's killed.
 const closing_time = 1s

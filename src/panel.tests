@@ -1,6 +1,6 @@
 import exec { FakeExec, FakeStreams, Script, ScriptStep, Scripts }
+import ./comparison { Fault, FaultKind }
 import ./helpers { pair }
-import ./verdict { Fault, FaultKind }
 
 with Exec, Scripts = FakeExec.new(), Net = FakeStreams.new()
 

@@ -1,6 +1,7 @@
 // Puts the analyst's own cases and the generated ones to the calculators, and keeps the score.
 import bitset { BitSet }
 import random
+import ./comparison { Reply }
 import ./duos
 import ./generate
 import ./inquiry { Inquiry }
@@ -9,7 +10,7 @@ import ./pairs { Pair }
 import ./panel { Calculator, Panel }
 import ./protocol { Convention, Question }
 import ./results { Results, Sightings, Tally }
-import ./verdict { Reply, Verdict }
+import ./verdict
 
 pub data Plan {
   calculators: List<Calculator>,
@@ -46,7 +47,7 @@ type Referee {
 // Every question so far got a reply from each calculator, with no fault and no disagreement.
 pub spec fn was_all_well(plan: Plan) -> Bool {
   every Panel.ask(_, _, _) returned replies {
-    replies.size == plan.calculators.size and verdict.is_sound(replies, plan.criteria.tolerance)
+    replies.size == plan.calculators.size and comparison.is_sound(replies, plan.criteria.tolerance)
   }
 }
 
@@ -54,7 +55,7 @@ pub spec fn was_all_well(plan: Plan) -> Bool {
 pub spec fn was_nothing_new(plan: Plan) -> Bool {
   every Panel.ask(_, question, _) returned replies {
     replies.size == plan.calculators.size
-      and not verdict.has_fault(replies)
+      and not comparison.has_fault(replies)
       and not duos.has_new_difference(question, replies, plan.criteria)
   }
 }
@@ -193,11 +194,11 @@ fn Referee.count(edit self, question: Question, replies: [Reply]) {
     was = (old @results).tallies[question.convention]
     now = @results.tallies[question.convention]
     is_new = duos.has_new_difference(question, replies, @plan.criteria)
-    now.agreed == was.agreed + one_if(verdict.all_agree(replies, @plan.criteria.tolerance))
-      and now.known == was.known + one_if(is_known(question, replies, @plan.criteria))
-      and now.faulted == was.faulted + one_if(verdict.has_fault(replies) and not is_new)
+    now.agreed == was.agreed + one_if(comparison.all_agree(replies, @plan.criteria.tolerance))
+      and now.known == was.known + one_if(verdict.is_known(question, replies, @plan.criteria))
+      and now.faulted == was.faulted + one_if(comparison.has_fault(replies) and not is_new)
       and now.disagreed + now.unrepeated == was.disagreed + was.unrepeated + one_if(is_new)
-      and now.refused == was.refused + one_if(verdict.all_refuse(replies))
+      and now.refused == was.refused + one_if(comparison.all_refuse(replies))
   }
 
   claim every convention: Convention {
@@ -208,14 +209,14 @@ fn Referee.count(edit self, question: Question, replies: [Reply]) {
   claim if succeeds {
     @results.has_trouble()
       or (not (old @results).has_trouble()
-        and not verdict.has_fault(replies)
+        and not comparison.has_fault(replies)
         and not duos.has_new_difference(question, replies, @plan.criteria))
   }
 
   claim if succeeds {
     @results.has_trouble()
       or @results.has_known()
-      or (not (old @results).has_known() and verdict.is_sound(replies, @plan.criteria.tolerance))
+      or (not (old @results).has_known() and comparison.is_sound(replies, @plan.criteria.tolerance))
   }
 
   // A known difference isn't shrunk.
@@ -223,7 +224,7 @@ fn Referee.count(edit self, question: Question, replies: [Reply]) {
     Panel.ask never called
   }
 
-  match judge(question, replies, @plan.criteria) {
+  match verdict.judge(question, replies, @plan.criteria) {
     :agreed => {
       @tally(question.convention).agreed += 1
       @keep_number(question.convention, :agreed)
@@ -243,32 +244,6 @@ fn Referee.count(edit self, question: Question, replies: [Reply]) {
     }
     :faulted => @tally(question.convention).faulted += 1
   }
-}
-
-// Everyone replied, and some differ, but only in ways that are known.
-spec fn is_known(question: Question, replies: [Reply], criteria: Criteria) -> Bool {
-  verdict.has_disagreement(replies, criteria.tolerance)
-    and not duos.has_new_difference(question, replies, criteria)
-    and not verdict.has_fault(replies)
-}
-
-fn judge(question: Question, replies: [Reply], criteria: Criteria) -> Verdict {
-  claim (result is :disagreed) == duos.has_new_difference(question, replies, criteria)
-  claim (result is :faulted)
-    == (verdict.has_fault(replies) and not duos.has_new_difference(question, replies, criteria))
-  claim (result is :known) == is_known(question, replies, criteria)
-  claim (result is :refused) == verdict.all_refuse(replies)
-  claim (result is :agreed) == verdict.all_agree(replies, criteria.tolerance)
-
-  // Whatever the lines say, one that failed or wasn't asked is never let off.
-  claim if replies.any(reply => reply is :failed(_) | :unasked) { result is :disagreed | :faulted }
-
-  plain = verdict.judge(replies, criteria.tolerance)
-  if plain is not :disagreed or not duos.differing(question, replies, criteria).is_empty() {
-    return plain
-  }
-
-  if replies.all(reply => reply is :answered(_)) { :known } else { :faulted }
 }
 
 spec fn one_if(condition: Bool) -> Int {

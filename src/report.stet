@@ -1,13 +1,13 @@
 // Words the results for the analyst. Whatever a calculator wrote is made safe for a terminal.
 import printf { replace_control_chars }
 import unicode
+import ./comparison { Reply }
 import ./faults { Series }
 import ./findings { Finding }
 import ./known
 import ./referee { Plan }
 import ./results { Results, Sightings }
 import ./standing { GivenUp }
-import ./verdict { Reply }
 
 pub fn text(results: Results, plan: Plan) -> Text {
   sections = results.findings.map(finding => finding_section(finding, results.given_up, plan))

@@ -1,10 +1,10 @@
 // Runs a case again, or a pair that it shrank to, on calculators that have just been started, and
 // notices when one of them changes its answer to the case.
+import ./comparison { Fault, Reply }
 import ./duos { Duo }
 import ./known { Criteria }
 import ./panel { Panel }
 import ./protocol { Question, Years }
-import ./verdict { Fault, Reply }
 
 // A listed or generated question that the calculators disagreed about.
 pub type Case {
@@ -47,7 +47,7 @@ pub fn Case.rerun(
 spec fn Case.is_first_change(self, at: Int, later: [Reply], tolerance: Years) -> Bool {
   0 <= at < @replies.size
     and at < later.size
-    and verdict.are_at_odds(@replies[at], later[at], tolerance)
+    and comparison.are_at_odds(@replies[at], later[at], tolerance)
     and not @changed.has(at)
 }
 
@@ -100,7 +100,7 @@ fn Case.ask_and_charge_changes(
       continue
     }
 
-    if verdict.differ(was, now, tolerance) and @changed.add(at) {
+    if comparison.differ(was, now, tolerance) and @changed.add(at) {
       calculators.charge(at, question, Fault {
         kind: :unsteady,
         detail: "\"{was}\" became \"{now}\"",

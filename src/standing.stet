@@ -1,6 +1,6 @@
 // Decides when to give up on a calculator, which is done for one convention at a time.
+import ./comparison { Reply }
 import ./protocol { Convention }
-import ./verdict { Reply }
 
 pub const max_first_faults = 10
 

@@ -1,7 +1,7 @@
 // Follows one calculator through one question, and decides whether it kept to the protocol.
 import exec
+import ./comparison { Fault, FaultKind, Reply }
 import ./protocol
-import ./verdict { Fault, FaultKind, Reply }
 
 // A calculator that writes without end mustn't use up the referee's memory.
 const max_line_bytes = 1 << 20

@@ -1,97 +1,36 @@
-// Compares the calculators' replies to one question.
-import ./protocol { Answer, Years }
-
-pub table FaultKind | description: Str {
-  crashed           | "crashed"
-  silent            | "didn't answer in time"
-  out_of_turn       | "answered out of turn"
-  unreadable        | "gave an unreadable answer"
-  unsteady          | "changed its answer after a restart"
-}
-
-pub data Fault { kind: FaultKind, detail: Text = "" }
-
-// A calculator is `unasked` if it's been given up on, which spoils a case as a fault does, or if
-// it's spared a step of the shrinking.
-pub type Reply = answered(Answer) | failed(Fault) | unasked
+// Decides how a case came out, from all of the calculators' replies to it.
+import ./comparison { Reply, all_agree, all_refuse, differ, has_disagreement, has_fault }
+import ./duos { has_new_difference }
+import ./known { Criteria }
+import ./protocol { Question }
 
 pub type Verdict = agreed | known | disagreed | refused | faulted
 
-// Two calculators that both refuse don't differ, however they word it.
-pub fn differ(a: Answer, b: Answer, tolerance: Years) -> Bool {
-  match (a, b) {
-    (:accrual(days_a, years_a, _), :accrual(days_b, years_b, _)) =>
-      days_a != days_b or max(years_a, years_b) - min(years_a, years_b) > tolerance
-    (:refusal(_), :refusal(_)) => false
-    else => true
-  }
+// Everyone replied, and some differ, but only in ways that are known.
+pub spec fn is_known(question: Question, replies: [Reply], criteria: Criteria) -> Bool {
+  has_disagreement(replies, criteria.tolerance)
+    and not has_new_difference(question, replies, criteria)
+    and not has_fault(replies)
 }
 
-spec fn is_same_accrual(a: Reply, b: Reply, tolerance: Years) -> Bool {
-  a is :answered(:accrual(days_a, years_a, _))
-    and b is :answered(:accrual(days_b, years_b, _))
-    and days_a == days_b
-    and years_b - tolerance <= years_a <= years_b + tolerance
-}
-
-pub spec fn all_agree(replies: [Reply], tolerance: Years) -> Bool {
-  replies.size > 0 and every a in replies {
-    every b in replies { is_same_accrual(a, b, tolerance) }
-  }
-}
-
-pub spec fn all_refuse(replies: [Reply]) -> Bool {
-  every reply in replies { reply is :answered(:refusal(_)) }
-}
-
-pub spec fn has_disagreement(replies: [Reply], tolerance: Years) -> Bool {
-  any a in replies {
-    any b in replies {
-      a is :answered(:accrual(_, _, _))
-        and b is :answered(_)
-        and not is_same_accrual(a, b, tolerance)
-    }
-  }
-}
-
-// Both replied, and they neither gave the same accrual nor both refused.
-pub spec fn are_at_odds(a: Reply, b: Reply, tolerance: Years) -> Bool {
-  a is :answered(first)
-    and b is :answered(second)
-    and not (first is :refusal(_) and second is :refusal(_))
-    and not is_same_accrual(a, b, tolerance)
-}
-
-pub spec fn has_fault(replies: [Reply]) -> Bool {
-  any reply in replies { reply is not :answered(_) }
-}
-
-pub spec fn is_sound(replies: [Reply], tolerance: Years) -> Bool {
-  not has_fault(replies) and not has_disagreement(replies, tolerance)
-}
-
-// A fault left the question unsettled.
-pub spec fn is_spoiled(replies: [Reply], tolerance: Years) -> Bool {
-  has_fault(replies) and not has_disagreement(replies, tolerance)
-}
-
-// A fault in one calculator doesn't hide a disagreement between the others. This goes by the
-// tolerance alone, so no case is known yet.
-pub fn judge(replies: [Reply], tolerance: Years) -> Verdict {
-  claim (result is :disagreed) == has_disagreement(replies, tolerance)
-  claim (result is :faulted) == is_spoiled(replies, tolerance)
+// A fault in one calculator doesn't hide a new difference between the others.
+pub fn judge(question: Question, replies: [Reply], criteria: Criteria) -> Verdict {
+  claim (result is :disagreed) == has_new_difference(question, replies, criteria)
+  claim (result is :faulted)
+    == (has_fault(replies) and not has_new_difference(question, replies, criteria))
+  claim (result is :known) == is_known(question, replies, criteria)
   claim (result is :refused) == all_refuse(replies)
-  claim (result is :agreed) == all_agree(replies, tolerance)
+  claim (result is :agreed) == all_agree(replies, criteria.tolerance)
 
-  // One that failed or wasn't asked is never taken to agree, or to have refused along with the
-  // rest.
+  // Whatever the known lines say, one that failed or wasn't asked is never let off.
   claim if replies.any(reply => reply is :failed(_) | :unasked) { result is :disagreed | :faulted }
 
   is_split = replies.any(a => replies.any(b => {
-    a is :answered(first) and b is :answered(second) and differ(first, second, tolerance)
+    a is :answered(first) and b is :answered(second) and differ(first, second, criteria.tolerance)
   }))
 
-  if is_split { return :disagreed }
+  if is_split and not duos.differing(question, replies, criteria).is_empty() { return :disagreed }
   if replies.any(reply => reply is not :answered(_)) { return :faulted }
+  if is_split { return :known }
   if replies.all(reply => reply is :answered(:refusal(_))) { :refused } else { :agreed }
 }

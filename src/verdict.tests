@@ -1,8 +1,12 @@
-import ./helpers { reply }
+import ./helpers { reply, three_centuries }
 
-fn judged(tolerance: Str, answers: [Str]) -> Verdict {
-  replies = answers.map(text => reply(text))
-  judge(replies, protocol.parse_years(tolerance) else panic("it isn't a tolerance"))
+// The calculators are called a, b and c.
+fn judged(tolerance: Str, answers: [Str], known_file: Str = "") -> Verdict {
+  question = Question { convention: "A", pair: three_centuries() }
+  judge(question, answers.map(text => reply(text)), Criteria {
+    tolerance: protocol.parse_years(tolerance) else panic("it isn't a tolerance"),
+    known: known.parse(known_file, ["a", "b", "c"]),
+  })
 }
 
 test "fractions may differ by exactly the tolerance, and no more" {
@@ -29,4 +33,10 @@ test "a crash is no agreement, and hides no disagreement" {
   expect judged("0", ["crash", "crash"]) == :faulted
   expect judged("0", ["error no", "crash"]) == :faulted
   expect judged("0", ["90 0.25", "crash", "91 0.25"]) == :disagreed
+}
+
+test "a case is only known if every difference is, and there's no fault" {
+  expect judged("0", ["90 0.25", "91 0.25", "90 0.25"], "b A days=1") == :known
+  expect judged("0", ["90 0.25", "91 0.25", "91 0.25"], "b A days=1") == :disagreed
+  expect judged("0", ["90 0.25", "91 0.25", "crash"], "b A days=1") == :faulted
 }
