@@ -10,7 +10,7 @@ import ./pairs { Pair }
 import ./panel { Calculator, Panel }
 import ./protocol { Convention, Question }
 import ./results { Results, Sightings, Tally }
-import ./verdict
+import ./verdict { Verdict }
 
 pub data Plan {
   calculators: List<Calculator>,
@@ -24,25 +24,18 @@ pub data Plan {
   timeout: Duration,
 }
 
-// The columns of the table that a late fault can take a case out of.
-type Column = agreed | known | refused
-
 type Referee {
   plan: Plan,
   panel: Panel,
   inquiry: Inquiry,
   results: Results,
-  // The question numbers of those columns' cases. They're bits, since a run can have many millions.
-  numbers: Map<(Convention, Column), BitSet> = Map(),
+  // The question numbers of the cases with provisional verdicts. They're bits, since a run can have
+  // many millions.
+  numbers: Map<(Convention, Verdict), BitSet> = Map(),
 }
   claim @inquiry.criteria == @plan.criteria and @inquiry.range == @plan.range
   claim @panel.size() == @plan.calculators.size
-  claim every _, tally in @results.tallies {
-    tally.disagreed >= 0
-      and tally.unrepeated >= 0
-      and tally.faulted >= 0
-      and (tally.known >= 0 or tally.faulted > 0)
-  }
+  claim every (_, judged), _ in @numbers { judged.is_provisional }
 
 // Every question so far got a reply from each calculator, with no fault and no disagreement.
 pub spec fn was_all_well(plan: Plan) -> Bool {
@@ -224,25 +217,15 @@ fn Referee.count(edit self, question: Question, replies: [Reply]) {
     Panel.ask never called
   }
 
-  match verdict.judge(question, replies, @plan.criteria) {
-    :agreed => {
-      @tally(question.convention).agreed += 1
-      @keep_number(question.convention, :agreed)
-    }
-    :known => {
-      @tally(question.convention).known += 1
-      @keep_number(question.convention, :known)
-    }
-    :disagreed => if @inquiry.investigate(edit @panel, question, replies) {
-      @tally(question.convention).disagreed += 1
-    } else {
-      @tally(question.convention).unrepeated += 1
-    }
-    :refused => {
-      @tally(question.convention).refused += 1
-      @keep_number(question.convention, :refused)
-    }
-    :faulted => @tally(question.convention).faulted += 1
+  judged = verdict.judge(question, replies, @plan.criteria)
+  if judged is :disagreed and not @inquiry.investigate(edit @panel, question, replies) {
+    @tally(question.convention).unrepeated += 1
+    return
+  }
+
+  @tally(question.convention).column(judged) += 1
+  if judged.is_provisional {
+    @numbers.get_or_insert((question.convention, judged), BitSet.new()).add(@panel.turn_number)
   }
 }
 
@@ -250,18 +233,17 @@ spec fn one_if(condition: Bool) -> Int {
   if condition { 1 } else { 0 }
 }
 
-fn Referee.keep_number(edit self, convention: Convention, column: Column) {
-  @numbers.get_or_insert((convention, column), BitSet.new()).add(@panel.turn_number)
-}
-
-// A case that got a second answer or a late fault was faulted after all.
+// A case that got a second answer or a late fault was faulted after all. Each number is only taken
+// back once, from the column that counted it, so no count falls below 0.
 fn Referee.take_back(edit self, number: Int) {
-  claim if (old self).place_of(number) is some((convention, column)) {
+  claim if (old self).place_of(number) is some((convention, judged)) {
     was = (old @results).tallies[convention]
-    @results.tallies[convention] == match column {
-      :agreed => Tally { ..was, agreed: was.agreed - 1, faulted: was.faulted + 1 }
-      :known => Tally { ..was, known: was.known - 1, faulted: was.faulted + 1 }
-      :refused => Tally { ..was, refused: was.refused - 1, faulted: was.faulted + 1 }
+    @results.tallies[convention] == Tally {
+      ..was,
+      agreed: was.agreed - one_if(judged is :agreed),
+      known: was.known - one_if(judged is :known),
+      refused: was.refused - one_if(judged is :refused),
+      faulted: was.faulted + 1,
     }
   } else {
     identical(@results, old @results)
@@ -270,19 +252,14 @@ fn Referee.take_back(edit self, number: Int) {
   claim if (old @results).has_trouble() { @results.has_trouble() }
   claim if (old @results).has_known() { @results.has_known() or @results.has_trouble() }
 
-  (convention, column) = @place_of(number) else return
+  (convention, judged) = @place_of(number) else return
   edit tally = @tally(convention)
-  match column {
-    :agreed => tally.agreed -= 1
-    :known => tally.known -= 1
-    :refused => tally.refused -= 1
-  }
-
+  tally.column(judged) -= 1
   tally.faulted += 1
 }
 
 // Returns where the question with this number is counted, if it's a case that can be taken back.
-fn Referee.place_of(self, number: Int) -> (Convention, Column)? {
+fn Referee.place_of(self, number: Int) -> (Convention, Verdict)? {
   for place, numbers in @numbers {
     if numbers.has(number) { return place }
   }

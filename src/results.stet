@@ -3,16 +3,29 @@ import ./faults { Series }
 import ./findings { Finding }
 import ./protocol { Convention, Question }
 import ./standing { GivenUp }
+import ./verdict { Verdict }
+
+pub type Count = Int where it >= 0
 
 // How a convention's cases came out. The questions asked while shrinking aren't counted.
 // A case is `unrepeated` if it led to no disagreement that survived a restart.
 pub data Tally {
-  agreed: Int = 0,
-  known: Int = 0,
-  disagreed: Int = 0,
-  unrepeated: Int = 0,
-  refused: Int = 0,
-  faulted: Int = 0,
+  agreed: Count = 0,
+  known: Count = 0,
+  disagreed: Count = 0,
+  unrepeated: Count = 0,
+  refused: Count = 0,
+  faulted: Count = 0,
+}
+
+pub fn Tally.column(self, judged: Verdict) -> edit Count {
+  match judged {
+    :agreed => @agreed
+    :known => @known
+    :disagreed => @disagreed
+    :refused => @refused
+    :faulted => @faulted
+  }
 }
 
 pub fn Tally.cases(self) -> Int {
@@ -54,7 +67,7 @@ pub fn Results.outcome(self) -> Outcome {
   claim (result is :agreement)
     == (not @is_interrupted and @faults.is_empty() and every _, tally in @tallies {
       tally.agreed > 0
-        and tally.known <= 0
+        and tally.known == 0
         and tally.disagreed == 0
         and tally.unrepeated == 0
         and tally.faulted == 0
@@ -72,7 +85,7 @@ pub fn Results.outcome(self) -> Outcome {
 
   if @tallies.any((_, tally) => tally.disagreed != 0) { return :disagreement }
   has_doubt = @tallies.any((_, tally) => {
-    (tally.agreed <= 0 and tally.known <= 0) or tally.unrepeated != 0 or tally.faulted != 0
+    (tally.agreed == 0 and tally.known == 0) or tally.unrepeated != 0 or tally.faulted != 0
   })
 
   if has_doubt or @is_interrupted or not @faults.is_empty() { return :inconclusive }

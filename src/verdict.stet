@@ -4,7 +4,14 @@ import ./duos { has_new_difference }
 import ./known { Criteria }
 import ./protocol { Question }
 
-pub type Verdict = agreed | known | disagreed | refused | faulted
+// A late fault turns a provisional verdict into `faulted`.
+pub table Verdict | is_provisional: Bool {
+  agreed          | true
+  known           | true
+  disagreed       | false
+  refused         | true
+  faulted         | false
+}
 
 // Everyone replied, and some differ, but only in ways that are known.
 pub spec fn is_known(question: Question, replies: [Reply], criteria: Criteria) -> Bool {
