@@ -53,6 +53,19 @@ pub spec fn was_nothing_new(plan: Plan) -> Bool {
   }
 }
 
+// The table owns up to every reply so far, and still shows what it showed `earlier`. So if it has
+// no trouble then nothing was new, and if it has no known case either then all was well. Each step
+// of a run claims this, which is how `run` can tell from the table alone what the replies were.
+spec fn hides_nothing(earlier: Results, now: Results, plan: Plan) -> Bool {
+  if now.has_trouble() {
+    true
+  } else {
+    not earlier.has_trouble()
+      and was_nothing_new(plan)
+      and (now.has_known() or (not earlier.has_known() and was_all_well(plan)))
+  }
+}
+
 // The calculators have replied about this pair, for each of these conventions.
 spec fn was_asked(pair: Pair, conventions: [Convention]) -> Bool {
   every convention in conventions {
@@ -114,11 +127,7 @@ fn Referee.try_cases(edit self) {
     every pair in @plan.own_pairs { was_asked(pair, (old @results).tallies.keys()) }
   }
 
-  claim if succeeds {
-    @results.has_trouble() or @results.has_known() or was_all_well(@plan)
-  }
-
-  claim if succeeds { @results.has_trouble() or was_nothing_new(@plan) }
+  claim if succeeds { hides_nothing(old @results, @results, @plan) }
   claim if succeeds {
     last Panel.close returned faults and (faults.is_empty() or not @panel.faults.is_empty())
   }
@@ -136,15 +145,7 @@ fn Referee.try_cases(edit self) {
 
 fn Referee.try_pair(edit self, pair: Pair, conventions: [Convention]) {
   claim if succeeds { was_asked(pair, conventions) }
-  claim if succeeds {
-    @results.has_trouble() or (not (old @results).has_trouble() and was_nothing_new(@plan))
-  }
-
-  claim if succeeds {
-    @results.has_trouble()
-      or @results.has_known()
-      or (not (old @results).has_known() and was_all_well(@plan))
-  }
+  claim if succeeds { hides_nothing(old @results, @results, @plan) }
 
   for convention in conventions { @try_case(Question { convention, pair }) }
 }
@@ -159,15 +160,7 @@ fn Referee.try_case(edit self, question: Question) {
 
   claim if succeeds { Panel.ask(question: question) returned _ }
   claim if succeeds { Referee.count.calls.size == 1 }
-  claim if succeeds {
-    @results.has_trouble() or (not (old @results).has_trouble() and was_nothing_new(@plan))
-  }
-
-  claim if succeeds {
-    @results.has_trouble()
-      or @results.has_known()
-      or (not (old @results).has_known() and was_all_well(@plan))
-  }
+  claim if succeeds { hides_nothing(old @results, @results, @plan) }
 
   replies = @panel.ask(question, :case)
   @count(question, replies)
@@ -199,17 +192,14 @@ fn Referee.count(edit self, question: Question, replies: [Reply]) {
       or @results.tallies.get(convention) == (old @results).tallies.get(convention)
   }
 
-  claim if succeeds {
-    @results.has_trouble()
-      or (not (old @results).has_trouble()
-        and not comparison.has_fault(replies)
-        and not duos.has_new_difference(question, replies, @plan.criteria))
-  }
-
-  claim if succeeds {
-    @results.has_trouble()
-      or @results.has_known()
-      or (not (old @results).has_known() and comparison.is_sound(replies, @plan.criteria.tolerance))
+  // This is what `hides_nothing` needs of the case's own replies, which came before this call.
+  claim if succeeds and not @results.has_trouble() {
+    not (old @results).has_trouble()
+      and not comparison.has_fault(replies)
+      and not duos.has_new_difference(question, replies, @plan.criteria)
+      and (@results.has_known()
+        or (not (old @results).has_known()
+          and comparison.is_sound(replies, @plan.criteria.tolerance)))
   }
 
   // A known difference isn't shrunk.
@@ -249,6 +239,7 @@ fn Referee.take_back(edit self, number: Int) {
     identical(@results, old @results)
   }
 
+  // Taking a case back never makes the run look better.
   claim if (old @results).has_trouble() { @results.has_trouble() }
   claim if (old @results).has_known() { @results.has_known() or @results.has_trouble() }
 
