@@ -4,6 +4,7 @@
 import io
 import tasks
 import time { Date }
+import ./helpers { date }
 import ./quirks
 
 // Counts actual days, whatever the convention, and takes a year to have 1,000 of them.
@@ -76,10 +77,6 @@ fn run_audit() -> u8 {
   }
 
   4
-}
-
-fn date(text: Str) -> Date {
-  Date.parse(text) else panic("the referee sent an invalid date")
 }
 
 data Crash {}

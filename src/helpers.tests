@@ -1,14 +1,12 @@
 import time { Date }
 import ./comparison { Fault, Reply }
 import ./pairs { Pair }
+import ./panel { Calculator, Panel }
 import ./protocol
 
-pub fn pair(start: Str, end: Str) -> Pair {
-  Pair {
-    start: Date.parse(start) else panic("the start isn't a date"),
-    end: Date.parse(end) else panic("the end isn't a date"),
-  }
-}
+pub fn date(text: Str) -> Date { Date.parse(text) else panic("it isn't a date") }
+
+pub fn pair(start: Str, end: Str) -> Pair { Pair { start: date(start), end: date(end) } }
 
 pub fn three_centuries() -> Pair { pair("1900-01-01", "2199-12-31") }
 
@@ -20,6 +18,16 @@ pub fn ends_february(date: Date) -> Bool { date.month == 2 and date.plus_days(1)
 pub fn reply(text: Str) -> Reply {
   if text == "crash" { return :failed(Fault { kind: :crashed }) }
   :answered(protocol.parse_answer("1 {text}") else panic("it isn't an answer"))
+}
+
+// Each calculator is named after its command's first word, and has 10s for an answer.
+pub fn start_panel(commands: [Str]) -> Panel {
+  calculators = commands.map(command => {
+    words = command.words().map(word => Text(word))
+    Calculator { name: words[0], command: words }
+  })
+
+  Panel.start(calculators, 10s)
 }
 
 pub table LineEnd | characters: Str {

@@ -1,6 +1,5 @@
 import exec { FakeExec, FakeStreams, Script, Scripts }
-import ./helpers { pair, three_centuries }
-import ./panel { Calculator }
+import ./helpers { pair, start_panel, three_centuries }
 
 with Exec, Scripts = FakeExec.new(), Net = FakeStreams.new()
 
@@ -19,9 +18,7 @@ fn answering(numbers: [Int], days: Int) -> Script {
 
 fn crashing() -> Script { Script { steps: [:read_until("\n")], code: 1 } }
 
-fn start_two() -> Panel {
-  Panel.start(["a", "b"].map(name => Calculator { name, command: [name] }), 10s)
-}
+fn new_inquiry() -> Inquiry { Inquiry.new(three_centuries(), Criteria { tolerance: 0 }) }
 
 fn questions_asked() -> Int { Exec.stdin_of(0).count("\n") }
 
@@ -30,7 +27,7 @@ test "a pair that meets a fault is asked once more, and that answer decides" {
   Exec.register("a", answering([1, 2], 1))
   Exec.register_once("b", crashing())
   Exec.register("b", answering([2], days))
-  var panel = start_two(), inquiry = Inquiry.new(three_centuries(), Criteria { tolerance: 0 })
+  var panel = start_panel(["a", "b"]), inquiry = new_inquiry()
   expect inquiry.disagrees(edit panel, question(), both) == (days == 2)
   expect questions_asked() == 2
 }
@@ -39,7 +36,7 @@ test "a pair that meets two faults is taken not to disagree" {
   Exec.register("a", answering([1, 2, 3], 1))
   for _ in 0..2 { Exec.register_once("b", crashing()) }
   Exec.register("b", answering([3], 2))
-  var panel = start_two(), inquiry = Inquiry.new(three_centuries(), Criteria { tolerance: 0 })
+  var panel = start_panel(["a", "b"]), inquiry = new_inquiry()
   expect not inquiry.disagrees(edit panel, question(), both)
   expect questions_asked() == 2
 }
@@ -48,7 +45,7 @@ test "a pair that meets no fault is asked once, and then remembered for its own 
   days = each(1, 2)
   Exec.register("a", answering([1, 2], 1))
   Exec.register("b", answering([1, 2], days))
-  var panel = start_two(), inquiry = Inquiry.new(three_centuries(), Criteria { tolerance: 0 })
+  var panel = start_panel(["a", "b"]), inquiry = new_inquiry()
   for _ in 0..2 {
     expect inquiry.disagrees(edit panel, question(), both) == (days == 2)
   }
@@ -63,7 +60,7 @@ test "a pair that a restart cured doesn't lure the next shrinking" {
   Exec.register_once("a", answering([1], 1))
   Exec.register_once("b", answering([1], 2))
   for name in ["a", "b"] { Exec.register(name, answering([3], 1)) }
-  var panel = start_two(), inquiry = Inquiry.new(three_centuries(), Criteria { tolerance: 0 })
+  var panel = start_panel(["a", "b"]), inquiry = new_inquiry()
   expect inquiry.disagrees(edit panel, question(), both)
 
   var case = Case.new(question().about(three_centuries()), [])
@@ -71,16 +68,12 @@ test "a pair that a restart cured doesn't lure the next shrinking" {
   expect not inquiry.disagrees(edit panel, question(), both)
 }
 
-fn start_three() -> Panel {
-  Panel.start(["a", "b", "c"].map(name => Calculator { name, command: [name] }), 10s)
-}
-
 test "one question serves every two calculators, and a third's fault earns no second try" {
   Exec.register("a", answering([1, 2], 1))
   Exec.register("b", answering([1, 2], 1))
   Exec.register_once("c", crashing())
   Exec.register("c", answering([2], 2))
-  var panel = start_three(), inquiry = Inquiry.new(three_centuries(), Criteria { tolerance: 0 })
+  var panel = start_panel(["a", "b", "c"]), inquiry = new_inquiry()
   expect not inquiry.disagrees(edit panel, question(), both) and questions_asked() == 1
   for first in [0, 1] {
     expect inquiry.disagrees(edit panel, question(), Duo { first, second: 2 })

@@ -1,8 +1,10 @@
 import exec { FakeExec, FakeStreams, Script, ScriptStep, Scripts }
 import ./comparison { Fault, FaultKind }
-import ./helpers { pair }
+import ./helpers { pair, start_panel }
 
 with Exec, Scripts = FakeExec.new(), Net = FakeStreams.new()
+
+const commands: List<Str> = ["a -x", "b"]
 
 fn question() -> Question {
   Question { convention: "ACT/360", pair: pair("2024-01-01", "2024-03-31") }
@@ -15,13 +17,6 @@ fn answers(numbers: [Int], delay: Duration = 0s) -> List<ScriptStep> {
 
 fn lasting(steps: List<ScriptStep>) -> Script { Script { steps: steps + [:read_to_end] } }
 
-fn start_two() -> Panel {
-  Panel.start(
-    [Calculator { name: "a", command: ["a", "-x"] }, Calculator { name: "b", command: ["b"] }],
-    10s,
-  )
-}
-
 fn kinds(replies: [Reply]) -> List<FaultKind?> {
   replies.map(reply => if reply is :failed(fault) { fault.kind } else { none })
 }
@@ -29,7 +24,7 @@ fn kinds(replies: [Reply]) -> List<FaultKind?> {
 test "calculators work at the same time, and keep running between questions" {
   for name in ["a", "b"] { Exec.register(name, lasting(answers([1, 2], 8s))) }
   began = Clock.monotonic()
-  var panel = start_two()
+  var panel = start_panel(commands)
   for _ in 0..2 { expect kinds(panel.ask(question())) == [none, none] }
   expect panel.close().is_empty() and panel.faults.series().is_empty()
   expect Clock.monotonic() - began < 17s
@@ -47,7 +42,7 @@ test "a calculator that fails is restarted, and the other runs on" {
   Exec.register("a", lasting(answers([1, 2])))
   Exec.register_once("b", lasting([:read_until("\n"), step]))
   Exec.register("b", lasting(answers([2])))
-  var panel = start_two()
+  var panel = start_panel(commands)
   expect kinds(panel.ask(question())) == [none, kind]
   expect kinds(panel.ask(question())) == [none, none]
   expect Exec.calls == [["a", "-x"], ["b"], ["b"]]
@@ -59,7 +54,7 @@ test "calculators that crash together are all restarted, and their errors are ke
     Exec.register(name, Script { steps: [:read_until("\n"), :stderr("{name} broke")], code: 3 })
   }
 
-  var panel = start_two()
+  var panel = start_panel(commands)
   for _ in 0..3 { expect kinds(panel.ask(question())) == [:crashed, :crashed] }
   expect Exec.calls.size == 6
   expect panel.faults.series().map(it => (it.first.errors, it.count))
@@ -69,14 +64,14 @@ test "calculators that crash together are all restarted, and their errors are ke
 test "a second answer is caught while another calculator is still working" {
   Exec.register("a", lasting(answers([1]) + [:sleep(1s), :stdout("1 91 0.25\n")]))
   Exec.register("b", lasting(answers([1], 5s)))
-  var panel = start_two()
+  var panel = start_panel(commands)
   expect kinds(panel.ask(question())) == [:out_of_turn, none]
 }
 
 test "a second answer to the last question is caught at the close" {
   Exec.register("a", lasting(answers([1]) + [:sleep(100ms), :stdout("1 91 0.25\n")]))
   Exec.register("b", Script { steps: answers([1]) + [:sleep(1h)] })
-  var panel = start_two()
+  var panel = start_panel(commands)
   expect kinds(panel.ask(question())) == [none, none]
   expect kinds(panel.close()) == [:out_of_turn] and panel.spoiled_later == Set.of([1])
 }
@@ -84,10 +79,10 @@ test "a second answer to the last question is caught at the close" {
 test "a program that can't run stops the start, but later it's only a fault" {
   Exec.register("a", lasting(answers([1, 2])))
   Exec.register("b", Script { runnable: false })
-  expect start_two() fails CannotStart { calculator: "b", .. }
+  expect start_panel(commands) fails CannotStart { calculator: "b", .. }
 
   Exec.register_once("b", Script { code: 1 })
-  var panel = start_two()
+  var panel = start_panel(commands)
   for _ in 0..2 { expect kinds(panel.ask(question())) == [none, :crashed] }
 }
 
@@ -101,7 +96,7 @@ test "a fault keeps only the last 2,000 bytes of its errors, even from an earlie
     code: 1,
   })
 
-  var panel = start_two()
+  var panel = start_panel(commands)
   for _ in 0..2 { _ = panel.ask(question()) }
   expect panel.faults.series().map(it => it.first.errors)
     == [if noise.is_empty() { "earlierend" } else { "{noise.last_bytes(1997)}end" }]
@@ -146,7 +141,7 @@ test "any fault shows the end of all that its calculator wrote since it was last
   Exec.register("a", lasting([ScriptStep.stderr("other")] + answers([2, 3, 4, 5, 6], 300ms)))
   Exec.register_once("b", lasting([:stderr("earlier")]))
   Exec.register("b", Script { steps, code: 1 })
-  var panel = start_two()
+  var panel = start_panel(commands)
   _ = panel.close()
   for _ in remarks { _ = panel.ask(question()) }
   if ending is :fails_at_close {
@@ -162,7 +157,7 @@ test "faults are grouped by calculator, kind and convention" {
   Exec.register("a", lasting(answers([1, 2, 3, 4])))
   Exec.register_once("b", lasting([:stdout("hello\n")]))
   Exec.register("b", Script { code: 1 })
-  var panel = start_two()
+  var panel = start_panel(commands)
   for name in ["A", "A", "B", "A"] { _ = panel.ask(Question { ..question(), convention: name }) }
   groups = panel.faults.series().map(it => {
     "{it.first.fault.kind.name} {it.first.question?.convention else "none"} {it.count}"
@@ -177,7 +172,7 @@ test "an answer to a rerun doesn't save a calculator, even once it sits out anot
   for _ in 0..10 { Exec.register_once("b", Script { code: 1 }) }
   Exec.register_once("b", Script { steps: answers([11]) + [:read_until("\n")], code: 1 })
   Exec.register("b", Script { code: 1 })
-  var panel = start_two()
+  var panel = start_panel(commands)
   for _ in 0..10 { _ = panel.ask(other) }
   expect kinds(panel.ask(question(), :rerun)) == [none, none]
   expect panel.ask(other)[1] is :unasked
@@ -189,14 +184,14 @@ test "a calculator has one second to exit once its input is closed" {
   (delay, faults) = each((900ms, 1), (1100ms, 0))
   Exec.register("a", lasting([]))
   Exec.register("b", Script { steps: [:read_to_end, :sleep(delay)], code: 1 })
-  var panel = start_two()
+  var panel = start_panel(commands)
   expect panel.close().size == faults and panel.faults.series().size == faults
 }
 
 test "a calculator that has answered isn't timed out along with a slow one" {
   Exec.register("a", lasting(answers([1])))
   Exec.register("b", lasting(answers([1], 11s)))
-  var panel = start_two()
+  var panel = start_panel(commands)
   expect kinds(panel.ask(question())) == [none, :silent]
 }
 
@@ -204,7 +199,7 @@ test "an answer at the last moment doesn't cost the next question a fault" {
   Exec.register("a", lasting(answers([1, 2])))
   Exec.register_once("b", lasting(answers([1], 10s + 1ms * each(-2..=2)) + answers([2])))
   Exec.register("b", lasting(answers([2])))
-  var panel = start_two()
+  var panel = start_panel(commands)
   first = kinds(panel.ask(question()))
   expect kinds(panel.ask(question())) == [none, none]
   expect first == if Exec.calls.size == 2 { [none, none] } else { [none, :silent] }
@@ -214,7 +209,7 @@ test "a calculator that breaks the protocol is stopped without waiting for its t
   Exec.register("a", lasting(answers([1])))
   Exec.register("b", lasting([:stdout("hello\n")]))
   began = Clock.monotonic()
-  var panel = start_two()
+  var panel = start_panel(commands)
   expect kinds(panel.ask(question())) == [none, :unreadable]
   expect Clock.monotonic() - began < 1s
 }

@@ -1,8 +1,6 @@
-import ./helpers { pair }
+import ./helpers { date, pair }
 
 fn pattern(text: Str) -> Pattern { parse(text) else panic("it isn't a pattern") }
-
-fn date(text: Str) -> Date { Date.parse(text) else panic("it isn't a date") }
 
 test "a pattern is written as a date, with any part open" {
   expect parse("2024-02-29") == Pattern { year: 2024, month: 2, day: :numbered(29) }
