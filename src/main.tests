@@ -1,8 +1,8 @@
 // Runs the real main on simulated calculators, and reads its report. The tests that use these
 // helpers are in command/, with a file for each subject.
 import server/scenarios { CommandResult, read_file, run_command, write_file }
-import ./calculators
 import ./helpers { pair }
+import ./simulated/calculators
 
 pub const one_day = "--from 2024-02-29 --to 2024-02-29"
 pub const late_february = "--from 2024-02-20 --to 2024-02-29"

@@ -5,8 +5,9 @@ import /src/generate
 import /src/helpers { pair }
 import /src/main { lines_after, row, run_knowing, with_calculators }
 import /src/pairs { Pair }
-import /src/quirks { Column, Habit, Model, Rule }
 import /src/shrink
+import /src/simulated/quirks { Habit }
+import ./plain_model { Column, Model, Rule }
 
 pub type PanelSize = Size where 2 <= it <= 5
 pub type Tenths = Int where 0 <= it <= 2
@@ -111,7 +112,7 @@ fn check_findings(result: CommandResult, model: Model, cases: [Text]) {
     if line.strip_prefix("Disagreement: A ") is some(dates) {
       expect model.column_of(dates) == :disagreed
       for seat, habit in model.habits_at(dates) {
-        expect lines[at + 1 + seat].starts_with("c{seat} {habit.shown()}")
+        expect lines[at + 1 + seat].starts_with("c{seat} {plain_model.row_for(habit)}")
       }
     } else if line.strip_prefix("shrunk from ") is some(rest) {
       count = rest.cut(' ').0.to_int() else panic("it isn't a count")

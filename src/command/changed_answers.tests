@@ -1,8 +1,9 @@
 // It's a fault if a calculator's answer to a case changes when the case is run again.
 import server/scenarios { read_file, run_command, write_file }
 import /src/main { lines_after, one_day, run_knowing, run_with_pairs, with_calculators }
-import /src/quirks { Habit }
+import /src/simulated/quirks { Habit }
 import ./against_model { PanelSize, Rules, Tenths, varied_habits }
+import ./plain_model
 
 test "only the calculator whose answer changed by over the tolerance is called unsteady"
     with scenarios {
@@ -140,7 +141,7 @@ test "each answer to a case that any rerun changes is one fault, and nothing els
     write_file("pairs.txt", cases.join("\n"))
     result = run_knowing(rules.map(rule => rule.line()).join("\n"), arguments)
     for at in 0..size {
-      changes = quirks.changes(read_file("c{at}") else panic("it has a log"), cases, tolerance)
+      changes = plain_model.changes(read_file("c{at}") else panic("it has a log"), cases, tolerance)
       heading = "Fault: c{at} changed its answer after a restart"
       if changes is [first, ..] {
         times = changes.size.with_noun("time", "times")

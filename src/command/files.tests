@@ -3,7 +3,7 @@ import server/scenarios { run_command, write_file }
 import /src/main {
   asked, coupons, late_february, lines_after, run_knowing, run_with_pairs, with_calculators,
 }
-import /src/quirks
+import /src/simulated/quirks
 import ./against_model { Picks }
 
 // What a run reports if it asks just the three coupon periods.

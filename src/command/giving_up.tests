@@ -1,7 +1,7 @@
 // A calculator with a fault on each of a convention's first ten cases isn't asked the rest.
 import server/scenarios { read_file, run_command }
 import /src/main { late_february, lines_after, one_day, row, run_with_pairs, with_calculators }
-import /src/quirks { Habit }
+import /src/simulated/quirks { Habit }
 import ./against_model { PanelSize, Picks, Quirks, check_against_model, varied_habits }
 
 test "a calculator that never answers is given up on, for each convention" with scenarios {

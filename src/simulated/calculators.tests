@@ -4,7 +4,7 @@
 import io
 import tasks
 import time { Date }
-import ./helpers { date }
+import /src/helpers { date }
 import ./quirks
 
 // Counts actual days, whatever the convention, and takes a year to have 1,000 of them.
