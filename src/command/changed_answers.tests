@@ -58,7 +58,7 @@ test "a changed answer is a fault, even in a rerun that the other calculator cra
     with scenarios {
   with_calculators(() => {
     // The first rerun is question 3, and it's the only one in which b slips.
-    result = run_command("-n 1 -c A {one_day} 'a=rounds 3' b=slips-at-rerun")
+    result = run_command("-n 1 -c A {one_day} 'a=rounds crash=3' b=slips-at-rerun")
     expect result.exit_code == 1
       and lines_after("Fault: ", result)
         == ["a crashed (1 time)", "b changed its answer after a restart (1 time)"]
@@ -84,7 +84,7 @@ test "a changed answer is a fault, even if it only comes in the third rerun" wit
 test "after a fault on the case, it's the first answer in a rerun that mustn't change"
     with scenarios {
   with_calculators(() => {
-    result = run_command("--seed 1 -n 1 -c A {one_day} one=good two=rounds 'drifts=drifts 1'")
+    result = run_command("--seed 1 -n 1 -c A {one_day} one=good two=rounds 'drifts=drifts crash=1'")
     expect result.exit_code == 1 and result.stdout == """
       Disagreement: A 2024-02-29 2024-02-29
         one     0 days  0e-3

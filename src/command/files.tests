@@ -183,7 +183,7 @@ fn write_listings(listings: [Listing]) -> Text {
 test "every line of every file counts, in the command line's order" (listings: Listings)
     with scenarios {
   with_calculators(() => {
-    result = run_command("-n 1 -c A -c B {write_listings(listings)} a=logs b=good")
+    result = run_command("-n 1 -c A -c B {write_listings(listings)} 'a=good log' b=good")
     mine = listings.filter(it => not it.is_known).flat_map(it => it.entries())
     questions = asked().map(line => line.words().list()[1..].join(" "))
     expect result.exit_code == 0

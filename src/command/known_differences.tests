@@ -5,7 +5,8 @@ import /src/main { asked, late_february, one_day, row, run_knowing, with_calcula
 test "known differences aren't shrunk or run again, and show that a convention was answered"
     with scenarios {
   with_calculators(() => {
-    result = run_knowing("b * days=1 years=0.001", "--seed 1 -n 3 -c A -c B a=logs b=one-more")
+    result =
+      run_knowing("b * days=1 years=0.001", "--seed 1 -n 3 -c A -c B 'a=good log' b=one-more")
     expect result.exit_code == 0 and row(result, "B") == "B 3 0 3 0 0 0 0" and asked().size == 6
     expect result.stdout.ends_with("\nOnly known differences, in 6 cases (seed 1)\n")
 

@@ -6,7 +6,10 @@ import /src/main { asked, reported, row, with_calculators }
 test "the defaults are those in README.md" with scenarios {
   with_calculators(() => {
     stated = "--from 1900-01-01 --to 2199-12-31 -c ACT/360 -c ACT/365F -c ACT/ACT-ISDA -c 30/360-US -c 30E/360"
-    for options in ["", stated] { _ = run_command("-n 10 --seed 1 {options} a=logs b=good") }
+    for options in ["", stated] {
+      _ = run_command("-n 10 --seed 1 {options} 'a=good log' b=good")
+    }
+
     log = asked()
     expect log.size == 100 and log[..50] == log[50..]
     expect row(run_command("-c A a=good b=good"), "A") == "A 1000 1000 0 0 0 0"
@@ -21,7 +24,7 @@ test "every calculator is asked the same questions, inside the range" with scena
     ("--from 9999-01-30 --to 9999-12-31", "9999-01-30", "9999-12-31"),
   )
   with_calculators(() => {
-    result = run_command("-n 30 --seed 1 -c A {options} a=logs b=no-31st c=logs")
+    result = run_command("-n 30 --seed 1 -c A {options} 'a=good log' b=no-31st 'c=good log'")
     expect reported(result).size == 1
 
     // Shrinking and confirming asked more than the generated cases.
@@ -37,11 +40,11 @@ test "every calculator is asked the same questions, inside the range" with scena
 test "each run has a new seed, which repeats its pairs whatever the conventions" with scenarios {
   with_calculators(() => {
     seeds = [1, 2].map(_ => {
-      result = run_command("-n 5 -c A a=logs b=good")
+      result = run_command("-n 5 -c A 'a=good log' b=good")
       Text((result.stdout.trim_end().cut_last(' ').1 else "").trim_suffix(")"))
     })
 
-    _ = run_command("-n 5 -c B -c A --seed {seeds[0]} a=logs b=good")
+    _ = run_command("-n 5 -c B -c A --seed {seeds[0]} 'a=good log' b=good")
     dates = asked().filter_map(line => Text(try line.cut_text(" A ").1))
     expect dates.size == 15 and dates[10..] == dates[..5] and dates[5..10] != dates[..5]
   })

@@ -6,8 +6,10 @@ test "with -n 0, my pairs are asked alone, in order, and each for every conventi
     with scenarios {
   file = "# none ends on the 29th\n\n2024-02-21 2024-02-28\n  # twice\n2024-02-21\t2024-02-28\n 2024-02-25   2024-02-25"
   with_calculators(() => {
-    result =
-      run_with_pairs(file, "--seed 1 -n 0 {late_february} -c A -c B port=no-leap-day new=logs")
+    result = run_with_pairs(
+      file,
+      "--seed 1 -n 0 {late_february} -c A -c B port=no-leap-day 'new=good log'",
+    )
     expect result == CommandResult {
       stdout: """
         Convention  Cases  Agreed  Disagreed  Unrepeated  Refused  Faulted
@@ -32,7 +34,7 @@ test "with -n 0, my pairs are asked alone, in order, and each for every conventi
 
 test "the generated pairs follow mine, and are the same as without them" (seed: Int)
     with scenarios {
-  arguments = "--seed {seed} -n 5 -c B -c A a=logs b=good"
+  arguments = "--seed {seed} -n 5 -c B -c A 'a=good log' b=good"
   with_calculators(() => {
     _ = run_command(arguments)
     _ = run_with_pairs(coupons, arguments)
@@ -116,11 +118,12 @@ test "a pair outside the range is neither asked nor skipped, and a wider range l
   )
   file = concat(["# caf", [u8(0xe9)], "\n2024-02-21 2024-02-28\n{dates}\n"])
   with_calculators(() => {
-    result = run_with_pairs(file, "-n 0 -c A {range} a=logs b=good")
+    result = run_with_pairs(file, "-n 0 -c A {range} 'a=good log' b=good")
     expect result.exit_code == 2 and result.stdout == "" and Exec.calls.is_empty()
     expect result.stderr.contains("line 3: it has a date before --from or after --to")
 
-    widened = run_with_pairs(file, "-n 0 -c A --from 1899-12-31 --to 2200-01-01 a=logs b=good")
+    widened =
+      run_with_pairs(file, "-n 0 -c A --from 1899-12-31 --to 2200-01-01 'a=good log' b=good")
     expect widened.exit_code == 0 and asked() == ["1 A 2024-02-21 2024-02-28", "2 A {dates}"]
   })
 }

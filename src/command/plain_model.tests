@@ -120,7 +120,7 @@ pub fn changes(log: Str, cases: [Text], tolerance_tenths: Int) -> List<Text> {
   var answers = List<List<Habit>>()
   for line in log.lines() {
     (dates, name) = line.cut_last(' ')
-    habit = Habit.from_name(name else "") else panic("there's no such habit")
+    habit = Habit.named(name else "")
     if answers.size < cases.size and dates == cases[answers.size] { answers.push([]) }
     if dates == cases[answers.size - 1] and not habit.is_fault {
       answers[answers.size - 1].push(habit)

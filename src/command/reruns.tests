@@ -111,7 +111,7 @@ test "every pair in a finding disagrees on calculators that have just been start
 test "crashes while a pair is run again hide nobody's answer from its finding" with scenarios {
   // a and b are run again as questions 3, 5 and 7, and then a and c as 9, 11 and 13.
   with_calculators(() => {
-    result = run_command("-n 1 -c A {one_day} a=good 'b=one-more 13' 'c=rounds 7'")
+    result = run_command("-n 1 -c A {one_day} a=good 'b=one-more crash=13' 'c=rounds crash=7'")
     expect result.stdout.starts_with("""
       Disagreement: A 2024-02-29 2024-02-29
         a  0 days  0e-3
@@ -128,8 +128,9 @@ test "running a finding again for two more calculators leaves the others' rows a
     with scenarios {
   with_calculators(() => {
     // Their seventh and fourth questions are the last reruns that are made for each other.
-    result =
-      run_command("--seed 1 -n 1 -c A {one_day} one=good 'seventh=rounds 13' 'fourth=rounds 7'")
+    result = run_command(
+      "--seed 1 -n 1 -c A {one_day} one=good 'seventh=rounds crash=13' 'fourth=rounds crash=7'"
+    )
     expect result.exit_code == 1 and result.stdout == """
       Disagreement: A 2024-02-29 2024-02-29
         one      0 days  0e-3

@@ -22,7 +22,7 @@ test "wherever a single crash falls, the same pairs are reported" with scenarios
     calm = run_command("{options} 'a=no-31st log' b={program} {third}")
     expect reported(calm) == ["A 2022-12-30 2022-12-31"]
     for line in asked() {
-      result = run_command("{options} a=no-31st 'b={program} {line.cut(' ').0}' {third}")
+      result = run_command("{options} a=no-31st 'b={program} crash={line.cut(' ').0}' {third}")
       expect reported(result) == reported(calm) and result.stdout.contains("Fault: b crashed")
     }
   })
@@ -80,8 +80,10 @@ test "after a fault in a shrinking for two others, a calculator is spared the re
     with scenarios {
   with_calculators(() => {
     // The known line keeps c from being one of the two itself.
-    result =
-      run_knowing("c * days=any years=any", "--seed 1 -n 1 -c A a=good b=one-more 'c=good log 2'")
+    result = run_knowing(
+      "c * days=any years=any",
+      "--seed 1 -n 1 -c A a=good b=one-more 'c=good log crash=2'",
+    )
     expect lines_after("Fault: ", result) == ["c crashed (1 time)"]
 
     // It's asked the case, the question that it crashes on, and the six reruns.

@@ -55,7 +55,7 @@ test "Ctrl-C loses no fault of the turn that it cuts short" with scenarios {
 test "a case that Ctrl-C cuts short between two shrinkings leaves no finding" with scenarios {
   with_calculators(() => {
     // a and b have their finding by question 7, and c's then hangs at question 9.
-    result = run_interrupted("-n 1 -c A {one_day} a=good b=one-more 'c=hangs-ninth 7'")
+    result = run_interrupted("-n 1 -c A {one_day} a=good b=one-more 'c=hangs-ninth crash=7'")
     expect reported(result).is_empty() and row(result, "A") == "A 0 0 0 0 0 0"
   })
 }
@@ -64,8 +64,9 @@ test "a case that Ctrl-C cuts short counts for no line" with scenarios {
   with_calculators(() => {
     // a and b have a known difference, and c hangs while its own is run again.
     write_file("known.txt", "b * days=1 years=0.001")
-    result =
-      run_interrupted("--known known.txt -n 1 -c A {one_day} a=good b=one-more 'c=hangs-ninth 3'")
+    result = run_interrupted(
+      "--known known.txt -n 1 -c A {one_day} a=good b=one-more 'c=hangs-ninth crash=3'"
+    )
     expect result.stdout.contains("Known: b * days=1 years=0.001\n  never seen\n")
   })
 }

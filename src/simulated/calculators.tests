@@ -1,10 +1,7 @@
-// Simulated calculators for the tests of the whole command. A program's name says how it behaves,
-// and it also crashes at any question whose number is among its arguments. With the argument
-// "log", it keeps its questions as "logs" does.
+// Simulated calculators for the tests of the whole command. A program's name says how it behaves.
 import io
 import tasks
-import time { Date }
-import /src/helpers { date }
+import ./questions { Crash, Question, serve }
 import ./quirks
 
 // Counts actual days, whatever the convention, and takes a year to have 1,000 of them.
@@ -14,77 +11,53 @@ pub fn run(program: Str) -> u8 {
   if program == "fickle" { return quirks.run_fickle() }
   if program is "by-convention" | "cached" { return run_by_convention(program == "cached") }
   if program == "audit" { return run_audit() }
-  var asked = 0
-  io.each_stdin_line(line => {
-    asked += 1
-    text = line.utf8_lossy()
-    [number, convention, start, end] = text.words().list() else panic("a question has four words")
-    if program == "logs" or Env.args().any(it => it == "log") {
-      io.append_lines("asked", "{text}\n")
-    }
-
-    if Env.args().any(it => it == number) { fail Crash {} }
-    reply(program, asked, number, convention, date(start), date(end))
-  }) catch _ {
-    return 70
-  }
-
+  exit_code = serve(question => reply(program, question))
   if program == "refuses-again" {
     io.write_stdout("1 error no\n") catch _ { return 70 }
   }
 
-  0
+  exit_code
 }
 
 // Answers 5 days under A, and otherwise the days in its argument. Its cache holds the last dates'
 // answer, and forgets the convention.
 fn run_by_convention(has_cache: Bool) -> u8 {
   var last_dates = "", days = ""
-  io.each_stdin_line(line => {
-    text = line.utf8_lossy()
-    [number, convention, start, end] = text.words().list() else panic("a question has four words")
-    if not has_cache or "{start} {end}" != last_dates {
-      days = if convention == "A" { "5" } else { "{Env.args()[0]}" }
+  serve(question => {
+    if not has_cache or question.dates() != last_dates {
+      days = if question.convention == "A" { "5" } else { "{Env.args()[0]}" }
     }
 
-    last_dates = "{start} {end}"
-    io.write_stdout("{number} {days} 1\n")
-  }) catch _ {
-    return 70
-  }
-
-  0
+    last_dates = question.dates()
+    question.reply("{days} 1")
+  })
 }
 
-// Complains while it answers a start in November, and dies at its next question. It also exits with
-// an error once its input ends.
+// Complains while it answers a start in November, and exits with 1 at its next question. It exits
+// with 4 once its input ends.
 fn run_audit() -> u8 {
   io.print_error("started")
   var is_full = false
-  io.each_stdin_line(line => {
+  exit_code = serve(question => {
     if is_full { fail Crash {} }
-    text = line.utf8_lossy()
-    [number, convention, start, end] = text.words().list() else panic("a question has four words")
-    if date(start).month == 11 {
+    if question.start.month == 11 {
       io.print_error("audit log is full")
       is_full = true
       _ = tasks.sleep(100ms)
     }
 
-    reply("good", 0, number, convention, date(start), date(end))
-  }) catch _ {
-    return 1
-  }
+    reply("good", question)
+  })
 
-  4
+  if exit_code == 0 { 4 } else { 1 }
 }
 
-data Crash {}
-
-fn reply(program: Str, asked: Int, number: Str, convention: Str, start: Date, end: Date) {
-  var days = time.days_between(start, end), years: Text? = none
+fn reply(program: Str, question: Question) {
+  Question { convention, start, end, nth: asked, .. } = question
+  number = "{question.number}"
+  var days = question.days(), years: Text? = none
   match program {
-    "good" | "logs" | "refuses-again" => {}
+    "good" | "refuses-again" => {}
     "one-more" => days += 1
     "short-years" => years = "{2 * days}e-3"
     "off-by-1e-9" => years = "{days}000001e-9"
@@ -129,7 +102,7 @@ fn reply(program: Str, asked: Int, number: Str, convention: Str, start: Date, en
     "drifts" => days += number.to_int() else panic("a question begins with its number")
     "drifts-aloud" => {
       io.print_error("drifting")
-      reply("drifts", asked, number, convention, start, end)
+      reply("drifts", question)
       return
     }
     "crashes-third" => if asked == 3 {

@@ -1,6 +1,7 @@
 // Calculators that a generated test describes, by giving each its habits as arguments.
 import io
 import tasks
+import ./questions { Crash, Question, serve }
 
 // They're asked about three days, which make six pairs.
 pub const first_day = "2024-02-28"
@@ -30,39 +31,26 @@ pub table Habit | days: Int? | tenths: Int | is_fault: Bool {
   repeats       | none       | 0           | true
 }
 
-data Stop {}
+pub fn Habit.named(name: Str) -> Habit { Habit.from_name(name) else panic("there's no such habit") }
 
 // Its arguments name its habit for each of the pairs.
 pub fn run() -> u8 {
-  habits = Env.args().map(name => Habit.from_name(name) else panic("there's no such habit"))
-  io.each_stdin_line(line => {
-    text = line.utf8_lossy()
-    [number, _, start, end] = text.words().list() else panic("a question has four words")
-    act(habits[pairs.find("{start} {end}") else panic("a pair is out of range")], number)
-  }) catch _ {
-    return 70
-  }
-
-  0
+  habits = Env.args().map(name => Habit.named(name))
+  serve(question => {
+    act(habits[pairs.find(question.dates()) else panic("a pair is out of range")], question)
+  })
 }
 
 // Its arguments are its name, and then its habits for its questions about A and about B, in turn
 // and joined by commas. It logs the questions, so that a restart doesn't lose its place.
 pub fn run_in_turn() -> u8 {
   [name, about_a, about_b] = Env.args() else panic("it takes three arguments")
-  io.each_stdin_line(line => {
-    text = line.utf8_lossy()
-    [number, convention, _, _] = text.words().list() else panic("a question has four words")
-    log: Path = "./{name}-{convention}"
-    io.append_lines(log, "{number}\n")
-    habits = (if convention == "A" { about_a } else { about_b }).split(',').list()
-    habit = habits[io.read_text(log).lines().size - 1]
-    act(Habit.from_name(habit) else panic("there's no such habit"), number)
-  }) catch _ {
-    return 70
-  }
-
-  0
+  serve(question => {
+    log: Path = "./{name}-{question.convention}"
+    io.append_lines(log, "{question.number}\n")
+    habits = (if question.convention == "A" { about_a } else { about_b }).split(',').list()
+    act(Habit.named(habits[io.read_text(log).lines().size - 1]), question)
+  })
 }
 
 // Its arguments are its name, and then its habits for its questions, in turn and over again. It
@@ -70,28 +58,22 @@ pub fn run_in_turn() -> u8 {
 pub fn run_fickle() -> u8 {
   arguments = Env.args()
   log: Path = "./{arguments[0]}"
-  io.each_stdin_line(line => {
-    text = line.utf8_lossy()
-    [number, _, start, end] = text.words().list() else panic("a question has four words")
+  serve(question => {
     habit = arguments[1 + io.read_text(log).count("\n") % (arguments.size - 1)]
-    io.append_lines(log, "{start} {end} {habit}\n")
-    act(Habit.from_name(habit) else panic("there's no such habit"), number)
-  }) catch _ {
-    return 70
-  }
-
-  0
+    io.append_lines(log, "{question.dates()} {habit}\n")
+    act(Habit.named(habit), question)
+  })
 }
 
-fn act(habit: Habit, number: Str) {
+fn act(habit: Habit, question: Question) {
   match habit {
     :right | :low | :high | :far | :miscounts =>
-      io.write_stdout("{number} {habit.days else 0} 0.{habit.tenths}\n")
-    :refuses => io.write_stdout("{number} error no\n")
-    :crashes => fail Stop {}
+      question.reply("{habit.days else 0} 0.{habit.tenths}")
+    :refuses => question.reply("error no")
+    :crashes => fail Crash {}
     :hangs => _ = tasks.sleep(forever)
-    :misnumbers => io.write_stdout("9{number} 1 0.5\n")
-    :babbles => io.write_stdout("{number} 1 NaN\n")
-    :repeats => io.write_stdout("{number} 1 0.5\n{number} 1 0.5\n")
+    :misnumbers => io.write_stdout("9{question.number} 1 0.5\n")
+    :babbles => question.reply("1 NaN")
+    :repeats => io.write_stdout("{question.number} 1 0.5\n".repeat(2))
   }
 }
