@@ -1,4 +1,5 @@
 // It's a fault if a calculator's answer to a case changes when the case is run again.
+// A restart uses up a number, so a first case that can't shrink is rerun as questions 3, 5 and 7.
 import server/scenarios { read_file, run_command, write_file }
 import /src/main { lines_after, one_day, run_knowing, run_with_pairs, with_calculators }
 import /src/simulated/quirks { Habit }
@@ -8,7 +9,7 @@ import ./plain_model
 test "only the calculator whose answer changed by over the tolerance is called unsteady"
     with scenarios {
   with_calculators(() => {
-    result = run_command("-n 2 -c A {one_day} a=refuses-when-warm b=wobbles-when-warm")
+    result = run_command("-n 2 -c A {one_day} a=refuses-when-warm 'b=wobbles-when-warm units=1'")
     expect result.stdout.starts_with("""
       Fault: a changed its answer after a restart (1 time)
         first at A 2024-02-29 2024-02-29: "error tired" became "0 0e-3"
@@ -58,7 +59,7 @@ test "a changed answer is a fault, even in a rerun that the other calculator cra
     with scenarios {
   with_calculators(() => {
     // The first rerun is question 3, and it's the only one in which b slips.
-    result = run_command("-n 1 -c A {one_day} 'a=rounds crash=3' b=slips-at-rerun")
+    result = run_command("-n 1 -c A {one_day} 'a=rounds crash=3' 'b=slips at=3'")
     expect result.exit_code == 1
       and lines_after("Fault: ", result)
         == ["a crashed (1 time)", "b changed its answer after a restart (1 time)"]
@@ -67,7 +68,7 @@ test "a changed answer is a fault, even in a rerun that the other calculator cra
 
 test "a changed answer is a fault, even if it only comes in the third rerun" with scenarios {
   with_calculators(() => {
-    result = run_command("--seed 1 -n 1 -c A {one_day} one=good slips=slips-thrice")
+    result = run_command("--seed 1 -n 1 -c A {one_day} one=good 'slips=slips at=1 at=3 at=5'")
     expect result.exit_code == 3 and result.stdout == """
       Fault: slips changed its answer after a restart (1 time)
         first at A 2024-02-29 2024-02-29: "1 1e-3" became "0 0e-3"

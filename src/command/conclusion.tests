@@ -20,13 +20,13 @@ test "calculators that agree" with scenarios {
 test "fractions that are exactly the tolerance apart agree, and by default that's 1e-9"
     with scenarios {
   (option, program, exit_code) = each(
-    ("", "off-by-1e-9", 0),
-    ("", "off-by-11e-10", 1),
-    ("--tolerance 11e-10", "off-by-11e-10", 0),
-    ("--tolerance 0", "off-by-1e-9", 1),
+    ("", "off-by units=10", 0),
+    ("", "off-by units=11", 1),
+    ("--tolerance 11e-10", "off-by units=11", 0),
+    ("--tolerance 0", "off-by units=10", 1),
   )
   with_calculators(() => {
-    expect run_command("-n 3 -c A {option} a=good b={program}").exit_code == exit_code
+    expect run_command("-n 3 -c A {option} a=good 'b={program}'").exit_code == exit_code
   })
 }
 

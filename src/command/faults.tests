@@ -41,7 +41,7 @@ test "a crash shows what the calculator wrote before its last answer" with scena
 
 test "a calculator that hangs is restarted" with scenarios {
   with_calculators(() => {
-    result = run_command("-n 7 -c A --timeout 2s a=hangs-third b=good")
+    result = run_command("-n 7 -c A --timeout 2s 'a=hangs nth=3' b=good")
     expect result.exit_code == 3 and row(result, "A") == "A 7 5 0 0 0 2"
     expect result.stdout.starts_with("Fault: a didn't answer in time (2 times)\n")
   })
@@ -51,7 +51,7 @@ test "a calculator gets the whole timeout and no more, which by default is 10s" 
   (option, timeout) = each(("", 10s), ("--timeout 2s", 2s), ("--timeout 1m", 1m))
   with_calculators(() => {
     began = Clock.monotonic()
-    expect run_command("-n 2 -c A {option} a=good b=hangs-second").exit_code == 3
+    expect run_command("-n 2 -c A {option} a=good 'b=hangs nth=2'").exit_code == 3
     expect timeout <= Clock.monotonic() - began < timeout + 500ms
   })
 }

@@ -120,7 +120,7 @@ test "a case counts once in each finding that it leads to, and once in the table
 
 test "a third calculator's crash is shown in a finding, and listed apart too" with scenarios {
   with_calculators(() => {
-    result = run_command("-n 1 --seed 1 -c A {one_day} a=good b=escapes c=crashes")
+    result = run_command("-n 1 --seed 1 -c A {one_day} a=good b=escapes c=crashes-with-escapes")
     expect result == CommandResult {
       exit_code: 1,
       stderr: "referee: c crashed at A 2024-02-29 2024-02-29\n",

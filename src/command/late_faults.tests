@@ -12,7 +12,7 @@ test "a calculator that answers everything twice never agrees" with scenarios {
 
 test "a second answer spoils its case, even if it follows the next answer" with scenarios {
   with_calculators(() => {
-    result = run_command("-n 3 -c A a=good b=corrects-first")
+    result = run_command("-n 3 -c A a=good b=corrects-after-answering")
     expect result.exit_code == 3 and row(result, "A") == "A 3 1 0 0 0 2"
   })
 }
@@ -23,14 +23,14 @@ test "a second answer is charged to its own convention" with scenarios {
     ("-c A -c TYPO", "A 2 1 0 0 0 1", "TYPO 2 0 0 0 1 1"),
   )
   with_calculators(() => {
-    result = run_command("-n 2 {conventions} a=good b=corrects-second")
+    result = run_command("-n 2 {conventions} a=good 'b=corrects at=3 earlier=2'")
     expect [first, second].all(expected => row(result, expected.cut(' ').0) == expected)
   })
 }
 
 test "a second answer spoils its case, however late it comes" with scenarios {
   with_calculators(() => {
-    expect row(run_command("-n 5 -c A a=good b=corrects-late"), "A") == "A 5 3 0 0 0 2"
+    expect row(run_command("-n 5 -c A a=good 'b=corrects at=4 earlier=1'"), "A") == "A 5 3 0 0 0 2"
 
     result = run_command("-n 2 --seed 3 -c A a=no-31st b=corrects-while-shrinking c=long-when-warm")
     expect row(result, "A") == "A 2 0 1 0 0 1"
@@ -59,7 +59,7 @@ test "a late fault takes a case out of Known, as it does out of Agreed and Refus
   with_calculators(() => {
     result = run_knowing(
       "b * days=any years=any refused",
-      "-n 4 -c {convention} a={first} b=corrects-late",
+      "-n 4 -c {convention} a={first} 'b=corrects at=4 earlier=1'",
     )
     counts = if convention == "TYPO" {
       "0 0 0 0 2"

@@ -1,4 +1,5 @@
 // A pair is only reported if it still disagrees after the calculators are restarted.
+// A restart uses up a number, so a first case that can't shrink is rerun as questions 3, 5 and 7.
 import time { Date }
 import server/scenarios { run_command }
 import /src/main { lines_after, one_day, reported, row, run_knowing, with_calculators }
@@ -7,8 +8,6 @@ test "a finding is run on three fresh sets of calculators, and shows the last" w
   with_calculators(() => {
     result = run_command("-n 1 -c A {one_day} a=good b=drifts")
     expect ["good", "drifts"].all(name => Exec.calls.count(call => call[0] == name) == 4)
-
-    // A restart uses up a number, so the reruns are questions 3, 5 and 7.
     expect result.stdout.contains("  b  7 days  7e-3\n")
   })
 }
@@ -37,14 +36,14 @@ test "a disagreement that a restart cures isn't reported, and isn't agreement" w
 
 test "a slip that happens to repeat once isn't reported" with scenarios {
   with_calculators(() => {
-    result = run_command("-n 1 -c A {one_day} a=good b=slips-twice")
+    result = run_command("-n 1 -c A {one_day} a=good 'b=slips at=1 at=3'")
     expect reported(result).is_empty() and row(result, "A") == "A 1 0 0 1 0 0"
   })
 }
 
 test "a slip that happens to repeat twice isn't reported" with scenarios {
   with_calculators(() => {
-    result = run_command("-n 1 -c A {one_day} a=good b=slips-thrice")
+    result = run_command("-n 1 -c A {one_day} a=good 'b=slips at=1 at=3 at=5'")
     expect result.exit_code == 3 and row(result, "A") == "A 1 0 0 1 0 0"
     expect reported(result).is_empty()
   })
@@ -52,8 +51,9 @@ test "a slip that happens to repeat twice isn't reported" with scenarios {
 
 test "a disagreement that goes away is inconclusive, even with nobody to blame" with scenarios {
   with_calculators(() => {
-    result =
-      run_command("-n 2 -c A {one_day} --tolerance 1e-10 a=wobbles-when-warm b=sags-when-warm")
+    result = run_command(
+      "-n 2 -c A {one_day} --tolerance 1e-10 'a=wobbles-when-warm units=1' 'b=wobbles-when-warm units=-1'"
+    )
     expect result.exit_code == 3 and row(result, "A") == "A 2 1 0 1 0 0"
     expect result.stdout.contains("Inconclusive: a disagreement went away after a restart")
   })

@@ -26,7 +26,7 @@ fn run_interrupted(arguments: Str, stop: Stop = :ctrl_c) -> CommandResult {
 test "any signal to stop prints the report so far" with scenarios {
   stop = each(Stop.all)
   with_calculators(() => {
-    result = run_interrupted("-c A a=hangs-second b=good", stop)
+    result = run_interrupted("-c A 'a=hangs nth=2' b=good", stop)
     expect row(result, "A") == "A 1 1 0 0 0 0"
     expect not result.stdout.contains("The calculators agree")
   })
@@ -34,7 +34,7 @@ test "any signal to stop prints the report so far" with scenarios {
 
 test "a fault is announced at once, and Ctrl-C reports the run so far" with scenarios {
   with_calculators(() => {
-    referee = start_command("-c A --seed 1 {one_day} a=hangs-third b=good")
+    referee = start_command("-c A --seed 1 {one_day} 'a=hangs nth=3' b=good")
     wait(15s)
     expect referee.stderr() == "referee: a didn't answer in time at A 2024-02-29 2024-02-29\n"
 
@@ -46,7 +46,7 @@ test "a fault is announced at once, and Ctrl-C reports the run so far" with scen
 
 test "Ctrl-C loses no fault of the turn that it cuts short" with scenarios {
   with_calculators(() => {
-    result = run_interrupted("-c A --seed 1 a=hangs-second b=corrects-first")
+    result = run_interrupted("-c A --seed 1 'a=hangs nth=2' b=corrects-after-answering")
     expect result.stdout.starts_with("Fault: b answered out of turn")
     expect row(result, "A") == "A 1 0 0 0 0 1"
   })
@@ -55,7 +55,7 @@ test "Ctrl-C loses no fault of the turn that it cuts short" with scenarios {
 test "a case that Ctrl-C cuts short between two shrinkings leaves no finding" with scenarios {
   with_calculators(() => {
     // a and b have their finding by question 7, and c's then hangs at question 9.
-    result = run_interrupted("-n 1 -c A {one_day} a=good b=one-more 'c=hangs-ninth crash=7'")
+    result = run_interrupted("-n 1 -c A {one_day} a=good b=one-more 'c=rounds crash=7 hang=9'")
     expect reported(result).is_empty() and row(result, "A") == "A 0 0 0 0 0 0"
   })
 }
@@ -65,7 +65,7 @@ test "a case that Ctrl-C cuts short counts for no line" with scenarios {
     // a and b have a known difference, and c hangs while its own is run again.
     write_file("known.txt", "b * days=1 years=0.001")
     result = run_interrupted(
-      "--known known.txt -n 1 -c A {one_day} a=good b=one-more 'c=hangs-ninth crash=3'"
+      "--known known.txt -n 1 -c A {one_day} a=good b=one-more 'c=rounds crash=3 hang=9'"
     )
     expect result.stdout.contains("Known: b * days=1 years=0.001\n  never seen\n")
   })
@@ -74,7 +74,7 @@ test "a case that Ctrl-C cuts short counts for no line" with scenarios {
 test "Ctrl-C among my pairs isn't taken for agreement" with scenarios {
   with_calculators(() => {
     write_file("pairs.txt", coupons)
-    result = run_interrupted("--pairs pairs.txt --seed 1 -n 0 -c A a=hangs-second b=good")
+    result = run_interrupted("--pairs pairs.txt --seed 1 -n 0 -c A 'a=hangs nth=2' b=good")
     expect row(result, "A") == "A 1 1 0 0 0 0"
     expect result.stdout.contains("\nInterrupted, ")
   })
@@ -101,7 +101,7 @@ test "a pause of the referee, or of the whole machine, doesn't change the report
   has_hang: Bool,
 ) with scenarios {
   arguments =
-    "-n 2 -c A --seed 1 --timeout 2s a=slow b={if has_hang { "hangs-second" } else { "good" }}"
+    "-n 2 -c A --seed 1 --timeout 2s a=slow 'b={if has_hang { "hangs nth=2" } else { "good" }}'"
   pause = Duration.from_seconds(seconds)
   with_calculators(() => {
     calm = run_command(arguments)

@@ -1,21 +1,221 @@
-// Simulated calculators for the tests of the whole command. A program's name says how it behaves.
+// The calculators for the tests of the whole command. A program's name says how it behaves, and
+// most are a case of one of the families here, with hyphens for its underscores.
 import io
 import tasks
-import ./questions { Crash, Question, serve }
+import /src/helpers { date, is_leap_day }
+import ./questions { Crash, Question, argument, arguments, serve }
 import ./quirks
 
-// Counts actual days, whatever the convention, and takes a year to have 1,000 of them.
 pub fn run(program: Str) -> u8 {
-  if program == "quirky" { return quirks.run() }
-  if program == "in-turn" { return quirks.run_in_turn() }
-  if program == "fickle" { return quirks.run_fickle() }
-  if program is "by-convention" | "cached" { return run_by_convention(program == "cached") }
-  if program == "audit" { return run_audit() }
-  exit_code = serve(question => reply(program, question))
-  if program == "refuses-again" {
-    io.write_stdout("1 error no\n") catch _ { return 70 }
+  name = program.replace("-", "_")
+  if Steady.from_name(name) is some(it) {
+    return serve(question => question.reply(it.answer(question)))
   }
 
+  if Unsteady.from_name(name) is some(it) {
+    return serve(question => question.reply(it.answer(question)))
+  }
+
+  if Failing.from_name(name) is some(it) { return serve(question => it.handle(question)) }
+  if OutOfTurn.from_name(name) is some(it) { return serve(question => it.handle(question)) }
+
+  match program {
+    "quirky" => quirks.run()
+    "in-turn" => quirks.run_in_turn()
+    "fickle" => quirks.run_fickle()
+    "by-convention" => run_by_convention(has_cache: false)
+    "cached" => run_by_convention(has_cache: true)
+    "audit" => run_audit()
+    "refuses-again" => run_refuses_again()
+    else => panic("there's no such calculator")
+  }
+}
+
+// The right answer counts actual days, and takes a year to have 1,000 of them. It's the same for
+// any convention but TYPO, which is refused.
+fn accrual(question: Question, extra_days: Int = 0, years: Text? = none) -> Text {
+  days = question.days() + extra_days
+  fraction = years else "{days}e-3"
+  if question.convention == "TYPO" { "error no" } else { "{days} {fraction}" }
+}
+
+fn day_if(condition: Bool) -> Int {
+  if condition { 1 } else { 0 }
+}
+
+// These always give the same answer to a question.
+type Steady =
+  | good
+  | one_more
+  | long_weeks
+  | one_far_period
+  | no_31st
+  | no_leap_day
+  | two_bugs  // Neither bug can shrink into the other.
+  | short_years
+  | rounds
+  | rounds_no_leap_day
+  | off_by  // `units=N` adds N times 1e-10 years.
+  | one_coupon
+  | refuses_long
+  | refuses_same_day
+  | escapes
+
+fn Steady.answer(self, question: Question) -> Text {
+  (start, end, days) = (question.start, question.end, question.days())
+  leap_day = day_if(is_leap_day(end) and days > 0)
+  match self {
+    :good => accrual(question)
+    :one_more => accrual(question, 1)
+    :long_weeks => accrual(question, day_if(days >= 7))
+    :one_far_period => accrual(question, day_if(question.dates() == "2109-02-01 2110-07-31"))
+    :no_31st => accrual(question, -day_if(end.day == 31 and days > 0))
+    :no_leap_day => accrual(question, -leap_day)
+    :two_bugs => {
+      is_wrong = (start.year >= 2100 and days >= 100) or (start.year < 2000 and days == 0)
+      accrual(question, day_if(is_wrong))
+    }
+    :short_years => accrual(question, years: "{2 * days}e-3")
+    :rounds => accrual(question, years: "{days}.1e-3")
+    :rounds_no_leap_day => accrual(question, -leap_day, "{days - leap_day}.1e-3")
+    :off_by => accrual(question, years: "{days * 10_000_000 + argument("units")}e-10")
+    :one_coupon if question.dates() == "2024-05-15 2024-11-15" => accrual(question, years: "0.5")
+    :refuses_long if days >= 3 => "error too long"
+    :refuses_same_day if days == 0 => "error empty period"
+    :one_coupon | :refuses_long | :refuses_same_day => accrual(question)
+    :escapes => "error \u{1b}[2J"
+  }
+}
+
+// These may give another answer when they're asked again. One is warm after its first question.
+type Unsteady =
+  | wrong_when_warm
+  | long_when_warm
+  | wobbles_when_warm  // `units=N` makes an empty period N times 1e-10 years.
+  | refuses_when_warm
+  | slips  // Each `at=N` names a question that it gets wrong.
+  | drifts
+  | drifts_aloud
+
+fn Unsteady.answer(self, question: Question) -> Text {
+  (days, is_warm) = (question.days(), question.nth > 1)
+  match self {
+    :wrong_when_warm => accrual(question, day_if(is_warm and days == 0))
+    :long_when_warm => accrual(question, day_if(is_warm and days > 100))
+    :wobbles_when_warm if is_warm and days == 0 =>
+      accrual(question, years: "{argument("units")}e-10")
+    :refuses_when_warm if is_warm => "error tired"
+    :wobbles_when_warm | :refuses_when_warm => accrual(question)
+    :slips => accrual(question, day_if(arguments("at").has(question.number)))
+    :drifts => accrual(question, question.number)
+    :drifts_aloud => {
+      io.print_error("drifting")
+      accrual(question, question.number)
+    }
+  }
+}
+
+// These crash, or are slow to answer.
+type Failing =
+  | dead
+  | crashes_with_escapes
+  | crashes_third
+  | crashes_at_first_rerun
+  | crashes_under  // `days=N` is the shortest period that it answers.
+  | crashes_in_july
+  | only_a
+  | answers_tenth
+  | port  // It also adds a day to a period that starts on a leap day.
+  | slow
+  | hangs  // `nth=N` says at which question after each start.
+  | mute
+
+fn Failing.handle(self, question: Question) {
+  match self {
+    :dead => crash_saying("no such table")
+    :crashes_with_escapes => crash_saying("\u{1b}[2Jbroken")
+    :crashes_third => if question.nth == 3 { crash_saying("out of\tcheese") }
+    :crashes_at_first_rerun => if question.nth == 1
+        and question.number > 1
+        and not io.exists("crashed") {
+      io.save("crashed", "")
+      fail Crash {}
+    }
+    :crashes_under => if question.days() < argument("days") { fail Crash {} }
+    :crashes_in_july => if question.start.month == 7 and question.days() == 0 { fail Crash {} }
+    :only_a => if question.convention != "A" { fail Crash {} }
+    :answers_tenth => {
+      io.append_lines("asked", "{question.number}\n")
+      if io.read_text("asked").lines().size != 10 { fail Crash {} }
+    }
+    :port => if question.end.year >= 2100 { fail Crash {} }
+    :slow => _ = tasks.sleep(1s)
+    :hangs => if question.nth == argument("nth") { _ = tasks.sleep(forever) }
+    :mute => return
+  }
+
+  question.reply(accrual(question, day_if(self is :port and is_leap_day(question.start))))
+}
+
+fn crash_saying(message: Str) {
+  _ = Stderr.write("{message}\n")
+  fail Crash {}
+}
+
+// These write more than their answers. In an argument that's written out, commas stand for spaces
+// and a semicolon for a line's end, as in "1,9,9;".
+type OutOfTurn =
+  | banner
+  | echoes
+  | corrects  // Before it answers question `at=N`, it answers question `earlier=N` again.
+  | corrects_after_answering
+  | corrects_while_shrinking
+  | interjects  // At question `at=N`, it writes out its second argument and crashes.
+  | stirs_when_idle
+
+fn OutOfTurn.handle(self, question: Question) {
+  answer = accrual(question)
+  match self {
+    :banner => if question.nth == 1 { io.write_stdout("\u{1b}[1mready\n") }
+    :echoes => {
+      question.reply(answer)
+      _ = tasks.sleep(10ms)
+    }
+    :corrects => if question.number == argument("at") {
+      io.write_stdout("{argument("earlier")} 9 9\n")
+    }
+    :corrects_after_answering => if question.number == 2 {
+      return question.reply("{answer}\n1 9 9")
+    }
+    :corrects_while_shrinking => if question.nth > 1 and question.start == date("2022-12-30") {
+      io.write_stdout("1 9 9\n")
+    }
+    :interjects => if question.number == argument("at") {
+      write_out(Env.args()[1])
+      fail Crash {}
+    }
+    :stirs_when_idle => return stir_when_idle(question)
+  }
+
+  question.reply(answer)
+}
+
+// It never answers B. Just after its eleventh answer to A, it writes out its argument, or crashes
+// if that's "exit".
+fn stir_when_idle(question: Question) {
+  Failing.only_a.handle(question)
+  if question.number != 21 { return }
+  _ = tasks.sleep(1500ms)
+  if Env.args()[0] == "exit" { fail Crash {} }
+  write_out(Env.args()[0])
+}
+
+fn write_out(text: Str) { io.write_stdout(text.replace(",", " ").replace(";", "\n")) }
+
+// Once its input ends, it refuses question 1.
+fn run_refuses_again() -> u8 {
+  exit_code = serve(question => question.reply(accrual(question)))
+  io.write_stdout("1 error no\n") catch _ { return 70 }
   exit_code
 }
 
@@ -46,134 +246,8 @@ fn run_audit() -> u8 {
       _ = tasks.sleep(100ms)
     }
 
-    reply("good", question)
+    question.reply(accrual(question))
   })
 
   if exit_code == 0 { 4 } else { 1 }
-}
-
-fn reply(program: Str, question: Question) {
-  Question { convention, start, end, nth: asked, .. } = question
-  number = "{question.number}"
-  var days = question.days(), years: Text? = none
-  match program {
-    "good" | "refuses-again" => {}
-    "one-more" => days += 1
-    "short-years" => years = "{2 * days}e-3"
-    "off-by-1e-9" => years = "{days}000001e-9"
-    "off-by-11e-10" => years = "{days}0000011e-10"
-    "long-weeks" => if days >= 7 { days += 1 }
-    "one-coupon" => if "{start} {end}" == "2024-05-15 2024-11-15" { years = "0.5" }
-    "one-far-period" => if "{start} {end}" == "2109-02-01 2110-07-31" { days += 1 }
-    "port" => {
-      if end.year >= 2100 { fail Crash {} }
-      if start.month == 2 and start.day == 29 { days += 1 }
-    }
-    "rounds" => years = "{days}.1e-3"
-    "no-leap-day" => if end.month == 2 and end.day == 29 and days > 0 { days -= 1 }
-    "rounds-no-leap-day" => {
-      if end.month == 2 and end.day == 29 and days > 0 { days -= 1 }
-      years = "{days}.1e-3"
-    }
-    "refuses-long" => if days >= 3 {
-      io.write_stdout("{number} error too long\n")
-      return
-    }
-    "no-31st" => if end.day == 31 and days > 0 { days -= 1 }
-    // Neither bug can shrink into the other.
-    "two-bugs" => if (start.year >= 2100 and days >= 100) or (start.year < 2000 and days == 0) {
-      days += 1
-    }
-    "refuses-same-day" => if days == 0 {
-      io.write_stdout("{number} error empty period\n")
-      return
-    }
-    "wrong-when-warm" => if asked > 1 and days == 0 { days += 1 }
-    "long-when-warm" => if asked > 1 and days > 100 { days += 1 }
-    "wobbles-when-warm" => if asked > 1 and days == 0 { years = "1e-10" }
-    "sags-when-warm" => if asked > 1 and days == 0 { years = "-1e-10" }
-    "refuses-when-warm" => if asked > 1 {
-      io.write_stdout("{number} error tired\n")
-      return
-    }
-    "slips-twice" => if number is "1" | "3" { days += 1 }  // The first case, and its first rerun.
-    "slips-thrice" => if number is "1" | "3" | "5" { days += 1 }  // And its second rerun too.
-    "slips-at-rerun" => if number == "3" { days += 1 }
-    "drifts" => days += number.to_int() else panic("a question begins with its number")
-    "drifts-aloud" => {
-      io.print_error("drifting")
-      reply("drifts", question)
-      return
-    }
-    "crashes-third" => if asked == 3 {
-      io.print_error("out of\tcheese")
-      fail Crash {}
-    }
-    "crashes-at-first-rerun" => if asked == 1 and number != "1" and not io.exists("crashed") {
-      io.save("crashed", "")
-      fail Crash {}
-    }
-    "dead" => {
-      io.print_error("no such table")
-      fail Crash {}
-    }
-    "mute" => return
-    "only-a" => if convention != "A" { fail Crash {} }
-    // It never answers B. Just after its eleventh answer to A, it exits or writes its argument.
-    "stirs-when-idle" => {
-      if convention != "A" { fail Crash {} }
-      io.write_stdout("{number} {days} {days}e-3\n")
-      if number != "21" { return }
-      _ = tasks.sleep(1500ms)
-      if Env.args()[0] == "exit" { fail Crash {} }
-      io.write_stdout(Env.args()[0].replace(",", " ").replace(";", "\n"))
-      return
-    }
-    "answers-tenth" => {
-      io.append_lines("asked", "{number}\n")
-      if io.read_text("asked").lines().size != 10 { fail Crash {} }
-    }
-    "slow" => _ = tasks.sleep(1s)
-    "crashes-under" => if Env.args()[0].trim_prefix("days=").to_int() is some(least)
-        and days < least {
-      fail Crash {}
-    }
-    "crashes-in-july" => if start.month == 7 and days == 0 { fail Crash {} }
-    "hangs-second" => if asked == 2 { _ = tasks.sleep(forever) }
-    "hangs-third" => if asked == 3 { _ = tasks.sleep(forever) }
-    "hangs-ninth" => if number == "9" { _ = tasks.sleep(forever) } else { days += 2 }
-    "echoes" => {
-      io.write_stdout("{number} {days} {days}e-3\n")
-      _ = tasks.sleep(10ms)
-    }
-    "corrects-first" => if number == "2" {
-      io.write_stdout("2 {days} {days}e-3\n1 9 9\n")
-      return
-    }
-    "corrects-second" => if number == "3" { io.write_stdout("2 9 9\n") }
-    "corrects-late" => if number == "4" { io.write_stdout("1 9 9\n") }
-    "corrects-while-shrinking" => if asked > 1 and "{start}" == "2022-12-30" {
-      io.write_stdout("1 9 9\n")
-    }
-    // Its arguments are such as "at=4" and "1,9,9;", with commas for spaces and ; for a line's end.
-    "interjects" => if Env.args()[0] == "at={number}" {
-      io.write_stdout(Env.args()[1].replace(",", " ").replace(";", "\n"))
-      fail Crash {}
-    }
-    "banner" => if asked == 1 { io.write_stdout("\u{1b}[1mready\n") }
-    "escapes" => {
-      io.write_stdout("{number} error \u{1b}[2J\n")
-      return
-    }
-    "crashes" => {
-      _ = Stderr.write("\u{1b}[2Jbroken\n")
-      fail Crash {}
-    }
-    else => panic("there's no such calculator")
-  }
-
-  fraction = years else "{days}e-3"
-  io.write_stdout(
-    if convention == "TYPO" { "{number} error no\n" } else { "{number} {days} {fraction}\n" }
-  )
 }

@@ -1,5 +1,6 @@
 // What every simulated calculator does: it reads questions, and writes replies.
 import io
+import tasks
 import time { Date }
 import /src/helpers { date }
 
@@ -17,7 +18,7 @@ pub data Crash {}
 // Handles each question of standard input, and returns the calculator's exit code. Any calculator
 // can be given these arguments:
 // - `log` adds each question to the file "asked".
-// - `crash=N` crashes it at the question with that number.
+// - `crash=N` crashes it at the question with that number, and `hang=N` hangs it there.
 pub fn serve<E>(handle: fn(Question) fails E) -> u8 {
   var nth = 0
   io.each_stdin_line(line => {
@@ -26,6 +27,7 @@ pub fn serve<E>(handle: fn(Question) fails E) -> u8 {
     question = parse(text, nth)
     if Env.args().any(it => it == "log") { io.append_lines("asked", "{text}\n") }
     if arguments("crash").has(question.number) { fail Crash {} }
+    if arguments("hang").has(question.number) { _ = tasks.sleep(forever) }
     handle(question)
   }) catch _ {
     return 70
@@ -49,6 +51,8 @@ fn parse(line: Str, nth: Int) -> Question {
 pub fn arguments(name: Str) -> List<Int> {
   Env.args().filter_map(it => (try it.strip_prefix("{name}=")).to_int())
 }
+
+pub fn argument(name: Str) -> Int { arguments(name).first() else panic("an argument is missing") }
 
 pub fn Question.dates(self) -> Text { "{@start} {@end}" }
 
