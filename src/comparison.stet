@@ -11,9 +11,22 @@ pub table FaultKind | description: Str {
 
 pub data Fault { kind: FaultKind, detail: Text = "" }
 
-// A calculator is `unasked` if it's been given up on, which spoils a case as a fault does, or if
-// it's spared a step of the shrinking.
-pub type Reply = answered(Answer) | failed(Fault) | unasked
+// Why a calculator wasn't asked a question.
+pub table Absence | description: Str {
+  given_up        | "given up"  // This spoils a case, as a fault does.
+  spared          | "spared"    // This only happens in a step of the shrinking for two others.
+}
+
+pub type Reply = answered(Answer) | failed(Fault) | unasked(Absence)
+
+// Keeps just what's compared, since the text can be long.
+pub fn Reply.without_text(self) -> Reply {
+  match self {
+    :answered(answer) => :answered(answer.without_text())
+    :failed(fault) => :failed(Fault { kind: fault.kind })
+    :unasked(_) => self
+  }
+}
 
 // Two calculators that both refuse don't differ, however they word it.
 pub fn differ(a: Answer, b: Answer, tolerance: Years) -> Bool {

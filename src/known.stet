@@ -46,7 +46,7 @@ pub spec fn Line.excuses(
           or (@years is :up_to(most) and years - most <= own_years <= years + most)
           or years - tolerance <= own_years <= years + tolerance)
       :answered(:refusal(_)) => @may_refuse
-      :failed(_) | :unasked => false
+      :failed(_) | :unasked(..) => false
     }
 }
 

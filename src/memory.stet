@@ -36,9 +36,13 @@ pub fn Memory.remember(edit self, question: Question, duo: Duo, replies: [Reply]
     @dismissed.clear()
   }
 
-  edit kept = @replies.get_or_insert(question, List.filled(replies.size, Reply.unasked))
-  for at, reply in replies {
-    if reply is :answered(answer) { kept[at] = :answered(answer.without_text()) }
+  if edit @replies.get(question) is some(kept) {
+    // An earlier answer is worth more than a new fault.
+    for at, reply in replies {
+      if reply is :answered(_) { kept[at] = reply.without_text() }
+    }
+  } else {
+    @replies[question] = replies.map(reply => reply.without_text())
   }
 
   if not duo.has_answered(replies) {

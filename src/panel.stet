@@ -5,7 +5,7 @@ import exec
 import io
 import system
 import tasks
-import ./comparison { Fault, Reply }
+import ./comparison { Absence, Fault, Reply }
 import ./duos { Duo }
 import ./faults { FaultLog, Incident }
 import ./protocol { Convention, Question }
@@ -106,12 +106,12 @@ fn Panel.seat(edit self, at: Int, take started: exec.StartResult) {
 
 // Returns each calculator's reply, in order. One that fails is stopped, and is restarted for the
 // next question that it's asked.
-pub fn Panel.ask(edit self, question: Question, purpose: Purpose = :case) -> List<Reply> {
+pub fn Panel.ask(edit self, question: Question, purpose: Purpose) -> List<Reply> {
   claim if succeeds { result.size == @size() }
 
   claim if succeeds {
     every at, reply in result {
-      (reply is :unasked) == not (old self).will_ask(at, question, purpose)
+      (reply is :unasked(_)) == not (old self).will_ask(at, question, purpose)
     }
   }
 
@@ -133,7 +133,7 @@ pub fn Panel.ask(edit self, question: Question, purpose: Purpose = :case) -> Lis
   // A fault is charged to the calculator that had it, whose process has ended.
   claim if succeeds {
     every at, reply in result {
-      (reply is :unasked or @seats[at].turn.reply == reply)
+      (reply is :unasked(_) or @seats[at].turn.reply == reply)
         and if reply is :failed(fault) {
           not @seats[at].is_running
             and @faults.lists(@seats[at].calculator.name, fault.kind, question.convention)
@@ -143,12 +143,12 @@ pub fn Panel.ask(edit self, question: Question, purpose: Purpose = :case) -> Lis
 
   @turn_number += 1
   line = question.line(@turn_number)
-  is_asked = List.filled_by(@seats.size, at => @will_ask(at, question, purpose))
+  absences = List.filled_by(@seats.size, at => @absence(at, question, purpose))
   for at in 0..@seats.size {
     invariant every other, seat in @seats {
       if other >= at {
         seat.is_running == (old @seats)[other].is_running
-      } else if is_asked[other] {
+      } else if absences[other] is none {
         seat.question == question
       }
     }
@@ -156,7 +156,7 @@ pub fn Panel.ask(edit self, question: Question, purpose: Purpose = :case) -> Lis
     invariant launch.calls.size == range_list(0, at)
       .count(it => (old self).will_ask(it, question, purpose) and not (old @seats)[it].is_running)
 
-    if not is_asked[at] {
+    if absences[at] is not none {
       @sit_out(at)
       continue
     }
@@ -170,23 +170,31 @@ pub fn Panel.ask(edit self, question: Question, purpose: Purpose = :case) -> Lis
   }
 
   @finish_turns(@timeout)
-  if not is_asked.has(true) { notice_interrupt() }
+  if absences.all(absence => absence is not none) { notice_interrupt() }
 
   List.filled_by(@seats.size, at => {
-    if not is_asked[at] { return Reply.unasked }
+    if absences[at] is some(absence) { return Reply.unasked(absence) }
     @seats[at].turn.reply else panic("a turn with a question ends in a reply")
   })
 }
 
-// A calculator that has had a fault is spared the questions that don't need it, or it might be
-// restarted at every step of the shrinking for two others.
-fn Panel.will_ask(self, at: Int, question: Question, purpose: Purpose) -> Bool {
+// Returns why a calculator is left out of a question, or none if it's to be asked.
+fn Panel.absence(self, at: Int, question: Question, purpose: Purpose) -> Absence? {
   seat = @seats[at]
-  is_given_up = seat.standings.get(question.convention) is some(standing) and standing.is_given_up()
+  if seat.standings.get(question.convention) is some(standing) and standing.is_given_up() {
+    return :given_up
+  }
+
+  // One that has had a fault might otherwise be restarted at every step of the shrinking for two
+  // others.
   is_spared = purpose is :shrinking(duo)
     and not duo.has(at)
     and @faults.has_any(seat.calculator.name, question.convention)
-  not is_given_up and not is_spared
+  if is_spared { :spared } else { none }
+}
+
+spec fn Panel.will_ask(self, at: Int, question: Question, purpose: Purpose) -> Bool {
+  @absence(at, question, purpose) is none
 }
 
 // A calculator that's still running stays in its last turn, so that an exit or a late word is

@@ -25,7 +25,7 @@ test "calculators work at the same time, and keep running between questions" {
   for name in ["a", "b"] { Exec.register(name, lasting(answers([1, 2], 8s))) }
   began = Clock.monotonic()
   var panel = start_panel(commands)
-  for _ in 0..2 { expect kinds(panel.ask(question())) == [none, none] }
+  for _ in 0..2 { expect kinds(panel.ask(question(), :case)) == [none, none] }
   expect panel.close().is_empty() and panel.faults.series().is_empty()
   expect Clock.monotonic() - began < 17s
   expect Exec.calls == [["a", "-x"], ["b"]]
@@ -43,8 +43,8 @@ test "a calculator that fails is restarted, and the other runs on" {
   Exec.register_once("b", lasting([:read_until("\n"), step]))
   Exec.register("b", lasting(answers([2])))
   var panel = start_panel(commands)
-  expect kinds(panel.ask(question())) == [none, kind]
-  expect kinds(panel.ask(question())) == [none, none]
+  expect kinds(panel.ask(question(), :case)) == [none, kind]
+  expect kinds(panel.ask(question(), :case)) == [none, none]
   expect Exec.calls == [["a", "-x"], ["b"], ["b"]]
   expect panel.faults.series().map(it => (it.first.calculator, it.count)) == [("b", 1)]
 }
@@ -55,7 +55,10 @@ test "calculators that crash together are all restarted, and their errors are ke
   }
 
   var panel = start_panel(commands)
-  for _ in 0..3 { expect kinds(panel.ask(question())) == [:crashed, :crashed] }
+  for _ in 0..3 {
+    expect kinds(panel.ask(question(), :case)) == [:crashed, :crashed]
+  }
+
   expect Exec.calls.size == 6
   expect panel.faults.series().map(it => (it.first.errors, it.count))
     == [("a broke", 3), ("b broke", 3)]
@@ -65,14 +68,14 @@ test "a second answer is caught while another calculator is still working" {
   Exec.register("a", lasting(answers([1]) + [:sleep(1s), :stdout("1 91 0.25\n")]))
   Exec.register("b", lasting(answers([1], 5s)))
   var panel = start_panel(commands)
-  expect kinds(panel.ask(question())) == [:out_of_turn, none]
+  expect kinds(panel.ask(question(), :case)) == [:out_of_turn, none]
 }
 
 test "a second answer to the last question is caught at the close" {
   Exec.register("a", lasting(answers([1]) + [:sleep(100ms), :stdout("1 91 0.25\n")]))
   Exec.register("b", Script { steps: answers([1]) + [:sleep(1h)] })
   var panel = start_panel(commands)
-  expect kinds(panel.ask(question())) == [none, none]
+  expect kinds(panel.ask(question(), :case)) == [none, none]
   expect kinds(panel.close()) == [:out_of_turn] and panel.spoiled_later == Set.of([1])
 }
 
@@ -83,7 +86,9 @@ test "a program that can't run stops the start, but later it's only a fault" {
 
   Exec.register_once("b", Script { code: 1 })
   var panel = start_panel(commands)
-  for _ in 0..2 { expect kinds(panel.ask(question())) == [none, :crashed] }
+  for _ in 0..2 {
+    expect kinds(panel.ask(question(), :case)) == [none, :crashed]
+  }
 }
 
 test "a fault keeps only the last 2,000 bytes of its errors, even from an earlier turn" {
@@ -97,7 +102,7 @@ test "a fault keeps only the last 2,000 bytes of its errors, even from an earlie
   })
 
   var panel = start_panel(commands)
-  for _ in 0..2 { _ = panel.ask(question()) }
+  for _ in 0..2 { _ = panel.ask(question(), :case) }
   expect panel.faults.series().map(it => it.first.errors)
     == [if noise.is_empty() { "earlierend" } else { "{noise.last_bytes(1997)}end" }]
 }
@@ -143,11 +148,11 @@ test "any fault shows the end of all that its calculator wrote since it was last
   Exec.register("b", Script { steps, code: 1 })
   var panel = start_panel(commands)
   _ = panel.close()
-  for _ in remarks { _ = panel.ask(question()) }
+  for _ in remarks { _ = panel.ask(question(), :case) }
   if ending is :fails_at_close {
     _ = panel.close()
   } else if panel.faults.series().is_empty() {
-    _ = panel.ask(question())
+    _ = panel.ask(question(), :case)
   }
 
   expect panel.faults.series().map(it => it.first.errors) == [written.last_bytes(2000)]
@@ -158,7 +163,10 @@ test "faults are grouped by calculator, kind and convention" {
   Exec.register_once("b", lasting([:stdout("hello\n")]))
   Exec.register("b", Script { code: 1 })
   var panel = start_panel(commands)
-  for name in ["A", "A", "B", "A"] { _ = panel.ask(Question { ..question(), convention: name }) }
+  for name in ["A", "A", "B", "A"] {
+    _ = panel.ask(Question { ..question(), convention: name }, :case)
+  }
+
   groups = panel.faults.series().map(it => {
     "{it.first.fault.kind.name} {it.first.question?.convention else "none"} {it.count}"
   })
@@ -173,10 +181,13 @@ test "an answer to a rerun doesn't save a calculator, even once it sits out anot
   Exec.register_once("b", Script { steps: answers([11]) + [:read_until("\n")], code: 1 })
   Exec.register("b", Script { code: 1 })
   var panel = start_panel(commands)
-  for _ in 0..10 { _ = panel.ask(other) }
+  for _ in 0..10 { _ = panel.ask(other, :case) }
   expect kinds(panel.ask(question(), :rerun)) == [none, none]
-  expect panel.ask(other)[1] is :unasked
-  for _ in 0..10 { expect kinds(panel.ask(question())) == [none, :crashed] }
+  expect panel.ask(other, :case)[1] is :unasked(:given_up)
+  for _ in 0..10 {
+    expect kinds(panel.ask(question(), :case)) == [none, :crashed]
+  }
+
   expect panel.given_up.map(it => Text(it.convention)) == ["B", "ACT/360"]
 }
 
@@ -192,7 +203,7 @@ test "a calculator that has answered isn't timed out along with a slow one" {
   Exec.register("a", lasting(answers([1])))
   Exec.register("b", lasting(answers([1], 11s)))
   var panel = start_panel(commands)
-  expect kinds(panel.ask(question())) == [none, :silent]
+  expect kinds(panel.ask(question(), :case)) == [none, :silent]
 }
 
 test "an answer at the last moment doesn't cost the next question a fault" {
@@ -200,8 +211,8 @@ test "an answer at the last moment doesn't cost the next question a fault" {
   Exec.register_once("b", lasting(answers([1], 10s + 1ms * each(-2..=2)) + answers([2])))
   Exec.register("b", lasting(answers([2])))
   var panel = start_panel(commands)
-  first = kinds(panel.ask(question()))
-  expect kinds(panel.ask(question())) == [none, none]
+  first = kinds(panel.ask(question(), :case))
+  expect kinds(panel.ask(question(), :case)) == [none, none]
   expect first == if Exec.calls.size == 2 { [none, none] } else { [none, :silent] }
 }
 
@@ -210,6 +221,6 @@ test "a calculator that breaks the protocol is stopped without waiting for its t
   Exec.register("b", lasting([:stdout("hello\n")]))
   began = Clock.monotonic()
   var panel = start_panel(commands)
-  expect kinds(panel.ask(question())) == [none, :unreadable]
+  expect kinds(panel.ask(question(), :case)) == [none, :unreadable]
   expect Clock.monotonic() - began < 1s
 }

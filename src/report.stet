@@ -24,7 +24,7 @@ fn finding_section(finding: Finding, given_up: [GivenUp], plan: Plan) -> Text {
     name = plan.calculators[at].name
     is_given_up =
       given_up.has(GivenUp { calculator: name, convention: finding.question.convention })
-    ["", name] + cells(if is_given_up { :unasked } else { finding.replies[at] })
+    ["", name] + cells(if is_given_up { :unasked(:given_up) } else { finding.replies[at] })
   })
 
   cases = finding.cases.with_noun("case", "cases")
@@ -38,7 +38,7 @@ fn cells(reply: Reply) -> List<Text> {
     :answered(:accrual(days, _, written)) => [days.with_noun("day", "days"), written]
     :answered(:refusal(reason)) => ["refused", reason]
     :failed(fault) => ["fault", fault.kind.description]
-    :unasked => ["fault", "given up"]
+    :unasked(absence) => ["fault", absence.description]
   }
 }
 

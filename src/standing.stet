@@ -18,6 +18,6 @@ pub fn Standing.note(edit self, reply: Reply) {
   match reply {
     :answered(_) => @has_answered = true
     :failed(_) => @faults += 1
-    :unasked => {}
+    :unasked(_) => {}
   }
 }

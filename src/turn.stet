@@ -19,7 +19,7 @@ pub type Turn {
   pub readonly answered_again: List<Int> = [],
 }
   claim if @is_closing { @reply is not some(:answered(_)) }
-  claim @reply is not some(:unasked)
+  claim @reply is not some(:unasked(_))
 
 pub fn Turn.answering(number: Int) -> Turn { Turn { number, is_closing: false } }
 

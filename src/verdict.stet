@@ -30,7 +30,9 @@ pub fn judge(question: Question, replies: [Reply], criteria: Criteria) -> Verdic
   claim (result is :agreed) == all_agree(replies, criteria.tolerance)
 
   // Whatever the known lines say, one that failed or wasn't asked is never let off.
-  claim if replies.any(reply => reply is :failed(_) | :unasked) { result is :disagreed | :faulted }
+  claim if replies.any(reply => reply is :failed(_) | :unasked(_)) {
+    result is :disagreed | :faulted
+  }
 
   is_split = replies.any(a => replies.any(b => {
     a is :answered(first) and b is :answered(second) and differ(first, second, criteria.tolerance)
