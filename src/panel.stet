@@ -8,8 +8,8 @@ import tasks
 import ./comparison { Absence, Fault, Reply }
 import ./duos { Duo }
 import ./faults { FaultLog, Incident }
-import ./protocol { Convention, Question }
-import ./standing { GivenUp, Standing }
+import ./protocol { Question }
+import ./standing { Standings }
 import ./turn { Turn }
 
 // How long a calculator has to exit once its input is closed, before it's killed.
@@ -35,14 +35,14 @@ pub fn notice_interrupt() {
   if not tasks.yield_now() { fail Interrupted {} }
 }
 
+data Request { question: Question, purpose: Purpose }
+
 type Seat {
   calculator: Calculator,
   is_running: Bool = false,
   turn: Turn = Turn.closing(0),
-  question: Question? = none,  // what its turn is about
-  is_case: Bool = false,       // whether that counts toward giving up
-  errors: List<u8> = [],       // the end of its standard error, since it was last started
-  standings: Map<Convention, Standing> = Map(),
+  request: Request? = none,  // what its turn is about
+  errors: List<u8> = [],     // the end of its standard error, since it was last started
 }
 
 // A process's key is the position of its seat.
@@ -52,7 +52,7 @@ pub type Panel {
   timeout: Duration,
   pub readonly turn_number: Size = 0,
   pub readonly faults: FaultLog = FaultLog.new(),
-  pub readonly given_up: List<GivenUp> = [],
+  pub readonly standings: Standings,
   // The numbers of the questions that got a second answer or a fault after their replies were
   // taken.
   pub readonly spoiled_later: Set<Int> = Set(),
@@ -73,6 +73,7 @@ pub fn Panel.start(calculators: [Calculator], timeout: Duration) -> Panel {
     seats: calculators.map(calculator => Seat { calculator }),
     processes: Children<Int>.new(max_queued_bytes: system.no_limit),
     timeout,
+    standings: Standings.new(calculators.map(calculator => calculator.name)),
   }
 
   for at, calculator in calculators {
@@ -149,7 +150,7 @@ pub fn Panel.ask(edit self, question: Question, purpose: Purpose) -> List<Reply>
       if other >= at {
         seat.is_running == (old @seats)[other].is_running
       } else if absences[other] is none {
-        seat.question == question
+        seat.request == Request { question, purpose }
       }
     }
 
@@ -162,8 +163,7 @@ pub fn Panel.ask(edit self, question: Question, purpose: Purpose) -> List<Reply>
     }
 
     if not @seats[at].is_running { @seat(at, launch(@seats[at].calculator)) }
-    @begin_turn(at, Turn.answering(@turn_number), question)
-    @seats[at].is_case = purpose is :case
+    @begin_turn(at, Turn.answering(@turn_number), Request { question, purpose })
 
     // A calculator that has closed its input soon exits or times out, which is its fault.
     _ = @processes.send(at, line)
@@ -180,16 +180,13 @@ pub fn Panel.ask(edit self, question: Question, purpose: Purpose) -> List<Reply>
 
 // Returns why a calculator is left out of a question, or none if it's to be asked.
 fn Panel.absence(self, at: Int, question: Question, purpose: Purpose) -> Absence? {
-  seat = @seats[at]
-  if seat.standings.get(question.convention) is some(standing) and standing.is_given_up() {
-    return :given_up
-  }
+  if @standings.is_given_up(at, question.convention) { return :given_up }
 
   // One that has had a fault might otherwise be restarted at every step of the shrinking for two
   // others.
   is_spared = purpose is :shrinking(duo)
     and not duo.has(at)
-    and @faults.has_any(seat.calculator.name, question.convention)
+    and @faults.has_any(@seats[at].calculator.name, question.convention)
   if is_spared { :spared } else { none }
 }
 
@@ -216,7 +213,7 @@ pub fn Panel.ask_afresh(edit self, question: Question) -> List<Reply> {
 // Returns the faults that this brought to light. The next question starts them all afresh.
 pub fn Panel.close(edit self) -> List<Reply> {
   claim if succeeds { @is_stopped() }
-  claim every seat in @seats { seat.question is none and seat.is_charged(@faults) }
+  claim every seat in @seats { seat.request is none and seat.is_charged(@faults) }
   claim if succeeds { result.is_empty() or not @faults.is_empty() }
 
   @turn_number += 1
@@ -235,16 +232,16 @@ pub fn Panel.charge(edit self, at: Int, question: Question, fault: Fault) {
   @record(Incident { calculator: @seats[at].calculator.name, fault, question })
 }
 
-fn Panel.begin_turn(edit self, at: Int, take next: Turn, take question: Question?) {
+fn Panel.begin_turn(edit self, at: Int, take next: Turn, take request: Request?) {
   @seats[at].turn = next
-  @seats[at].question = question
+  @seats[at].request = request
 }
 
 // Waits until every calculator has answered or has ended, so that none of a failed process's
 // events can be taken for its successor's.
 fn Panel.finish_turns(edit self, time_limit: Duration) {
   claim every at, seat in @seats { seat.turn.is_closing == (old @seats)[at].turn.is_closing }
-  claim every at, seat in @seats { seat.question == (old @seats)[at].question }
+  claim every at, seat in @seats { seat.request == (old @seats)[at].request }
   claim if succeeds {
     every seat in @seats { not seat.is_running or seat.turn.reply is some(:answered(_)) }
   }
@@ -293,29 +290,27 @@ fn Panel.record_turns(edit self) {
   claim every seat in @seats { seat.is_charged(@faults) }
 
   for at in 0..@seats.size {
-    if @seats[at].incident() is some(incident) {
-      @record(incident)
-      if @seats[at].turn.number < @turn_number { @spoiled_later.add(@seats[at].turn.number) }
-    }
-
-    @spoiled_later.extend(@seats[at].turn.answered_again)
-    if @seats[at].update_standing() is some(given_up) { @given_up.push(given_up) }
+    if @seats[at].incident() is some(incident) { @record(incident) }
+    @score_turn(at)
   }
 }
 
-// Notes how its turn ended if that was a case, and says if it was its last chance.
-fn Seat.update_standing(edit self) -> GivenUp? {
-  if not @is_case { return none }
-  convention = try @question?.convention
-  edit standing = @standings.get_or_insert(convention, Standing.new())
-  standing.note(try @turn.reply)
-  if standing.is_given_up() { GivenUp { calculator: @calculator.name, convention } } else { none }
+// Notes the earlier questions that a turn has spoiled, and how it counts toward giving up.
+fn Panel.score_turn(edit self, at: Int) {
+  seat = @seats[at]
+  @spoiled_later.extend(seat.turn.answered_again)
+  reply = seat.turn.reply else return
+  if seat.turn.number < @turn_number {
+    if reply is :failed(_) { @spoiled_later.add(seat.turn.number) }
+  } else if seat.request is some(Request { question, purpose: :case }) {
+    @standings.note(at, question.convention, reply)
+  }
 }
 
 // If its turn ended in a fault, the log has that under its name.
 spec fn Seat.is_charged(self, faults: FaultLog) -> Bool {
   if @turn.reply is some(:failed(fault)) {
-    faults.lists(@calculator.name, fault.kind, @question?.convention)
+    faults.lists(@calculator.name, fault.kind, @request?.question.convention)
   } else {
     true
   }
@@ -326,7 +321,7 @@ fn Seat.incident(self) -> Incident? {
   Incident {
     calculator: @calculator.name,
     fault,
-    question: @question,
+    question: @request?.question,
     errors: @errors.utf8_lossy(),
   }
 }

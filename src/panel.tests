@@ -188,7 +188,7 @@ test "an answer to a rerun doesn't save a calculator, even once it sits out anot
     expect kinds(panel.ask(question(), :case)) == [none, :crashed]
   }
 
-  expect panel.given_up.map(it => Text(it.convention)) == ["B", "ACT/360"]
+  expect panel.standings.given_up().map(it => Text(it.convention)) == ["B", "ACT/360"]
 }
 
 test "a calculator has one second to exit once its input is closed" {

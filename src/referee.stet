@@ -117,7 +117,7 @@ pub fn run(plan: Plan) -> Results {
     ..referee.results,
     findings: referee.inquiry.findings.sorted(),
     faults: referee.panel.faults.series(),
-    given_up: referee.panel.given_up,
+    given_up: referee.panel.standings.given_up(),
   }
 }
 

@@ -1,7 +1,7 @@
 // A run that's stopped, as by Ctrl-C, or suspended, as by Ctrl-Z.
 import unix { SignalKind }
 import server/scenarios { CommandResult, HostProcess, run_command, start_command, wait, write_file }
-import /src/main { coupons, one_day, reported, row, with_calculators }
+import /src/main { coupons, lines_after, one_day, reported, row, with_calculators }
 
 table Stop  | signal: SignalKind | exit_code: Int {
   ctrl_c    | :int               | 130
@@ -49,6 +49,15 @@ test "Ctrl-C loses no fault of the turn that it cuts short" with scenarios {
     result = run_interrupted("-c A --seed 1 'a=hangs nth=2' b=corrects-after-answering")
     expect result.stdout.starts_with("Fault: b answered out of turn")
     expect row(result, "A") == "A 1 0 0 0 0 1"
+  })
+}
+
+test "a tenth fault gets a calculator given up on, even in a turn that Ctrl-C cuts short"
+    with scenarios {
+  with_calculators(() => {
+    result = run_interrupted("-c A 'a=good hang=10' b=dead")
+    expect lines_after("Given up: ", result) == ["b on A, after 10 faults"]
+    expect row(result, "A") == "A 9 0 0 0 0 9"
   })
 }
 
