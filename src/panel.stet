@@ -40,7 +40,7 @@ data Request { question: Question, purpose: Purpose }
 type Seat {
   calculator: Calculator,
   is_running: Bool = false,
-  turn: Turn = Turn.closing(0),
+  turn: Turn? = none,        // none before its first, and while it sits out after being stopped
   request: Request? = none,  // what its turn is about
   errors: List<u8> = [],     // the end of its standard error, since it was last started
 }
@@ -119,7 +119,7 @@ pub fn Panel.ask(edit self, question: Question, purpose: Purpose) -> List<Reply>
   // Those that are asked are running, and none has a reply left from an earlier turn.
   claim before Panel.finish_turns(panel, _) {
     every at, seat in panel.seats {
-      if (old self).will_ask(at, question, purpose) { seat.is_running and seat.turn.reply is none }
+      if (old self).will_ask(at, question, purpose) { seat.is_running and seat.turn?.reply is none }
     }
   }
 
@@ -134,7 +134,7 @@ pub fn Panel.ask(edit self, question: Question, purpose: Purpose) -> List<Reply>
   // A fault is charged to the calculator that had it, whose process has ended.
   claim if succeeds {
     every at, reply in result {
-      (reply is :unasked(_) or @seats[at].turn.reply == reply)
+      (reply is :unasked(_) or @seats[at].turn?.reply == reply)
         and if reply is :failed(fault) {
           not @seats[at].is_running
             and @faults.lists(@seats[at].calculator.name, fault.kind, question.convention)
@@ -158,12 +158,12 @@ pub fn Panel.ask(edit self, question: Question, purpose: Purpose) -> List<Reply>
       .count(it => (old self).will_ask(it, question, purpose) and not (old @seats)[it].is_running)
 
     if absences[at] is not none {
-      @sit_out(at)
+      @seats[at].sit_out()
       continue
     }
 
     if not @seats[at].is_running { @seat(at, launch(@seats[at].calculator)) }
-    @begin_turn(at, Turn.answering(@turn_number), Request { question, purpose })
+    @seats[at].begin_turn(Turn.answering(@turn_number), Request { question, purpose })
 
     // A calculator that has closed its input soon exits or times out, which is its fault.
     _ = @processes.send(at, line)
@@ -174,7 +174,7 @@ pub fn Panel.ask(edit self, question: Question, purpose: Purpose) -> List<Reply>
 
   List.filled_by(@seats.size, at => {
     if absences[at] is some(absence) { return Reply.unasked(absence) }
-    @seats[at].turn.reply else panic("a turn with a question ends in a reply")
+    @seats[at].turn?.reply else panic("a turn with a question ends in a reply")
   })
 }
 
@@ -196,8 +196,10 @@ spec fn Panel.will_ask(self, at: Int, question: Question, purpose: Purpose) -> B
 
 // A calculator that's still running stays in its last turn, so that an exit or a late word is
 // charged to the last question that it was asked. One that has stopped has been charged already.
-fn Panel.sit_out(edit self, at: Int) {
-  if not @seats[at].is_running { @begin_turn(at, Turn.closing(@turn_number), none) }
+fn Seat.sit_out(edit self) {
+  if @is_running { return }
+  @turn = none
+  @request = none
 }
 
 // Asks calculators that have just been started, so that no earlier question can affect the replies.
@@ -218,13 +220,13 @@ pub fn Panel.close(edit self) -> List<Reply> {
 
   @turn_number += 1
   for at in 0..@seats.size {
-    @begin_turn(at, Turn.closing(@turn_number), none)
+    @seats[at].begin_turn(Turn.closing(@turn_number), none)
     @processes.close(at)
   }
 
   @finish_turns(closing_time)
-  prove every seat in @seats { seat.turn.reply is none or not @faults.is_empty() }
-  @seats.filter_map(seat => seat.turn.reply)
+  prove every seat in @seats { seat.turn?.reply is none or not @faults.is_empty() }
+  @seats.filter_map(seat => seat.turn?.reply)
 }
 
 // Records a fault that only shows when a calculator's replies are compared with each other.
@@ -232,18 +234,24 @@ pub fn Panel.charge(edit self, at: Int, question: Question, fault: Fault) {
   @record(Incident { calculator: @seats[at].calculator.name, fault, question })
 }
 
-fn Panel.begin_turn(edit self, at: Int, take next: Turn, take request: Request?) {
-  @seats[at].turn = next
-  @seats[at].request = request
+fn Seat.begin_turn(edit self, take next: Turn, take request: Request?) {
+  @turn = next
+  @request = request
+}
+
+fn Seat.current_turn(self) -> edit Turn {
+  @turn else panic("a running calculator has a turn whenever the panel listens to it")
 }
 
 // Waits until every calculator has answered or has ended, so that none of a failed process's
 // events can be taken for its successor's.
 fn Panel.finish_turns(edit self, time_limit: Duration) {
-  claim every at, seat in @seats { seat.turn.is_closing == (old @seats)[at].turn.is_closing }
+  claim every at, seat in @seats { seat.turn?.is_closing == (old @seats)[at].turn?.is_closing }
   claim every at, seat in @seats { seat.request == (old @seats)[at].request }
   claim if succeeds {
-    every seat in @seats { not seat.is_running or seat.turn.reply is some(:answered(_)) }
+    every seat in @seats {
+      not seat.is_running or seat.turn?.reply is some(:answered(_))
+    }
   }
 
   claim every seat in @seats { seat.is_charged(@faults) }
@@ -266,7 +274,7 @@ fn Panel.finish_turns(edit self, time_limit: Duration) {
   @record_turns()
 }
 
-fn Seat.is_awaited(self) -> Bool { @is_running and @turn.reply is not some(:answered(_)) }
+fn Seat.is_awaited(self) -> Bool { @is_running and @turn?.reply is not some(:answered(_)) }
 
 // Waits for an event, and returns the time to charge to the calculators. A wait that far overruns
 // means that the referee was suspended, as by Ctrl-Z, and a plain deadline would blame them for it.
@@ -280,7 +288,7 @@ fn Panel.wait_briefly(edit self, time_left: Duration) -> Duration {
 fn Panel.time_out(edit self) {
   for at in 0..@seats.size {
     if @seats[at].is_awaited() {
-      @seats[at].turn.end(:timed_out)
+      @seats[at].current_turn().end(:timed_out)
       @processes.set_time_limit(at, 0s)
     }
   }
@@ -297,19 +305,19 @@ fn Panel.record_turns(edit self) {
 
 // Notes the earlier questions that a turn has spoiled, and how it counts toward giving up.
 fn Panel.score_turn(edit self, at: Int) {
-  seat = @seats[at]
-  @spoiled_later.extend(seat.turn.answered_again)
-  reply = seat.turn.reply else return
-  if seat.turn.number < @turn_number {
-    if reply is :failed(_) { @spoiled_later.add(seat.turn.number) }
-  } else if seat.request is some(Request { question, purpose: :case }) {
+  ended = @seats[at].turn else return
+  @spoiled_later.extend(ended.answered_again)
+  reply = ended.reply else return
+  if ended.number < @turn_number {
+    if reply is :failed(_) { @spoiled_later.add(ended.number) }
+  } else if @seats[at].request is some(Request { question, purpose: :case }) {
     @standings.note(at, question.convention, reply)
   }
 }
 
 // If its turn ended in a fault, the log has that under its name.
 spec fn Seat.is_charged(self, faults: FaultLog) -> Bool {
-  if @turn.reply is some(:failed(fault)) {
+  if @turn?.reply is some(:failed(fault)) {
     faults.lists(@calculator.name, fault.kind, @request?.question.convention)
   } else {
     true
@@ -317,7 +325,7 @@ spec fn Seat.is_charged(self, faults: FaultLog) -> Bool {
 }
 
 fn Seat.incident(self) -> Incident? {
-  some(:failed(fault)) = @turn.reply else return none
+  some(:failed(fault)) = @turn?.reply else return none
   Incident {
     calculator: @calculator.name,
     fault,
@@ -341,14 +349,14 @@ fn Panel.record(edit self, incident: Incident) {
 
 fn Panel.handle(edit self, event: children.Event<Int>) {
   // An exit while a question is open is a fault, and so is output after an answer.
-  claim if event is :exited(at, _) and not @seats[at].turn.is_closing {
-    @seats[at].turn.reply is some(:failed(_))
+  claim if event is :exited(at, _) and @seats[at].turn?.is_closing != true {
+    @seats[at].turn?.reply is some(:failed(_))
   }
 
   claim if event is :output(at, bytes)
       and bytes.size > 0
-      and (old @seats)[at].turn.reply is not none {
-    @seats[at].turn.reply is some(:failed(_))
+      and (old @seats)[at].turn?.reply is not none {
+    @seats[at].turn?.reply is some(:failed(_))
   }
 
   // Only its own exit stops a calculator from counting as running.
@@ -359,8 +367,8 @@ fn Panel.handle(edit self, event: children.Event<Int>) {
 
   match event {
     :output(at, bytes) => {
-      @seats[at].turn.hear(bytes)
-      if @seats[at].turn.reply is some(:failed(_)) { @processes.stop(at) }
+      @seats[at].current_turn().hear(bytes)
+      if @seats[at].turn?.reply is some(:failed(_)) { @processes.stop(at) }
     }
     :error(at, bytes) => {
       edit errors = @seats[at].errors
@@ -368,7 +376,7 @@ fn Panel.handle(edit self, event: children.Event<Int>) {
       if errors.size > max_error_bytes { errors.remove_range(0, errors.size - max_error_bytes) }
     }
     :exited(at, result) => {
-      @seats[at].turn.end(result.status)
+      @seats[at].current_turn().end(result.status)
       @seats[at].is_running = false
     }
     :writable(_) => {}
