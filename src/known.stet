@@ -2,6 +2,7 @@
 //
 //     old 30/360-US start=*-02-last days=3 years=0.009
 import ./comparison { Reply }
+import ./line_file
 import ./patterns { Pattern }
 import ./protocol { Answer, Question, Years }
 
@@ -128,31 +129,16 @@ pub table Problem | message: LogLine {
   no_allowance    | "it needs days=N, years=Y or refused"
 }
 
-pub data BadLine { number: Int, problem: Problem }
+pub Problem is Shown {
+  fn text(self) -> LogLine { @message }
+}
 
 // `calculators` has the names of those in this run, in order.
 pub fn parse(file: Str, calculators: [Text]) -> List<Line> {
-  var lines = List<Line>()
-  for at, text in lines_of(file) {
-    if is_skipped(text) { continue }
-    line = parse_line(text, calculators) catch problem { fail BadLine { number: at + 1, problem } }
-    lines.push(line)
-  }
-
-  lines
+  line_file.entries(file).map(entry => {
+    parse_line(entry.text, calculators) catch problem { fail entry.bad(problem) }
+  })
 }
-
-// A line ends with LF, CR LF or a bare CR, here or in a --pairs file.
-pub fn lines_of(file: Str) -> List<Str> {
-  claim every stretch in file.lines() {
-    every text in stretch.split_in("\r") { result.has(text) }
-  }
-
-  file.lines().flat_map(stretch => stretch.split_in("\r"))
-}
-
-// A blank line or a comment, here or in a --pairs file.
-pub fn is_skipped(text: Str) -> Bool { text.is_blank() or text.trim_start().starts_with("#") }
 
 fn parse_line(text: Str, calculators: [Text]) -> Line {
   words = text.words().list()

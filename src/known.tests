@@ -1,4 +1,5 @@
 import ./helpers { FileLine, pair, reply }
+import ./line_file { BadLine }
 
 const names: List<Text> = ["new", "old"]
 
@@ -38,7 +39,7 @@ test "blank lines and comments are skipped, whichever system wrote the file" {
   expect parse("", names).is_empty()
 }
 
-fn first_bad(file: Str) -> BadLine? {
+fn first_bad(file: Str) -> BadLine<Problem>? {
   _ = parse(file, names) catch e { return e }
   none
 }

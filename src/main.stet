@@ -7,6 +7,7 @@ import sockets
 import system
 import time { Date }
 import ./known { Criteria }
+import ./line_file { BadLine }
 import ./own_pairs
 import ./pairs { Pair }
 import ./panel { Calculator, Panel }
@@ -84,15 +85,15 @@ fn read_plan() -> Plan {
     fail invalid("it takes at least two calculators to disagree")
   }
 
-  if Set.of(calculators.map(calculator => calculator.name)).size < calculators.size {
-    fail invalid("two calculators have the same name")
-  }
+  names = calculators.map(calculator => calculator.name)
+  if Set.of(names).size < names.size { fail invalid("two calculators have the same name") }
 
   range = Pair.of(options.from, options.to) else fail invalid("--from is after --to")
   tolerance = protocol.parse_years(options.tolerance)
     else fail invalid("--tolerance has to be a number of years, such as 1e-9")
   if tolerance < 0 { fail invalid("--tolerance can't be negative") }
-  lines = options.known.flat_map(file => read_known(file, calculators))
+  lines =
+    options.known.flat_map(file => read_entries("--known", file, text => known.parse(text, names)))
 
   Plan {
     calculators,
@@ -111,21 +112,22 @@ fn read_plan() -> Plan {
   }
 }
 
-fn read_known(file: cli.File, calculators: [Calculator]) -> List<known.Line> {
-  contents = io.read(file.path()) catch e { fail invalid("--known: {e}") }
+// A mistake is named with the option and the file.
+fn read_entries<T: Owned, P: Owned + Shown>(
+  option: LogLine,
+  file: cli.File,
+  parse: fn(Str) -> List<T> fails BadLine<P>,
+) -> List<T> {
+  contents = io.read(file.path()) catch e { fail invalid("{option}: {e}") }
 
   // A comment in another encoding is still a comment.
-  known.parse(contents.utf8_lossy(), calculators.map(calculator => calculator.name)) catch bad {
-    fail invalid("--known: {file}: line {bad.number}: {bad.problem.message}")
+  parse(contents.utf8_lossy()) catch bad {
+    fail invalid("{option}: {file}: line {bad.number}: {bad.problem}")
   }
 }
 
 fn read_pairs(file: cli.File, range: Pair) -> List<Pair> {
-  contents = io.read(file.path()) catch e { fail invalid("--pairs: {e}") }
-  listed = own_pairs.parse(contents.utf8_lossy(), range) catch bad {
-    fail invalid("--pairs: {file}: line {bad.number}: {bad.problem.message}")
-  }
-
+  listed = read_entries("--pairs", file, text => own_pairs.parse(text, range))
   if listed.is_empty() { fail invalid("--pairs: {file}: the file has no pairs") }
   listed
 }

@@ -2,7 +2,7 @@
 //
 //     2024-05-15 2024-11-15
 import time { Date }
-import ./known
+import ./line_file
 import ./pairs { Pair }
 
 pub table Problem | message: LogLine {
@@ -11,13 +11,15 @@ pub table Problem | message: LogLine {
   out_of_range    | "it has a date before --from or after --to, so widen those to have it asked"
 }
 
-pub data BadLine { number: Int, problem: Problem }
+pub Problem is Shown {
+  fn text(self) -> LogLine { @message }
+}
 
 // Each line that isn't blank or a comment is one of these pairs, even if a bare CR begins it.
 spec fn has_every_line(listed: [Pair], file: Str) -> Bool {
   every stretch in file.lines() {
     every text in stretch.split_in("\r") {
-      known.is_skipped(text) or any pair in listed { is_written_as(pair, text) }
+      line_file.is_skipped(text) or any pair in listed { is_written_as(pair, text) }
     }
   }
 }
@@ -36,20 +38,12 @@ pub fn parse(file: Str, range: Pair) -> List<Pair> {
 
   claim if succeeds { has_every_line(result, file) }
 
-  lines = known.lines_of(file)
-  var listed = List<Pair>(), first_outside: Int? = none
-  for at, text in lines {
-    invariant every earlier in lines[..at] {
-      known.is_skipped(earlier) or any pair in listed { is_written_as(pair, earlier) }
-    }
-
-    if known.is_skipped(text) { continue }
-    pair = parse_line(text) catch problem { fail BadLine { number: at + 1, problem } }
-    if first_outside is none and not range.covers(pair) { first_outside = at + 1 }
-    listed.push(pair)
+  entries = line_file.entries(file)
+  listed = entries.map(entry => parse_line(entry.text) catch problem { fail entry.bad(problem) })
+  if listed.find_where(pair => not range.covers(pair)) is some(at) {
+    fail entries[at].bad(Problem.out_of_range)
   }
 
-  if first_outside is some(number) { fail BadLine { number, problem: :out_of_range } }
   listed
 }
 

@@ -1,4 +1,5 @@
 import ./helpers { FileLine, pair, three_centuries }
+import ./line_file { BadLine }
 
 test "pairs are kept as written, in order, and as often as they're listed" {
   file = "2024-11-15 2025-05-15\n\t2024-02-29 \t 2024-02-29 \n2024-11-15\t2025-05-15"
@@ -62,7 +63,7 @@ test "any pairs are read back" (listed: List<Pair>) {
   expect parse(file, pair("0000-01-01", "9999-12-31")) == listed
 }
 
-fn first_bad(file: Str, range: Pair) -> BadLine? {
+fn first_bad(file: Str, range: Pair) -> BadLine<Problem>? {
   _ = parse(file, range) catch e { return e }
   none
 }
