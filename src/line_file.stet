@@ -16,6 +16,10 @@ pub fn entries(file: Str) -> List<Entry> {
   lines = file.lines().flat_map(stretch => stretch.split_in("\r"))
   var found = List<Entry>()
   for at, text in lines {
+    invariant every earlier in lines[..at] {
+      is_skipped(earlier) or any entry in found { entry.text == earlier }
+    }
+
     if not is_skipped(text) { found.push(Entry { number: at + 1, text }) }
   }
 
