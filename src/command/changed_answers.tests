@@ -1,7 +1,7 @@
 // It's a fault if a calculator's answer to a case changes when the case is run again.
 // A restart uses up a number, so a first case that can't shrink is rerun as questions 3, 5 and 7.
 import server/scenarios { read_file, run_command, write_file }
-import /src/main { lines_after, one_day, run_knowing, run_with_pairs, with_calculators }
+import /src/main { asked, lines_after, one_day, run_knowing, run_with_pairs, with_calculators }
 import /src/simulated/quirks { Habit }
 import ./against_model { PanelSize, Rules, Tenths, varied_habits }
 import ./plain_model
@@ -105,6 +105,22 @@ test "after a fault on the case, it's the first answer in a rerun that mustn't c
       1 minimal disagreement, 2 faults (seed 1)
 
       """
+  })
+}
+
+test "a case that fails its rerun is run once more, in case faults hid a changed answer"
+    with scenarios {
+  with_calculators(() => {
+    // The second case only disagrees while b is warm, but shrinks to a real finding.
+    options = "-n 2 --seed 3 -c A"
+    _ = run_command("{options} 'a=no-31st log' b=long-when-warm")
+    log = asked()
+    reruns = log[2..].filter(line => line.ends_with(log[1].trim_prefix("2")))
+    crashes = reruns.map(line => "crash={line.cut(' ').0}").join(" ")
+
+    result = run_command("{options} a=no-31st 'b=long-when-warm {crashes}'")
+    expect lines_after("Fault: ", result)
+      == ["b crashed (2 times)", "b changed its answer after a restart (1 time)"]
   })
 }
 
