@@ -16,13 +16,16 @@ pub data Finding {
   cases: Int = 0,
 }
 
-pub type Findings { pub readonly criteria: Criteria, by_question: Map<Question, Finding> = Map() }
+pub type Findings {
+  pub readonly criteria: Frozen<Criteria>,
+  by_question: Map<Question, Finding> = Map(),
+}
   claim every _, finding in @by_question {
     duos.has_new_difference(finding.question, finding.replies, @criteria)
   }
   claim every question, finding in @by_question { finding.question == question }
 
-pub fn Findings.new(criteria: Criteria) -> Findings { Findings { criteria } }
+pub fn Findings.new(criteria: Frozen<Criteria>) -> Findings { Findings { criteria } }
 
 // There's a finding for this question, in which these two differ.
 pub spec fn Findings.shows(self, minimal: Question, duo: Duo) -> Bool {

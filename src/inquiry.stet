@@ -18,14 +18,15 @@ const confirmations = 3
 
 pub type Inquiry {
   pub readonly range: Pair,
-  pub readonly criteria: Criteria,
+  pub readonly criteria: Frozen<Criteria>,  // shared with the findings, since it can be long
   pub readonly findings: Findings,
   memory: Memory = Memory.new(),
 }
   claim @findings.criteria == @criteria
 
 pub fn Inquiry.new(range: Pair, criteria: Criteria) -> Inquiry {
-  Inquiry { range, criteria, findings: Findings.new(criteria) }
+  frozen = Frozen.of(criteria)
+  Inquiry { range, criteria: frozen, findings: Findings.new(frozen) }
 }
 
 // Shrinks a case for every two calculators that differed on it, and counts it once toward each
