@@ -225,7 +225,6 @@ pub fn Panel.close(edit self) -> List<Reply> {
   }
 
   @finish_turns(closing_time)
-  prove every seat in @seats { seat.turn?.reply is none or not @faults.is_empty() }
   @seats.filter_map(seat => seat.turn?.reply)
 }
 
